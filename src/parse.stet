@@ -1,0 +1,87 @@
+// Reads a description's tables. README.md gives the language.
+import ./parse_kind
+import ./schema { Column, Count, Percent, Schema, Table }
+import ./refusal
+import ./tokens { Line }
+
+const default_empty_percent = 20
+
+pub fn schema(text: Str) -> Schema {
+  var tables = List<Table>()
+  for unread in tokens.split(text) {
+    var line = copy unread
+    if line.eat("table") {
+      table = read_heading(edit line)
+      if tables.any(other => is_same_name(other.name, table.name)) {
+        fail line.mistake("there's already a table called {table.name}")
+      }
+
+      tables.push(table)
+    } else {
+      if tables.is_empty() { fail line.expected("`table`") }
+      add_column(edit tables[tables.size - 1], edit line)
+    }
+
+    line.need_end()
+  }
+
+  if tables.is_empty() { fail refusal.mistake(1, "there are no tables") }
+  for table in tables {
+    if table.columns.is_empty() {
+      fail refusal.mistake(table.line, "{table.name} has no columns")
+    }
+  }
+
+  Schema { tables }
+}
+
+// Some databases and file systems don't tell upper case from lower.
+fn is_same_name(first: Str, second: Str) -> Bool { first.equals_no_case_ascii(second) }
+
+fn read_heading(edit line: Line) -> Table {
+  name = line.need_name()
+  rows = read_count(edit line)
+  if not line.eat("row") { line.need("rows") }
+  Table { name, line: line.number, rows }
+}
+
+fn read_count(edit line: Line) -> Count {
+  line.eat_as(word => Count.of(try word.parse_digits(10)))
+    else fail line.expected("a count from 0 to {schema.max_rows}")
+}
+
+fn add_column(edit table: Table, edit line: Line) {
+  name = line.need_name()
+  if table.columns.any(other => is_same_name(other.name, name)) {
+    fail line.mistake("{table.name} already has a column called {name}")
+  }
+
+  var is_key = line.eat("key")
+  kind = if is_key { :serial } else { parse_kind.read(edit line) }
+  var column = Column { name, line: line.number, kind }
+  while not line.is_at_end() {
+    if kind is :serial and not is_key and line.eat("key") {
+      is_key = true
+    } else if not column.is_optional() and line.eat("optional") {
+      column.empty_percent = read_empty_percent(edit line)
+    } else {
+      fail line.expected("`optional` or the end of the line")
+    }
+  }
+
+  if is_key {
+    if column.is_optional() { fail line.mistake("a key can't be optional") }
+    if table.key is not none { fail line.mistake("{table.name} already has a key") }
+    table.key = table.columns.size
+  }
+
+  table.columns.push(column)
+}
+
+// Reads what may follow `optional`, as in "5% empty".
+fn read_empty_percent(edit line: Line) -> Percent {
+  number =
+    line.eat_as(word => (try word.strip_suffix("%")).to_int()) else return default_empty_percent
+  line.need("empty")
+  Percent.of(number) else fail line.mistake("a share has to be from 0% to 100%")
+}

@@ -1,0 +1,50 @@
+import ./schema { Kind, Number, Span }
+
+fn complaint(text: Str) -> Text {
+  _ = schema(text) catch refused { return refused.message("f") }
+  "accepted"
+}
+
+fn column_complaint(line: Str) -> Text { complaint("table t 1 row\n{line}").trim_prefix("f:2: ") }
+
+fn column(line: Str) -> Column { schema("table t 1 row\n{line}").tables[0].columns[0] }
+
+test "a table has a count, columns and a key" {
+  table = schema("table pets 12 rows\n  tame boolean\n  id key").tables[0]
+  expect table.name == "pets" and table.rows == 12 and table.key == 1
+  expect table.columns.map(each => (each.line, each.kind)) == [(2, Kind.boolean), (3, :serial)]
+}
+
+test "numbers keep their decimal places" {
+  expect column("n number -0.50 to 12.00").kind
+    == :number(Number { range: Span { low: -50, high: 1200 }, places: 2 })
+  expect column("n number 7").kind == :number(Number { range: Span { low: 7, high: 7 }, places: 0 })
+}
+
+test "an optional column has a share of empty rows" {
+  expect column("n boolean").empty_percent is none
+  expect column("n boolean optional").empty_percent == 20
+  expect column("n boolean optional 5% empty").empty_percent == 5
+}
+
+test complaint {
+  ""                                    => "f:1: there are no tables"
+  "id key"                              => "f:1: expected `table`, but found `id`"
+  "table t 3 rows"                      => "f:1: t has no columns"
+  "table t 3"                           => "f:1: expected `rows`, but found the end of the line"
+  "table t 3 rows now"                  => "f:1: expected the end of the line, but found `now`"
+  "table t 1000000001 rows"             => "f:1: expected a count from 0 to 1000000000, but found `1000000001`"
+  "table t 1 row\na key\ntable T 1 row" => "f:3: there's already a table called T"
+  "table t 1 row\na key\nA boolean"     => "f:3: t already has a column called A"
+  "table t 1 row\na key\nb serial key"  => "f:3: t already has a key"
+}
+
+test column_complaint {
+  "a key optional"                => "a key can't be optional"
+  "a boolean optional 101% empty" => "a share has to be from 0% to 100%"
+  "a number 5 to 1"               => "a range has to go from low to high"
+  "a number 1.0 to 2"             => "expected a number of up to 18 digits, with 1 decimal, but found `2`"
+  "a number 1000000000000000000"  => "expected a number of up to 18 digits, with 0 decimals, but found `1000000000000000000`"
+  `a one_of "x", "x"`             => `"x" is listed twice`
+  "a one_of x"                    => "expected text in double quotes, but found `x`"
+}

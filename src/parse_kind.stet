@@ -1,0 +1,50 @@
+// Reads the part of a column's line that says what kind of values it holds.
+import ./schema { Kind, Number, Span }
+import ./tokens { Line }
+
+// With this many digits, the size of any range fits in an Int.
+const max_digits = 18
+
+pub fn read(edit line: Line) -> Kind {
+  if line.eat("serial") { return :serial }
+  if line.eat("number") { return :number(read_number(edit line)) }
+  if line.eat("boolean") { return :boolean }
+  if line.eat("one_of") { return :choice(read_choices(edit line)) }
+  fail line.expected("a kind of column (key, serial, number, boolean, one_of)")
+}
+
+// Reads "LOW to HIGH", or one value that stands for both.
+pub fn read_span(edit line: Line, wanted: Str, convert: fn(Str) -> Int?) -> Span {
+  low = line.eat_as(convert) else fail line.expected(wanted)
+  high = if line.eat("to") { line.eat_as(convert) else fail line.expected(wanted) } else { low }
+  if low > high { fail line.mistake("a range has to go from low to high") }
+  Span { low, high }
+}
+
+fn read_number(edit line: Line) -> Number {
+  var lookahead = copy line
+  places = lookahead.eat_as(word => some(decimal_places(word))) else 0
+  wanted = "a number of up to {max_digits} digits, with {places.with_noun("decimal", "decimals")}"
+  Number { range: read_span(edit line, wanted, word => units_of(word, places)), places }
+}
+
+fn decimal_places(word: Str) -> Size { word.cut('.').1?.size else 0 }
+
+// Reads "-1.50" as -150.
+fn units_of(word: Str, places: Size) -> Int? {
+  (whole, fraction) = word.trim_prefix("-").cut('.')
+  digits = "{whole}{fraction else ""}"
+  if decimal_places(word) != places or digits.size > max_digits { return none }
+  units = try digits.parse_digits(10)
+  if word.starts_with("-") { -units } else { units }
+}
+
+fn read_choices(edit line: Line) -> List<Text> {
+  var choices = Set<Text>()
+  loop {
+    choice = line.need_quoted()
+    if choices.has(choice) { fail line.mistake("\"{choice}\" is listed twice") }
+    choices.add(choice)
+    if not line.eat_comma() { return choices.keys() }
+  }
+}

@@ -1,0 +1,31 @@
+// What a description says, once it has been read. Tables and columns are named by their positions.
+
+// The product of two counts has to fit in an Int.
+pub const max_rows = 1_000_000_000
+
+pub type Count = Int where 0 <= it <= max_rows
+
+// Both ends are included.
+pub data Span { low: Int, high: Int }
+
+pub fn Span.size(self) -> Int { @high - @low + 1 }
+
+pub data Schema { tables: List<Table> }
+
+pub data Table { name: Text, line: Int, rows: Count, columns: List<Column> = [], key: Size? = none }
+
+pub data Column {
+  name: Text,
+  line: Int,
+  kind: Kind,
+  empty_percent: Percent? = none,  // This is none unless the column is optional.
+}
+
+pub type Percent = Int where 0 <= it <= 100
+
+pub fn Column.is_optional(self) -> Bool { @empty_percent is not none }
+
+pub type Kind = serial | number(Number) | boolean | choice(List<Text>)
+
+// The range counts in units of the last decimal place, so 1.50 is 150.
+pub data Number { range: Span, places: Size }
