@@ -29,3 +29,13 @@ pub type Kind = serial | number(Number) | boolean | choice(List<Text>)
 
 // The range counts in units of the last decimal place, so 1.50 is 150.
 pub data Number { range: Span, places: Size }
+
+// The numbers that can stand for this kind's values.
+pub fn Kind.cells(self) -> Span {
+  match self {
+    :serial => Span { low: 1, high: max_rows }
+    :number(number) => number.range
+    :boolean => Span { low: 0, high: 1 }
+    :choice(choices) => Span { low: 0, high: choices.size - 1 }
+  }
+}

@@ -1,0 +1,39 @@
+// The invented rows, and the values that they stand for.
+import ./schema { Count, Schema }
+
+// Every cell is held as a number, whose meaning depends on its column's kind. An empty one is none.
+pub type Cells = List<Int?>
+
+pub data Rows { count: Count, columns: List<Cells> }
+
+pub data Database { schema: Schema, tables: List<Rows> }
+
+// SQL puts quotes around text, and not around what's bare.
+pub type Value = null | bare(Text) | text(Text)
+
+pub fn Database.value(self, table: Size, column: Size, row: Size) -> Value {
+  cell = @tables[table].columns[column][row] else return :null
+  match @schema.tables[table].columns[column].kind {
+    :serial => :bare("{cell}")
+    :number(number) => :bare(decimal_text(cell, number.places))
+    :boolean => :bare(if cell == 1 { "true" } else { "false" })
+    :choice(choices) => :text(choices[cell])
+  }
+}
+
+pub fn Database.row(self, table: Size, row: Size) -> List<Value> {
+  List.filled_by(@tables[table].columns.size, column => @value(table, column, row))
+}
+
+fn decimal_text(units: Int, places: Size) -> Text {
+  if places == 0 { return "{units}" }
+  scale = 10.pow(places)
+  sign = if units < 0 { "-" } else { "" }
+  "{sign}{units.abs() / scale}.{(units.abs() % scale).zero_pad(places)}"
+}
+
+test decimal_text {
+  -12, 0  => "-12"
+  1205, 2 => "12.05"
+  -5, 2   => "-0.05"
+}

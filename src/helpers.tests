@@ -1,0 +1,29 @@
+// What the tests of several modules share.
+import ./database { Database }
+import ./invent
+import ./parse
+
+pub fn invented(description: Str, seed: u64 = 1) -> Database {
+  invent.database(parse.schema(description), seed)
+}
+
+// The message with which a description, in a file called f, is refused.
+pub fn complaint(description: Str) -> Text {
+  _ = invented(description) catch refused { return refused.message("f") }
+  "accepted"
+}
+
+// The values of a column such as "orders.id", as they're written. An empty cell is "".
+pub fn values(database: Database, path: Str) -> List<Text> {
+  (table_name, some(column_name)) = path.cut('.') else panic("a path has a dot")
+  table =
+    database.schema.tables.find_where(each => each.name == table_name) else panic("no such table")
+  column = database.schema.tables[table].columns.find_where(each => each.name == column_name)
+    else panic("no such column")
+  List.filled_by(database.tables[table].count, row => match database.value(table, column, row) {
+    :null => ""
+    :bare(text) | :text(text) => text
+  })
+}
+
+pub fn distinct(texts: [Text]) -> List<Text> { Set.of(texts).keys().sorted() }

@@ -1,0 +1,33 @@
+import ./helpers { distinct, invented, values }
+
+const pets = """
+  table pets 200 rows
+    id      key
+    weight  number -0.1 to 0.1
+    tame    boolean
+    species one_of "cat", "dog" optional 25% empty
+  """
+
+test "each column holds all of its kind's values, and no others" (seed: u64) {
+  made = invented(pets, seed)
+  expect values(made, "pets.id") == List.filled_by(200, row => "{row + 1}")
+  expect distinct(values(made, "pets.weight")) == ["-0.1", "0.0", "0.1"]
+  expect distinct(values(made, "pets.tame")) == ["false", "true"]
+  expect distinct(values(made, "pets.species")) == ["", "cat", "dog"]
+  expect values(made, "pets.species").count(species => species == "") == 50
+}
+
+test "the seed decides the rows" {
+  expect invented(pets, 7) == invented(pets, 7)
+  expect invented(pets, 7) != invented(pets, 8)
+}
+
+test "another table or column leaves a column as it was" {
+  larger = "table cars 9 rows\ntame boolean\n{pets.replace("id ", "old boolean\nid ")}"
+  expect values(invented(larger), "pets.tame") == values(invented(pets), "pets.tame")
+}
+
+test "the widest range of numbers can be drawn from" {
+  made = invented("table t 50 rows\nn number -999999999999999999 to 999999999999999999")
+  expect distinct(values(made, "t.n")).size == 50
+}
