@@ -1,0 +1,22 @@
+// Writes a table as CSV.
+import csv
+import ./database { Database, Value }
+
+// The first line names the columns. An empty cell has no quotes, and empty text does.
+pub fn write<E>(database: Database, table: Size, add: fn([u8]) fails E) {
+  add(line(database.schema.tables[table].columns.map(column => Value.text(column.name))))
+  for row in 0..database.tables[table].count { add(line(database.row(table, row))) }
+}
+
+fn line(values: [Value]) -> Text {
+  texts: List<Text> = values.map(value => match value {
+    :null => ""
+    :bare(text) | :text(text) => text
+  })
+
+  var output = ""
+  csv.add_row_with_nulls(edit output, texts, values.map(value => value is :null), ',')
+  output
+}
+
+expect line([Value.bare("1"), :null, :text(""), :text("a,\"b\"")]) == "1,,\"\",\"a,\"\"b\"\"\"\n"
