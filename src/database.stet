@@ -1,5 +1,6 @@
 // The invented rows, and the values that they stand for.
 import ./schema { Count, Schema }
+import ./words
 
 // Every cell is held as a number, whose meaning depends on its column's kind. An empty one is none.
 pub type Cells = List<Int?>
@@ -18,6 +19,7 @@ pub fn Database.value(self, table: Size, column: Size, row: Size) -> Value {
     :number(number) => :bare(decimal_text(cell, number.places))
     :boolean => :bare(if cell == 1 { "true" } else { "false" })
     :choice(choices) => :text(choices[cell])
+    :words(topic) => :text(words.text(topic, cell))
   }
 }
 

@@ -3,16 +3,30 @@ import random { Rng }
 import ./chance
 import ./database { Cells, Database, Rows }
 import ./schema { Column, Count, Schema, Table }
+import ./words
 
 pub fn database(schema: Schema, seed: u64) -> Database {
   Database { schema, tables: schema.tables.map(table => invent_rows(table, seed)) }
 }
 
 fn invent_rows(table: Table, seed: u64) -> Rows {
-  columns = table.columns.map(column => {
+  columns = List.filled_by(table.columns.size, index => {
+    column = table.columns[index]
     var rng = chance.stream(seed, table.name, column.name)
-    cells = draw(edit rng, column, wished_filled(column, table.rows))
-    scatter(edit rng, cells, table.rows)
+    filled = choose_rows(edit rng, wished_filled(column, table.rows), table.rows)
+    values = match column.kind {
+      :serial => filled.map(row => row + 1)
+      :words(topic) => {
+        people = people_for(table, index, seed)
+        filled.map(row => words.of_person(topic, people[row]) else rng.below(words.variety(topic)))
+      }
+      :number(_) | :boolean | :choice(_) => {
+        span = column.kind.cells()
+        filled.map(_ => rng.between(span.low, span.high))
+      }
+    }
+
+    place(values, filled, table.rows)
   })
 
   Rows { count: table.rows, columns }
@@ -23,22 +37,31 @@ fn wished_filled(column: Column, rows: Count) -> Count {
   rows - (rows * (column.empty_percent else 0) + 50) / 100
 }
 
-fn draw(edit rng: Rng, column: Column, count: Count) -> List<Int> {
-  if column.kind is :serial { return List.filled_by(count, row => row + 1) }
-  span = column.kind.cells()
-  List.filled_by(count, _ => rng.between(span.low, span.high))
-}
+// Picks `count` of the rows, in rising order.
+fn choose_rows(edit rng: Rng, count: Count, rows: Count) -> List<Size> {
+  require count <= rows
 
-// Spreads the values over the rows, in their order, and leaves the other rows empty.
-fn scatter(edit rng: Rng, values: [Int], rows: Count) -> Cells {
-  require values.size <= rows
-
-  var cells = Cells(), used = 0
+  var chosen = List<Size>()
   for row in 0..rows {
-    is_filled = rng.below(rows - row) < values.size - used
-    cells.push(if is_filled { values[used] } else { none })
-    if is_filled { used += 1 }
+    if rng.below(rows - row) < count - chosen.size { chosen.push(row) }
   }
 
+  chosen
+}
+
+// Puts each value in its row, and leaves the other rows empty.
+fn place(values: [Int], filled: [Size], rows: Count) -> Cells {
+  require values.size == filled.size
+
+  var cells: Cells = List.filled(rows, none)
+  for index, row in filled { cells[row] = values[index] }
   cells
+}
+
+// A row's names and email belong to one person. A second column with the same topic, such as an
+// emergency contact, gets a second person.
+fn people_for(table: Table, column: Size, seed: u64) -> List<Size> {
+  earlier = table.columns[..column].count(other => other.kind == table.columns[column].kind)
+  var rng = chance.stream(seed, table.name, "person {earlier}")
+  List.filled_by(table.rows, _ => rng.below(words.person_count))
 }

@@ -31,3 +31,23 @@ test "the widest range of numbers can be drawn from" {
   made = invented("table t 50 rows\nn number -999999999999999999 to 999999999999999999")
   expect distinct(values(made, "t.n")).size == 50
 }
+
+const people = """
+  table t 30 rows
+    first   first_name
+    last    last_name
+    name    full_name
+    email   email optional
+    contact full_name
+  """
+
+test "a row's names and email belong to one person" (seed: u64) {
+  made = invented(people, seed)
+  for row, name in values(made, "t.name") {
+    expect name == "{values(made, "t.first")[row]} {values(made, "t.last")[row]}"
+    email = values(made, "t.email")[row]
+    expect email == "" or email.starts_with(name.lower_ascii().replace(" ", ".").replace("'", ""))
+  }
+
+  expect values(made, "t.contact") != values(made, "t.name")
+}

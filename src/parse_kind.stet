@@ -1,6 +1,7 @@
 // Reads the part of a column's line that says what kind of values it holds.
 import ./schema { Kind, Number, Span }
 import ./tokens { Line }
+import ./words { Topic }
 
 // With this many digits, the size of any range fits in an Int.
 const max_digits = 18
@@ -10,7 +11,10 @@ pub fn read(edit line: Line) -> Kind {
   if line.eat("number") { return :number(read_number(edit line)) }
   if line.eat("boolean") { return :boolean }
   if line.eat("one_of") { return :choice(read_choices(edit line)) }
-  fail line.expected("a kind of column (key, serial, number, boolean, one_of)")
+  if line.eat_as(Topic.from_name) is some(topic) { return :words(topic) }
+
+  topics = Topic.all.map(topic => topic.name).join(", ")
+  fail line.expected("a kind of column (key, serial, number, boolean, one_of, {topics})")
 }
 
 // Reads "LOW to HIGH", or one value that stands for both.
