@@ -19,6 +19,7 @@ pub fn Database.value(self, table: Size, column: Size, row: Size) -> Value {
     :number(number) => :bare(decimal_text(cell, number.places))
     :boolean => :bare(if cell == 1 { "true" } else { "false" })
     :choice(choices) => :text(choices[cell])
+    :pattern(pattern) => :text(pattern.text(cell))
     :words(topic) => :text(words.text(topic, cell))
   }
 }

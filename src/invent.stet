@@ -20,7 +20,7 @@ fn invent_rows(table: Table, seed: u64) -> Rows {
         people = people_for(table, index, seed)
         filled.map(row => words.of_person(topic, people[row]) else rng.below(words.variety(topic)))
       }
-      :number(_) | :boolean | :choice(_) => {
+      :number(_) | :boolean | :choice(_) | :pattern(_) => {
         span = column.kind.cells()
         filled.map(_ => rng.between(span.low, span.high))
       }

@@ -51,3 +51,10 @@ test "a row's names and email belong to one person" (seed: u64) {
 
   expect values(made, "t.contact") != values(made, "t.name")
 }
+
+test "codes follow their patterns" {
+  made = invented("table t 100 rows\nsku pattern \"S#\"\nphone phone\nid uuid")
+  expect distinct(values(made, "t.sku")) == List.filled_by(10, digit => "S{digit}")
+  expect values(made, "t.phone").all(phone => phone.starts_with("555-") and phone.size == 12)
+  expect values(made, "t.id").all(id => id.size == 36 and id[14] == '4')
+}

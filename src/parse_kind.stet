@@ -1,4 +1,5 @@
 // Reads the part of a column's line that says what kind of values it holds.
+import ./pattern { Pattern }
 import ./schema { Kind, Number, Span }
 import ./tokens { Line }
 import ./words { Topic }
@@ -6,15 +7,20 @@ import ./words { Topic }
 // With this many digits, the size of any range fits in an Int.
 const max_digits = 18
 
+const other_kinds = "key, serial, number, boolean, one_of, pattern, phone, uuid"
+
 pub fn read(edit line: Line) -> Kind {
   if line.eat("serial") { return :serial }
   if line.eat("number") { return :number(read_number(edit line)) }
   if line.eat("boolean") { return :boolean }
   if line.eat("one_of") { return :choice(read_choices(edit line)) }
+  if line.eat("pattern") { return :pattern(read_pattern(edit line)) }
+  if line.eat("phone") { return :pattern(pattern.phone()) }
+  if line.eat("uuid") { return :pattern(pattern.uuid()) }
   if line.eat_as(Topic.from_name) is some(topic) { return :words(topic) }
 
   topics = Topic.all.map(topic => topic.name).join(", ")
-  fail line.expected("a kind of column (key, serial, number, boolean, one_of, {topics})")
+  fail line.expected("a kind of column ({other_kinds}, {topics})")
 }
 
 // Reads "LOW to HIGH", or one value that stands for both.
@@ -51,4 +57,9 @@ fn read_choices(edit line: Line) -> List<Text> {
     choices.add(choice)
     if not line.eat_comma() { return choices.keys() }
   }
+}
+
+fn read_pattern(edit line: Line) -> Pattern {
+  pattern.parse(line.need_quoted())
+    else fail line.mistake("a pattern can't end in a lone backslash")
 }

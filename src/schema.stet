@@ -1,4 +1,5 @@
 // What a description says, once it has been read. Tables and columns are named by their positions.
+import ./pattern { Pattern }
 import ./words { Topic }
 
 // The product of two counts has to fit in an Int.
@@ -26,7 +27,13 @@ pub type Percent = Int where 0 <= it <= 100
 
 pub fn Column.is_optional(self) -> Bool { @empty_percent is not none }
 
-pub type Kind = serial | number(Number) | boolean | choice(List<Text>) | words(Topic)
+pub type Kind =
+  | serial
+  | number(Number)
+  | boolean
+  | choice(List<Text>)
+  | pattern(Pattern)
+  | words(Topic)
 
 // The range counts in units of the last decimal place, so 1.50 is 150.
 pub data Number { range: Span, places: Size }
@@ -38,6 +45,7 @@ pub fn Kind.cells(self) -> Span {
     :number(number) => number.range
     :boolean => Span { low: 0, high: 1 }
     :choice(choices) => Span { low: 0, high: choices.size - 1 }
+    :pattern(pattern) => Span { low: 0, high: pattern.variety() - 1 }
     :words(topic) => Span { low: 0, high: words.variety(topic) - 1 }
   }
 }
