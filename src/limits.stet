@@ -1,0 +1,187 @@
+// Finds row counts that meet a list of limits, or the limits that conflict.
+//
+// Every limit caps one count by a product of others. So raising a count never breaks a limit on
+// another, and if any counts fit, there are greatest ones. Lowering each count only as far as some
+// limit forces it finds those, with no search.
+import ./refusal { Reason }
+import ./schema { Count, max_rows }
+
+// Says that factor * (the count of `table`) <= scale * (the product of the counts of `per`).
+// With no `table`, the left side is just `factor`, which sets a minimum on the right.
+pub data Limit {
+  factor: Count = 1,
+  table: Size? = none,
+  scale: Count = 1,
+  per: List<Size> = [],
+  reason: Reason,
+}
+
+pub data Conflict { limits: List<Limit> }
+
+spec fn count_of(counts: [Count], table: Size) -> Int { counts.get(table) else 0 }
+
+spec fn product(scale: Int, counts: [Count], tables: [Size]) -> Int {
+  claim if scale >= 0 { result >= 0 }
+
+  last = tables.last() else return scale
+  product(scale, counts, tables[..tables.size - 1]) * count_of(counts, last)
+}
+
+pub spec fn holds(limit: Limit, counts: [Count]) -> Bool {
+  capped = if limit.table is some(table) { count_of(counts, table) } else { 1 }
+  limit.factor * capped <= product(limit.scale, counts, limit.per)
+}
+
+pub spec fn fits(limits: [Limit], counts: [Count]) -> Bool {
+  every limit in limits { holds(limit, counts) }
+}
+
+spec fn is_within(counts: [Count], caps: [Count]) -> Bool {
+  counts.size == caps.size and every table in 0..counts.size { counts[table] <= caps[table] }
+}
+
+proof fn product_grows(scale: Int, counts: [Count], caps: [Count], tables: [Size]) {
+  require scale >= 0, is_within(counts, caps)
+  claim product(scale, counts, tables) <= product(scale, caps, tables)
+}
+
+// No limit's left side is above this, so a larger right side makes no difference.
+const ample = max_rows * max_rows
+
+fn right_side(limit: Limit, counts: [Count]) -> Int {
+  claim result == min(product(limit.scale, counts, limit.per), ample)
+
+  var total: Int = limit.scale
+  for done, table in limit.per {
+    invariant total == min(product(limit.scale, counts, limit.per[..done]), ample)
+
+    total = Int(min(i128(total) * counts[table], ample))
+  }
+
+  total
+}
+
+// Lowers a count, if need be, until the limit holds for it. Returns false if no count would do.
+fn enforce(limit: Limit, edit counts: List<Count>) -> Bool {
+  claim is_within(counts, old counts)
+  claim if result and counts == old counts { holds(limit, counts) }
+  claim every other: [Count] {
+    if is_within(other, old counts) and holds(limit, other) { result and is_within(other, counts) }
+  }
+
+  room = right_side(limit, counts)
+  prove every other: [Count] {
+    if is_within(other, counts) {
+      product(limit.scale, other, limit.per) <= product(limit.scale, counts, limit.per)
+    }
+  } by {
+    if is_within(other, counts) { product_grows(limit.scale, other, counts, limit.per) }
+  }
+
+  table = limit.table else return limit.factor <= room
+  if limit.factor * counts[table] > room { counts[table] = room / limit.factor }
+  true
+}
+
+// The greatest counts that meet the limits without going over the caps.
+fn greatest(limits: [Limit], caps: [Count]) -> List<Count>? {
+  claim if result is some(counts) { fits(limits, counts) and is_within(counts, caps) }
+  claim every other: [Count] {
+    if is_within(other, caps) and fits(limits, other) { result is not none }
+  }
+
+  var counts = copy caps
+  loop {
+    invariant is_within(counts, caps)
+    invariant every other: [Count] {
+      if is_within(other, caps) and fits(limits, other) { is_within(other, counts) }
+    }
+
+    before = copy counts
+    for done, limit in limits {
+      invariant is_within(counts, before)
+      invariant if counts == before { fits(limits[..done], counts) }
+      invariant every other: [Count] {
+        if is_within(other, caps) and fits(limits, other) { is_within(other, counts) }
+      }
+
+      if not enforce(limit, edit counts) { return none }
+    }
+
+    if counts == before { return counts }
+  }
+}
+
+spec fn is_impossible(limits: [Limit], table_count: Size) -> Bool {
+  every counts: [Count] { counts.size != table_count or not fits(limits, counts) }
+}
+
+fn greatest_of_all(limits: [Limit], table_count: Size) -> List<Count>? {
+  claim if result is some(counts) { counts.size == table_count and fits(limits, counts) }
+  claim if result is none { is_impossible(limits, table_count) }
+
+  greatest(limits, List.filled(table_count, Count(max_rows)))
+}
+
+// Drops each limit that the conflict doesn't need.
+fn narrow_conflict(limits: [Limit], table_count: Size) -> List<Limit> {
+  proved require is_impossible(limits, table_count)
+  claim is_impossible(result, table_count)
+  claim every limit in result { limits.has(limit) }
+
+  var needed = copy limits
+  for index in reverse 0..limits.size {
+    invariant is_impossible(needed, table_count)
+    invariant every limit in needed { limits.has(limit) }
+
+    var rest = copy needed
+    rest.remove(index)
+    if greatest_of_all(rest, table_count) is none { needed = rest }
+  }
+
+  needed
+}
+
+// Settles the tables' counts one at a time, in `order`. `wish` is given a table and the least and
+// greatest counts still open to it, and picks one between them. If that one falls in a gap, as an
+// odd number of shoes would, the table gets the next count down.
+pub fn solve(
+  limits: [Limit],
+  table_count: Size,
+  order: [Size],
+  wish: fn(Size, Count, Count) -> Count,
+) -> List<Count> {
+  claim if succeeds { result.size == table_count and fits(limits, result) }
+
+  // A refusal names only limits that were given, and no counts at all meet the ones that it names.
+  claim if fails Conflict(conflict) {
+    is_impossible(conflict.limits, table_count)
+      and every limit in conflict.limits { limits.has(limit) }
+  }
+
+  var counts = greatest_of_all(limits, table_count)
+    else fail Conflict { limits: narrow_conflict(limits, table_count) }
+  var settled = copy limits
+  for table in order {
+    invariant counts.size == table_count and fits(limits, counts)
+    invariant settled.size >= limits.size and settled[..limits.size] == limits
+
+    counts[table] = wish(table, least(settled, counts, table), counts[table])
+    counts = greatest(settled, counts) else panic("a wish is at least the least count that fits")
+    reason = Reason { line: 0, text: "this count is settled" }
+    settled.push(Limit { factor: counts[table], per: [table], reason })
+  }
+
+  counts
+}
+
+// The least count that a table can have, given greatest counts that fit.
+fn least(limits: [Limit], counts: [Count], table: Size) -> Count {
+  var low = 0, high: Int = counts[table], caps = copy counts
+  while low < high {
+    caps[table] = (low + high) / 2
+    if greatest(limits, caps) is none { low = caps[table] + 1 } else { high = caps[table] }
+  }
+
+  high
+}
