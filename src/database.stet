@@ -1,4 +1,5 @@
 // The invented rows, and the values that they stand for.
+import ./load_order { Plan }
 import ./schema { Count, Schema }
 import ./words
 
@@ -7,7 +8,7 @@ pub type Cells = List<Int?>
 
 pub data Rows { count: Count, columns: List<Cells> }
 
-pub data Database { schema: Schema, tables: List<Rows> }
+pub data Database { schema: Schema, tables: List<Rows>, plan: Plan }
 
 // SQL puts quotes around text, and not around what's bare.
 pub type Value = null | bare(Text) | text(Text)
@@ -21,7 +22,12 @@ pub fn Database.value(self, table: Size, column: Size, row: Size) -> Value {
     :choice(choices) => :text(choices[cell])
     :pattern(pattern) => :text(pattern.text(cell))
     :words(topic) => :text(words.text(topic, cell))
+    :reference(reference) => @value(reference.target, @key_of(reference.target), cell)
   }
+}
+
+pub fn Database.key_of(self, table: Size) -> Size {
+  @schema.tables[table].key else panic("a table that's referred to has a key")
 }
 
 pub fn Database.row(self, table: Size, row: Size) -> List<Value> {

@@ -1,40 +1,64 @@
 // Invents the rows, a column at a time.
 import random { Rng }
 import ./chance
+import ./counts
 import ./database { Cells, Database, Rows }
-import ./schema { Column, Count, Schema, Table }
+import ./deal { Deck }
+import ./references
+import ./schema { Column, Count, Schema, Table, max_rows }
 import ./words
 
 pub fn database(schema: Schema, seed: u64) -> Database {
-  Database { schema, tables: schema.tables.map(table => invent_rows(table, seed)) }
-}
-
-fn invent_rows(table: Table, seed: u64) -> Rows {
-  columns = List.filled_by(table.columns.size, index => {
-    column = table.columns[index]
-    var rng = chance.stream(seed, table.name, column.name)
-    filled = choose_rows(edit rng, wished_filled(column, table.rows), table.rows)
-    values = match column.kind {
-      :serial => filled.map(row => row + 1)
-      :words(topic) => {
-        people = people_for(table, index, seed)
-        filled.map(row => words.of_person(topic, people[row]) else rng.below(words.variety(topic)))
-      }
-      :number(_) | :boolean | :choice(_) | :pattern(_) => {
-        span = column.kind.cells()
-        filled.map(_ => rng.between(span.low, span.high))
-      }
-    }
-
-    place(values, filled, table.rows)
+  plan = references.plan(schema)
+  row_counts = counts.choose(schema, plan, seed)
+  tables = List.filled_by(schema.tables.size, index => {
+    Job { table: schema.tables[index], index, counts: row_counts, seed }.rows()
   })
 
-  Rows { count: table.rows, columns }
+  Database { schema, tables, plan }
 }
 
-// How many rows should have a value, going by the column's share of empty ones.
-fn wished_filled(column: Column, rows: Count) -> Count {
-  rows - (rows * (column.empty_percent else 0) + 50) / 100
+// All that one table's rows depend on. Of the counts, only its own and its targets' matter.
+type Job { table: read Table, index: Size, counts: [Count], seed: u64 }
+
+fn Job.count(self) -> Count { @counts[@index] }
+
+fn Job.rows(self) -> Rows {
+  Rows { count: @count(), columns: List.filled_by(@table.columns.size, column => @cells(column)) }
+}
+
+fn Job.cells(self, position: Size) -> Cells {
+  column = @table.columns[position]
+  var rng = chance.stream(@seed, @table.name, column.name)
+  filled = choose_rows(edit rng, @filled_count(column), @count())
+  span = column.kind.cells(@counts)
+  values = match column.kind {
+    :serial => filled.map(row => row + 1)
+    :number(_) | :boolean | :choice(_) | :pattern(_) => {
+      filled.map(_ => rng.between(span.low, span.high))
+    }
+    :words(topic) => {
+      people = @people(position)
+      filled.map(row => words.of_person(topic, people[row]) else rng.between(span.low, span.high))
+    }
+    :reference(reference) if reference.target == @index => {
+      var wants_parent = List.filled(@count(), false)
+      for row in filled { wants_parent[row] = true }
+      return deal.parents(edit rng, wants_parent, max_rows)
+    }
+    :reference(_) => {
+      deal.rows(edit rng, filled.size, [Deck { size: span.size() }], false).map(row => row[0])
+    }
+  }
+
+  place(values, filled, @count())
+}
+
+// How many rows get a value. An optional column's share of empty rows gives way to the demands.
+fn Job.filled_count(self, column: Column) -> Count {
+  empty_percent = column.empty_percent else return @count()
+  if column.kind.cells(@counts).size() == 0 { return 0 }
+  @count() - (@count() * empty_percent + 50) / 100
 }
 
 // Picks `count` of the rows, in rising order.
@@ -60,8 +84,8 @@ fn place(values: [Int], filled: [Size], rows: Count) -> Cells {
 
 // A row's names and email belong to one person. A second column with the same topic, such as an
 // emergency contact, gets a second person.
-fn people_for(table: Table, column: Size, seed: u64) -> List<Size> {
-  earlier = table.columns[..column].count(other => other.kind == table.columns[column].kind)
-  var rng = chance.stream(seed, table.name, "person {earlier}")
-  List.filled_by(table.rows, _ => rng.below(words.person_count))
+fn Job.people(self, column: Size) -> List<Size> {
+  earlier = @table.columns[..column].count(other => other.kind == @table.columns[column].kind)
+  var rng = chance.stream(@seed, @table.name, "person {earlier}")
+  List.filled_by(@count(), _ => rng.below(words.person_count))
 }

@@ -28,6 +28,32 @@ test "it writes a CSV file for each table, and the inserts" with scenarios {
   })
 }
 
+test "a circle's optional reference is inserted empty, and filled in afterward" with scenarios {
+  with_tool(() => {
+    write_file(
+      "circle",
+      """
+        table staff 1 row
+          id   key
+          team ref teams
+        table teams 1 row
+          id   key
+          lead ref staff optional
+        """,
+    )
+    expect run_command("circle --out o").exit_code == 0
+    expect read_file("o/teams.csv") == "id,lead\n1,1\n"
+    expect read_file("o/inserts.sql") == """
+      BEGIN;
+      INSERT INTO "teams" ("id", "lead") VALUES (1, NULL);
+      INSERT INTO "staff" ("id", "team") VALUES (1, 1);
+      UPDATE "teams" SET "lead" = 1 WHERE "id" = 1;
+      COMMIT;
+
+      """
+  })
+}
+
 test "a description that's refused writes nothing" with scenarios {
   with_tool(() => {
     write_file("bad", "{pets}\ntable cars")

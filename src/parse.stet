@@ -7,8 +7,10 @@ import ./tokens { Line }
 const default_empty_percent = 20
 
 pub fn schema(text: Str) -> Schema {
+  lines = tokens.split(text)
+  table_names = lines.filter_map(table_name)
   var tables = List<Table>()
-  for unread in tokens.split(text) {
+  for unread in lines {
     var line = copy unread
     if line.eat("table") {
       table = read_heading(edit line)
@@ -19,7 +21,7 @@ pub fn schema(text: Str) -> Schema {
       tables.push(table)
     } else {
       if tables.is_empty() { fail line.expected("`table`") }
-      add_column(edit tables[tables.size - 1], edit line)
+      add_column(edit tables[tables.size - 1], edit line, table_names)
     }
 
     line.need_end()
@@ -35,29 +37,30 @@ pub fn schema(text: Str) -> Schema {
   Schema { tables }
 }
 
+// A reference may name a table that's described further down, so the names are read first.
+fn table_name(unread: Line) -> Text? {
+  var line = copy unread
+  if line.eat("table") { line.need_name() } else { none }
+}
+
 // Some databases and file systems don't tell upper case from lower.
 fn is_same_name(first: Str, second: Str) -> Bool { first.equals_no_case_ascii(second) }
 
 fn read_heading(edit line: Line) -> Table {
   name = line.need_name()
-  rows = read_count(edit line)
+  rows = parse_kind.read_counts(edit line)
   if not line.eat("row") { line.need("rows") }
   Table { name, line: line.number, rows }
 }
 
-fn read_count(edit line: Line) -> Count {
-  line.eat_as(word => Count.of(try word.parse_digits(10)))
-    else fail line.expected("a count from 0 to {schema.max_rows}")
-}
-
-fn add_column(edit table: Table, edit line: Line) {
+fn add_column(edit table: Table, edit line: Line, table_names: [Text]) {
   name = line.need_name()
   if table.columns.any(other => is_same_name(other.name, name)) {
     fail line.mistake("{table.name} already has a column called {name}")
   }
 
   var is_key = line.eat("key")
-  kind = if is_key { :serial } else { parse_kind.read(edit line) }
+  kind = if is_key { :serial } else { parse_kind.read(edit line, table_names) }
   var column = Column { name, line: line.number, kind }
   while not line.is_at_end() {
     if kind is :serial and not is_key and line.eat("key") {

@@ -11,7 +11,7 @@ fn column(line: Str) -> Column { schema("table t 1 row\n{line}").tables[0].colum
 
 test "a table has a count, columns and a key" {
   table = schema("table pets 12 rows\n  tame boolean\n  id key").tables[0]
-  expect table.name == "pets" and table.rows == 12 and table.key == 1
+  expect table.name == "pets" and table.rows == Span { low: 12, high: 12 } and table.key == 1
   expect table.columns.map(each => (each.line, each.kind)) == [(2, Kind.boolean), (3, :serial)]
 }
 

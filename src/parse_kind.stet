@@ -1,16 +1,17 @@
 // Reads the part of a column's line that says what kind of values it holds.
 import ./pattern { Pattern }
-import ./schema { Kind, Number, Span }
+import ./schema { Count, Kind, Number, Reference, Span, max_rows }
 import ./tokens { Line }
 import ./words { Topic }
 
 // With this many digits, the size of any range fits in an Int.
 const max_digits = 18
 
-const other_kinds = "key, serial, number, boolean, one_of, pattern, phone, uuid"
+const other_kinds = "key, serial, ref, number, boolean, one_of, pattern, phone, uuid"
 
-pub fn read(edit line: Line) -> Kind {
+pub fn read(edit line: Line, table_names: [Text]) -> Kind {
   if line.eat("serial") { return :serial }
+  if line.eat("ref") { return :reference(read_reference(edit line, table_names)) }
   if line.eat("number") { return :number(read_number(edit line)) }
   if line.eat("boolean") { return :boolean }
   if line.eat("one_of") { return :choice(read_choices(edit line)) }
@@ -24,11 +25,23 @@ pub fn read(edit line: Line) -> Kind {
 }
 
 // Reads "LOW to HIGH", or one value that stands for both.
-pub fn read_span(edit line: Line, wanted: Str, convert: fn(Str) -> Int?) -> Span {
+fn read_span(edit line: Line, wanted: Str, convert: fn(Str) -> Int?) -> Span {
   low = line.eat_as(convert) else fail line.expected(wanted)
   high = if line.eat("to") { line.eat_as(convert) else fail line.expected(wanted) } else { low }
   if low > high { fail line.mistake("a range has to go from low to high") }
   Span { low, high }
+}
+
+pub fn read_counts(edit line: Line) -> Span {
+  read_span(edit line, "a count from 0 to {max_rows}", count_of)
+}
+
+fn count_of(word: Str) -> Int? { Count.of(try word.parse_digits(10)) }
+
+fn read_reference(edit line: Line, table_names: [Text]) -> Reference {
+  name = line.need_name()
+  target = table_names.find(name) else fail line.mistake("there's no table called {name}")
+  Reference { target }
 }
 
 fn read_number(edit line: Line) -> Number {

@@ -3,7 +3,7 @@
 pub data Reason { line: Int, text: Text }
 
 // A mistake has one reason. A conflict has a reason for each of the demands that can't all hold.
-pub type Refusal = mistake(Reason) | conflict(subject: Text, demands: List<Reason>)
+pub type Refusal = mistake(Reason) | conflict(summary: Text, demands: List<Reason>)
 
 pub fn mistake(line: Int, text: Str) -> Refusal { :mistake(Reason { line, text }) }
 
@@ -11,17 +11,17 @@ pub fn mistake(line: Int, text: Str) -> Refusal { :mistake(Reason { line, text }
 pub fn Refusal.message(self, file: Str) -> Text {
   match self {
     :mistake(reason) => "{file}:{reason.line}: {reason.text}"
-    :conflict(subject, demands) => {
+    :conflict(summary, demands) => {
       lines = demands
         .sorted_by(demand => demand.line)
         .map(demand => "\n  {file}:{demand.line}: {demand.text}")
-      "{file}: these {subject} can't all hold:{lines.join("")}"
+      "{file}: {summary}:{lines.join("")}"
     }
   }
 }
 
 test "a conflict lists its demands in the order of the file" {
   refusal =
-    Refusal.conflict("counts", [Reason { line: 7, text: "b" }, Reason { line: 2, text: "a" }])
-  expect refusal.message("f") == "f: these counts can't all hold:\n  f:2: a\n  f:7: b"
+    Refusal.conflict("no fit", [Reason { line: 7, text: "b" }, Reason { line: 2, text: "a" }])
+  expect refusal.message("f") == "f: no fit:\n  f:2: a\n  f:7: b"
 }

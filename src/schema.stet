@@ -14,7 +14,12 @@ pub fn Span.size(self) -> Int { @high - @low + 1 }
 
 pub data Schema { tables: List<Table> }
 
-pub data Table { name: Text, line: Int, rows: Count, columns: List<Column> = [], key: Size? = none }
+// A column's full name, such as "orders.id".
+pub fn Schema.path(self, table: Size, column: Size) -> Text {
+  "{@tables[table].name}.{@tables[table].columns[column].name}"
+}
+
+pub data Table { name: Text, line: Int, rows: Span, columns: List<Column> = [], key: Size? = none }
 
 pub data Column {
   name: Text,
@@ -34,12 +39,16 @@ pub type Kind =
   | choice(List<Text>)
   | pattern(Pattern)
   | words(Topic)
+  | reference(Reference)
 
 // The range counts in units of the last decimal place, so 1.50 is 150.
 pub data Number { range: Span, places: Size }
 
-// The numbers that can stand for this kind's values.
-pub fn Kind.cells(self) -> Span {
+pub data Reference { target: Size }
+
+// The numbers that can stand for this kind's values, given each table's count. A reference's are
+// the positions of its target's rows.
+pub fn Kind.cells(self, counts: [Count]) -> Span {
   match self {
     :serial => Span { low: 1, high: max_rows }
     :number(number) => number.range
@@ -47,5 +56,6 @@ pub fn Kind.cells(self) -> Span {
     :choice(choices) => Span { low: 0, high: choices.size - 1 }
     :pattern(pattern) => Span { low: 0, high: pattern.variety() - 1 }
     :words(topic) => Span { low: 0, high: words.variety(topic) - 1 }
+    :reference(reference) => Span { low: 0, high: counts[reference.target] - 1 }
   }
 }

@@ -1,0 +1,42 @@
+import ./helpers { complaint, distinct, invented, values }
+
+test "a reference holds keys of its table, which may be described later" (seed: u64) {
+  made = invented("table pets 90 rows\nowner ref people\ntable people 3 rows\nid key", seed)
+  expect distinct(values(made, "pets.owner")) == ["1", "2", "3"]
+}
+
+test "an optional reference to an empty table is empty" {
+  made = invented("table pets 2 rows\nowner ref people optional\ntable people 0 rows\nid key")
+  expect values(made, "pets.owner") == ["", ""]
+}
+
+test "a reference to its own table points to an earlier row" (seed: u64) {
+  made = invented("table staff 20 rows\nid key\nboss ref staff optional 0% empty", seed)
+  for row, boss in values(made, "staff.boss") {
+    expect if row == 0 { boss == "" } else { boss.to_int() is some(id) and 1 <= id <= row }
+  }
+}
+
+test complaint {
+  "table a 1 row\nb ref b"          => "f:2: there's no table called b"
+  "table a 1 row\nb ref a optional" => "f:2: a has no key to refer to"
+}
+
+test "a circle of required references is refused, with each of them named" {
+  description = """
+    table teams 2 rows
+      id   key
+      lead ref staff
+    table staff 9 rows
+      id   key
+      desk ref desks
+      team ref teams
+    table desks 9 rows
+      id   key
+    """
+  expect complaint(description) == """
+    f: these references form a circle, so no row could be loaded first (make one optional):
+      f:3: teams.lead requires a row of staff
+      f:7: staff.team requires a row of teams
+    """
+}
