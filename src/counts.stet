@@ -3,20 +3,50 @@ import ./chance
 import ./limits { Limit }
 import ./load_order { Plan }
 import ./refusal { Reason, Refusal }
-import ./schema { Column, Count, Reference, Schema, max_rows }
+import ./schema { Column, Count, Reference, Schema, Table, max_rows }
 
 pub fn choose(schema: Schema, plan: Plan, seed: u64) -> List<Count> {
-  limits.solve(
-    demands(schema),
-    schema.tables.size,
-    parents_first(schema, plan),
-    (table, low, high) => {
-      var rng = chance.stream(seed, schema.tables[table].name, "row count")
-      rng.between(low, high)
-    },
-  ) catch conflict {
-    fail Refusal.conflict("these counts can't all hold", conflict.limits.map(limit => limit.reason))
+  for table in schema.tables {
+    if table.rows is none and not table.columns.any(bounds_its_table) {
+      advice = "give it a count of rows, or a required reference with a range such as `2 to 5 each`"
+      fail refusal.mistake(table.line, "nothing says how large {table.name} is: {advice}")
+    }
   }
+
+  order = parents_first(schema, plan)
+  limits.solve(demands(schema), schema.tables.size, order, (table, low, high) => {
+    wished_count(schema.tables[table], low, high, seed)
+  }) catch conflict {
+    fail explain(schema, conflict.limits)
+  }
+}
+
+fn bounds_its_table(column: Column) -> Bool {
+  column.kind is :reference(reference)
+    and not column.is_optional()
+    and reference.uses.high < max_rows
+}
+
+// A table with no count takes the middle, so that "2 to 5 each" averages 3.5 and has room to vary.
+fn wished_count(table: Table, low: Count, high: Count, seed: u64) -> Count {
+  if table.rows is none { return (low + high) / 2 }
+  var rng = chance.stream(seed, table.name, "row count")
+  rng.between(low, high)
+}
+
+fn explain(schema: Schema, conflict: [Limit]) -> Refusal {
+  var reasons = conflict.map(limit => limit.reason)
+
+  // If a table has to be large and none of these demands caps it, then `max_rows` does.
+  for index, table in schema.tables {
+    is_needed = conflict.any(limit => limit.per.has(index))
+    if is_needed and not conflict.any(limit => limit.table == index) {
+      text = "{table.name} has at most {rows_text(max_rows)}, as every table does"
+      reasons.push(Reason { line: table.line, text })
+    }
+  }
+
+  :conflict("these counts can't all hold", reasons)
 }
 
 // The order in which counts are settled. It doesn't depend on where a table is in the file, and
@@ -38,11 +68,7 @@ fn demands(schema: Schema) -> List<Limit> {
   var all = List<Limit>()
   for index, table in schema.tables {
     all += size_demands(schema, index)
-    for column in table.columns {
-      if column.kind is :reference(reference) {
-        all += reference_demands(schema, index, column, reference)
-      }
-    }
+    for column in 0..table.columns.size { all += reference_demands(schema, index, column) }
   }
 
   all
@@ -50,9 +76,11 @@ fn demands(schema: Schema) -> List<Limit> {
 
 fn rows_text(count: Int) -> Text { count.with_noun("row", "rows") }
 
+fn times_text(count: Int) -> Text { count.with_noun("time", "times") }
+
 fn size_demands(schema: Schema, index: Size) -> List<Limit> {
   table = schema.tables[index]
-  rows = table.rows
+  rows = table.rows else return []
   at_least = Reason { line: table.line, text: "{table.name} has at least {rows_text(rows.low)}" }
   at_most = Reason { line: table.line, text: "{table.name} has at most {rows_text(rows.high)}" }
   [
@@ -61,20 +89,42 @@ fn size_demands(schema: Schema, index: Size) -> List<Limit> {
   ]
 }
 
-fn reference_demands(
-  schema: Schema,
-  index: Size,
-  column: Column,
-  reference: Reference,
-) -> List<Limit> {
-  if column.is_optional() { return [] }
-  text = "{schema.tables[index].name}.{column.name} requires a row of {schema.tables[reference.target].name}"
-  [
-    Limit {
-      table: index,
-      scale: max_rows,
-      per: [reference.target],
-      reason: Reason { line: column.line, text },
-    },
-  ]
+fn reference_demands(schema: Schema, index: Size, position: Size) -> List<Limit> {
+  column = schema.tables[index].columns[position]
+  :reference(Reference { target, uses }) = column.kind else return []
+  path = schema.path(index, position)
+  target_name = schema.tables[target].name
+  each_row = "{path} refers to each row of {target_name}"
+  var found = List<Limit>()
+
+  if uses.low > 0 {
+    text = "{each_row} at least {times_text(uses.low)}"
+    found.push(
+      if target == index {
+        why = "{text}, but only to earlier rows, so never to the last"
+        Limit { table: target, scale: 0, reason: Reason { line: column.line, text: why } }
+      } else {
+        Limit {
+          factor: uses.low,
+          table: target,
+          per: [index],
+          reason: Reason { line: column.line, text },
+        }
+      }
+    )
+  }
+
+  // An optional reference is left empty once its targets are used up, so it caps nothing.
+  if not column.is_optional() {
+    text = if uses.high == max_rows {
+      "{path} requires a row of {target_name}"
+    } else {
+      "{each_row} at most {times_text(uses.high)}, and is never empty"
+    }
+
+    reason = Reason { line: column.line, text }
+    found.push(Limit { table: index, scale: uses.high, per: [target], reason })
+  }
+
+  found
 }

@@ -17,3 +17,58 @@ test "rows that require a row of an empty table are refused" {
       f:4: b.a requires a row of a
     """
 }
+
+fn shop(orders: Str, lines: Str) -> Text {
+  "table orders {orders}\nid key\ntable lines {lines}\norder ref orders 2 to 5 each"
+}
+
+test "a count that's left out follows from a reference" {
+  expect counts(shop("100 rows", "")) == [100, 350]
+}
+
+test "a range narrows to what the other tables allow" (seed: u64) {
+  expect 20 <= counts(shop("1 to 1000 rows", "100 rows"), seed)[0] <= 50
+}
+
+test "counts that only just fit are accepted" {
+  expect counts(shop("100 rows", "200 rows")) == [100, 200]
+  expect counts(shop("100 rows", "500 rows")) == [100, 500]
+}
+
+test "too few or too many rows are refused, with only the demands that conflict" {
+  expect complaint(shop("100 rows", "199 rows")) == """
+    f: these counts can't all hold:
+      f:1: orders has at least 100 rows
+      f:3: lines has at most 199 rows
+      f:4: lines.order refers to each row of orders at least 2 times
+    """
+  expect complaint(shop("100 rows", "501 rows")) == """
+    f: these counts can't all hold:
+      f:1: orders has at most 100 rows
+      f:3: lines has at least 501 rows
+      f:4: lines.order refers to each row of orders at most 5 times, and is never empty
+    """
+}
+
+test "the limit on every table is named when it's to blame" {
+  expect complaint(shop("600000000 rows", "")) == """
+    f: these counts can't all hold:
+      f:1: orders has at least 600,000,000 rows
+      f:3: lines has at most 1,000,000,000 rows, as every table does
+      f:4: lines.order refers to each row of orders at least 2 times
+    """
+}
+
+test "not every row of a table can be referred to by a later one" {
+  expect complaint("table a 3 rows\nid key\nboss ref a 1 or more each optional") == """
+    f: these counts can't all hold:
+      f:1: a has at least 3 rows
+      f:3: a.boss refers to each row of a at least 1 time, but only to earlier rows, so never to the last
+    """
+}
+
+test "something has to say how large a table is" {
+  reference = each("ref a 1 or more each", "ref a 2 each optional")
+  expect complaint("table a 1 row\nid key\ntable b\na {reference}")
+    .starts_with("f:3: nothing says how large b is")
+}

@@ -5,7 +5,7 @@ import ./counts
 import ./database { Cells, Database, Rows }
 import ./deal { Deck }
 import ./references
-import ./schema { Column, Count, Schema, Table, max_rows }
+import ./schema { Column, Count, Schema, Table }
 import ./words
 
 pub fn database(schema: Schema, seed: u64) -> Database {
@@ -44,10 +44,13 @@ fn Job.cells(self, position: Size) -> Cells {
     :reference(reference) if reference.target == @index => {
       var wants_parent = List.filled(@count(), false)
       for row in filled { wants_parent[row] = true }
-      return deal.parents(edit rng, wants_parent, max_rows)
+      return deal.parents(edit rng, wants_parent, reference.uses.high)
     }
-    :reference(_) => {
-      deal.rows(edit rng, filled.size, [Deck { size: span.size() }], false).map(row => row[0])
+    :reference(reference) => {
+      deck = Deck { size: span.size(), uses: reference.uses }
+      var dealt = deal.rows(edit rng, filled.size, [deck], false)
+      if @is_grouped_by(position) { dealt.sort_by_int(row => row[0]) }
+      dealt.map(row => row[0])
     }
   }
 
@@ -57,8 +60,17 @@ fn Job.cells(self, position: Size) -> Cells {
 // How many rows get a value. An optional column's share of empty rows gives way to the demands.
 fn Job.filled_count(self, column: Column) -> Count {
   empty_percent = column.empty_percent else return @count()
-  if column.kind.cells(@counts).size() == 0 { return 0 }
-  @count() - (@count() * empty_percent + 50) / 100
+  wished = @count() - (@count() * empty_percent + 50) / 100
+  :reference(reference) = column.kind else return wished
+  targets = @counts[reference.target]
+  wished.clamp(reference.uses.low * targets, reference.uses.high * targets)
+}
+
+// Rows stay together by their first reference with a minimum, as an order's lines do.
+fn Job.is_grouped_by(self, position: Size) -> Bool {
+  position == @table.columns.find_where(column => {
+    column.kind is :reference(reference) and reference.uses.low > 0
+  })
 }
 
 // Picks `count` of the rows, in rising order.

@@ -56,10 +56,10 @@ test "a circle's optional reference is inserted empty, and filled in afterward" 
 
 test "a description that's refused writes nothing" with scenarios {
   with_tool(() => {
-    write_file("bad", "{pets}\ntable cars")
+    write_file("bad", "{pets}\ntable cars many")
     expect run_command("bad --out o") == CommandResult {
       exit_code: 1,
-      stderr: "seedrows: bad:6: expected a count from 0 to 1000000000, but found the end of the line\n",
+      stderr: "seedrows: bad:6: expected a count from 0 to 1000000000, but found `many`\n",
     }
 
     expect read_file("o/pets.csv") is none

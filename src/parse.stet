@@ -48,6 +48,7 @@ fn is_same_name(first: Str, second: Str) -> Bool { first.equals_no_case_ascii(se
 
 fn read_heading(edit line: Line) -> Table {
   name = line.need_name()
+  if line.is_at_end() { return Table { name, line: line.number, rows: none } }
   rows = parse_kind.read_counts(edit line)
   if not line.eat("row") { line.need("rows") }
   Table { name, line: line.number, rows }

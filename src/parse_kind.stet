@@ -41,7 +41,21 @@ fn count_of(word: Str) -> Int? { Count.of(try word.parse_digits(10)) }
 fn read_reference(edit line: Line, table_names: [Text]) -> Reference {
   name = line.need_name()
   target = table_names.find(name) else fail line.mistake("there's no table called {name}")
-  Reference { target }
+  Reference { target, uses: read_uses(edit line) }
+}
+
+// Reads "3 each", "2 to 5 each", "1 or more each" or nothing.
+fn read_uses(edit line: Line) -> Span {
+  var lookahead = copy line
+  if lookahead.eat_as(word => word.to_int()) is none { return Span { low: 0, high: max_rows } }
+  var uses = read_counts(edit line)
+  if uses.size() == 1 and line.eat("or") {
+    line.need("more")
+    uses.high = max_rows
+  }
+
+  line.need("each")
+  uses
 }
 
 fn read_number(edit line: Line) -> Number {

@@ -40,3 +40,23 @@ test "a circle of required references is refused, with each of them named" {
       f:7: staff.team requires a row of teams
     """
 }
+
+fn uses(counts_and_reference: Str, seed: u64) -> List<Int> {
+  made = invented("table a 10 rows\nid key\ntable b {counts_and_reference}", seed)
+  values(made, "a.id").map(id => values(made, "b.a").count(other => other == id))
+}
+
+test "each row is referred to as often as was asked" (seed: u64) {
+  expect uses("\na ref a 2 to 5 each", seed).all(times => 2 <= times <= 5)
+  expect uses("12 rows\na ref a 1 or more each", seed).all(times => times >= 1)
+}
+
+test "a share of empty rows gives way to the demands" (seed: u64) {
+  expect uses("40 rows\na ref a 3 or more each optional 90% empty", seed) == List.filled(10, 3)
+  expect uses("40 rows\na ref a 0 to 2 each optional 0% empty", seed) == List.filled(10, 2)
+}
+
+test "an order's lines stay together" {
+  made = invented("table orders 3 rows\nid key\ntable lines\norder ref orders 2 each")
+  expect values(made, "lines.order") == ["1", "1", "2", "2", "3", "3"]
+}

@@ -19,7 +19,8 @@ pub fn Schema.path(self, table: Size, column: Size) -> Text {
   "{@tables[table].name}.{@tables[table].columns[column].name}"
 }
 
-pub data Table { name: Text, line: Int, rows: Span, columns: List<Column> = [], key: Size? = none }
+// This is none if the count follows from a reference.
+pub data Table { name: Text, line: Int, rows: Span?, columns: List<Column> = [], key: Size? = none }
 
 pub data Column {
   name: Text,
@@ -44,7 +45,8 @@ pub type Kind =
 // The range counts in units of the last decimal place, so 1.50 is 150.
 pub data Number { range: Span, places: Size }
 
-pub data Reference { target: Size }
+// `uses` is how many rows refer to each row of the target. With no maximum, it ends at `max_rows`.
+pub data Reference { target: Size, uses: Span }
 
 // The numbers that can stand for this kind's values, given each table's count. A reference's are
 // the positions of its target's rows.
