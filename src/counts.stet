@@ -3,7 +3,7 @@ import ./chance
 import ./limits { Limit }
 import ./load_order { Plan }
 import ./refusal { Reason, Refusal }
-import ./schema { Column, Count, Reference, Schema, Table, max_rows }
+import ./schema { Column, Count, Reference, Schema, Table, Unique, max_rows }
 
 pub fn choose(schema: Schema, plan: Plan, seed: u64) -> List<Count> {
   for table in schema.tables {
@@ -69,6 +69,7 @@ fn demands(schema: Schema) -> List<Limit> {
   for index, table in schema.tables {
     all += size_demands(schema, index)
     for column in 0..table.columns.size { all += reference_demands(schema, index, column) }
+    for demand in table.uniques { all += unique_demands(schema, index, demand) }
   }
 
   all
@@ -127,4 +128,36 @@ fn reference_demands(schema: Schema, index: Size, position: Size) -> List<Limit>
   }
 
   found
+}
+
+fn unique_demands(schema: Schema, index: Size, demand: Unique) -> List<Limit> {
+  columns = demand.columns.map(column => schema.tables[index].columns[column])
+  names = demand.columns.map(column => schema.path(index, column)).join(" with ")
+
+  // An optional column is left empty once its values are used up, unless its targets need more.
+  if columns is [only] and only.is_optional() {
+    :reference(Reference { target, uses }) = only.kind else return []
+    each_row = "each row of {schema.tables[target].name}"
+    text = "{names} is unique, but refers to {each_row} at least {times_text(uses.low)}"
+    reason = Reason { line: demand.line, text }
+    return [Limit { factor: uses.low, table: target, per: [target], reason }]
+  }
+
+  var scale = 1, per = List<Size>(), supplies = List<Text>()
+  for column in columns {
+    match column.kind.supply() {
+      :endless => return []
+      :values(count) => {
+        scale = min(scale * min(count, max_rows), max_rows)
+        supplies.push(count.with_noun("possible value", "possible values"))
+      }
+      :rows_of(target) => {
+        per.push(target)
+        supplies.push("the rows of {schema.tables[target].name}")
+      }
+    }
+  }
+
+  text = "{names} is unique, and has only {supplies.join(" times ")} to draw on"
+  [Limit { table: index, scale, per, reason: Reason { line: demand.line, text } }]
 }

@@ -72,3 +72,19 @@ test "something has to say how large a table is" {
   expect complaint("table a 1 row\nid key\ntable b\na {reference}")
     .starts_with("f:3: nothing says how large b is")
 }
+
+test "a unique column with too few values is refused" {
+  expect complaint("table t 11 rows\nn number 1 to 10 key") == """
+    f: these counts can't all hold:
+      f:1: t has at least 11 rows
+      f:2: t.n is unique, and has only 10 possible values to draw on
+    """
+}
+
+test "a unique reference can't be used twice" {
+  expect complaint("table a 1 row\nid key\ntable b 5 rows\na ref a 2 each unique optional") == """
+    f: these counts can't all hold:
+      f:1: a has at least 1 row
+      f:4: b.a is unique, but refers to each row of a at least 2 times
+    """
+}

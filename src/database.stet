@@ -3,7 +3,8 @@ import ./load_order { Plan }
 import ./schema { Count, Schema }
 import ./words
 
-// Every cell is held as a number, whose meaning depends on its column's kind. An empty one is none.
+// Every cell is held as a number, which says which of its column's values it has, counting from 0.
+// For a reference, that's the position of a row in its target. An empty cell is none.
 pub type Cells = List<Int?>
 
 pub data Rows { count: Count, columns: List<Cells> }
@@ -16,8 +17,8 @@ pub type Value = null | bare(Text) | text(Text)
 pub fn Database.value(self, table: Size, column: Size, row: Size) -> Value {
   cell = @tables[table].columns[column][row] else return :null
   match @schema.tables[table].columns[column].kind {
-    :serial => :bare("{cell}")
-    :number(number) => :bare(decimal_text(cell, number.places))
+    :serial => :bare("{cell + 1}")
+    :number(number) => :bare(decimal_text(number.range.low + cell, number.places))
     :boolean => :bare(if cell == 1 { "true" } else { "false" })
     :choice(choices) => :text(choices[cell])
     :pattern(pattern) => :text(pattern.text(cell))

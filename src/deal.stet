@@ -52,7 +52,7 @@ fn even_deal(count: Count, sizes: [Int]) -> List<List<Int>> {
 }
 
 // Picks `count` different numbers below `size`. It's a shuffle that only stores what it has moved.
-fn sample(edit rng: Rng, count: Count, size: Int) -> List<Int> {
+pub fn sample(edit rng: Rng, count: Count, size: Int) -> List<Int> {
   var moved = Map<Int, Int>(), picked = List<Int>()
   for at in 0..count {
     other = rng.between(at, size - 1)

@@ -5,7 +5,7 @@ import ./counts
 import ./database { Cells, Database, Rows }
 import ./deal { Deck }
 import ./references
-import ./schema { Column, Count, Schema, Table }
+import ./schema { Count, Schema, Table }
 import ./words
 
 pub fn database(schema: Schema, seed: u64) -> Database {
@@ -24,46 +24,112 @@ type Job { table: read Table, index: Size, counts: [Count], seed: u64 }
 fn Job.count(self) -> Count { @counts[@index] }
 
 fn Job.rows(self) -> Rows {
-  Rows { count: @count(), columns: List.filled_by(@table.columns.size, column => @cells(column)) }
+  var dealt = Map<Size, Cells>()
+  for demand in @table.uniques {
+    if demand.columns.any(position => @never_repeats(position)) { continue }
+    for at, cells in @dealt_cells(demand.columns, true) { dealt[demand.columns[at]] = cells }
+  }
+
+  columns = List.filled_by(@table.columns.size, position => {
+    dealt.swap_remove(position) else @cells(position)
+  })
+
+  Rows { count: @count(), columns }
+}
+
+// Whether `cells` keeps this column unique when it's asked to be, with no need for a deal.
+fn Job.never_repeats(self, position: Size) -> Bool {
+  match @table.columns[position].kind {
+    :serial => true
+    :words(topic) => words.tells_people_apart(topic)
+    :reference(reference) => reference.target == @index
+    :number(_) | :boolean | :choice(_) | :pattern(_) => false
+  }
+}
+
+fn Job.stream(self, position: Size) -> Rng {
+  chance.stream(@seed, @table.name, @table.columns[position].name)
 }
 
 fn Job.cells(self, position: Size) -> Cells {
-  column = @table.columns[position]
-  var rng = chance.stream(@seed, @table.name, column.name)
-  filled = choose_rows(edit rng, @filled_count(column), @count())
-  span = column.kind.cells(@counts)
-  values = match column.kind {
-    :serial => filled.map(row => row + 1)
-    :number(_) | :boolean | :choice(_) | :pattern(_) => {
-      filled.map(_ => rng.between(span.low, span.high))
-    }
+  kind = @table.columns[position].kind
+  if kind is :reference(reference) and reference.target != @index {
+    return @dealt_cells([position], false)[0]
+  }
+
+  var rng = @stream(position)
+  filled = choose_rows(edit rng, @filled_count(position), @count())
+  is_unique = @table.unique_with(position) is not none
+  size = @deck(position).size
+  values = match kind {
+    :serial => filled.map(row => Int(row))
+    :number(_) | :boolean | :choice(_) | :pattern(_) => filled.map(_ => rng.below(size))
     :words(topic) => {
       people = @people(position)
-      filled.map(row => words.of_person(topic, people[row]) else rng.between(span.low, span.high))
-    }
-    :reference(reference) if reference.target == @index => {
-      var wants_parent = List.filled(@count(), false)
-      for row in filled { wants_parent[row] = true }
-      return deal.parents(edit rng, wants_parent, reference.uses.high)
+      filled.map(row => words.of_person(topic, people[row], is_unique) else rng.below(size))
     }
     :reference(reference) => {
-      deck = Deck { size: span.size(), uses: reference.uses }
-      var dealt = deal.rows(edit rng, filled.size, [deck], false)
-      if @is_grouped_by(position) { dealt.sort_by_int(row => row[0]) }
-      dealt.map(row => row[0])
+      var wants_parent = List.filled(@count(), false)
+      for row in filled { wants_parent[row] = true }
+      max_children = if is_unique { min(reference.uses.high, 1) } else { reference.uses.high }
+      return deal.parents(edit rng, wants_parent, max_children)
     }
   }
 
   place(values, filled, @count())
 }
 
+// Fills several columns together. If there's more than one, none of them is optional.
+fn Job.dealt_cells(self, positions: [Size], are_distinct: Bool) -> List<Cells> {
+  var rng = @stream(positions[0])
+  filled = choose_rows(edit rng, @filled_count(positions[0]), @count())
+  var decks = positions.map(position => @deck(position))
+  if positions.find_where(position => @table.columns[position].kind is :words(_)) is some(at) {
+    stretch(edit decks, at, filled.size)
+  }
+
+  var dealt = deal.rows(edit rng, filled.size, decks, are_distinct)
+  if positions.find_where(position => @is_grouped_by(position)) is some(at) {
+    dealt.sort_by_int(row => row[at])
+  }
+
+  List.filled_by(positions.size, at => place(dealt.map(row => row[at]), filled, @count()))
+}
+
+fn Job.deck(self, position: Size) -> Deck {
+  kind = @table.columns[position].kind
+  size = match kind.supply() {
+    :values(count) => count
+    :rows_of(target) => @counts[target]
+    :endless => if kind is :words(topic) { words.variety(topic) } else { @count() }
+  }
+
+  Deck { size, uses: if kind is :reference(reference) { reference.uses } else { none } }
+}
+
+// Adds numbered texts to a deck of words, but only if `count` distinct rows need them.
+fn stretch(edit decks: List<Deck>, at: Size, count: Count) {
+  if count == 0 { return }
+  var needed: Int = count
+  for other, deck in decks {
+    if other != at { needed = needed.ceil_div(deck.size) }
+  }
+
+  decks[at].size = max(decks[at].size, needed)
+}
+
 // How many rows get a value. An optional column's share of empty rows gives way to the demands.
-fn Job.filled_count(self, column: Column) -> Count {
+fn Job.filled_count(self, position: Size) -> Count {
+  column = @table.columns[position]
   empty_percent = column.empty_percent else return @count()
-  wished = @count() - (@count() * empty_percent + 50) / 100
-  :reference(reference) = column.kind else return wished
-  targets = @counts[reference.target]
-  wished.clamp(reference.uses.low * targets, reference.uses.high * targets)
+  var count = @count() - (@count() * empty_percent + 50) / 100
+  deck = @deck(position)
+  if deck.uses is some(uses) {
+    count = count.clamp(uses.low * deck.size, uses.high * deck.size)
+  }
+
+  can_run_out = @table.unique_with(position) is not none and column.kind.supply() is not :endless
+  if can_run_out { min(count, deck.size) } else { count }
 }
 
 // Rows stay together by their first reference with a minimum, as an order's lines do.
@@ -94,10 +160,10 @@ fn place(values: [Int], filled: [Size], rows: Count) -> Cells {
   cells
 }
 
-// A row's names and email belong to one person. A second column with the same topic, such as an
-// emergency contact, gets a second person.
-fn Job.people(self, column: Size) -> List<Size> {
+// A row's names and email belong to one person, who is in no other row. A second column with the
+// same topic, such as an emergency contact, gets a second person.
+fn Job.people(self, column: Size) -> List<Int> {
   earlier = @table.columns[..column].count(other => other.kind == @table.columns[column].kind)
   var rng = chance.stream(@seed, @table.name, "person {earlier}")
-  List.filled_by(@count(), _ => rng.below(words.person_count))
+  deal.sample(edit rng, @count(), max(words.person_count, @count()))
 }

@@ -58,3 +58,23 @@ test "codes follow their patterns" {
   expect values(made, "t.phone").all(phone => phone.starts_with("555-") and phone.size == 12)
   expect values(made, "t.id").all(id => id.size == 36 and id[14] == '4')
 }
+
+test "a unique column never repeats, even when it uses every value" (seed: u64) {
+  for kind in ["number 1 to 100", "pattern \"##\"", "country", "first_name", "uuid", "serial"] {
+    expect distinct(values(invented("table t 100 rows\nc {kind} unique", seed), "t.c")).size == 100
+  }
+}
+
+test "there are more unique names and emails than people" {
+  made = invented("table t 6000 rows\nc {each("full_name", "email", "username")} unique")
+  expect distinct(values(made, "t.c")).size == 6000
+}
+
+test "unique words are numbered only once they run out" {
+  expect values(invented("table t 30 rows\nc country unique"), "t.c").all(c => not c.has('2'))
+}
+
+test "an optional unique column is empty once its values run out" {
+  made = invented("table t 4 rows\nc boolean unique optional 0% empty")
+  expect values(made, "t.c").sorted() == ["", "", "false", "true"]
+}

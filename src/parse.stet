@@ -1,6 +1,6 @@
 // Reads a description's tables. README.md gives the language.
 import ./parse_kind
-import ./schema { Column, Count, Percent, Schema, Table }
+import ./schema { Column, Count, Percent, Schema, Table, Unique }
 import ./refusal
 import ./tokens { Line }
 
@@ -60,26 +60,32 @@ fn add_column(edit table: Table, edit line: Line, table_names: [Text]) {
     fail line.mistake("{table.name} already has a column called {name}")
   }
 
-  var is_key = line.eat("key")
+  var is_key = line.eat("key"), is_unique = false
   kind = if is_key { :serial } else { parse_kind.read(edit line, table_names) }
   var column = Column { name, line: line.number, kind }
   while not line.is_at_end() {
-    if kind is :serial and not is_key and line.eat("key") {
+    if line.eat("key") {
       is_key = true
+    } else if line.eat("unique") {
+      is_unique = true
     } else if not column.is_optional() and line.eat("optional") {
       column.empty_percent = read_empty_percent(edit line)
     } else {
-      fail line.expected("`optional` or the end of the line")
+      fail line.expected("`key`, `unique`, `optional` or the end of the line")
     }
   }
 
+  position = table.columns.size
   if is_key {
     if column.is_optional() { fail line.mistake("a key can't be optional") }
     if table.key is not none { fail line.mistake("{table.name} already has a key") }
-    table.key = table.columns.size
+    table.key = position
   }
 
   table.columns.push(column)
+  if is_key or is_unique {
+    table.uniques.push(Unique { line: line.number, columns: [position] })
+  }
 }
 
 // Reads what may follow `optional`, as in "5% empty".

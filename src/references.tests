@@ -60,3 +60,21 @@ test "an order's lines stay together" {
   made = invented("table orders 3 rows\nid key\ntable lines\norder ref orders 2 each")
   expect values(made, "lines.order") == ["1", "1", "2", "2", "3", "3"]
 }
+
+test "a key can be of any kind, even a reference" (seed: u64) {
+  description = """
+    table a 5 rows
+      id uuid key
+    table b
+      a ref a 1 each key
+    table c
+      b ref b 1 each
+    """
+  made = invented(description, seed)
+  expect distinct(values(made, "c.b")) == distinct(values(made, "a.id"))
+}
+
+test "a unique reference to its own table forms a chain" (seed: u64) {
+  made = invented("table a 4 rows\nid key\nnext ref a unique optional 0% empty", seed)
+  expect values(made, "a.next") == ["", "1", "2", "3"]
+}

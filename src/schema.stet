@@ -20,7 +20,21 @@ pub fn Schema.path(self, table: Size, column: Size) -> Text {
 }
 
 // This is none if the count follows from a reference.
-pub data Table { name: Text, line: Int, rows: Span?, columns: List<Column> = [], key: Size? = none }
+pub data Table {
+  name: Text,
+  line: Int,
+  rows: Span?,  // This is none if the count follows from a reference.
+  columns: List<Column> = [],
+  key: Size? = none,
+  uniques: List<Unique> = [],  // No column is in two of these.
+}
+
+// No two rows have the same values in all of these columns. An empty cell repeats nothing.
+pub data Unique { line: Int, columns: List<Size> }
+
+pub fn Table.unique_with(self, column: Size) -> Unique? {
+  @uniques.first_where(demand => demand.columns.has(column))
+}
 
 pub data Column {
   name: Text,
@@ -48,16 +62,16 @@ pub data Number { range: Span, places: Size }
 // `uses` is how many rows refer to each row of the target. With no maximum, it ends at `max_rows`.
 pub data Reference { target: Size, uses: Span }
 
-// The numbers that can stand for this kind's values, given each table's count. A reference's are
-// the positions of its target's rows.
-pub fn Kind.cells(self, counts: [Count]) -> Span {
+// How many different values a column can hold.
+pub type Supply = endless | values(Int) | rows_of(Size)
+
+pub fn Kind.supply(self) -> Supply {
   match self {
-    :serial => Span { low: 1, high: max_rows }
-    :number(number) => number.range
-    :boolean => Span { low: 0, high: 1 }
-    :choice(choices) => Span { low: 0, high: choices.size - 1 }
-    :pattern(pattern) => Span { low: 0, high: pattern.variety() - 1 }
-    :words(topic) => Span { low: 0, high: words.variety(topic) - 1 }
-    :reference(reference) => Span { low: 0, high: counts[reference.target] - 1 }
+    :serial | :words(_) => :endless
+    :number(number) => :values(number.range.size())
+    :boolean => :values(2)
+    :choice(choices) => :values(choices.size)
+    :pattern(pattern) => :values(pattern.variety())
+    :reference(reference) => :rows_of(reference.target)
   }
 }

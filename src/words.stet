@@ -1,4 +1,5 @@
-// Invented names, places and phrases. Each text has a number, from 0 up to its topic's variety.
+// Invented names, places and phrases. Each text has a number. Past its topic's variety, the texts
+// come around again with a 2, a 3 and so on, so a unique column never runs out.
 //
 // Changing a list changes the rows that existing seeds give.
 
@@ -107,15 +108,28 @@ pub table variety(topic: Topic) -> Int {
   :sentence                         => subjects.size * verbs.size * objects.size * occasions.size
 }
 
-// The number of this person's text, or none if the topic isn't about people.
-pub table of_person(topic: Topic, person: Size) -> Int? {
-  :first_name                       | _ => person % first_names.size
-  :last_name                        | _ => person / first_names.size
-  :full_name or :username or :email | _ => person
-  _                                 | _ => none
+// The number of this person's text, or none if the topic isn't about people. Namesakes have their
+// own emails and usernames, but their full names only differ if they have to.
+pub table of_person(topic: Topic, person: Size, is_unique: Bool) -> Int? {
+  :first_name                       | _ | _     => person % first_names.size
+  :last_name                        | _ | _     => person % person_count / first_names.size
+  :full_name                        | _ | false => person % person_count
+  :full_name or :username or :email | _ | _     => person
+  _                                 | _ | _     => none
 }
 
+// Whether different people can always be given different texts.
+pub fn tells_people_apart(topic: Topic) -> Bool { topic is :full_name | :username | :email }
+
 pub fn text(topic: Topic, number: Size) -> Text {
+  first_text = first_round_text(topic, number % variety(topic))
+  round = number / variety(topic) + 1
+  if round == 1 { return first_text }
+  if topic is :email { return first_text.replace("@", "{round}@") }
+  if topic is :username { "{first_text}{round}" } else { "{first_text} {round}" }
+}
+
+fn first_round_text(topic: Topic, number: Size) -> Text {
   var digits = Digits { rest: number }
   match topic {
     :first_name => digits.pick(first_names)
