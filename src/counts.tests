@@ -88,3 +88,23 @@ test "a unique reference can't be used twice" {
       f:4: b.a is unique, but refers to each row of a at least 2 times
     """
 }
+
+test "an order can't have more different products than there are" {
+  expect complaint("""
+    table products 3 rows
+      id key
+    table orders 10 rows
+      id key
+    table lines
+      order   ref orders 4 to 6 each
+      product ref products
+      unique order, product
+    """)
+    == """
+      f: these counts can't all hold:
+        f:1: products has at most 3 rows
+        f:3: orders has at least 10 rows
+        f:6: lines.order refers to each row of orders at least 4 times
+        f:8: lines.order with lines.product is unique, and has only the rows of orders times the rows of products to draw on
+      """
+}

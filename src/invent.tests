@@ -78,3 +78,20 @@ test "an optional unique column is empty once its values run out" {
   made = invented("table t 4 rows\nc boolean unique optional 0% empty")
   expect values(made, "t.c").sorted() == ["", "", "false", "true"]
 }
+
+fn pairs(first: Str, second: Str, rows: Int, seed: u64) -> List<Text> {
+  made = invented("table t {rows} rows\na {first}\nb {second}\nunique a, b", seed)
+  seconds = values(made, "t.b")
+  firsts = values(made, "t.a")
+  List.filled_by(rows, row => "{firsts[row]}/{seconds[row]}")
+}
+
+test "a unique list never repeats, even when it uses every combination" (seed: u64) {
+  expect distinct(pairs("number 1 to 6", "number 1 to 4", 24, seed)).size == 24
+  expect distinct(pairs("boolean", "country", 100, seed)).size == 100
+  expect distinct(pairs("boolean", "email", 100, seed)).size == 100
+}
+
+test "a unique list numbers its words only if it has to" {
+  expect pairs("first_name", "last_name", 1000, 1).all(name => not name.has(' '))
+}

@@ -21,7 +21,12 @@ pub fn schema(text: Str) -> Schema {
       tables.push(table)
     } else {
       if tables.is_empty() { fail line.expected("`table`") }
-      add_column(edit tables[tables.size - 1], edit line, table_names)
+      edit table = tables[tables.size - 1]
+      if line.eat("unique") {
+        add_unique_list(edit table, edit line)
+      } else {
+        add_column(edit table, edit line, table_names)
+      }
     }
 
     line.need_end()
@@ -94,4 +99,35 @@ fn read_empty_percent(edit line: Line) -> Percent {
     line.eat_as(word => (try word.strip_suffix("%")).to_int()) else return default_empty_percent
   line.need("empty")
   Percent.of(number) else fail line.mistake("a share has to be from 0% to 100%")
+}
+
+// Reads what follows `unique` at the start of a line, as in "order_id, product_id".
+fn add_unique_list(edit table: Table, edit line: Line) {
+  var columns = List<Size>()
+  while columns.is_empty() or line.eat_comma() {
+    name = line.need_name()
+    position = table.find_column(name)
+      else fail line.mistake("{table.name} has no column called {name} above this line")
+    if columns.has(position) { fail line.mistake("{name} is listed twice") }
+    columns.push(position)
+  }
+
+  // If some of a list's columns are unique by themselves, then so is the list.
+  if table.uniques.any(other => other.columns.all(column => columns.has(column))) { return }
+  table.uniques.retain(other => not columns.all(column => other.columns.has(column)))
+
+  for position in columns {
+    column = table.columns[position]
+    if table.unique_with(position) is some(other) {
+      fail line.mistake(
+        "{column.name} is in the unique list on line {other.line}, and can't be in two"
+      )
+    }
+
+    if columns.size > 1 and column.is_optional() {
+      fail line.mistake("{column.name} is optional, so it can't be in a unique list")
+    }
+  }
+
+  table.uniques.push(Unique { line: line.number, columns })
 }

@@ -48,3 +48,23 @@ test column_complaint {
   `a one_of "x", "x"`             => `"x" is listed twice`
   "a one_of x"                    => "expected text in double quotes, but found `x`"
 }
+
+const three_columns = "table t 1 row\na boolean\nb boolean\nc boolean\n"
+
+fn uniques(lines: Str) -> List<List<Size>> {
+  schema("{three_columns}{lines}").tables[0].uniques.map(demand => demand.columns)
+}
+
+test "a unique list that follows from another is dropped" {
+  expect uniques("unique c, a\nunique a, b, c") == [[2, 0]]
+  expect uniques("unique a, b\nunique b, c, a\nunique b") == [[1]]
+}
+
+fn list_complaint(lines: Str) -> Text { complaint("{three_columns}{lines}") }
+
+test list_complaint {
+  "unique a, d"                     => "f:5: t has no column called d above this line"
+  "unique a, a"                     => "f:5: a is listed twice"
+  "unique a, b\nunique a, c"        => "f:6: a is in the unique list on line 5, and can't be in two"
+  "d boolean optional\nunique a, d" => "f:6: d is optional, so it can't be in a unique list"
+}

@@ -32,6 +32,10 @@ pub data Table {
 // No two rows have the same values in all of these columns. An empty cell repeats nothing.
 pub data Unique { line: Int, columns: List<Size> }
 
+pub fn Table.find_column(self, name: Str) -> Size? {
+  @columns.find_where(column => column.name == name)
+}
+
 pub fn Table.unique_with(self, column: Size) -> Unique? {
   @uniques.first_where(demand => demand.columns.has(column))
 }
