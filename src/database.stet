@@ -23,6 +23,7 @@ pub fn Database.value(self, table: Size, column: Size, row: Size) -> Value {
     :choice(choices) => :text(choices[cell])
     :pattern(pattern) => :text(pattern.text(cell))
     :words(topic) => :text(words.text(topic, cell))
+    :time(time) => :text(time.precision.text(time.seconds(cell)))
     :reference(reference) => @value(reference.target, @key_of(reference.target), cell)
   }
 }

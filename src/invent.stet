@@ -43,7 +43,7 @@ fn Job.never_repeats(self, position: Size) -> Bool {
     :serial => true
     :words(topic) => words.tells_people_apart(topic)
     :reference(reference) => reference.target == @index
-    :number(_) | :boolean | :choice(_) | :pattern(_) => false
+    :number(_) | :boolean | :choice(_) | :pattern(_) | :time(_) => false
   }
 }
 
@@ -63,7 +63,7 @@ fn Job.cells(self, position: Size) -> Cells {
   size = @deck(position).size
   values = match kind {
     :serial => filled.map(row => Int(row))
-    :number(_) | :boolean | :choice(_) | :pattern(_) => filled.map(_ => rng.below(size))
+    :number(_) | :boolean | :choice(_) | :pattern(_) | :time(_) => filled.map(_ => rng.below(size))
     :words(topic) => {
       people = @people(position)
       filled.map(row => words.of_person(topic, people[row], is_unique) else rng.below(size))

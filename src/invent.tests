@@ -95,3 +95,12 @@ test "a unique list never repeats, even when it uses every combination" (seed: u
 test "a unique list numbers its words only if it has to" {
   expect pairs("first_name", "last_name", 1000, 1).all(name => not name.has(' '))
 }
+
+test "dates and timestamps cover their ranges" (seed: u64) {
+  made = invented("table t 3 rows\nday date 2024-02-28 to 2024-03-01 unique", seed)
+  expect values(made, "t.day").sorted() == ["2024-02-28", "2024-02-29", "2024-03-01"]
+
+  times = values(invented("table t 300 rows\nat timestamp 1969-12-31", seed), "t.at")
+  expect times.all(at => at.starts_with("1969-12-31 "))
+  expect times.any(at => at < "1969-12-31 03") and times.any(at => at > "1969-12-31 21")
+}

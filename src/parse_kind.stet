@@ -1,13 +1,15 @@
 // Reads the part of a column's line that says what kind of values it holds.
+import ./calendar { Precision }
 import ./pattern { Pattern }
-import ./schema { Count, Kind, Number, Reference, Span, max_rows }
+import ./schema { Count, Kind, Number, Reference, Span, Time, max_rows }
 import ./tokens { Line }
 import ./words { Topic }
 
 // With this many digits, the size of any range fits in an Int.
 const max_digits = 18
 
-const other_kinds = "key, serial, ref, number, boolean, one_of, pattern, phone, uuid"
+const other_kinds =
+  "key, serial, ref, number, boolean, one_of, pattern, phone, uuid, date, timestamp"
 
 pub fn read(edit line: Line, table_names: [Text]) -> Kind {
   if line.eat("serial") { return :serial }
@@ -18,6 +20,10 @@ pub fn read(edit line: Line, table_names: [Text]) -> Kind {
   if line.eat("pattern") { return :pattern(read_pattern(edit line)) }
   if line.eat("phone") { return :pattern(pattern.phone()) }
   if line.eat("uuid") { return :pattern(pattern.uuid()) }
+  if line.eat_as(Precision.from_name) is some(precision) {
+    return :time(read_time(edit line, precision))
+  }
+
   if line.eat_as(Topic.from_name) is some(topic) { return :words(topic) }
 
   topics = Topic.all.map(topic => topic.name).join(", ")
@@ -89,4 +95,10 @@ fn read_choices(edit line: Line) -> List<Text> {
 fn read_pattern(edit line: Line) -> Pattern {
   pattern.parse(line.need_quoted())
     else fail line.mistake("a pattern can't end in a lone backslash")
+}
+
+// A range of timestamps is given in dates too, and takes in the whole of its last day.
+fn read_time(edit line: Line, precision: Precision) -> Time {
+  days = read_span(edit line, "a date such as 2024-12-31", calendar.midnight_of)
+  Time { precision, range: Span { low: days.low, high: days.high + calendar.day - precision.step } }
 }

@@ -1,4 +1,5 @@
 // What a description says, once it has been read. Tables and columns are named by their positions.
+import ./calendar { Precision }
 import ./pattern { Pattern }
 import ./words { Topic }
 
@@ -58,10 +59,18 @@ pub type Kind =
   | choice(List<Text>)
   | pattern(Pattern)
   | words(Topic)
+  | time(Time)
   | reference(Reference)
 
 // The range counts in units of the last decimal place, so 1.50 is 150.
 pub data Number { range: Span, places: Size }
+
+// The range is in seconds, and both of its ends are values that the column can hold.
+pub data Time { precision: Precision, range: Span }
+
+pub fn Time.seconds(self, cell: Int) -> Int { @range.low + cell * @precision.step }
+
+pub fn Time.cell(self, seconds: Int) -> Int { (seconds - @range.low) / @precision.step }
 
 // `uses` is how many rows refer to each row of the target. With no maximum, it ends at `max_rows`.
 pub data Reference { target: Size, uses: Span }
@@ -76,6 +85,7 @@ pub fn Kind.supply(self) -> Supply {
     :boolean => :values(2)
     :choice(choices) => :values(choices.size)
     :pattern(pattern) => :values(pattern.variety())
+    :time(time) => :values(time.cell(time.range.high) + 1)
     :reference(reference) => :rows_of(reference.target)
   }
 }
