@@ -13,6 +13,10 @@ pub data Span { low: Int, high: Int }
 
 pub fn Span.size(self) -> Int { @high - @low + 1 }
 
+pub fn Span.is_empty(self) -> Bool { @low > @high }
+
+pub fn Span.has(self, number: Int) -> Bool { @low <= number <= @high }
+
 pub data Schema { tables: List<Table> }
 
 // A column's full name, such as "orders.id".
