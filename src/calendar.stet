@@ -29,6 +29,19 @@ pub fn Precision.text(self, seconds: Int) -> Text {
   "{date} {parts.map(part => part.zero_pad(2)).join(":")}"
 }
 
+pub table Unit | seconds: Int {
+  day          | 86_400
+  hour         | 3600
+  minute       | 60
+  second       | 1
+}
+
+// Uses the largest unit that's exact.
+pub fn duration_text(seconds: Int) -> Text {
+  unit = Unit.all.first_where(unit => seconds % unit.seconds == 0) else panic("a second divides it")
+  (seconds / unit.seconds).with_noun(unit.name, "{unit.name}s")
+}
+
 test midnight_of {
   "1970-01-02" => day
   "0001-01-01" => first_second

@@ -3,7 +3,7 @@ import ./chance
 import ./limits { Limit }
 import ./load_order { Plan }
 import ./refusal { Reason, Refusal }
-import ./schema { Column, Count, Reference, Schema, Table, Unique, max_rows }
+import ./schema { Column, Count, Place, Reference, Schema, Table, Unique, max_rows }
 
 pub fn choose(schema: Schema, plan: Plan, seed: u64) -> List<Count> {
   for table in schema.tables {
@@ -93,7 +93,7 @@ fn size_demands(schema: Schema, index: Size) -> List<Limit> {
 fn reference_demands(schema: Schema, index: Size, position: Size) -> List<Limit> {
   column = schema.tables[index].columns[position]
   :reference(Reference { target, uses }) = column.kind else return []
-  path = schema.path(index, position)
+  path = schema.path(Place { table: index, column: position })
   target_name = schema.tables[target].name
   each_row = "{path} refers to each row of {target_name}"
   var found = List<Limit>()
@@ -132,7 +132,7 @@ fn reference_demands(schema: Schema, index: Size, position: Size) -> List<Limit>
 
 fn unique_demands(schema: Schema, index: Size, demand: Unique) -> List<Limit> {
   columns = demand.columns.map(column => schema.tables[index].columns[column])
-  names = demand.columns.map(column => schema.path(index, column)).join(" with ")
+  names = demand.columns.map(column => schema.path(Place { table: index, column })).join(" with ")
 
   // An optional column is left empty once its values are used up, unless its targets need more.
   if columns is [only] and only.is_optional() {

@@ -1,6 +1,7 @@
 // The invented rows, and the values that they stand for.
+import ./date_order { Order }
 import ./load_order { Plan }
-import ./schema { Count, Schema }
+import ./schema { Count, Place, Schema }
 import ./words
 
 // Every cell is held as a number, which says which of its column's values it has, counting from 0.
@@ -34,6 +35,20 @@ pub fn Database.key_of(self, table: Size) -> Size {
 
 pub fn Database.row(self, table: Size, row: Size) -> List<Value> {
   List.filled_by(@tables[table].columns.size, column => @value(table, column, row))
+}
+
+pub fn Database.cell(self, place: Place, row: Size) -> Int? {
+  @tables[place.table].columns[place.column][row]
+}
+
+pub fn Database.seconds(self, place: Place, row: Size) -> Int? {
+  @schema.time(place).seconds(try @cell(place, row))
+}
+
+// The row that holds the date which this row has to follow, or none if its reference is empty.
+pub fn Database.earlier_row(self, order: Order, row: Size) -> Int? {
+  column = order.via else return row
+  @cell(Place { table: order.later.table, column }, row)
 }
 
 fn decimal_text(units: Int, places: Size) -> Text {

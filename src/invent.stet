@@ -3,19 +3,25 @@ import random { Rng }
 import ./chance
 import ./counts
 import ./database { Cells, Database, Rows }
+import ./date_order
 import ./deal { Deck }
 import ./references
+import ./reorder
 import ./schema { Count, Schema, Table }
 import ./words
 
-pub fn database(schema: Schema, seed: u64) -> Database {
+pub fn database(described: Schema, seed: u64) -> Database {
+  orders = date_order.orders(described)
+  schema = date_order.narrow(described, orders)
   plan = references.plan(schema)
   row_counts = counts.choose(schema, plan, seed)
   tables = List.filled_by(schema.tables.size, index => {
     Job { table: schema.tables[index], index, counts: row_counts, seed }.rows()
   })
 
-  Database { schema, tables, plan }
+  var made = Database { schema, tables, plan }
+  reorder.all(edit made, orders, seed)
+  made
 }
 
 // All that one table's rows depend on. Of the counts, only its own and its targets' matter.

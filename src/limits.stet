@@ -123,25 +123,6 @@ fn greatest_of_all(limits: [Limit], table_count: Size) -> List<Count>? {
   greatest(limits, List.filled(table_count, Count(max_rows)))
 }
 
-// Drops each limit that the conflict doesn't need.
-fn narrow_conflict(limits: [Limit], table_count: Size) -> List<Limit> {
-  proved require is_impossible(limits, table_count)
-  claim is_impossible(result, table_count)
-  claim every limit in result { limits.has(limit) }
-
-  var needed = copy limits
-  for index in reverse 0..limits.size {
-    invariant is_impossible(needed, table_count)
-    invariant every limit in needed { limits.has(limit) }
-
-    var rest = copy needed
-    rest.remove(index)
-    if greatest_of_all(rest, table_count) is none { needed = rest }
-  }
-
-  needed
-}
-
 // Settles the tables' counts one at a time, in `order`. `wish` is given a table and the least and
 // greatest counts still open to it, and picks one between them. If that one falls in a gap, as an
 // odd number of shoes would, the table gets the next count down.
@@ -159,8 +140,11 @@ pub fn solve(
       and every limit in conflict.limits { limits.has(limit) }
   }
 
-  var counts = greatest_of_all(limits, table_count)
-    else fail Conflict { limits: narrow_conflict(limits, table_count) }
+  var counts = greatest_of_all(limits, table_count) else {
+    needed = refusal.needed(limits, rest => greatest_of_all(rest, table_count) is none)
+    fail Conflict { limits: needed }
+  }
+
   var settled = copy limits
   for table in order {
     invariant counts.size == table_count and fits(limits, counts)

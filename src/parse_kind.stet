@@ -1,7 +1,8 @@
 // Reads the part of a column's line that says what kind of values it holds.
 import ./calendar { Precision }
+import ./parse_time
 import ./pattern { Pattern }
-import ./schema { Count, Kind, Number, Reference, Span, Time, max_rows }
+import ./schema { Count, Kind, Number, Reference, Span, max_rows }
 import ./tokens { Line }
 import ./words { Topic }
 
@@ -21,7 +22,7 @@ pub fn read(edit line: Line, table_names: [Text]) -> Kind {
   if line.eat("phone") { return :pattern(pattern.phone()) }
   if line.eat("uuid") { return :pattern(pattern.uuid()) }
   if line.eat_as(Precision.from_name) is some(precision) {
-    return :time(read_time(edit line, precision))
+    return :time(parse_time.read(edit line, precision))
   }
 
   if line.eat_as(Topic.from_name) is some(topic) { return :words(topic) }
@@ -31,7 +32,7 @@ pub fn read(edit line: Line, table_names: [Text]) -> Kind {
 }
 
 // Reads "LOW to HIGH", or one value that stands for both.
-fn read_span(edit line: Line, wanted: Str, convert: fn(Str) -> Int?) -> Span {
+pub fn read_span(edit line: Line, wanted: Str, convert: fn(Str) -> Int?) -> Span {
   low = line.eat_as(convert) else fail line.expected(wanted)
   high = if line.eat("to") { line.eat_as(convert) else fail line.expected(wanted) } else { low }
   if low > high { fail line.mistake("a range has to go from low to high") }
@@ -42,7 +43,7 @@ pub fn read_counts(edit line: Line) -> Span {
   read_span(edit line, "a count from 0 to {max_rows}", count_of)
 }
 
-fn count_of(word: Str) -> Int? { Count.of(try word.parse_digits(10)) }
+pub fn count_of(word: Str) -> Int? { Count.of(try word.parse_digits(10)) }
 
 fn read_reference(edit line: Line, table_names: [Text]) -> Reference {
   name = line.need_name()
@@ -95,10 +96,4 @@ fn read_choices(edit line: Line) -> List<Text> {
 fn read_pattern(edit line: Line) -> Pattern {
   pattern.parse(line.need_quoted())
     else fail line.mistake("a pattern can't end in a lone backslash")
-}
-
-// A range of timestamps is given in dates too, and takes in the whole of its last day.
-fn read_time(edit line: Line, precision: Precision) -> Time {
-  days = read_span(edit line, "a date such as 2024-12-31", calendar.midnight_of)
-  Time { precision, range: Span { low: days.low, high: days.high + calendar.day - precision.step } }
 }

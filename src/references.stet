@@ -1,23 +1,14 @@
 // The references between a description's tables, and the order in which they can be loaded.
 import ./load_order { Link, Plan }
 import ./refusal { Reason, Refusal }
-import ./schema { Schema }
+import ./schema { Place, Reference, Schema }
 
 pub fn links(schema: Schema) -> List<Link> {
-  var found = List<Link>()
-  for table, described in schema.tables {
-    for column, details in described.columns {
-      :reference(reference) = details.kind else continue
-      found.push(Link {
-        table,
-        column,
-        target: reference.target,
-        is_optional: details.is_optional(),
-      })
-    }
-  }
-
-  found
+  schema.places().filter_map(place => {
+    column = schema.column(place)
+    :reference(Reference { target, .. }) = column.kind else return none
+    Link { table: place.table, column: place.column, target, is_optional: column.is_optional() }
+  })
 }
 
 pub fn plan(schema: Schema) -> Plan {
@@ -39,8 +30,7 @@ pub fn plan(schema: Schema) -> Plan {
 }
 
 fn requirement(schema: Schema, link: Link) -> Reason {
-  Reason {
-    line: schema.tables[link.table].columns[link.column].line,
-    text: "{schema.path(link.table, link.column)} requires a row of {schema.tables[link.target].name}",
-  }
+  place = Place { table: link.table, column: link.column }
+  text = "{schema.path(place)} requires a row of {schema.tables[link.target].name}"
+  Reason { line: schema.column(place).line, text }
 }

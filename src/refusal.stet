@@ -7,6 +7,21 @@ pub type Refusal = mistake(Reason) | conflict(summary: Text, demands: List<Reaso
 
 pub fn mistake(line: Int, text: Str) -> Refusal { :mistake(Reason { line, text }) }
 
+// Drops each demand that a conflict doesn't need, so that the user sees only those that matter.
+pub fn needed<T: Copy + Equal>(demands: [T], is_conflict: pure fn([T]) -> Bool) -> List<T> {
+  claim if is_conflict(demands) { is_conflict(result) }
+  claim every demand in result { demands.has(demand) }
+
+  var kept = copy demands
+  for index in reverse 0..demands.size {
+    var rest = copy kept
+    rest.remove(index)
+    if is_conflict(rest) { kept = rest }
+  }
+
+  kept
+}
+
 // The message for the user, with each line of the description named as FILE:LINE.
 pub fn Refusal.message(self, file: Str) -> Text {
   match self {

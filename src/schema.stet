@@ -19,12 +19,32 @@ pub fn Span.has(self, number: Int) -> Bool { @low <= number <= @high }
 
 pub data Schema { tables: List<Table> }
 
-// A column's full name, such as "orders.id".
-pub fn Schema.path(self, table: Size, column: Size) -> Text {
-  "{@tables[table].name}.{@tables[table].columns[column].name}"
+// Where a column is.
+pub data Place { table: Size, column: Size }
+
+pub fn Schema.places(self) -> List<Place> {
+  var all = List<Place>()
+  for table, described in @tables {
+    for column in 0..described.columns.size { all.push(Place { table, column }) }
+  }
+
+  all
 }
 
-// This is none if the count follows from a reference.
+pub fn Schema.column(self, place: Place) -> read Column {
+  @tables[place.table].columns[place.column]
+}
+
+pub fn Schema.time(self, place: Place) -> read Time {
+  :time(time) = @column(place).kind else panic("this column holds times")
+  time
+}
+
+// A column's full name, such as "orders.id".
+pub fn Schema.path(self, place: Place) -> Text {
+  "{@tables[place.table].name}.{@column(place).name}"
+}
+
 pub data Table {
   name: Text,
   line: Int,
@@ -69,8 +89,26 @@ pub type Kind =
 // The range counts in units of the last decimal place, so 1.50 is 150.
 pub data Number { range: Span, places: Size }
 
-// The range is in seconds, and both of its ends are values that the column can hold.
-pub data Time { precision: Precision, range: Span }
+pub data Time {
+  precision: Precision,
+  range: Span,  // This is in seconds, and both of its ends are values that the column can hold.
+  after: List<Earlier> = [],
+  gap: Span? = none,  // How long after, in the precision's steps.
+}
+
+// A column of the same row, or of the row that the column `via` refers to.
+pub data Earlier { via: Text?, column: Text }
+
+pub fn Time.range_text(self) -> Text {
+  "from {@precision.text(@range.low)} to {@precision.text(@range.high)}"
+}
+
+pub fn Time.gap_text(self) -> Text? {
+  steps = try @gap
+  least = calendar.duration_text(steps.low * @precision.step)
+  most = calendar.duration_text(steps.high * @precision.step)
+  if least == most { " by {least}" } else { " by {least} to {most}" }
+}
 
 pub fn Time.seconds(self, cell: Int) -> Int { @range.low + cell * @precision.step }
 
