@@ -8,6 +8,9 @@ import ./schema { Earlier, Place, Schema, Span, Time }
 // `via` refers to.
 pub data Order { earlier: Place, later: Place, via: Size?, gap: Gap }
 
+// Whether a column follows itself in another row, as a reply follows the comment that it answers.
+pub fn Order.is_inherited(self) -> Bool { @earlier == @later and @via is not none }
+
 // Lists every wish, with those that decide a column ahead of those that depend on it.
 pub fn orders(schema: Schema) -> List<Order> {
   var all = List<Order>()
@@ -15,12 +18,14 @@ pub fn orders(schema: Schema) -> List<Order> {
     for earlier in schema.time(place).after { all.push(resolve(schema, place, earlier)) }
   }
 
-  edges = all.map(order => (order.later, order.earlier))
+  between_columns = all.filter(order => not order.is_inherited())
+  edges = between_columns.map(order => (order.later, order.earlier))
   match graph.dependency_order(time_places(schema), edges) {
     :sorted(places) => places.flat_map(place => all.filter(order => order.later == place))
     :cycle(places) => {
       circle = List.filled_by(places.size, at => {
-        all[edges.find((places[at], places[(at + 1) % places.size])) else panic("that's an edge")]
+        edge = (places[at], places[(at + 1) % places.size])
+        between_columns[edges.find(edge) else panic("a cycle is made of edges")]
       })
 
       fail conflict(schema, circle.map(order => Demand.order(order)))
@@ -63,6 +68,13 @@ fn resolve(schema: Schema, later: Place, named: Earlier) -> Order {
   }
 
   time = schema.time(later)
+  if earlier == later and via is not none and not time.has_range {
+    fail refusal.mistake(
+      column.line,
+      "{column.name} needs a range, for the rows that follow no other",
+    )
+  }
+
   step = time.precision.step
   steps = time.gap else Span { low: 1, high: unbounded / step }
   Order { earlier, later, via, gap: Gap { step, least: steps.low, most: steps.high } }
@@ -71,10 +83,10 @@ fn resolve(schema: Schema, later: Place, named: Earlier) -> Order {
 type Demand = range(Place) | order(Order)
 
 // Returns the schema with its ranges narrowed, so that whichever earlier times are drawn, there's
-// room for the later ones.
+// room for the later ones. An inherited order needs no room, since its reference can be left empty.
 pub fn narrow(schema: Schema, orders: [Order]) -> Schema {
-  demands =
-    time_places(schema).map(place => Demand.range(place)) + orders.map(order => Demand.order(order))
+  demands = time_places(schema).map(place => Demand.range(place))
+    + orders.filter(order => not order.is_inherited()).map(order => Demand.order(order))
   found = windows(schema, demands)
     else fail conflict(schema, refusal.needed(demands, rest => windows(schema, rest) is none))
 

@@ -62,3 +62,8 @@ test mistake {
 test "a gap can't lead past the end of the calendar" {
   expect mistake("date after a by 1000000000 days optional").contains("to 9999-12-31")
 }
+
+test "a column that follows only itself needs a range" {
+  expect complaint("table t 1 row\nid key\nup ref t optional\nday date after up.day by 1 day")
+    == "f:4: day needs a range, for the rows that follow no other"
+}

@@ -15,7 +15,7 @@ pub fn read(edit line: Line, precision: Precision) -> Time {
 
   // A range of timestamps takes in the whole of its last day.
   range = Span { low: days.low, high: days.high + calendar.day - precision.step }
-  var time = Time { precision, range }
+  var time = Time { precision, range, has_range }
   if not line.eat("after") { return time }
 
   while time.after.is_empty() or line.eat_comma() {

@@ -2,7 +2,7 @@
 // doesn't follow the earlier dates of its row.
 import random { Rng }
 import ./chance
-import ./database { Database }
+import ./database { Cells, Database }
 import ./date_order { Order }
 import ./gaps
 
@@ -10,30 +10,49 @@ import ./gaps
 pub fn all(edit database: Database, orders: [Order], seed: u64) {
   for column_orders in orders.chunks_by(order => order.later) {
     later = column_orders[0].later
+    if column_orders.any(order => order.is_inherited()) {
+      sort_filled(edit database.tables[later.table].columns[later.column])
+    }
+
     purpose = "{database.schema.column(later).name} order"
     var rng = chance.stream(seed, database.schema.tables[later.table].name, purpose)
     for row in 0..database.tables[later.table].count {
-      cell = ordered_cell(edit rng, database, column_orders, row)
+      cell = ordered_cell(edit rng, edit database, column_orders, row)
       database.tables[later.table].columns[later.column][row] = cell
     }
   }
 }
 
-fn ordered_cell(edit rng: Rng, database: Database, orders: [Order], row: Size) -> Int? {
-  time = database.schema.time(orders[0].later)
-  drawn = try database.seconds(orders[0].later, row)
-  var open = time.range
-  for order in orders {
+// A row only refers to earlier rows of its table, so rising dates seldom have to be drawn again.
+// Otherwise each generation would crowd closer to the end of the range.
+fn sort_filled(edit cells: Cells) {
+  var falling = cells.filter_map(cell => cell).sorted_by(value => -value)
+  for edit cell in cells {
+    if cell is not none { cell = falling.pop() }
+  }
+}
+
+// Returns the row's date. If an inherited order leaves no room for one, it empties that reference.
+fn ordered_cell(edit rng: Rng, edit database: Database, orders: [Order], row: Size) -> Int? {
+  later = orders[0].later
+  drawn = try database.seconds(later, row)
+  var open = database.schema.time(later).range
+
+  // There's always room after the other orders, as long as they come first.
+  for order in orders.sorted_by(order => order.is_inherited()) {
     // An empty reference leaves nothing to follow, but nothing follows an event that never
     // happened.
     earlier_row = database.earlier_row(order, row) else continue
     earlier = try database.seconds(order.earlier, earlier_row)
-    open = gaps.overlap(open, order.gap.after(earlier), time.precision.step)
+    left = gaps.overlap(open, order.gap.after(earlier), order.gap.step)
+    if left.is_empty() and order.is_inherited() and order.via is some(reference) {
+      database.tables[later.table].columns[reference][row] = none
+    } else {
+      open = left
+    }
   }
 
-  if open.has(drawn) {
-    time.cell(drawn)
-  } else {
-    rng.between(time.cell(open.low), time.cell(open.high))
-  }
+  time = database.schema.time(later)
+  if open.has(drawn) { return time.cell(drawn) }
+  rng.between(time.cell(open.low), time.cell(open.high))
 }

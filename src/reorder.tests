@@ -28,3 +28,18 @@ test "dates that only just fit are found" (seed: u64) {
   expect distinct(values(made, "t.b")) == ["2024-01-02"]
   expect distinct(values(made, "t.c")) == ["2024-01-03"]
 }
+
+test "a reply comes after its parent, and has none if there's no room" (seed: u64) {
+  description = """
+    table posts 50 rows
+      id     key
+      parent ref posts optional 0% empty
+      day    date 2024-01-01 to 2024-01-03 after parent.day
+    """
+  made = invented(description, seed)
+  (parents, days) = (values(made, "posts.parent"), values(made, "posts.day"))
+  expect parents.any(parent => parent != "")
+  for row, parent in parents {
+    if parent.to_int() is some(id) { expect days[row] > days[id - 1] }
+  }
+}

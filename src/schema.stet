@@ -91,7 +91,8 @@ pub data Number { range: Span, places: Size }
 
 pub data Time {
   precision: Precision,
-  range: Span,  // This is in seconds, and both of its ends are values that the column can hold.
+  range: Span,      // This is in seconds, and both of its ends are values that the column can hold.
+  has_range: Bool,  // If none was given, the range is the whole calendar.
   after: List<Earlier> = [],
   gap: Span? = none,  // How long after, in the precision's steps.
 }
