@@ -1,5 +1,6 @@
 // Invents the rows, a column at a time.
 import random { Rng }
+import ./audit
 import ./chance
 import ./counts
 import ./database { Cells, Database, Rows }
@@ -21,6 +22,7 @@ pub fn database(described: Schema, seed: u64) -> Database {
 
   var made = Database { schema, tables, plan }
   reorder.all(edit made, orders, seed)
+  if audit.flaw(made, orders) is some(flaw) { panic("the invented rows are wrong: {flaw}") }
   made
 }
 

@@ -1,0 +1,34 @@
+import ./date_order
+import ./helpers { invented }
+
+const description = """
+  table teams 2 rows
+    id   key
+  table staff
+    id   key
+    team ref teams 2 each
+    boss ref staff optional
+    born date 2000-01-01 to 2000-01-09 optional 0% empty
+    wed  date 2000-01-01 to 2000-01-10 after born optional 0% empty
+  """
+
+// The flaw that's found once the first row of staff has this cell in this column.
+fn flaw_with(column: Size, cell: Int?) -> Text? {
+  var made = invented(description)
+  made.tables[1].columns[3][0] = 4
+  made.tables[1].columns[4][0] = 8
+  made.tables[1].columns[column][0] = cell
+  flaw(made, date_order.orders(made.schema))
+}
+
+test flaw_with {
+  0, 0    => none
+  0, 1    => "staff repeats what line 4 says is unique"
+  1, none => "staff.team is missing a value"
+  1, 1    => "staff.team refers to the wrong rows"
+  1, 2    => "staff.team refers to the wrong rows"
+  2, 0    => "staff.boss refers to the wrong rows"
+  3, none => "staff.wed isn't after staff.born"
+  4, 3    => "staff.wed isn't after staff.born"
+  4, 4    => none
+}
