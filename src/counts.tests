@@ -108,3 +108,49 @@ test "an order can't have more different products than there are" {
         f:8: lines.order with lines.product is unique, and has only the rows of orders times the rows of products to draw on
       """
 }
+
+type Tiny = Int where 0 <= it <= 3
+
+// Tries every set of pairs of a left row and a right row.
+fn can_pair(
+  lefts: Int,
+  rights: Int,
+  count: Int,
+  per_left: (Int, Int),
+  per_right: (Int, Int),
+) -> Bool {
+  for code in 0..1 << (lefts * rights) {
+    chosen = List.filled_by(lefts * rights, at => at).filter(at => ((code >> at) & 1) == 1)
+    left_uses = List.filled_by(lefts, left => chosen.count(at => at / rights == left))
+    right_uses = List.filled_by(rights, right => chosen.count(at => at % rights == right))
+    if chosen.size == count
+        and left_uses.all(n => per_left.0 <= n <= per_left.1)
+        and right_uses.all(n => per_right.0 <= n <= per_right.1) {
+      return true
+    }
+  }
+
+  false
+}
+
+test "a table of pairs is refused just when no set of pairs would do" (
+  sizes: (Tiny, Tiny),
+  left: (Tiny, Tiny),
+  right: (Tiny, Tiny),
+) {
+  per_left = (min(left.0, left.1), max(left.0, left.1))
+  per_right = (min(right.0, right.1), max(right.0, right.1))
+  for count in 0..=10 {
+    outcome = complaint("""
+      table a {sizes.0} rows
+        id key
+      table b {sizes.1} rows
+        id key
+      table pairs {count} rows
+        a ref a {per_left.0} to {per_left.1} each
+        b ref b {per_right.0} to {per_right.1} each
+        unique a, b
+      """)
+    expect (outcome == "accepted") == can_pair(sizes.0, sizes.1, count, per_left, per_right)
+  }
+}
