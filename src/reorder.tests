@@ -1,4 +1,5 @@
-import ./helpers { distinct, invented, values }
+import time
+import ./helpers { complaint, distinct, invented, values }
 
 const shop = """
   table customers 10 rows
@@ -41,5 +42,69 @@ test "a reply comes after its parent, and has none if there's no room" (seed: u6
   expect parents.any(parent => parent != "")
   for row, parent in parents {
     if parent.to_int() is some(id) { expect days[row] > days[id - 1] }
+  }
+}
+
+type Small = Int where 0 <= it <= 4
+
+// A column's range is some days of January, and it may follow an earlier column by some days.
+data Sample { first: Small, extra: Small, after: Small?, gap: (Small, Small)?, has_time: Bool }
+type Samples = List<Sample> where 1 <= it.size <= 4
+
+fn followed(samples: [Sample], index: Size) -> Int? {
+  if index == 0 { none } else { samples[index].after.map(earlier => earlier % index) }
+}
+
+fn describe(samples: [Sample], allows_times: Bool) -> Text {
+  var text = "table t 8 rows"
+  for index, sample in samples {
+    kind = if allows_times and sample.has_time { "timestamp" } else { "date" }
+    text += "\nc{index} {kind} 2024-01-0{1 + sample.first} to 2024-01-0{1 + sample.first + sample.extra}"
+    earlier = followed(samples, index) else continue
+    text += " after c{earlier}"
+    if sample.gap is some((least, extra)) { text += " by {1 + least} to {1 + least + extra} days" }
+  }
+
+  text
+}
+
+// Tries every day for each column that `days` doesn't have yet.
+fn can_finish(samples: [Sample], days: List<Int>) -> Bool {
+  sample = samples.get(days.size) else return true
+  (least, extra) = sample.gap else (0, 4 + 4)
+  for day in sample.first..=sample.first + sample.extra {
+    gap = followed(samples, days.size).map(earlier => day - days[earlier]) else (1 + least)
+    if 1 + least <= gap <= 1 + least + extra and can_finish(samples, days + [day]) { return true }
+  }
+
+  false
+}
+
+test "dates are refused just when no days would do" (samples: Samples) {
+  expect (complaint(describe(samples, false)) == "accepted") == can_finish(samples, [])
+}
+
+fn moment(text: Str) -> Moment {
+  full = if text.has(' ') { text.replace(" ", "T") } else { "{text}T00:00:00" }
+  time.parse("{full}Z") else panic("that's a time")
+}
+
+test "dates and timestamps keep their ranges and gaps" (samples: Samples, seed: u64) {
+  made = invented(describe(samples, true), seed) catch refused {
+    expect refused is :conflict("these dates can't all hold", _)
+    return
+  }
+
+  for index, sample in samples {
+    for row, text in values(made, "t.c{index}") {
+      later = moment(text)
+      expect sample.first < time.date(later).day <= 1 + sample.first + sample.extra
+      column = followed(samples, index) else continue
+      earlier = moment(values(made, "t.c{column}")[row])
+      expect later > earlier
+      (least, extra) = sample.gap else continue
+      start = if sample.has_time { earlier } else { time.date(earlier).start_of_day() }
+      expect 24h * (1 + least) <= later - start <= 24h * (1 + least + extra)
+    }
   }
 }
