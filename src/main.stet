@@ -1,4 +1,4 @@
-// seedrows FILE [--out DIR] [--seed N]
+// seedrows FILE --out DIR [--seed N]
 //
 // Reads a description of tables, and writes invented rows for them as CSV and SQL.
 import cli
@@ -8,6 +8,7 @@ import ./csv_output
 import ./database { Database }
 import ./invent
 import ./parse
+import ./schema { Place }
 import ./sql_output
 
 // Fills related tables with invented rows, and writes them as CSV files and SQL inserts.
@@ -46,6 +47,19 @@ fn save(database: Database, folder: Path) {
   io.save_with(sql_path(folder), add => sql_output.write(database, add))
 }
 
+// Lists the tables in the order that they load, and what's filled in afterward.
+fn print_summary(database: Database) {
+  for table in database.plan.order {
+    rows = database.tables[table].count.with_noun("row", "rows")
+    Console.print("{database.schema.tables[table].name}: {rows}")
+  }
+
+  for link in database.plan.deferred {
+    path = database.schema.path(Place { table: link.table, column: link.column })
+    Console.print("{path} is part of a circle, so it's filled in after the inserts")
+  }
+}
+
 fn report(exit: Exit, message: Str) -> u8 {
   io.print_error("seedrows: {message}")
   exit.code
@@ -68,5 +82,6 @@ fn main() -> u8 {
     return report(:write_failed, e.unquoted())
   }
 
+  print_summary(database)
   0
 }

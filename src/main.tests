@@ -15,7 +15,7 @@ fn with_tool(scene: fn()) {
 
 test "it writes a CSV file for each table, and the inserts" with scenarios {
   with_tool(() => {
-    expect run_command("pets --out a/b").exit_code == 0
+    expect run_command("pets --out a/b") == CommandResult { stdout: "pets: 2 rows\n" }
     expect read_file("a/b/pets.csv")
       == "id,name,price,tame\n1,\"Rex, O'Neil\",1.50,\n2,\"Rex, O'Neil\",1.50,\n"
     expect read_file("a/b/inserts.sql") == """
@@ -41,7 +41,12 @@ test "a circle's optional reference is inserted empty, and filled in afterward" 
           lead ref staff optional
         """,
     )
-    expect run_command("circle --out o").exit_code == 0
+    expect run_command("circle --out o").stdout == """
+      teams: 1 row
+      staff: 1 row
+      teams.lead is part of a circle, so it's filled in after the inserts
+
+      """
     expect read_file("o/teams.csv") == "id,lead\n1,1\n"
     expect read_file("o/inserts.sql") == """
       BEGIN;
