@@ -149,7 +149,7 @@ fn unique_demands(schema: Schema, index: Size, demand: Unique) -> List<Limit> {
       :endless => return []
       :values(count) => {
         scale = min(scale * min(count, max_rows), max_rows)
-        supplies.push(count.with_noun("possible value", "possible values"))
+        supplies.push(values_text(column, count))
       }
       :rows_of(target) => {
         per.push(target)
@@ -160,4 +160,11 @@ fn unique_demands(schema: Schema, index: Size, demand: Unique) -> List<Limit> {
 
   text = "{names} is unique, and has only {supplies.join(" times ")} to draw on"
   [Limit { table: index, scale, per, reason: Reason { line: demand.line, text } }]
+}
+
+// Date order may have narrowed a range, so this says what's left of it.
+fn values_text(column: Column, count: Int) -> Text {
+  text = count.with_noun("possible value", "possible values")
+  :time(time) = column.kind else return text
+  "{text} ({time.range_text()}, leaving room for any dates that follow)"
 }

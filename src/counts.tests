@@ -81,6 +81,12 @@ test "a unique column with too few values is refused" {
     """
 }
 
+test "a unique date is refused with the range that date order leaves it" {
+  range = "date 2024-01-01 to 2024-01-03"
+  expect complaint("table t 3 rows\na {range} unique\nb {range} after a")
+    .contains("2 possible values (from 2024-01-01 to 2024-01-02, leaving room for any dates")
+}
+
 test "a unique reference can't be used twice" {
   expect complaint("table a 1 row\nid key\ntable b 5 rows\na ref a 2 each unique optional") == """
     f: these counts can't all hold:
