@@ -1,0 +1,23 @@
+#!/bin/sh
+# Runs the built program on a million rows, and on a thousand tables.
+set -eu
+
+examples=$(dirname "$0")/../examples
+
+sed 's/ 200 rows/ 100000 rows/; s/ 500 rows/ 200000 rows/' "$examples/shop.tables" > tall.tables
+"$PROGRAM" tall.tables --out tall > summary
+grep -qx 'order_lines: 700,000 rows' summary
+test "$(tail -n +2 tall/order_lines.csv | cut -d, -f2,3 | sort -u | wc -l)" -eq 700000
+test "$(tail -n +2 tall/customers.csv | cut -d, -f3 | sort -u | wc -l)" -eq 100000
+
+# Each table requires the one before it, and the first closes the circle.
+awk 'BEGIN {
+  print "table t0 10 to 20 rows\nid key\nlast ref t999 optional\nday date 2000-01-01 to 2009-12-31"
+  for (n = 1; n < 1000; n++) {
+    print "table t" n " 10 to 20 rows\nid key\nup ref t" n - 1 " 1 to 2 each"
+    print "day date after up.day by 1 to 3 days"
+  }
+}' > wide.tables
+"$PROGRAM" wide.tables --out wide > summary
+test "$(grep -c ' rows$' summary)" -eq 1000
+grep -q '^t0.last is part of a circle' summary
