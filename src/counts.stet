@@ -39,7 +39,7 @@ fn explain(schema: Schema, conflict: [Limit]) -> Refusal {
 
   // If a table has to be large and none of these demands caps it, then `max_rows` does.
   for index, table in schema.tables {
-    is_needed = conflict.any(limit => limit.per.has(index))
+    is_needed = conflict.any(limit => limit.scale > 0 and limit.per.has(index))
     if is_needed and not conflict.any(limit => limit.table == index) {
       text = "{table.name} has at most {rows_text(max_rows)}, as every table does"
       reasons.push(Reason { line: table.line, text })

@@ -59,6 +59,14 @@ test "the limit on every table is named when it's to blame" {
     """
 }
 
+test "the limit on every table isn't named when more rows wouldn't help" {
+  expect complaint("table a 1 row\nid key\ntable b 1 row\na ref a 0 each") == """
+    f: these counts can't all hold:
+      f:3: b has at least 1 row
+      f:4: b.a refers to each row of a at most 0 times, and is never empty
+    """
+}
+
 test "not every row of a table can be referred to by a later one" {
   expect complaint("table a 3 rows\nid key\nboss ref a 1 or more each optional") == """
     f: these counts can't all hold:
