@@ -30,16 +30,22 @@ fn sql_path(folder: Path) -> Path { "{folder}/inserts.sql" }
 
 fn csv_path(folder: Path, table: Str) -> Path { "{folder}/{table}.csv" }
 
-fn would_replace(input: Path, folder: Path, database: Database) -> Bool {
-  io.is_same_file(input, sql_path(folder))
-    or database.schema.tables.any(table => io.is_same_file(input, csv_path(folder, table.name)))
+fn output_paths(database: Database, folder: Path) -> List<Path> {
+  var paths = database.schema.tables.map(table => csv_path(folder, table.name))
+  paths.push(sql_path(folder))
+  paths
 }
 
+fn would_replace(input: Path, folder: Path, database: Database) -> Bool {
+  output_paths(database, folder).any(path => io.is_same_file(input, path))
+}
+
+// The references in one run's files don't match another's. So runs take turns, and the old files go
+// first, in case this run is cut short.
 fn save(database: Database, folder: Path) {
   io.make_folders(folder)
-
-  // Two runs at once would otherwise leave some files from each, whose references don't match.
   _lock = io.lock("{folder}/")
+  for path in output_paths(database, folder) { io.remove(path) }
   for index, table in database.schema.tables {
     io.save_with(csv_path(folder, table.name), add => csv_output.write(database, index, add))
   }

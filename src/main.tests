@@ -91,6 +91,15 @@ test "the output never replaces the description" with scenarios {
   })
 }
 
+test "a run that fails leaves no new file beside an old one" with scenarios {
+  with_tool(() => {
+    write_file("o/pets.csv", "old")
+    write_file("o/inserts.sql/in-the-way", "")
+    expect run_command("pets --out o").exit_code == 3
+    expect read_file("o/pets.csv") is none
+  })
+}
+
 test "two runs into one folder act as if one ran after the other" with scenarios {
   with_tool(() => {
     write_file("dice", "table dice 9 rows\nroll number 1 to 6")
