@@ -104,3 +104,10 @@ test "dates and timestamps cover their ranges" (seed: u64) {
   expect times.all(at => at.starts_with("1969-12-31 "))
   expect times.any(at => at < "1969-12-31 03") and times.any(at => at > "1969-12-31 21")
 }
+
+test "every kind of words varies from row to row" {
+  made = invented("table t 100 rows\nc {each(words.Topic.all).name}")
+  expect distinct(values(made, "t.c")).size > 20
+}
+
+test "a unique list can have no rows" { expect pairs("boolean", "city", 0, 1).is_empty() }

@@ -68,3 +68,17 @@ test list_complaint {
   "unique a, b\nunique a, c"        => "f:6: a is in the unique list on line 5, and can't be in two"
   "d boolean optional\nunique a, d" => "f:6: d is optional, so it can't be in a unique list"
 }
+
+test "an unknown kind of column is refused with a list of the kinds" {
+  expect column_complaint("a text").starts_with("expected a kind of column (key, serial, ref,")
+  expect column_complaint("a text").ends_with("country, sentence), but found `text`")
+}
+
+test "other slips say what was expected" {
+  expect column_complaint(`"a b" key`)
+    == `expected a name made of ASCII letters, digits and _, but found "a b"`
+  expect column_complaint(`a pattern "x\"`) == "a pattern can't end in a lone backslash"
+  expect column_complaint("a date after , b") == "expected a column, but found a comma"
+  expect column_complaint("a date after b by 2 weeks")
+    == "expected seconds, minutes, hours or days, but found `weeks`"
+}
