@@ -55,11 +55,19 @@ fn written_keys(database: Database, table: Size, demand: Unique) -> List<List<Va
   keys
 }
 
-fn are_distinct(take keys: List<List<Value>>) -> Bool {
-  count = keys.size
+fn are_distinct(keys: [List<Value>]) -> Bool {
+  claim result == keys.all_distinct(key => key)
+
   var seen = Set<List<Value>>()
-  for key in take keys { seen.add(key) }
-  seen.size == count
+  for done, key in keys {
+    invariant keys[..done].all_distinct(earlier => earlier)
+    invariant every other: List<Value> { seen.has(other) == keys[..done].has(other) }
+
+    if seen.has(key) { return false }
+    seen.add(key)
+  }
+
+  true
 }
 
 fn is_in_order(database: Database, order: Order) -> Bool {

@@ -12,6 +12,9 @@ import ./schema { Count, Schema, Table }
 import ./words
 
 pub fn database(described: Schema, seed: u64) -> Database {
+  // No rows are returned without passing the audit.
+  claim if succeeds { audit.flaw(result, date_order.orders(described)) is none }
+
   orders = date_order.orders(described)
   schema = date_order.narrow(described, orders)
   plan = references.plan(schema)
