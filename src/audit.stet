@@ -60,7 +60,6 @@ fn are_distinct(keys: [List<Value>]) -> Bool {
 
   var seen = Set<List<Value>>()
   for done, key in keys {
-    invariant keys[..done].all_distinct(earlier => earlier)
     invariant every other: List<Value> { seen.has(other) == keys[..done].has(other) }
 
     if seen.has(key) { return false }

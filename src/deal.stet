@@ -111,9 +111,6 @@ pub fn parents(edit rng: Rng, wants_parent: [Bool], max_children: Count) -> List
   var chosen = List<Int?>(), with_room = List<Int>(), children = List.filled(wants_parent.size, 0)
   for row, is_wanted in wants_parent {
     invariant chosen.size == row and every open in with_room { 0 <= open < row }
-    invariant every child, parent in chosen {
-      if parent is some(earlier) { 0 <= earlier < child }
-    }
 
     if is_wanted and not with_room.is_empty() {
       at = rng.below(with_room.size)

@@ -52,11 +52,7 @@ fn right_side(limit: Limit, counts: [Count]) -> Int {
   claim result == min(product(limit.scale, counts, limit.per), ample)
 
   var total: Int = limit.scale
-  for done, table in limit.per {
-    invariant total == min(product(limit.scale, counts, limit.per[..done]), ample)
-
-    total = Int(min(i128(total) * counts[table], ample))
-  }
+  for table in limit.per { total = Int(min(i128(total) * counts[table], ample)) }
 
   total
 }
@@ -92,7 +88,6 @@ fn greatest(limits: [Limit], caps: [Count]) -> List<Count>? {
 
   var counts = copy caps
   loop {
-    invariant is_within(counts, caps)
     invariant every other: [Count] {
       if is_within(other, caps) and fits(limits, other) { is_within(other, counts) }
     }
@@ -101,9 +96,6 @@ fn greatest(limits: [Limit], caps: [Count]) -> List<Count>? {
     for done, limit in limits {
       invariant is_within(counts, before)
       invariant if counts == before { fits(limits[..done], counts) }
-      invariant every other: [Count] {
-        if is_within(other, caps) and fits(limits, other) { is_within(other, counts) }
-      }
 
       if not enforce(limit, edit counts) { return none }
     }
@@ -147,9 +139,6 @@ pub fn solve(
 
   var settled = copy limits
   for table in order {
-    invariant counts.size == table_count and fits(limits, counts)
-    invariant settled.size >= limits.size and settled[..limits.size] == limits
-
     counts[table] = wish(table, least(settled, counts, table), counts[table])
     counts = greatest(settled, counts) else panic("a wish is at least the least count that fits")
     reason = Reason { line: 0, text: "this count is settled" }
