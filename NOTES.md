@@ -1,10 +1,17 @@
 # Notes
 
 ## Open questions
-- The spec names no SQL dialect. The inserts are standard SQL with names in double quotes, and the
-  tables are taken to exist already.
+- The spec names no SQL dialect. The inserts are one transaction of standard SQL with names in double
+  quotes, which MySQL only reads in its ANSI_QUOTES mode. The tables are taken to exist already, and
+  no sequence is moved past the inserted keys.
 - It doesn't say what "unrelated" means. Here, tables are related if a chain of references joins
-  them, in either direction.
+  them, in either direction. A new table that refers to old ones can change their rows, by narrowing
+  their counts or dates.
+- Should the CSV files of a circle load with references enforced? They hold the final values, so
+  today only the SQL does.
+- These are refused as unsupported, though some could be met: a column in two unique lists, an
+  optional column in a unique list, a unique date that's `after` another, and `by` after several
+  columns.
 
 ## Rules that must always hold
 1. The SQL loads: every reference points to a row that's already loaded when its statement runs.
@@ -14,3 +21,38 @@
 5. A date that I said comes after another always does.
 6. The same description and seed give the same files, and adding an unrelated table leaves the rows
    of all other tables unchanged.
+
+## Other rules
+Counts
+- The seed, which is 1 by default, picks a count from the part of its range that fits.
+- A table may leave out its count if a required reference has a maximum. It then gets the middle of
+  the counts that fit.
+- No table has more than 1,000,000,000 rows.
+- A share of empty rows gives way to `each` and `unique`. It never causes a refusal.
+
+References
+- A reference to its own table points to an earlier row. So it has to be optional, it's empty in the
+  first row, and it can't have a minimum.
+- A circle of required references is refused, even if its tables are empty.
+- References are picked independently, so a department's head may work in another department.
+- Rows stay together by their first reference with a minimum, as an order's lines do.
+
+Dates
+- `after` is strict, and a date counts as its midnight. A date after a timestamp is on a later day,
+  and its gap counts calendar days. There are no time zones.
+- Every date leaves room for those that may follow it, even if no row refers to its row. So a range
+  can be narrowed at either end.
+- If the earlier date is empty, so is the later one, which therefore has to be optional. If the
+  reference to the earlier date is empty, the later one is free.
+- If a date follows the same column of its own table, and there's no room after the parent's, the
+  row gets no parent.
+
+Text and files
+- Invented words never run out. Once they're used up, a unique column goes on with "Japan 2".
+- A first or last name that's unique, alone or in a list, needn't match its row's email.
+- Emails use the example domains, and phone numbers the area code 555.
+- Names are ASCII letters, digits and _, and two can't differ only in case. Put quotes around a
+  column that's called "table" or "unique".
+- In CSV, an empty cell has no quotes, and empty text is `""`.
+- A run replaces its own files in the folder, but never the description, and leaves other files
+  alone. One that's cut short leaves some files missing, and never a new one beside an old one.
