@@ -8,8 +8,8 @@ pub fn invented(description: Str, seed: u64 = 1) -> Database {
 }
 
 // The message with which a description, in a file called f, is refused.
-pub fn complaint(description: Str) -> Text {
-  _ = invented(description) catch refused { return refused.message("f") }
+pub fn complaint(description: Str, seed: u64 = 1) -> Text {
+  _ = invented(description, seed) catch refused { return refused.message("f") }
   "accepted"
 }
 

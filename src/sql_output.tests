@@ -1,146 +1,66 @@
-// Generates whole descriptions, and loads their SQL into a plain model of a database.
-import ./helpers { complaint, invented }
+// Loads the SQL for whole descriptions into a plain model of a database.
+import random
+import ./helpers { invented }
+import ./csv_output
+import ./model { draw_accepted, load, statements }
+import ./samples { describe, describe_table }
 
-type Small = Int where 0 <= it <= 3
-
-data SampleReference { target: Small, is_optional: Bool, is_unique: Bool, uses: (Small, Small)? }
-data SampleTable { least: Small, extra: Small, references: SampleReferences, is_dated: Bool }
-type SampleReferences = List<SampleReference> where it.size <= 3
-type Sample = List<SampleTable> where 1 <= it.size <= 4
-
-// Required references only lead to lower numbers, so that most samples can be loaded. Optional ones
-// lead anywhere, and so form circles.
-fn settled(sample: Sample) -> List<SampleTable> {
-  var tables: List<SampleTable> = copy sample
-  for index in 0..tables.size {
-    for edit reference in tables[index].references {
-      reference.target %= sample.size
-      if reference.target >= index { reference.is_optional = true }
-    }
-  }
-
-  tables
-}
-
-// The reference whose row's date this table's date has to follow.
-fn followed(tables: [SampleTable], index: Size) -> Int? {
-  if not tables[index].is_dated { return none }
-  tables[index].references.find_where(reference => reference.target <= index)
-}
-
-// Each table's columns are its key, its date and then its references.
-fn describe(tables: [SampleTable], index: Size, prefix: Str = "t") -> Text {
-  table = tables[index]
-  after = followed(tables, index).map(at => " after r{at}.day") else ""
-  var text = "table {prefix}{index} {table.least} to {table.least + table.extra * 5} rows\n"
-  text += "id number 10 to 40 key\nday date 2024-01-01 to 2024-01-09{after}\n"
-  for at, reference in table.references {
-    text += "r{at} ref {prefix}{reference.target}"
-    if reference.uses is some((low, extra)) { text += " {low / 2} to {low / 2 + extra} each" }
-    if reference.is_optional { text += " optional" }
-    text += if reference.is_unique { " unique\n" } else { "\n" }
-  }
-
-  text
-}
-
-fn describe_all(tables: [SampleTable], prefix: Str = "t") -> Text {
-  List.filled_by(tables.size, index => describe(tables, index, prefix)).join("")
-}
-
-fn statements(description: Str, seed: u64) -> List<Text> {
-  var sql = List<u8>()
-  write(invented(description, seed), bytes => sql.extend(bytes))
-  (sql.utf8() else panic("SQL is text")).lines().map(line => "{line}")
-}
-
-fn digit_after(text: Str, marker: Str) -> Int {
-  Int((text.cut_text(marker).1 else panic("no {marker} in {text}"))[0] - '0')
-}
-
-// Each table's rows, by key.
-type Loaded = List<Map<Text, List<Text>>>
-
-// Runs the statements one at a time, and checks each reference as its statement runs.
-fn load(tables: [SampleTable], sql: [Text]) -> Loaded {
-  var loaded = List.filled(tables.size, Map<Text, List<Text>>())
-  for statement in sql[1..sql.size - 1] {
-    index = digit_after(statement, "\"t")
-    var row = List<Text>()
-    if statement.cut_text("VALUES (").1 is some(values) {
-      row = values.trim_suffix(");").split_text(", ").map(value => "{value}")
-      expect not loaded[index].has(row[0])
-    } else {
-      ["UPDATE", _, "SET", column, "=", value, "WHERE", "\"id\"", "=", key] =
-        statement.words().list() else panic("that's neither an insert nor an update: {statement}")
-      row = loaded[index][key.trim_suffix(";")]
-      row[2 + digit_after(column, "r")] = value
-    }
-
-    for at, reference in tables[index].references {
-      value = row[2 + at]
-      expect if value == "NULL" {
-        reference.is_optional
-      } else {
-        loaded[reference.target].has(value)
-      }
-    }
-
-    loaded[index][row[0]] = row
-  }
-
-  loaded
-}
-
-fn expect_wishes_met(tables: [SampleTable], loaded: Loaded) {
-  for index, table in tables {
-    rows = loaded[index].values()
-    expect table.least <= rows.size <= table.least + table.extra * 5
-    for at, reference in table.references {
-      for key, target_row in loaded[reference.target] {
-        referrers = rows.filter(row => row[2 + at] == key)
-        if reference.is_unique { expect referrers.size <= 1 }
-        if reference.uses is some((low, extra)) {
-          expect low / 2 <= referrers.size <= low / 2 + extra
-        }
-
-        if followed(tables, index) == at { expect referrers.all(row => row[1] > target_row[1]) }
-      }
-    }
+test "the SQL loads and meets every wish" (seed: u64) {
+  var rng = random.new(seed)
+  for _ in 0..10 {
+    tables = draw_accepted(edit rng, seed)
+    expect model.flaw(tables, seed) == none
   }
 }
 
-test "the SQL loads and meets every wish, or else the counts are refused" (
-  sample: Sample,
-  seed: u64,
-) {
-  tables = settled(sample)
-  sql = statements(describe_all(tables), seed) catch refused {
-    expect refused is :conflict("these counts can't all hold", _)
-    return
+fn csv_field(literal: Str) -> Text {
+  if literal == "NULL" { return "" }
+  quoted_text = literal.strip_prefix("'") else return literal
+  text = quoted_text.trim_suffix("'").replace("''", "'")
+  if text == "" or text.has(',') or text.has('"') {
+    "\"{text.replace("\"", "\"\"")}\""
+  } else {
+    text
+  }
+}
+
+test "the CSV files hold what the SQL leaves in the database" (seed: u64) {
+  var rng = random.new(seed)
+  tables = draw_accepted(edit rng, seed)
+  made = invented(describe(tables), seed)
+  for index, rows in load(tables, statements(describe(tables), seed)) {
+    var file = List<u8>()
+    csv_output.write(made, index, bytes => file.extend(bytes))
+    heading = List.filled_by(tables[index].columns.size, at => "c{at}")
+    lines = ([heading] + rows).map(row => "{row.map(value => csv_field(value)).join(",")}\n")
+    expect file.utf8() == lines.join("")
+  }
+}
+
+test "unrelated tables change no statement of the others" (seed: u64) {
+  var rng = random.new(seed)
+  ours = draw_accepted(edit rng, seed)
+  theirs = draw_accepted(edit rng, seed, each("a", "z"))
+
+  // Each of their tables goes before, between or after ours.
+  var parts = ours.map(table => describe_table(ours, table))
+  for table in theirs {
+    parts.insert(rng.below(parts.size + 1), describe_table(theirs, table))
   }
 
-  expect_wishes_met(tables, load(tables, sql))
+  expect statements(parts.join(""), seed).filter(is_about_ours)
+    == statements(describe(ours), seed).filter(is_about_ours)
 }
 
-test "unrelated tables change no statement of the others" (
-  ours: Sample,
-  theirs: Sample,
-  seed: u64,
-) {
-  description = describe_all(settled(ours))
-  unrelated = describe_all(settled(theirs), each("a", "z"))
-  if complaint(description) != "accepted" or complaint(unrelated) != "accepted" { return }
-
-  together = statements(each(unrelated + description, description + unrelated), seed)
-  expect together.filter(line => line.contains(" \"t"))
-    == statements(description, seed).filter(line => line.contains(" \"t"))
+fn is_about_ours(statement: Text) -> Bool {
+  statement.starts_with("INSERT INTO \"t") or statement.starts_with("UPDATE \"t")
 }
 
-test "the order of the tables in the file changes no row" (sample: Sample, seed: u64) {
-  tables = settled(sample)
-  if complaint(describe_all(tables)) != "accepted" { return }
-  backward = List.filled_by(tables.size, index => describe(tables, index)).reversed().join("")
-  expect load(tables, statements(backward, seed))
-    == load(tables, statements(describe_all(tables), seed))
+test "the order of the tables in the file changes no row" (seed: u64) {
+  var rng = random.new(seed)
+  tables = draw_accepted(edit rng, seed)
+  var parts = tables.map(table => describe_table(tables, table))
+  rng.shuffle(edit parts)
+  expect load(tables, statements(parts.join(""), seed))
+    == load(tables, statements(describe(tables), seed))
 }
