@@ -1,14 +1,21 @@
 // Checks the finished rows against the description, before anything is written. A flaw here is a
 // bug in the code that invents them, which is too intricate to prove.
-import ./database { Database, Value }
+import ./database { Database, Rows, Value }
 import ./date_order { Order }
-import ./schema { Place, Reference, Unique }
+import ./schema { Place, Reference, Table, Unique }
 
 // Describes the first demand that the rows don't meet.
 pub fn flaw(database: Database, orders: [Order]) -> Text? {
   schema = database.schema
+  for index, table in schema.tables {
+    if not has_its_count(table, database.tables[index]) {
+      return "{table.name} has the wrong number of rows"
+    }
+  }
+
   for place in schema.places() {
     if not is_filled(database, place) { return "{schema.path(place)} is missing a value" }
+    if not is_in_range(database, place) { return "{schema.path(place)} is outside its range" }
     if schema.column(place).kind is :reference(reference)
         and not refers_well(database, place, reference) {
       return "{schema.path(place)} refers to the wrong rows"
@@ -25,6 +32,20 @@ pub fn flaw(database: Database, orders: [Order]) -> Text? {
 
   broken = try orders.first_where(order => not is_in_order(database, order))
   "{schema.path(broken.later)} isn't after {schema.path(broken.earlier)}"
+}
+
+fn has_its_count(table: Table, rows: Rows) -> Bool {
+  if table.rows is some(wanted) and not wanted.has(rows.count) { return false }
+  rows.columns.size == table.columns.size and rows.columns.all(cells => cells.size == rows.count)
+}
+
+fn is_in_range(database: Database, place: Place) -> Bool {
+  :values(count) = database.schema.column(place).kind.supply() else return true
+  database.tables[place.table].columns[place.column].all(cell => if cell is some(value) {
+    0 <= value < count
+  } else {
+    true
+  })
 }
 
 fn is_filled(database: Database, place: Place) -> Bool {

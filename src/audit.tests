@@ -29,6 +29,23 @@ test flaw_with {
   1, 2    => "staff.team refers to the wrong rows"
   2, 0    => "staff.boss refers to the wrong rows"
   3, none => "staff.wed isn't after staff.born"
-  4, 3    => "staff.wed isn't after staff.born"
-  4, 4    => none
+  3, -1   => "staff.born is outside its range"
+  4, 4    => "staff.wed isn't after staff.born"
+  4, 5    => none
+  4, 9    => none
+  4, 10   => "staff.wed is outside its range"
+}
+
+fn flaw_with_rows(count: schema.Count, cell_count: Size) -> Text? {
+  var made = invented("table t 2 to 3 rows\nflag boolean")
+  made.tables[0] = Rows { count, columns: [List.filled(cell_count, some(0))] }
+  flaw(made, [])
+}
+
+test flaw_with_rows {
+  1, 1 => "t has the wrong number of rows"
+  2, 2 => none
+  3, 3 => none
+  4, 4 => "t has the wrong number of rows"
+  3, 2 => "t has the wrong number of rows"
 }

@@ -14,13 +14,13 @@ pub fn Order.is_inherited(self) -> Bool { @earlier == @later and @via is not non
 // Lists every wish, with those that decide a column ahead of those that depend on it.
 pub fn orders(schema: Schema) -> List<Order> {
   var all = List<Order>()
-  for place in time_places(schema) {
+  for place in schema.time_places() {
     for earlier in schema.time(place).after { all.push(resolve(schema, place, earlier)) }
   }
 
   between_columns = all.filter(order => not order.is_inherited())
   edges = between_columns.map(order => (order.later, order.earlier))
-  match graph.dependency_order(time_places(schema), edges) {
+  match graph.dependency_order(schema.time_places(), edges) {
     :sorted(places) => places.flat_map(place => all.filter(order => order.later == place))
     :cycle(places) => {
       circle = List.filled_by(places.size, at => {
@@ -31,10 +31,6 @@ pub fn orders(schema: Schema) -> List<Order> {
       fail conflict(schema, circle.map(order => Demand.order(order)))
     }
   }
-}
-
-fn time_places(schema: Schema) -> List<Place> {
-  schema.places().filter(place => schema.column(place).kind is :time(_))
 }
 
 fn resolve(schema: Schema, later: Place, named: Earlier) -> Order {
@@ -85,7 +81,7 @@ type Demand = range(Place) | order(Order)
 // Returns the schema with its ranges narrowed, so that whichever earlier times are drawn, there's
 // room for the later ones. An inherited order needs no room, since its reference can be left empty.
 pub fn narrow(schema: Schema, orders: [Order]) -> Schema {
-  demands = time_places(schema).map(place => Demand.range(place))
+  demands = schema.time_places().map(place => Demand.range(place))
     + orders.filter(order => not order.is_inherited()).map(order => Demand.order(order))
   found = windows(schema, demands)
     else fail conflict(schema, refusal.needed(demands, rest => windows(schema, rest) is none))
@@ -102,7 +98,7 @@ pub fn narrow(schema: Schema, orders: [Order]) -> Schema {
 // The times that are open to each column, or none if some column has no time left.
 fn windows(schema: Schema, demands: [Demand]) -> Map<Place, Span>? {
   var open =
-    Map.of(time_places(schema), place => (place, Span { low: -unbounded, high: unbounded }))
+    Map.of(schema.time_places(), place => (place, Span { low: -unbounded, high: unbounded }))
   loop {
     before = copy open
     for demand in demands {

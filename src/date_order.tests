@@ -4,7 +4,7 @@ import ./parse
 fn ranges(columns: Str) -> List<Text> {
   schema = parse.schema("table t 1 row\n{columns}")
   narrowed = narrow(schema, orders(schema))
-  time_places(schema).map(place => narrowed.time(place).range_text())
+  schema.time_places().map(place => narrowed.time(place).range_text())
 }
 
 test "each range leaves room for the dates before and after it" {

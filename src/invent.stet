@@ -15,6 +15,9 @@ pub fn database(described: Schema, seed: u64) -> Database {
   // No rows are returned without passing the audit.
   claim if succeeds { audit.flaw(result, date_order.orders(described)) is none }
 
+  // The audit goes by the description as it was read, and not by ranges that were narrowed.
+  claim if succeeds { result.schema == described }
+
   orders = date_order.orders(described)
   schema = date_order.narrow(described, orders)
   plan = references.plan(schema)
@@ -23,10 +26,24 @@ pub fn database(described: Schema, seed: u64) -> Database {
     Job { table: schema.tables[index], index, counts: row_counts, seed }.rows()
   })
 
-  var made = Database { schema, tables, plan }
-  reorder.all(edit made, orders, seed)
+  var draft = Database { schema, tables, plan }
+  reorder.all(edit draft, orders, seed)
+  made = Database { schema: described, tables: widened(draft, described), plan }
   if audit.flaw(made, orders) is some(flaw) { panic("the invented rows are wrong: {flaw}") }
   made
+}
+
+// The same rows, with each time counted from the start of the range that was described.
+fn widened(take draft: Database, described: Schema) -> List<Rows> {
+  var tables = take draft.tables
+  for place in described.time_places() {
+    shift = described.time(place).cell(draft.schema.time(place).range.low)
+    for edit cell in tables[place.table].columns[place.column] {
+      cell = cell.map(value => value + shift)
+    }
+  }
+
+  tables
 }
 
 // All that one table's rows depend on. Of the counts, only its own and its targets' matter.

@@ -31,6 +31,10 @@ pub fn Schema.places(self) -> List<Place> {
   all
 }
 
+pub fn Schema.time_places(self) -> List<Place> {
+  @places().filter(place => @column(place).kind is :time(_))
+}
+
 pub fn Schema.column(self, place: Place) -> read Column {
   @tables[place.table].columns[place.column]
 }
