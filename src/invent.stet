@@ -7,6 +7,7 @@ import ./database { Cells, Database, Rows }
 import ./date_order
 import ./deal { Deck }
 import ./references
+import ./related
 import ./reorder
 import ./schema { Count, Schema, Table }
 import ./words
@@ -19,6 +20,21 @@ pub fn database(described: Schema, seed: u64) -> Database {
   claim if succeeds { result.schema == described }
 
   orders = date_order.orders(described)
+  plan = references.plan(described)
+  var tables = List.filled(described.tables.size, Rows { count: 0, columns: [] })
+  for group in related.groups(described) {
+    for at, rows in take group_rows(related.only(described, group), seed) {
+      tables[group[at]] = rows
+    }
+  }
+
+  made = Database { schema: described, tables, plan }
+  if audit.flaw(made, orders) is some(flaw) { panic("the invented rows are wrong: {flaw}") }
+  made
+}
+
+fn group_rows(described: Schema, seed: u64) -> List<Rows> {
+  orders = date_order.orders(described)
   schema = date_order.narrow(described, orders)
   plan = references.plan(schema)
   row_counts = counts.choose(schema, plan, seed)
@@ -28,9 +44,7 @@ pub fn database(described: Schema, seed: u64) -> Database {
 
   var draft = Database { schema, tables, plan }
   reorder.all(edit draft, orders, seed)
-  made = Database { schema: described, tables: widened(draft, described), plan }
-  if audit.flaw(made, orders) is some(flaw) { panic("the invented rows are wrong: {flaw}") }
-  made
+  widened(draft, described)
 }
 
 // The same rows, with each time counted from the start of the range that was described.
