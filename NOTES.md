@@ -10,8 +10,8 @@
 - Should the CSV files of a circle load with references enforced? They hold the final values, so
   today only the SQL does.
 - These are refused as unsupported, though some could be met: a column in two unique lists, an
-  optional column in a unique list, a unique date that's `after` another, and `by` after several
-  columns.
+  optional column in a unique list, a unique date that's `after` another, `by` after several
+  columns, and two or more dates that follow each other in a circle of references.
 
 ## Rules that must always hold
 1. The SQL loads: every reference points to a row that's already loaded when its statement runs.

@@ -28,7 +28,13 @@ pub fn orders(schema: Schema) -> List<Order> {
         between_columns[edges.find(edge) else panic("a cycle is made of edges")]
       })
 
-      fail conflict(schema, circle.map(order => Demand.order(order)))
+      // Through a reference, the dates are in different rows, so they may well be possible.
+      demands = circle.map(order => Demand.order(order))
+      if circle.all(order => order.via is none) { fail conflict(schema, demands) }
+      fail Refusal.conflict(
+        "dates that follow each other in a circle of references aren't supported",
+        demands.map(demand => describe(schema, demand)),
+      )
     }
   }
 }

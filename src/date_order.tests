@@ -43,6 +43,21 @@ test "dates can't each come after the other" {
     """
 }
 
+test "a circle through a reference isn't called impossible" {
+  expect complaint("""
+    table shifts 5 rows
+      id    key
+      prior ref shifts optional
+      start date 2024-01-01 to 2024-12-31 after prior.end
+      end   date after start by 1 day
+    """)
+    == """
+      f: dates that follow each other in a circle of references aren't supported:
+        f:4: shifts.start comes after shifts.end
+        f:5: shifts.end comes after shifts.start by 1 day
+      """
+}
+
 fn mistake(column: Str) -> Text {
   complaint("table t 1 row\na date 2024-01-01 optional\nb {column}").trim_prefix("f:3: ")
 }
