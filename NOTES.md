@@ -40,8 +40,13 @@ References
 Dates
 - `after` is strict, and a date counts as its midnight. A date after a timestamp is on a later day,
   and its gap counts calendar days. There are no time zones.
-- Every date leaves room for those that may follow it, even if no row refers to its row. So a range
-  can be narrowed at either end.
+- If it can, every date in a group of related tables leaves room for those that may follow it, even
+  if no row refers to its row. So a range can be narrowed at either end, and so can the count of a
+  table with a unique date.
+- Otherwise only the dates that are followed leave room. References then go to rows that have room,
+  and an optional date or reference is left empty where there's none.
+- An `after` that no row could meet is refused, even if its column could be left empty or its table
+  could have no rows. The exception is a date that follows the same column of its own table.
 - If the earlier date is empty, so is the later one, which therefore has to be optional. If the
   reference to the earlier date is empty, the later one is free.
 - If a date follows the same column of its own table, and there's no room after the parent's, the

@@ -5,7 +5,10 @@ import ./load_order { Plan }
 import ./refusal { Reason, Refusal }
 import ./schema { Column, Count, Place, Reference, Schema, Table, Unique, max_rows }
 
-pub fn choose(schema: Schema, plan: Plan, seed: u64) -> List<Count> {
+// Asks for a table's least or greatest count, in place of one that the seed picks.
+pub type Leaning = least | greatest
+
+pub fn choose(schema: Schema, plan: Plan, seed: u64, leanings: Map<Size, Leaning>) -> List<Count> {
   for table in schema.tables {
     if table.rows is none and not table.columns.any(bounds_its_table) {
       advice = "give it a count of rows, or a required reference with a range such as `2 to 5 each`"
@@ -15,10 +18,31 @@ pub fn choose(schema: Schema, plan: Plan, seed: u64) -> List<Count> {
 
   order = parents_first(schema, plan)
   limits.solve(demands(schema), schema.tables.size, order, (table, low, high) => {
-    wished_count(schema.tables[table], low, high, seed)
+    match leanings.get(table) {
+      some(:least) => low
+      some(:greatest) => high
+      none => wished_count(schema.tables[table], low, high, seed)
+    }
   }) catch conflict {
     fail explain(schema, conflict.limits)
   }
+}
+
+pub fn are_possible(schema: Schema) -> Bool {
+  limits.are_possible(demands(schema), schema.tables.size)
+}
+
+// The demands that limit which rows a required reference can use, and which dates those can have.
+pub fn crowding(schema: Schema, reference: Place, earlier: Place) -> List<Reason> {
+  var found = size_demands(schema, reference.table).filter(limit => limit.table is none)
+    + size_demands(schema, earlier.table).filter(limit => limit.table is not none)
+    + reference_demands(schema, reference.table, reference.column)
+  for place in [reference, earlier] {
+    demand = schema.tables[place.table].unique_with(place.column) else continue
+    found += unique_demands(schema, place.table, demand)
+  }
+
+  found.map(limit => limit.reason)
 }
 
 fn bounds_its_table(column: Column) -> Bool {

@@ -11,6 +11,21 @@ pub data Order { earlier: Place, later: Place, via: Size?, gap: Gap }
 // Whether a column follows itself in another row, as a reply follows the comment that it answers.
 pub fn Order.is_inherited(self) -> Bool { @earlier == @later and @via is not none }
 
+pub fn Order.reference(self) -> Place? { Place { table: @later.table, column: try @via } }
+
+// Whether every earlier date is sure to have a later one that follows it.
+pub fn Order.follows_every_row(self, schema: Schema) -> Bool {
+  if schema.column(@later).is_optional() { return false }
+  place = @reference() else return true
+  schema.column(place).kind is :reference(reference) and reference.uses.low > 0
+}
+
+// Whether every later date is sure to have an earlier one to follow.
+fn Order.binds_every_row(self, schema: Schema) -> Bool {
+  place = @reference() else return true
+  not schema.column(place).is_optional()
+}
+
 // Lists every wish, with those that decide a column ahead of those that depend on it.
 pub fn orders(schema: Schema) -> List<Order> {
   var all = List<Order>()
@@ -84,33 +99,54 @@ fn resolve(schema: Schema, later: Place, named: Earlier) -> Order {
 
 type Demand = range(Place) | order(Order)
 
-// Returns the schema with its ranges narrowed, so that whichever earlier times are drawn, there's
-// room for the later ones. An inherited order needs no room, since its reference can be left empty.
-pub fn narrow(schema: Schema, orders: [Order]) -> Schema {
-  demands = schema.time_places().map(place => Demand.range(place))
+// An inherited order needs no room, since its reference can be left empty.
+fn demands_of(schema: Schema, orders: [Order]) -> List<Demand> {
+  schema.time_places().map(place => Demand.range(place))
     + orders.filter(order => not order.is_inherited()).map(order => Demand.order(order))
-  found = windows(schema, demands)
-    else fail conflict(schema, refusal.needed(demands, rest => windows(schema, rest) is none))
+}
 
+// Returns the schema with its ranges narrowed, so that whichever earlier times and references are
+// drawn, there's room for the later times. If that's none, the wishes may still be possible.
+pub fn leave_room(schema: Schema, orders: [Order]) -> Schema? {
+  with_ranges(schema, try windows(schema, demands_of(schema, orders), :as_if_always))
+}
+
+// Returns the schema without the times that no row could have. It refuses a wish that no row could
+// meet.
+pub fn narrow(schema: Schema, orders: [Order]) -> Schema {
+  demands = demands_of(schema, orders)
+  found = windows(schema, demands, :where_certain) else {
+    needed = refusal.needed(demands, rest => windows(schema, rest, :where_certain) is none)
+    fail conflict(schema, needed)
+  }
+
+  with_ranges(schema, found)
+}
+
+fn with_ranges(schema: Schema, ranges: Map<Place, Span>) -> Schema {
   var narrowed = copy schema
-  for place, window in found {
-    time = Time { ..schema.time(place), range: window }
+  for place, range in ranges {
+    time = Time { ..schema.time(place), range }
     narrowed.tables[place.table].columns[place.column].kind = :time(time)
   }
 
   narrowed
 }
 
-// The times that are open to each column, or none if some column has no time left.
-fn windows(schema: Schema, demands: [Demand]) -> Map<Place, Span>? {
+// Whether an order narrows a column even if it only applies to some of that column's rows.
+type Narrowing = as_if_always | where_certain
+
+// The times that are open to each column, or none if some demand leaves no time.
+fn windows(schema: Schema, demands: [Demand], narrowing: Narrowing) -> Map<Place, Span>? {
   var open =
     Map.of(schema.time_places(), place => (place, Span { low: -unbounded, high: unbounded }))
   loop {
     before = copy open
     for demand in demands {
-      for (place, span) in allowed(schema, demand, open) {
-        open[place] = gaps.overlap(open[place], span, schema.time(place).precision.step)
-        if open[place].is_empty() { return none }
+      for Allowed { place, span, is_certain } in allowed(schema, demand, open) {
+        left = gaps.overlap(open[place], span, schema.time(place).precision.step)
+        if left.is_empty() { return none }
+        if is_certain or narrowing is :as_if_always { open[place] = left }
       }
     }
 
@@ -118,18 +154,36 @@ fn windows(schema: Schema, demands: [Demand]) -> Map<Place, Span>? {
   }
 }
 
+// `is_certain` says that this applies to every time in the column.
+data Allowed { place: Place, span: Span, is_certain: Bool }
+
 // What a demand allows each of its columns, given what's open to the other.
-fn allowed(schema: Schema, demand: Demand, open: Map<Place, Span>) -> List<(Place, Span)> {
+fn allowed(schema: Schema, demand: Demand, open: Map<Place, Span>) -> List<Allowed> {
   match demand {
-    :range(place) => [(place, schema.time(place).range)]
-    :order(Order { earlier, later, gap, .. }) => [
-      (
-        later,
-        Span { low: gap.after(open[earlier].low).low, high: gap.after(open[earlier].high).high },
-      ),
-      (earlier, gap.before(open[later])),
-    ]
+    :range(place) => [Allowed { place, span: schema.time(place).range, is_certain: true }]
+    :order(order) => {
+      Order { earlier, later, gap, .. } = order
+      after = Span {
+        low: gap.after(open[earlier].low).low,
+        high: gap.after(open[earlier].high).high,
+      }
+
+      [
+        Allowed { place: later, span: after, is_certain: order.binds_every_row(schema) },
+        Allowed {
+          place: earlier,
+          span: gap.before(open[later]),
+          is_certain: order.follows_every_row(schema),
+        },
+      ]
+    }
   }
+}
+
+// An order, and the ranges of its two columns.
+pub fn reasons(schema: Schema, order: Order) -> List<Reason> {
+  demands = [Demand.range(order.earlier), :range(order.later), :order(order)]
+  demands.map(demand => describe(schema, demand))
 }
 
 fn conflict(schema: Schema, demands: [Demand]) -> Refusal {

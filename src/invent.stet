@@ -2,14 +2,16 @@
 import random { Rng }
 import ./audit
 import ./chance
-import ./counts
+import ./counts { Leaning }
 import ./database { Cells, Database, Rows }
-import ./date_order
+import ./date_order { Order }
 import ./deal { Deck }
 import ./references
+import ./refusal { Reason, Refusal }
 import ./related
 import ./reorder
-import ./schema { Count, Schema, Table }
+import ./room
+import ./schema { Count, Place, Schema, Table }
 import ./words
 
 pub fn database(described: Schema, seed: u64) -> Database {
@@ -35,16 +37,71 @@ pub fn database(described: Schema, seed: u64) -> Database {
 
 fn group_rows(described: Schema, seed: u64) -> List<Rows> {
   orders = date_order.orders(described)
+  if date_order.leave_room(described, orders) is some(roomy) and counts.are_possible(roomy) {
+    var draft = deal_all(roomy, seed, Map())
+    reorder.all(edit draft, orders, Map(), seed)
+    return widened(draft, described)
+  }
+
+  crowded_rows(described, orders, seed)
+}
+
+const attempts = 24
+
+// For a group whose rows can't all leave room for later dates. Which row should take which is a
+// packing problem, so this is a search that can give up.
+fn crowded_rows(described: Schema, orders: [Order], seed: u64) -> List<Rows> {
   schema = date_order.narrow(described, orders)
+  var stuck = List<Place>(), seeds = chance.stream(seed, "", "attempts")
+  for attempt in 0..attempts {
+    attempt_seed = seeds.next()
+    is_leaning = attempt >= attempts / 3 and attempt % 2 == 0
+    var draft =
+      deal_all(schema, attempt_seed, if is_leaning { leanings(schema, stuck) } else { Map() })
+    windows = room.make(edit draft, orders, stuck, attempt_seed) catch failed {
+      stuck = [failed.reference] + stuck.filter(other => other != failed.reference)
+      continue
+    }
+
+    reorder.all(edit draft, orders, windows, attempt_seed)
+    return widened(draft, described)
+  }
+
+  fail gave_up(described, orders, stuck)
+}
+
+// A reference has the most room if it has few rows, and its target has many.
+fn leanings(schema: Schema, stuck: [Place]) -> Map<Size, Leaning> {
+  var found = Map<Size, Leaning>()
+  for place in reverse stuck {
+    found[place.table] = :least
+    if schema.column(place).kind is :reference(reference) { found[reference.target] = :greatest }
+  }
+
+  found
+}
+
+fn gave_up(schema: Schema, orders: [Order], stuck: [Place]) -> Refusal {
+  var reasons = Set<Reason>()
+  for order in orders {
+    reference = order.reference() else continue
+    if not stuck.has(reference) { continue }
+    reasons.extend(date_order.reasons(schema, order))
+    reasons.extend(counts.crowding(schema, reference, order.earlier))
+  }
+
+  :conflict("no rows were found that meet all of these, though there may be some", reasons.keys())
+}
+
+// Deals every table's rows. Their dates aren't in order yet.
+fn deal_all(schema: Schema, seed: u64, wishes: Map<Size, Leaning>) -> Database {
   plan = references.plan(schema)
-  row_counts = counts.choose(schema, plan, seed)
+  row_counts = counts.choose(schema, plan, seed, wishes)
   tables = List.filled_by(schema.tables.size, index => {
     Job { table: schema.tables[index], index, counts: row_counts, seed }.rows()
   })
 
-  var draft = Database { schema, tables, plan }
-  reorder.all(edit draft, orders, seed)
-  widened(draft, described)
+  Database { schema, tables, plan }
 }
 
 // The same rows, with each time counted from the start of the range that was described.

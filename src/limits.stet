@@ -115,6 +115,10 @@ fn greatest_of_all(limits: [Limit], table_count: Size) -> List<Count>? {
   greatest(limits, List.filled(table_count, Count(max_rows)))
 }
 
+pub fn are_possible(limits: [Limit], table_count: Size) -> Bool {
+  greatest_of_all(limits, table_count) is not none
+}
+
 // Settles the tables' counts one at a time, in `order`. `wish` is given a table and the least and
 // greatest counts still open to it, and picks one between them. If that one falls in a gap, as an
 // odd number of shoes would, the table gets the next count down.

@@ -5,9 +5,12 @@ import ./chance
 import ./database { Cells, Database }
 import ./date_order { Order }
 import ./gaps
+import ./room { Windows }
+import ./schema { Span }
 
-// The database's ranges have to be narrowed for these orders.
-pub fn all(edit database: Database, orders: [Order], seed: u64) {
+// Every time in a row's window has to leave room for these orders. In a column that has no windows,
+// every time in its range does.
+pub fn all(edit database: Database, orders: [Order], windows: Windows, seed: u64) {
   for column_orders in orders.chunks_by(order => order.later) {
     later = column_orders[0].later
     if column_orders.any(order => order.is_inherited()) {
@@ -17,7 +20,13 @@ pub fn all(edit database: Database, orders: [Order], seed: u64) {
     purpose = "{database.schema.column(later).name} order"
     var rng = chance.stream(seed, database.schema.tables[later.table].name, purpose)
     for row in 0..database.tables[later.table].count {
-      cell = ordered_cell(edit rng, edit database, column_orders, row)
+      window = if windows.get(later) is some(by_row) {
+        by_row[row]
+      } else {
+        database.schema.time(later).range
+      }
+
+      cell = ordered_cell(edit rng, edit database, column_orders, row, window)
       database.tables[later.table].columns[later.column][row] = cell
     }
   }
@@ -33,10 +42,16 @@ fn sort_filled(edit cells: Cells) {
 }
 
 // Returns the row's date. If an inherited order leaves no room for one, it empties that reference.
-fn ordered_cell(edit rng: Rng, edit database: Database, orders: [Order], row: Size) -> Int? {
+fn ordered_cell(
+  edit rng: Rng,
+  edit database: Database,
+  orders: [Order],
+  row: Size,
+  window: Span,
+) -> Int? {
   later = orders[0].later
   drawn = try database.seconds(later, row)
-  var open = database.schema.time(later).range
+  var open = window
 
   // There's always room after the other orders, as long as they come first.
   for order in orders.sorted_by(order => order.is_inherited()) {

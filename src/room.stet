@@ -1,0 +1,268 @@
+// Makes room for later dates a row at a time, for when not every row can leave room.
+//
+// Each date has a window: the times that leave room for all that follows it so far. The references
+// and optional dates that would narrow a window are taken out, and put back one at a time. A
+// reference that doesn't fit moves to another row, and an optional date stays empty.
+import random { Rng }
+import ./chance
+import ./database { Cells, Database }
+import ./date_order { Order }
+import ./gaps
+import ./schema { Place, Reference, Schema, Span }
+
+// For each column of times, each row's window.
+pub type Windows = Map<Place, List<Span>>
+
+// A required reference, for one of whose rows no target had room. Another attempt may do better.
+pub data Stuck { reference: Place }
+
+// How many rows a reference tries at random, and how many values a unique date tries.
+const tries = 32
+
+// The draft's ranges have to be narrowed for these orders. The `urgent` references choose first,
+// and share as few rows as they can.
+pub fn make(edit draft: Database, orders: [Order], urgent: [Place], seed: u64) -> Windows {
+  between_columns = orders.filter(order => not order.is_inherited())
+  var movers = movable(draft.schema, between_columns)
+    .map(place => Mover.take_out(edit draft, between_columns, place))
+  optional = optional_dates(draft.schema, between_columns)
+  drawn = optional.map(place => take_cells(edit draft, place))
+
+  var board = Board.new(draft, between_columns, seed)
+  board.put_back_references(edit movers, urgent)
+  for at, place in optional {
+    for row, cell in drawn[at] { _ = board.try_cell(place, row, cell else continue, [place]) }
+  }
+
+  Board { database, windows, .. } = take board
+  draft = database
+  windows
+}
+
+// Rows mustn't depend on where a table is in the file, so columns take their turns by name.
+fn by_name(schema: Schema, places: [Place]) -> List<Place> {
+  Set.of(places).keys().sorted_by(place => schema.path(place))
+}
+
+// The references that a required date goes through, and that needn't use every row of their target.
+fn movable(schema: Schema, orders: [Order]) -> List<Place> {
+  loose = orders.filter(order => {
+    not schema.column(order.later).is_optional() and not order.follows_every_row(schema)
+  })
+
+  by_name(schema, loose.filter_map(order => order.reference()))
+}
+
+// The optional dates that follow others, each one after those that it follows.
+fn optional_dates(schema: Schema, orders: [Order]) -> List<Place> {
+  var depths = Map<Place, Int>()
+  for order in orders.filter(order => schema.column(order.later).is_optional()) {
+    depths[order.later] =
+      max(depths.get(order.later) else 0, (depths.get(order.earlier) else 0) + 1)
+  }
+
+  by_name(schema, depths.keys()).sorted_by(place => depths[place])
+}
+
+fn take_cells(edit draft: Database, place: Place) -> Cells {
+  empty: Cells = List.filled(draft.tables[place.table].count, none)
+  replace(edit draft.tables[place.table].columns[place.column], empty)
+}
+
+// A reference that's being put back, and the `dates` that go through it. A search of its target
+// starts at `latest`, the row where it last found room.
+type Mover {
+  place: Place,
+  reference: Reference,
+  is_optional: Bool,
+  dates: List<Place>,
+  dealt: Cells,
+  uses: List<Int>,
+  latest: Size = 0,
+}
+
+fn Mover.take_out(edit draft: Database, orders: [Order], place: Place) -> Mover {
+  :reference(reference) = copy draft.schema.column(place).kind else panic("that's a reference")
+  Mover {
+    place,
+    reference,
+    is_optional: draft.schema.column(place).is_optional(),
+    dates: orders
+      .filter(order => order.reference() == place)
+      .map(order => order.later)
+      .sorted_by(date => date.column),
+    dealt: take_cells(edit draft, place),
+    uses: List.filled(draft.tables[reference.target].count, 0),
+  }
+}
+
+type Board {
+  database: Database,
+  orders: Map<Place, List<Order>>,  // These are by their later column.
+  windows: Windows,
+  taken: Map<Place, Set<List<Int>>> = Map(),  // For each unique list, by its first column.
+  undo: List<Change> = [],
+  rng: Rng,
+}
+
+// What a cell or a window was before the latest try.
+type Change = cell(Place, Size, Int?) | window(Place, Size, Span)
+
+fn Board.new(take database: Database, orders: [Order], seed: u64) -> Board {
+  windows = Map.of(database.schema.time_places(), place => {
+    (place, List.filled(database.tables[place.table].count, database.schema.time(place).range))
+  })
+
+  var taken = Map<Place, Set<List<Int>>>()
+  for table, described in database.schema.tables {
+    for demand in described.uniques {
+      keys = List.filled_by(
+        database.tables[table].count,
+        row => key(database, table, demand.columns, row),
+      )
+      taken[Place { table, column: demand.columns[0] }] = Set.of(keys.filter_map(found => found))
+    }
+  }
+
+  Board {
+    database,
+    orders: orders.group_by(order => order.later),
+    windows,
+    taken,
+    rng: chance.stream(seed, "", "room"),
+  }
+}
+
+// A row's cells in a unique list, or none if one of them is empty.
+fn key(database: Database, table: Size, columns: [Size], row: Size) -> List<Int>? {
+  var cells = List<Int>()
+  for column in columns { cells.push(try database.cell(Place { table, column }, row)) }
+  cells
+}
+
+fn Board.put_back_references(edit self, edit movers: List<Mover>, urgent: [Place]) {
+  for place in urgent {
+    edit mover = movers.first_where(mover => mover.place == place) else panic("it was stuck")
+    mover.latest = @rng.below(max(mover.uses.size, 1))
+    for row in 0..mover.dealt.size { @search(edit mover, row) }
+  }
+
+  // The tables take turns, or a large one would claim every row before a small one had any.
+  for is_optional in [false, true] {
+    for row in 0..(movers.map(mover => mover.dealt.size).max() else 0) {
+      for edit mover in movers {
+        if mover.is_optional != is_optional or urgent.has(mover.place) { continue }
+        some(some(dealt)) = mover.dealt.get(row) else continue
+        if not @try_some(edit mover, row, dealt) and not is_optional { @search(edit mover, row) }
+      }
+    }
+  }
+}
+
+// Tries the row that was dealt, and then a few others.
+fn Board.try_some(edit self, edit mover: Mover, row: Size, dealt: Size) -> Bool {
+  if @try_target(edit mover, row, dealt) { return true }
+  choices = if mover.reference.target == mover.place.table { row } else { mover.uses.size }
+  for _ in 0..tries {
+    target_row = @rng.below(choices)
+    if @try_target(edit mover, row, target_row) {
+      mover.latest = target_row
+      return true
+    }
+  }
+
+  false
+}
+
+// Tries every row of the target.
+fn Board.search(edit self, edit mover: Mover, row: Size) {
+  for _ in 0..mover.uses.size {
+    if @try_target(edit mover, row, mover.latest) { return }
+    mover.latest = (mover.latest + 1) % mover.uses.size
+  }
+
+  fail Stuck { reference: mover.place }
+}
+
+fn Board.try_target(edit self, edit mover: Mover, row: Size, target_row: Size) -> Bool {
+  if mover.uses[target_row] == mover.reference.uses.high { return false }
+  if not @try_cell(mover.place, row, target_row, mover.dates) { return false }
+  mover.uses[target_row] += 1
+  true
+}
+
+// Fills a cell, if there's then room before each of these dates of its row. Otherwise it changes
+// nothing.
+fn Board.try_cell(edit self, place: Place, row: Size, cell: Int, dates: [Place]) -> Bool {
+  @undo.clear()
+  if @put(place, row, cell) and dates.all(date => @make_room_before(date, row)) { return true }
+
+  for change in replace(edit @undo, []).reversed() {
+    match change {
+      :cell(changed, at, was) => _ = @put(changed, at, was)
+      :window(changed, at, was) => @windows[changed][at] = was
+    }
+  }
+
+  false
+}
+
+// Returns false, and changes nothing, if the cell would repeat what's unique.
+fn Board.put(edit self, place: Place, row: Size, cell: Int?) -> Bool {
+  was = @database.cell(place, row)
+  columns = @database.schema.tables[place.table].unique_with(place.column)?.columns else []
+  old_key = key(@database, place.table, columns, row)
+  @database.tables[place.table].columns[place.column][row] = cell
+  if columns.first() is some(column) {
+    edit taken = @taken[Place { table: place.table, column }]
+    if key(@database, place.table, columns, row) is some(new_key) {
+      if taken.has(new_key) {
+        @database.tables[place.table].columns[place.column][row] = was
+        return false
+      }
+
+      taken.add(new_key)
+    }
+
+    if old_key is some(given_up) { _ = taken.swap_remove(given_up) }
+  }
+
+  @undo.push(:cell(place, row, was))
+  true
+}
+
+// Narrows the windows of the dates that this one follows, and of those that they follow.
+fn Board.make_room_before(edit self, later: Place, row: Size) -> Bool {
+  if @database.cell(later, row) is none { return true }
+  for order in copy @orders.get(later) else [] {
+    earlier_row = @database.earlier_row(order, row) else continue
+    if not @narrow(order.earlier, earlier_row, order.gap.before(@windows[later][row])) {
+      return false
+    }
+  }
+
+  true
+}
+
+fn Board.narrow(edit self, place: Place, row: Size, span: Span) -> Bool {
+  seconds = @database.seconds(place, row) else return false
+  was = @windows[place][row]
+  window = gaps.overlap(was, span, @database.schema.time(place).precision.step)
+  if window == was { return true }
+  if window.is_empty() { return false }
+
+  @undo.push(:window(place, row, was))
+  @windows[place][row] = window
+  (window.has(seconds) or @move_into(place, row, window)) and @make_room_before(place, row)
+}
+
+fn Board.move_into(edit self, place: Place, row: Size, window: Span) -> Bool {
+  first = @database.schema.time(place).cell(window.low)
+  size = @database.schema.time(place).cell(window.high) - first + 1
+  start = @rng.below(size)
+  for step in 0..min(size, tries) {
+    if @put(place, row, first + (start + step) % size) { return true }
+  }
+
+  false
+}
