@@ -44,13 +44,15 @@ fn by_name(schema: Schema, places: [Place]) -> List<Place> {
   Set.of(places).keys().sorted_by(place => schema.path(place))
 }
 
-// The references that a required date goes through, and that needn't use every row of their target.
+// The references that a required date goes through, unless they're required and have a minimum.
 fn movable(schema: Schema, orders: [Order]) -> List<Place> {
-  loose = orders.filter(order => {
-    not schema.column(order.later).is_optional() and not order.follows_every_row(schema)
+  places = orders.filter_map(order => {
+    place = try order.reference()
+    is_fixed = order.follows_every_row(schema) and not schema.column(place).is_optional()
+    if is_fixed or schema.column(order.later).is_optional() { none } else { place }
   })
 
-  by_name(schema, loose.filter_map(order => order.reference()))
+  by_name(schema, places)
 }
 
 // The optional dates that follow others, each one after those that it follows.
@@ -81,18 +83,26 @@ type Mover {
   latest: Size = 0,
 }
 
+// The cells that give each target row its minimum stay in. The ranges leave room for those.
 fn Mover.take_out(edit draft: Database, orders: [Order], place: Place) -> Mover {
   :reference(reference) = copy draft.schema.column(place).kind else panic("that's a reference")
+  var dealt = take_cells(edit draft, place)
+  var uses = List.filled(draft.tables[reference.target].count, 0)
+  for row, edit cell in dealt {
+    target_row = cell else continue
+    if uses[target_row] == reference.uses.low { continue }
+    uses[target_row] += 1
+    draft.tables[place.table].columns[place.column][row] = cell.take()
+  }
+
+  dates = orders.filter(order => order.reference() == place).map(order => order.later)
   Mover {
     place,
     reference,
     is_optional: draft.schema.column(place).is_optional(),
-    dates: orders
-      .filter(order => order.reference() == place)
-      .map(order => order.later)
-      .sorted_by(date => date.column),
-    dealt: take_cells(edit draft, place),
-    uses: List.filled(draft.tables[reference.target].count, 0),
+    dates: dates.sorted_by(date => date.column),
+    dealt,
+    uses,
   }
 }
 
@@ -162,6 +172,9 @@ fn Board.put_back_references(edit self, edit movers: List<Mover>, urgent: [Place
 // Tries the row that was dealt, and then a few others.
 fn Board.try_some(edit self, edit mover: Mover, row: Size, dealt: Size) -> Bool {
   if @try_target(edit mover, row, dealt) { return true }
+
+  // Rows stay together by a reference with a minimum, so it can't move.
+  if mover.reference.uses.low > 0 { return false }
   choices = if mover.reference.target == mover.place.table { row } else { mover.uses.size }
   for _ in 0..tries {
     target_row = @rng.below(choices)

@@ -70,6 +70,22 @@ test "an optional date or reference is empty where there's no room" (seed: u64) 
   expect values(linked, "deliveries.ordered").count(day => day != "") > 40
 }
 
+test "an optional reference keeps just its minimum where more would leave no room" (seed: u64) {
+  description = """
+    table courses 1 row
+      id     key
+      began  date 2024-01-02
+    table pupils 2 rows
+      id     key
+      course ref courses 1 or more each optional 0% empty
+      joined date 2024-01-03 to 2024-01-04 after course.began by 2 days
+    table tests 3 rows
+      pupil  ref pupils
+      taken  date 2024-01-04 after pupil.joined
+    """
+  expect values(invented(description, seed), "pupils.course").sorted() == ["", "1"]
+}
+
 test "a search that gives up names what it couldn't meet, and doesn't call it impossible" {
   expect complaint(deliveries("366", "2024-12-31", "unique")) == """
     f: no rows were found that meet all of these, though there may be some:
