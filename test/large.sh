@@ -1,5 +1,5 @@
 #!/bin/sh
-# Runs the built program on a million rows, and on a thousand tables.
+# Runs the built program on a million rows, on a thousand tables, and on many rows with little room.
 set -eu
 
 examples=$(dirname "$0")/../examples
@@ -21,3 +21,19 @@ awk 'BEGIN {
 "$PROGRAM" wide.tables --out wide > summary
 test "$(grep -c ' rows$' summary)" -eq 1000
 grep -q '^t0.last is part of a circle' summary
+
+# No customer could get both gifts, and there are only just enough customers.
+cat > crowded.tables <<END
+table customers 100000 rows
+  id       key
+  joined   date 2020-01-01 to 2024-12-31
+table welcome_gifts 250000 rows
+  customer ref customers 0 to 5 each
+  sent     date 2020-01-01 to 2020-03-31 after customer.joined
+table holiday_gifts 250000 rows
+  customer ref customers 0 to 5 each
+  sent     date 2024-12-01 to 2024-12-31 after customer.joined by 1 to 5 days
+END
+"$PROGRAM" crowded.tables --out crowded > summary
+test "$(grep -c ',2020-0[123]-' crowded/customers.csv)" -eq 50000
+test "$(grep -c ',2024-1[12]-' crowded/customers.csv)" -eq 50000
