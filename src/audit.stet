@@ -2,29 +2,35 @@
 // bug in the code that invents them, which is too intricate to prove.
 import ./database { Database, Rows, Value }
 import ./date_order { Order }
-import ./schema { Place, Reference, Table, Unique }
+import ./schema { Column, Count, Reference, Table, Unique }
+import ./wishes
 
 // Describes the first demand that the rows don't meet.
 pub fn flaw(database: Database, orders: [Order]) -> Text? {
-  schema = database.schema
-  for index, table in schema.tables {
-    if not has_its_count(table, database.tables[index]) {
-      return "{table.name} has the wrong number of rows"
+  claim if result is none { wishes.are_well_formed(database.schema, database.tables) }
+  claim if result is none {
+    every index, table in database.schema.tables {
+      every demand in table.uniques {
+        are_written_apart(database, index, demand, database.tables[index].count)
+      }
     }
   }
 
-  for place in schema.places() {
-    if not is_filled(database, place) { return "{schema.path(place)} is missing a value" }
-    if not is_in_range(database, place) { return "{schema.path(place)} is outside its range" }
-    if schema.column(place).kind is :reference(reference)
-        and not refers_well(database, place, reference) {
-      return "{schema.path(place)} refers to the wrong rows"
+  claim if result is none {
+    every order in orders {
+      every row in 0..database.tables[order.later.table].count { is_after(database, order, row) }
     }
+  }
+
+  schema = database.schema
+  if database.tables.size != schema.tables.size { return "a table is missing" }
+  for index, table in schema.tables {
+    if table_flaw(table, index, database.tables) is some(found) { return found }
   }
 
   for index, table in schema.tables {
     for demand in table.uniques {
-      if not are_distinct(written_keys(database, index, demand)) {
+      if not never_repeats(database, index, demand) {
         return "{table.name} repeats what line {demand.line} says is unique"
       }
     }
@@ -34,31 +40,54 @@ pub fn flaw(database: Database, orders: [Order]) -> Text? {
   "{schema.path(broken.later)} isn't after {schema.path(broken.earlier)}"
 }
 
+fn table_flaw(table: Table, index: Size, tables: [Rows]) -> Text? {
+  claim if result is none { wishes.table_is_well_formed(table, index, tables) }
+
+  rows = tables[index]
+  if not has_its_count(table, rows) { return "{table.name} has the wrong number of rows" }
+  for at, column in table.columns {
+    if column_flaw(column, rows.columns[at], index, tables) is some(found) {
+      return "{table.name}.{column.name} {found}"
+    }
+  }
+
+  none
+}
+
 fn has_its_count(table: Table, rows: Rows) -> Bool {
+  claim result == wishes.has_its_count(table, rows)
+
   if table.rows is some(wanted) and not wanted.has(rows.count) { return false }
   rows.columns.size == table.columns.size and rows.columns.all(cells => cells.size == rows.count)
 }
 
-fn is_in_range(database: Database, place: Place) -> Bool {
-  :values(count) = database.schema.column(place).kind.supply() else return true
-  database.tables[place.table].columns[place.column].all(cell => if cell is some(value) {
-    0 <= value < count
-  } else {
-    true
-  })
+fn column_flaw(column: Column, cells: [Int?], table: Size, tables: [Rows]) -> Text? {
+  claim if result is none { wishes.column_is_met(column, cells, table, tables) }
+
+  if not column.is_optional() and cells.any(cell => cell is none) { return "is missing a value" }
+  if column.kind.supply() is :values(count)
+      and cells.any(cell => cell is some(value) and not 0 <= value < count) {
+    return "is outside its range"
+  }
+
+  if column.kind is :reference(reference) and not refers_well(reference, cells, table, tables) {
+    return "refers to the wrong rows"
+  }
+
+  none
 }
 
-fn is_filled(database: Database, place: Place) -> Bool {
-  database.schema.column(place).is_optional()
-    or database.tables[place.table].columns[place.column].all(cell => cell is not none)
-}
+fn refers_well(reference: Reference, cells: [Int?], table: Size, tables: [Rows]) -> Bool {
+  claim if result { wishes.refers_well(reference, cells, table, tables) }
 
-fn refers_well(database: Database, place: Place, reference: Reference) -> Bool {
-  var uses = List.filled(database.tables[reference.target].count, 0)
-  for row, cell in database.tables[place.table].columns[place.column] {
+  var uses = List.filled(tables[reference.target].count, 0)
+  for row, cell in cells {
+    invariant uses.size == tables[reference.target].count
+    invariant every used in 0..uses.size { uses[used] == wishes.uses(cells[..row], used) }
+
     target_row = cell else continue
-    loaded = if reference.target == place.table { row } else { uses.size }
-    if not 0 <= target_row < loaded { return false }
+    if not 0 <= target_row < uses.size { return false }
+    if reference.target == table and target_row >= row { return false }
     uses[target_row] += 1
   }
 
@@ -66,23 +95,34 @@ fn refers_well(database: Database, place: Place, reference: Reference) -> Bool {
 }
 
 // This compares the values as they're written, since it's those that a database will compare.
-fn written_keys(database: Database, table: Size, demand: Unique) -> List<List<Value>> {
-  var keys = List<List<Value>>()
-  for row in 0..database.tables[table].count {
-    key = demand.columns.map(column => database.value(table, column, row))
-    if not key.has(:null) { keys.push(key) }
-  }
-
-  keys
+fn written_key(database: Database, table: Size, demand: Unique, row: Size) -> List<Value> {
+  demand.columns.map(column => database.value(table, column, row))
 }
 
-fn are_distinct(keys: [List<Value>]) -> Bool {
-  claim result == keys.all_distinct(key => key)
+spec fn are_written_apart(database: Database, table: Size, demand: Unique, count: Count) -> Bool {
+  every second in 0..count {
+    every first in 0..second {
+      written_key(database, table, demand, first).has(:null)
+        or written_key(database, table, demand, first)
+          != written_key(database, table, demand, second)
+    }
+  }
+}
+
+fn never_repeats(database: Database, table: Size, demand: Unique) -> Bool {
+  claim result == are_written_apart(database, table, demand, database.tables[table].count)
 
   var seen = Set<List<Value>>()
-  for done, key in keys {
-    invariant every other: List<Value> { seen.has(other) == keys[..done].has(other) }
+  for row in 0..database.tables[table].count {
+    invariant are_written_apart(database, table, demand, row)
+    invariant every other: List<Value> {
+      seen.has(other)
+        == (not other.has(:null)
+          and any done in 0..row { written_key(database, table, demand, done) == other })
+    }
 
+    key = written_key(database, table, demand, row)
+    if key.has(:null) { continue }
     if seen.has(key) { return false }
     seen.add(key)
   }
@@ -90,7 +130,19 @@ fn are_distinct(keys: [List<Value>]) -> Bool {
   true
 }
 
+// A date that's filled is later than the one that it follows, unless the reference to that is
+// empty.
+spec fn is_after(database: Database, order: Order, row: Size) -> Bool {
+  later = database.seconds(order.later, row) else return true
+  earlier_row = database.earlier_row(order, row) else return true
+  database.seconds(order.earlier, earlier_row) is some(earlier) and earlier < later
+}
+
 fn is_in_order(database: Database, order: Order) -> Bool {
+  claim if result {
+    every row in 0..database.tables[order.later.table].count { is_after(database, order, row) }
+  }
+
   for row in 0..database.tables[order.later.table].count {
     later = database.seconds(order.later, row) else continue
     earlier_row = database.earlier_row(order, row) else continue
