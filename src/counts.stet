@@ -1,14 +1,22 @@
 // Decides how many rows each table gets, or says which demands on the counts conflict.
 import ./chance
-import ./limits { Limit }
+import ./counting
+import ./database { Rows }
+import ./limits { Limit, fits }
 import ./load_order { Plan }
 import ./refusal { Reason, Refusal }
 import ./schema { Column, Count, Place, Reference, Schema, Table, Unique, max_rows }
+import ./wishes
 
 // Asks for a table's least or greatest count, in place of one that the seed picks.
 pub type Leaning = least | greatest
 
 pub fn choose(schema: Schema, plan: Plan, seed: u64, leanings: Map<Size, Leaning>) -> List<Count> {
+  // Counts are only said to conflict if no rows at all would meet the description.
+  claim if fails Refusal(refused) {
+    refused is :mistake(_) or every tables: [Rows] { not wishes.are_met(schema, tables) }
+  }
+
   for table in schema.tables {
     if table.rows is none and not table.columns.any(bounds_its_table) {
       advice = "give it a count of rows, or a required reference with a range such as `2 to 5 each`"
@@ -24,6 +32,13 @@ pub fn choose(schema: Schema, plan: Plan, seed: u64, leanings: Map<Size, Leaning
       none => wished_count(schema.tables[table], low, high, seed)
     }
   }) catch conflict {
+    prove every tables: [Rows] { not wishes.are_met(schema, tables) } by {
+      if wishes.are_met(schema, tables) {
+        counting.met_rows_are_allowed(schema, tables)
+        prove fits(conflict.limits, counting.counts_of(tables))
+      }
+    }
+
     fail explain(schema, conflict.limits)
   }
 }
@@ -89,6 +104,10 @@ fn parents_first(schema: Schema, plan: Plan) -> List<Size> {
 }
 
 fn demands(schema: Schema) -> List<Limit> {
+  claim every counts: [Count] {
+    if counting.allows(schema, counts) { fits(result, counts) }
+  }
+
   var all = List<Limit>()
   for index, table in schema.tables {
     all += size_demands(schema, index)
@@ -104,6 +123,11 @@ fn rows_text(count: Int) -> Text { count.with_noun("row", "rows") }
 fn times_text(count: Int) -> Text { count.with_noun("time", "times") }
 
 fn size_demands(schema: Schema, index: Size) -> List<Limit> {
+  claim every counts: [Count] {
+    fits(result, counts)
+      == counting.size_allows(schema.tables[index], counting.count_of(counts, index))
+  }
+
   table = schema.tables[index]
   rows = table.rows else return []
   at_least = Reason { line: table.line, text: "{table.name} has at least {rows_text(rows.low)}" }
@@ -115,6 +139,12 @@ fn size_demands(schema: Schema, index: Size) -> List<Limit> {
 }
 
 fn reference_demands(schema: Schema, index: Size, position: Size) -> List<Limit> {
+  claim every counts: [Count] {
+    if counting.reference_allows(schema.tables[index].columns[position], index, counts) {
+      fits(result, counts)
+    }
+  }
+
   column = schema.tables[index].columns[position]
   :reference(Reference { target, uses }) = column.kind else return []
   path = schema.path(Place { table: index, column: position })
@@ -155,6 +185,11 @@ fn reference_demands(schema: Schema, index: Size, position: Size) -> List<Limit>
 }
 
 fn unique_demands(schema: Schema, index: Size, demand: Unique) -> List<Limit> {
+  require index < schema.tables.size
+  claim every counts: [Count] {
+    if counting.unique_allows(schema.tables[index], index, demand, counts) { fits(result, counts) }
+  }
+
   columns = demand.columns.map(column => schema.tables[index].columns[column])
   names = demand.columns.map(column => schema.path(Place { table: index, column })).join(" with ")
 
@@ -167,28 +202,103 @@ fn unique_demands(schema: Schema, index: Size, demand: Unique) -> List<Limit> {
     return [Limit { factor: uses.low, table: target, per: [target], reason }]
   }
 
-  var scale = 1, per = List<Size>(), supplies = List<Text>()
-  for column in columns {
-    match column.kind.supply() {
-      :endless => return []
-      :values(count) => {
-        scale = min(scale * min(count, max_rows), max_rows)
-        supplies.push(values_text(column, count))
-      }
-      :rows_of(target) => {
-        per.push(target)
-        supplies.push("the rows of {schema.tables[target].name}")
-      }
-    }
-  }
-
+  (scale, per) = capacity(schema.tables[index], demand.columns) else return []
+  supplies = columns.map(column => supply_text(schema, column))
   text = "{names} is unique, and has only {supplies.join(" times ")} to draw on"
   [Limit { table: index, scale, per, reason: Reason { line: demand.line, text } }]
 }
 
+// How many different rows these columns can make, as a number times the counts of some tables. It's
+// none if they never run out.
+fn capacity(table: Table, positions: [Size]) -> (Count, List<Size>)? {
+  claim if result is some((scale, per)) {
+    (every position in positions { counting.can_run_out(table, position) })
+      and every counts: [Count] {
+        min(counting.combinations(table, positions, counts), max_rows)
+          <= limits.product(scale, counts, per)
+      }
+  }
+
+  var scale: Count = 1, per = List<Size>()
+  for done, position in positions {
+    invariant every earlier in positions[..done] { counting.can_run_out(table, earlier) }
+    invariant every counts: [Count] {
+      min(counting.combinations(table, positions[..done], counts), max_rows)
+        <= limits.product(scale, counts, per)
+    }
+
+    column = table.columns[position]
+    if column.is_optional() { panic("the columns of a unique list are required") }
+    prove every counts: [Count] {
+      counting.combinations(table, positions[..done + 1], counts)
+        == counting.combinations(table, positions[..done], counts)
+          * counting.supply_at(table, position, counts)
+    }
+
+    match column.kind.supply() {
+      :endless => return none
+      :values(count) => {
+        spec before = scale
+        scale = min(scale * min(count, max_rows), max_rows)
+        prove every counts: [Count] {
+          min(counting.combinations(table, positions[..done + 1], counts), max_rows)
+            <= limits.product(scale, counts, per)
+        } by {
+          prove counting.supply_at(table, position, counts) == max(count, 0)
+          limits.product_scales(before, counts, per)
+          limits.product_scales(scale, counts, per)
+          capped_values(
+            counting.combinations(table, positions[..done], counts),
+            before,
+            limits.product(1, counts, per),
+            max(count, 0),
+          )
+        }
+      }
+      :rows_of(target) => {
+        spec before = per
+        per.push(target)
+        prove every counts: [Count] {
+          min(counting.combinations(table, positions[..done + 1], counts), max_rows)
+            <= limits.product(scale, counts, per)
+        } by {
+          prove counting.supply_at(table, position, counts) == counting.count_of(counts, target)
+          prove limits.product(scale, counts, per)
+            == limits.product(scale, counts, before) * counting.count_of(counts, target)
+          capped_rows(
+            counting.combinations(table, positions[..done], counts),
+            limits.product(scale, counts, before),
+            counting.count_of(counts, target),
+          )
+        }
+      }
+    }
+  }
+
+  (scale, per)
+}
+
+proof fn capped_rows(exact: Int, bound: Int, more: Int) {
+  require exact >= 0, more >= 0, min(exact, max_rows) <= bound
+  claim min(exact * more, max_rows) <= bound * more
+}
+
+proof fn capped_values(exact: Int, scale: Int, rest: Int, more: Int) {
+  require exact >= 0, scale >= 0, rest >= 0, more >= 0, min(exact, max_rows) <= scale * rest
+  claim min(exact * more, max_rows) <= min(scale * min(more, max_rows), max_rows) * rest
+
+  capped_rows(exact, scale * rest, more)
+}
+
 // Date order may have narrowed a range, so this says what's left of it.
-fn values_text(column: Column, count: Int) -> Text {
-  text = count.with_noun("possible value", "possible values")
-  :time(time) = column.kind else return text
-  "{text} ({time.range_text()}, leaving room for any dates that follow)"
+fn supply_text(schema: Schema, column: Column) -> Text {
+  match column.kind.supply() {
+    :endless => panic("an endless supply is no limit")
+    :rows_of(target) => "the rows of {schema.tables[target].name}"
+    :values(count) => {
+      text = count.with_noun("possible value", "possible values")
+      :time(time) = column.kind else return text
+      "{text} ({time.range_text()}, leaving room for any dates that follow)"
+    }
+  }
 }

@@ -20,7 +20,7 @@ pub data Conflict { limits: List<Limit> }
 
 spec fn count_of(counts: [Count], table: Size) -> Int { counts.get(table) else 0 }
 
-spec fn product(scale: Int, counts: [Count], tables: [Size]) -> Int {
+pub spec fn product(scale: Int, counts: [Count], tables: [Size]) -> Int {
   claim if scale >= 0 { result >= 0 }
 
   last = tables.last() else return scale
@@ -43,6 +43,10 @@ spec fn is_within(counts: [Count], caps: [Count]) -> Bool {
 proof fn product_grows(scale: Int, counts: [Count], caps: [Count], tables: [Size]) {
   require scale >= 0, is_within(counts, caps)
   claim product(scale, counts, tables) <= product(scale, caps, tables)
+}
+
+pub proof fn product_scales(scale: Int, counts: [Count], tables: [Size]) {
+  claim product(scale, counts, tables) == scale * product(1, counts, tables)
 }
 
 // No limit's left side is above this, so a larger right side makes no difference.
