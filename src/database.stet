@@ -1,7 +1,9 @@
 // The invented rows, and the values that they stand for.
 import ./date_order { Order }
 import ./load_order { Plan }
+import ./references
 import ./schema { Count, Place, Schema }
+import ./wishes
 import ./words
 
 // Every cell is held as a number, which says which of its column's values it has, counting from 0.
@@ -12,10 +14,21 @@ pub data Rows { count: Count, columns: List<Cells> }
 
 pub data Database { schema: Schema, tables: List<Rows>, plan: Plan }
 
+pub spec fn Database.is_loadable(self) -> Bool {
+  wishes.are_well_formed(@schema, @tables) and references.is_plan_for(@schema, @plan)
+}
+
 // SQL puts quotes around text, and not around what's bare.
 pub type Value = null | bare(Text) | text(Text)
 
 pub fn Database.value(self, table: Size, column: Size, row: Size) -> Value {
+  // A reference is written as the key of the row that it refers to.
+  claim if @tables[table].columns[column][row] is some(target_row)
+      and @schema.tables[table].columns[column].kind is :reference(reference) {
+    @schema.tables[reference.target].key is some(key)
+      and result == @value(reference.target, key, target_row)
+  }
+
   cell = @tables[table].columns[column][row] else return :null
   match @schema.tables[table].columns[column].kind {
     :serial => :bare("{cell + 1}")

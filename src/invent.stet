@@ -20,6 +20,7 @@ pub fn database(described: Schema, seed: u64) -> Database {
 
   // The audit goes by the description as it was read, and not by ranges that were narrowed.
   claim if succeeds { result.schema == described }
+  claim if succeeds { result.is_loadable() }
 
   orders = date_order.orders(described)
   plan = references.plan(described)

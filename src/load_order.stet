@@ -15,7 +15,7 @@ pub data Circle { links: List<Link> }
 fn Link.is_internal(self) -> Bool { @is_optional and @table == @target }
 
 // Wherever `table` comes in the order, `target` has come before it.
-spec fn loads_first(order: [Size], target: Size, table: Size) -> Bool {
+pub spec fn loads_first(order: [Size], target: Size, table: Size) -> Bool {
   every at in 0..order.size { order[at] != table or order[..at].has(target) }
 }
 
@@ -36,7 +36,7 @@ pub fn plan(table_count: Size, links: [Link]) -> Plan {
 
   // A required reference is never left empty.
   claim if succeeds {
-    every link in result.deferred { link.is_optional }
+    every link in result.deferred { link.is_optional and links.has(link) }
   }
 
   required = links.filter(link => not link.is_optional)

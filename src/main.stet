@@ -43,6 +43,8 @@ fn would_replace(input: Path, folder: Path, database: Database) -> Bool {
 // The references in one run's files don't match another's. So runs take turns, and the old files go
 // first, in case this run is cut short.
 fn save(database: Database, folder: Path) {
+  proved require database.is_loadable()
+
   io.make_folders(folder)
   _lock = io.lock("{folder}/")
   for path in output_paths(database, folder) { io.remove(path) }

@@ -3,15 +3,57 @@ import ./load_order { Link, Plan }
 import ./refusal { Reason, Refusal }
 import ./schema { Place, Reference, Schema }
 
+// Whether the description has this reference.
+pub spec fn has_link(schema: Schema, link: Link) -> Bool {
+  link.table < schema.tables.size
+    and link.column < schema.tables[link.table].columns.size
+    and schema.tables[link.table].columns[link.column].kind is :reference(reference)
+    and reference.target == link.target
+    and link.is_optional
+      == (schema.tables[link.table].columns[link.column].empty_percent is not none)
+}
+
 pub fn links(schema: Schema) -> List<Link> {
-  schema.places().filter_map(place => {
-    column = schema.column(place)
-    :reference(Reference { target, .. }) = column.kind else return none
-    Link { table: place.table, column: place.column, target, is_optional: column.is_optional() }
-  })
+  claim every link: Link { result.has(link) == has_link(schema, link) }
+
+  var found = List<Link>()
+  for table, described in schema.tables {
+    invariant every link: Link {
+      found.has(link) == (has_link(schema, link) and link.table < table)
+    }
+
+    for at, column in described.columns {
+      invariant every link: Link {
+        found.has(link)
+          == (has_link(schema, link)
+            and (link.table < table or (link.table == table and link.column < at)))
+      }
+
+      :reference(Reference { target, .. }) = column.kind else continue
+      found.push(Link { table, column: at, target, is_optional: column.is_optional() })
+    }
+  }
+
+  found
+}
+
+// Each table is loaded once, and after all that it refers to, apart from the references that wait.
+pub spec fn is_plan_for(schema: Schema, plan: Plan) -> Bool {
+  plan.order.size == schema.tables.size
+    and (every table in 0..schema.tables.size { plan.order.has(table) })
+    and (every link in plan.deferred { link.is_optional and has_link(schema, link) })
+    and every link: Link {
+      if has_link(schema, link) {
+        plan.deferred.has(link)
+          or link.table == link.target
+          or load_order.loads_first(plan.order, link.target, link.table)
+      }
+    }
 }
 
 pub fn plan(schema: Schema) -> Plan {
+  claim if succeeds { is_plan_for(schema, result) }
+
   all_links = links(schema)
   for link in all_links {
     target = schema.tables[link.target]

@@ -1,37 +1,176 @@
 // Writes the rows as one transaction of standard SQL.
 import ./database { Database, Value }
 import ./load_order { Link }
+import ./references { has_link }
+import ./wishes { cell_of }
+
+spec fn is_inserted(table: Int, row: Int) -> Bool {
+  any insert(_, done_table, done_row, _, _) returned _ { done_table == table and done_row == row }
+}
+
+spec fn is_updated(link: Link, row: Int) -> Bool {
+  any update(_, done_link, done_row, _) returned _ { done_link == link and done_row == row }
+}
+
+spec fn target_row(database: Database, link: Link, row: Int) -> Int? {
+  if link.table < database.tables.size {
+    cell_of(database.tables[link.table], link.column, row)
+  } else {
+    none
+  }
+}
+
+spec fn row_count(database: Database, table: Int) -> Int {
+  if 0 <= table < database.tables.size { database.tables[table].count } else { 0 }
+}
 
 pub fn write<E>(database: Database, add: fn([u8]) fails E) {
+  proved require database.is_loadable()
+
+  // A row is inserted after every row that its statement refers to.
+  claim before insert(_, table, row, _, _) {
+    every link: Link {
+      if link.table == table
+          and has_link(database.schema, link)
+          and not database.plan.deferred.has(link)
+          and target_row(database, link, row) is some(target) {
+        is_inserted(link.target, target)
+      }
+    }
+  }
+
+  // No row is inserted twice.
+  claim before insert(_, table, row, _, _) { not is_inserted(table, row) }
+
+  // A reference is filled in after both its own row and the one that it refers to are inserted.
+  claim before update(_, link, row, _) {
+    is_inserted(link.table, row)
+      and target_row(database, link, row) is some(target)
+      and is_inserted(link.target, target)
+  }
+
+  // No row is left out, and no reference is left empty that should be filled in.
+  claim if succeeds {
+    every table in 0..database.tables.size {
+      every row in 0..row_count(database, table) { is_inserted(table, row) }
+    }
+  }
+
+  claim if succeeds {
+    every link in database.plan.deferred {
+      every row in 0..row_count(database, link.table) {
+        target_row(database, link, row) is none or is_updated(link, row)
+      }
+    }
+  }
+
+  proof pigeonhole(
+    range_list(0, database.tables.size),
+    table => table,
+    database.plan.order.map(table => Int(table)),
+  )
+  prove database.plan.order.all_distinct(table => table)
   add("BEGIN;\n")
-  for table in database.plan.order { write_inserts(database, table, add) }
-  for link in database.plan.deferred { write_updates(database, link, add) }
+  for done, table in database.plan.order {
+    invariant every loaded in database.plan.order[..done] {
+      every row in 0..row_count(database, loaded) { is_inserted(loaded, row) }
+    }
+
+    invariant every insert(_, loaded, _, _, _) returned _ {
+      database.plan.order[..done].has(loaded)
+    }
+
+    prove not database.plan.order[..done].has(table)
+    start = insert_start(database, table)
+    for row in 0..database.tables[table].count {
+      invariant every loaded in database.plan.order[..done] {
+        every other in 0..row_count(database, loaded) { is_inserted(loaded, other) }
+      }
+
+      invariant every earlier in 0..row { is_inserted(table, earlier) }
+      invariant every insert(_, loaded, other, _, _) returned _ {
+        database.plan.order[..done].has(loaded) or (loaded == table and other < row)
+      }
+
+      insert(database, table, row, start, add)
+    }
+  }
+
+  prove every table in 0..database.tables.size {
+    every row in 0..row_count(database, table) { is_inserted(table, row) }
+  }
+
+  for done, link in database.plan.deferred {
+    invariant every filled in database.plan.deferred[..done] {
+      every row in 0..row_count(database, filled.table) {
+        target_row(database, filled, row) is none or is_updated(filled, row)
+      }
+    }
+
+    for row, cell in database.tables[link.table].columns[link.column] {
+      invariant every filled in database.plan.deferred[..done] {
+        every other in 0..row_count(database, filled.table) {
+          target_row(database, filled, other) is none or is_updated(filled, other)
+        }
+      }
+
+      invariant every earlier in 0..row {
+        target_row(database, link, earlier) is none or is_updated(link, earlier)
+      }
+
+      target = cell else continue
+      proof link_leads_to_a_row(database, link, row)
+      prove is_inserted(link.table, row) and is_inserted(link.target, target)
+      update(database, link, row, add)
+    }
+  }
+
   add("COMMIT;\n")
 }
 
-fn write_inserts<E>(database: Database, index: Size, add: fn([u8]) fails E) {
-  table = database.schema.tables[index]
-  columns = table.columns.map(column => quoted(column.name)).join(", ")
-  start = "INSERT INTO {quoted(table.name)} ({columns}) VALUES"
-  deferred = database.plan.deferred.filter(link => link.table == index)
-  for row in 0..database.tables[index].count {
-    var values = database.row(index, row)
-    for link in deferred { values[link.column] = :null }
-    add("{start} ({values.map(literal).join(", ")});\n")
+proof fn link_leads_to_a_row(database: Database, link: Link, row: Int) {
+  require wishes.are_well_formed(database.schema, database.tables), has_link(database.schema, link)
+  claim if target_row(database, link, row) is some(target) {
+    0 <= row < row_count(database, link.table) and 0 <= target < row_count(database, link.target)
   }
 }
 
+fn insert_start(database: Database, index: Size) -> Text {
+  table = database.schema.tables[index]
+  columns = table.columns.map(column => quoted(column.name)).join(", ")
+  "INSERT INTO {quoted(table.name)} ({columns}) VALUES"
+}
+
+fn insert<E>(database: Database, table: Size, row: Size, start: Str, add: fn([u8]) fails E) {
+  add("{start} ({inserted_values(database, table, row).map(literal).join(", ")});\n")
+}
+
+fn inserted_values(database: Database, table: Size, row: Size) -> List<Value> {
+  // The references that wait are inserted empty, and nothing else is changed.
+  claim every column, value in result {
+    if any link in database.plan.deferred { link.table == table and link.column == column } {
+      value == :null
+    } else {
+      value == database.value(table, column, row)
+    }
+  }
+
+  var values = database.row(table, row)
+  for link in database.plan.deferred {
+    if link.table == table { values[link.column] = :null }
+  }
+
+  values
+}
+
 // A table in a circle is referred to, so it has a key by which to find each row.
-fn write_updates<E>(database: Database, link: Link, add: fn([u8]) fails E) {
+fn update<E>(database: Database, link: Link, row: Size, add: fn([u8]) fails E) {
   table = database.schema.tables[link.table]
   key = database.key_of(link.table)
-  start = "UPDATE {quoted(table.name)} SET {quoted(table.columns[link.column].name)}"
-  for row in 0..database.tables[link.table].count {
-    value = database.value(link.table, link.column, row)
-    if value is :null { continue }
-    row_key = literal(database.value(link.table, key, row))
-    add("{start} = {literal(value)} WHERE {quoted(table.columns[key].name)} = {row_key};\n")
-  }
+  value = literal(database.value(link.table, link.column, row))
+  row_key = literal(database.value(link.table, key, row))
+  change = "SET {quoted(table.columns[link.column].name)} = {value}"
+  add("UPDATE {quoted(table.name)} {change} WHERE {quoted(table.columns[key].name)} = {row_key};\n")
 }
 
 // Every name is quoted, since "order" and "user" are reserved. No name has a quote in it.
