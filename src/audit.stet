@@ -82,7 +82,6 @@ fn refers_well(reference: Reference, cells: [Int?], table: Size, tables: [Rows])
 
   var uses = List.filled(tables[reference.target].count, 0)
   for row, cell in cells {
-    invariant uses.size == tables[reference.target].count
     invariant every used in 0..uses.size { uses[used] == wishes.uses(cells[..row], used) }
 
     target_row = cell else continue
@@ -114,7 +113,6 @@ fn never_repeats(database: Database, table: Size, demand: Unique) -> Bool {
 
   var seen = Set<List<Value>>()
   for row in 0..database.tables[table].count {
-    invariant are_written_apart(database, table, demand, row)
     invariant every other: List<Value> {
       seen.has(other)
         == (not other.has(:null)

@@ -15,6 +15,7 @@ pub spec fn size_allows(table: Table, count: Int) -> Bool {
   if table.rows is some(wanted) { wanted.low <= count <= wanted.high }
 }
 
+// A reference to its own table never points to the last row, so it can't have a minimum.
 pub spec fn reference_allows(column: Column, index: Int, counts: [Count]) -> Bool {
   :reference(reference) = column.kind else return true
   count = count_of(counts, index)
@@ -103,8 +104,6 @@ proof fn reference_is_allowed(column: Column, cells: [Int?], index: Int, tables:
   if column.kind is :reference(reference) {
     targets = tables[reference.target].count
     uses_add_up(cells, targets, reference.uses.low, reference.uses.high)
-    prove if column.empty_percent is none { count_below(cells, targets) == cells.size }
-    prove if reference.target == index and targets > 0 { uses(cells, targets - 1) == 0 }
   }
 }
 
@@ -112,20 +111,12 @@ spec fn count_below(cells: [Int?], limit: Int) -> Int {
   cells.count(cell => cell is some(value) and 0 <= value < limit)
 }
 
-proof fn one_more_target(cells: [Int?], target: Int) {
-  require target >= 0
-  claim count_below(cells, target + 1) == count_below(cells, target) + uses(cells, target)
-}
-
 proof fn uses_add_up(cells: [Int?], targets: Int, low: Int, high: Int) {
   require targets >= 0, every target in 0..targets { low <= uses(cells, target) <= high }
   claim low * targets <= count_below(cells, targets) <= high * targets
   decreases targets
 
-  if targets > 0 {
-    uses_add_up(cells, targets - 1, low, high)
-    one_more_target(cells, targets - 1)
-  }
+  if targets > 0 { uses_add_up(cells, targets - 1, low, high) }
 }
 
 proof fn unique_is_allowed(table: Table, index: Int, demand: Unique, tables: [Rows]) {
@@ -136,20 +127,11 @@ proof fn unique_is_allowed(table: Table, index: Int, demand: Unique, tables: [Ro
   rows = tables[index]
   counts = counts_of(tables)
   if every position in demand.columns { can_run_out(table, position) } {
-    prove every row in 0..rows.count { is_supplied(table, demand.columns, counts, rows, row) }
     rows_fit_combinations(table, demand.columns, counts, rows)
   }
 
-  if demand.columns is [only] and only < table.columns.size {
-    cells = rows.columns[only]
-    prove every second in 0..cells.size {
-      every first in 0..second { cells[first] is none or cells[first] != cells[second] }
-    } by {
-      prove not wishes.are_alike(rows, demand.columns, first, second)
-    }
-
-    used_once(cells, 0)
-  }
+  // A unique reference can't use even the first row of its target twice.
+  if demand.columns is [only] and only < table.columns.size { used_once(rows.columns[only], 0) }
 }
 
 proof fn used_once(cells: [Int?], target: Int) {

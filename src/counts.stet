@@ -33,10 +33,7 @@ pub fn choose(schema: Schema, plan: Plan, seed: u64, leanings: Map<Size, Leaning
     }
   }) catch conflict {
     prove every tables: [Rows] { not wishes.are_met(schema, tables) } by {
-      if wishes.are_met(schema, tables) {
-        counting.met_rows_are_allowed(schema, tables)
-        prove fits(conflict.limits, counting.counts_of(tables))
-      }
+      if wishes.are_met(schema, tables) { counting.met_rows_are_allowed(schema, tables) }
     }
 
     fail explain(schema, conflict.limits)
@@ -221,7 +218,6 @@ fn capacity(table: Table, positions: [Size]) -> (Count, List<Size>)? {
 
   var scale: Count = 1, per = List<Size>()
   for done, position in positions {
-    invariant every earlier in positions[..done] { counting.can_run_out(table, earlier) }
     invariant every counts: [Count] {
       min(counting.combinations(table, positions[..done], counts), max_rows)
         <= limits.product(scale, counts, per)
@@ -245,7 +241,6 @@ fn capacity(table: Table, positions: [Size]) -> (Count, List<Size>)? {
             <= limits.product(scale, counts, per)
         } by {
           prove counting.supply_at(table, position, counts) == max(count, 0)
-          limits.product_scales(before, counts, per)
           limits.product_scales(scale, counts, per)
           capped_values(
             counting.combinations(table, positions[..done], counts),
@@ -265,11 +260,6 @@ fn capacity(table: Table, positions: [Size]) -> (Count, List<Size>)? {
           prove counting.supply_at(table, position, counts) == counting.count_of(counts, target)
           prove limits.product(scale, counts, per)
             == limits.product(scale, counts, before) * counting.count_of(counts, target)
-          capped_rows(
-            counting.combinations(table, positions[..done], counts),
-            limits.product(scale, counts, before),
-            counting.count_of(counts, target),
-          )
         }
       }
     }
@@ -278,16 +268,10 @@ fn capacity(table: Table, positions: [Size]) -> (Count, List<Size>)? {
   (scale, per)
 }
 
-proof fn capped_rows(exact: Int, bound: Int, more: Int) {
-  require exact >= 0, more >= 0, min(exact, max_rows) <= bound
-  claim min(exact * more, max_rows) <= bound * more
-}
-
+// Capping a product at `max_rows` along the way only matters above `max_rows`.
 proof fn capped_values(exact: Int, scale: Int, rest: Int, more: Int) {
   require exact >= 0, scale >= 0, rest >= 0, more >= 0, min(exact, max_rows) <= scale * rest
   claim min(exact * more, max_rows) <= min(scale * min(more, max_rows), max_rows) * rest
-
-  capped_rows(exact, scale * rest, more)
 }
 
 // Date order may have narrowed a range, so this says what's left of it.

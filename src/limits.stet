@@ -99,6 +99,8 @@ fn greatest(limits: [Limit], caps: [Count]) -> List<Count>? {
     before = copy counts
     for done, limit in limits {
       invariant is_within(counts, before)
+
+      // A pass that lowers nothing has found that every limit holds.
       invariant if counts == before { fits(limits[..done], counts) }
 
       if not enforce(limit, edit counts) { return none }

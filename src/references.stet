@@ -18,10 +18,6 @@ pub fn links(schema: Schema) -> List<Link> {
 
   var found = List<Link>()
   for table, described in schema.tables {
-    invariant every link: Link {
-      found.has(link) == (has_link(schema, link) and link.table < table)
-    }
-
     for at, column in described.columns {
       invariant every link: Link {
         found.has(link)

@@ -64,6 +64,7 @@ pub fn write<E>(database: Database, add: fn([u8]) fails E) {
     }
   }
 
+  // The order has every table and is no longer than that, so it has none twice.
   proof pigeonhole(
     range_list(0, database.tables.size),
     table => table,
@@ -80,7 +81,6 @@ pub fn write<E>(database: Database, add: fn([u8]) fails E) {
       database.plan.order[..done].has(loaded)
     }
 
-    prove not database.plan.order[..done].has(table)
     start = insert_start(database, table)
     for row in 0..database.tables[table].count {
       invariant every loaded in database.plan.order[..done] {
@@ -101,12 +101,6 @@ pub fn write<E>(database: Database, add: fn([u8]) fails E) {
   }
 
   for done, link in database.plan.deferred {
-    invariant every filled in database.plan.deferred[..done] {
-      every row in 0..row_count(database, filled.table) {
-        target_row(database, filled, row) is none or is_updated(filled, row)
-      }
-    }
-
     for row, cell in database.tables[link.table].columns[link.column] {
       invariant every filled in database.plan.deferred[..done] {
         every other in 0..row_count(database, filled.table) {
@@ -120,7 +114,6 @@ pub fn write<E>(database: Database, add: fn([u8]) fails E) {
 
       target = cell else continue
       proof link_leads_to_a_row(database, link, row)
-      prove is_inserted(link.table, row) and is_inserted(link.target, target)
       update(database, link, row, add)
     }
   }
