@@ -33,9 +33,14 @@ pub fn orders(schema: Schema) -> List<Order> {
     for earlier in schema.time(place).after { all.push(resolve(schema, place, earlier)) }
   }
 
+  // One column can empty a reference that another goes through. So their turns mustn't depend on
+  // where the tables are in the file.
+  columns = schema.time_places().sorted_by(place => schema.tables[place.table].name[..])
+  all.sort_by(order => schema.tables[order.later.table].name[..])
+
   between_columns = all.filter(order => not order.is_inherited())
   edges = between_columns.map(order => (order.later, order.earlier))
-  match graph.dependency_order(schema.time_places(), edges) {
+  match graph.dependency_order(columns, edges) {
     :sorted(places) => places.flat_map(place => all.filter(order => order.later == place))
     :cycle(places) => {
       circle = List.filled_by(places.size, at => {

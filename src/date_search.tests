@@ -173,3 +173,21 @@ test "tiny tables are refused just when no dates and references would do" (seed:
   var rng = random.new(seed)
   for _ in 0..20 { expect misjudged(draw(edit rng), seed) == none }
 }
+
+test "tables with little room don't depend on unrelated ones, nor those on them" (seed: u64) {
+  var rng = random.new(seed)
+  for _ in 0..10 {
+    (ours, theirs) = (draw(edit rng), model.draw_accepted(edit rng, seed, "u"))
+    if complaint(samples.describe(ours), seed) != "accepted" { continue }
+    var parts = ours.map(table => samples.describe_table(ours, table))
+      + theirs.map(table => samples.describe_table(theirs, table))
+    rng.shuffle(edit parts)
+
+    together = model.statements(parts.join(""), seed)
+    for (tables, other_prefix) in [(ours, "u"), (theirs, "t")] {
+      own = together.filter(line => not model.is_about(line, other_prefix))
+      expect model.load(tables, own)
+        == model.load(tables, model.statements(samples.describe(tables), seed))
+    }
+  }
+}

@@ -28,6 +28,11 @@ pub fn statements(description: Str, seed: u64) -> List<Text> {
   (sql.utf8() else panic("SQL is text")).lines().map(line => "{line}")
 }
 
+// Whether the statement is about a table whose name starts with this.
+pub fn is_about(statement: Str, prefix: Str) -> Bool {
+  statement.starts_with("INSERT INTO \"{prefix}") or statement.starts_with("UPDATE \"{prefix}")
+}
+
 // Splits a statement into words, names and literals, and leaves out the punctuation.
 fn tokens(statement: Str) -> List<Text> {
   var found = List<Text>(), token = "", is_quoted = false

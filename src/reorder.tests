@@ -108,3 +108,16 @@ test "dates and timestamps keep their ranges and gaps" (samples: Samples, seed: 
     }
   }
 }
+
+test "two dates through one reference don't depend on where another table is" (seed: u64) {
+  posts = """
+    table posts 16 rows
+      id     key
+      parent ref posts optional 0% empty
+      made   date 2024-01-01 to 2024-01-04 after parent.made by 3 days
+      shown  date 2024-01-01 to 2024-01-05 after parent.shown
+    """
+  likes = "table likes 1 row\npost ref posts\nday date after post.shown by 1 day"
+  expect values(invented("{posts}\n{likes}", seed), "posts.shown")
+    == values(invented("{likes}\n{posts}", seed), "posts.shown")
+}

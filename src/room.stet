@@ -39,11 +39,6 @@ pub fn make(edit draft: Database, orders: [Order], urgent: [Place], seed: u64) -
   windows
 }
 
-// Rows mustn't depend on where a table is in the file, so columns take their turns by name.
-fn by_name(schema: Schema, places: [Place]) -> List<Place> {
-  Set.of(places).keys().sorted_by(place => schema.path(place))
-}
-
 // The references that a required date goes through, unless they're required and have a minimum.
 fn movable(schema: Schema, orders: [Order]) -> List<Place> {
   places = orders.filter_map(order => {
@@ -52,18 +47,14 @@ fn movable(schema: Schema, orders: [Order]) -> List<Place> {
     if is_fixed or schema.column(order.later).is_optional() { none } else { place }
   })
 
-  by_name(schema, places)
+  Set.of(places).keys()
 }
 
 // The optional dates that follow others, each one after those that it follows.
 fn optional_dates(schema: Schema, orders: [Order]) -> List<Place> {
-  var depths = Map<Place, Int>()
-  for order in orders.filter(order => schema.column(order.later).is_optional()) {
-    depths[order.later] =
-      max(depths.get(order.later) else 0, (depths.get(order.earlier) else 0) + 1)
-  }
-
-  by_name(schema, depths.keys()).sorted_by(place => depths[place])
+  Set.of(orders.map(order => order.later))
+    .keys()
+    .filter(place => schema.column(place).is_optional())
 }
 
 fn take_cells(edit draft: Database, place: Place) -> Cells {

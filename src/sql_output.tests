@@ -52,9 +52,7 @@ test "unrelated tables change no statement of the others" (seed: u64) {
     == statements(describe(ours), seed).filter(is_about_ours)
 }
 
-fn is_about_ours(statement: Text) -> Bool {
-  statement.starts_with("INSERT INTO \"t") or statement.starts_with("UPDATE \"t")
-}
+fn is_about_ours(statement: Text) -> Bool { model.is_about(statement, "t") }
 
 test "the order of the tables in the file changes no row" (seed: u64) {
   var rng = random.new(seed)
