@@ -106,3 +106,25 @@ test "two runs into one folder act as if one ran after the other" with scenarios
     check_concurrent("dice --out o --seed 1", "dice --out o --seed 2")
   })
 }
+
+fn dice_files(folder: Str) -> List<Text?> {
+  ["red.csv", "blue.csv", "inserts.sql"].map(name => read_file("{folder}/{name}"))
+}
+
+test "a run that's cut short leaves whole files, and no new one beside an old one" with scenarios {
+  with_tool(() => {
+    write_file(
+      "dice",
+      "table red 9 rows\nroll number 1 to 6\ntable blue 9 rows\nroll number 1 to 6",
+    )
+    expect run_command("dice --out o --seed 1").exit_code == 0
+    expect run_command("dice --out new --seed 2").exit_code == 0
+    (before, after) = (dice_files("o"), dice_files("new"))
+
+    exit_code = simulate(() => run_command("dice --out o --seed 2").exit_code)
+    left = dice_files("o")
+    expect exit_code != 0 or left == after
+    expect left.all(file => file is none or before.has(file))
+      or left.all(file => file is none or after.has(file))
+  })
+}
