@@ -12,6 +12,9 @@
 - These are refused as unsupported, though some could be met: a column in two unique lists, an
   optional column in a unique list, a unique date that's `after` another, `by` after several
   columns, and two or more dates that follow each other in a circle of references.
+- May a possible description ever be refused? Finding rows for every one is a packing problem once
+  dates, `each` and `unique` meet across tables. Today the search makes 24 attempts and then gives
+  up, without calling the description impossible. Near that edge, the seed can decide.
 
 ## Rules that must always hold
 1. The SQL loads: every reference points to a row that's already loaded when its statement runs.
@@ -24,11 +27,12 @@
 
 ## Other rules
 Counts
-- The seed, which is 1 by default, picks a count from the part of its range that fits.
+- The seed, which is 1 by default, picks a count from the part of its range that fits. If dates
+  have too little room, a table may get its least or greatest count instead.
 - A table may leave out its count if a required reference has a maximum. It then gets the middle of
   the counts that fit.
 - No table has more than 1,000,000,000 rows.
-- A share of empty rows gives way to `each` and `unique`. It never causes a refusal.
+- A share of empty rows gives way to `each`, `unique` and `after`. It never causes a refusal.
 
 References
 - A reference to its own table points to an earlier row. So it has to be optional, it's empty in the
