@@ -86,6 +86,16 @@ test "an optional reference keeps just its minimum where more would leave no roo
   expect values(invented(description, seed), "pupils.course").sorted() == ["", "1"]
 }
 
+test "a date with no range of its own stays near, even if its reference is empty" (seed: u64) {
+  calls = """
+    table calls 20 rows
+      about    ref days optional 50% empty
+      returned date after about.day by 1 to 5 days
+    """
+  made = invented("{deliveries("10", "2024-12-31")}\n{calls}", seed)
+  expect values(made, "calls.returned").all(day => "2024-01-02" <= day <= "2025-01-05")
+}
+
 test "a search that gives up names what it couldn't meet, and doesn't call it impossible" {
   expect complaint(deliveries("366", "2024-12-31", "unique")) == """
     f: no rows were found that meet all of these, though there may be some:
