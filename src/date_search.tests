@@ -174,6 +174,44 @@ test "tiny tables are refused just when no dates and references would do" (seed:
   for _ in 0..20 { expect misjudged(draw(edit rng), seed) == none }
 }
 
+// Adds a table whose dates have gaps, and no ranges.
+fn add_follower(edit rng: Rng, edit tables: List<Table>) {
+  index = tables.size
+  reference = Column {
+    kind: :reference(Reference { target: rng.below(index) }),
+    empty_percent: if one_in(edit rng, 3) { none } else { samples.draw_percent(edit rng) },
+  }
+
+  tables.push(Table { name: "t{index}", rows: Range { low: 1, high: 4 }, columns: [reference] })
+  for at in 1..=rng.between(1, 3) {
+    tables[index].columns.push(Column { kind: :time(Time { days: none }), empty_percent: 0 })
+    after = rng.sample(samples.dates_to_follow(tables, index, at), 1)
+    if not after.any(earlier => is_optional(tables, index, earlier)) and not one_in(edit rng, 3) {
+      tables[index].columns[at].empty_percent = none
+    }
+
+    gap = draw_range(edit rng, 1, 3)
+    tables[index].columns[at].kind =
+      :time(Time { days: none, has_clock: one_in(edit rng, 3), after, gap })
+  }
+
+  tables[index].columns.push(Column { kind: :plain(Plain { text: "serial" }), is_key: true })
+}
+
+fn is_optional(tables: [Table], index: Size, earlier: Earlier) -> Bool {
+  tables[samples.earlier_table(tables, index, earlier)].columns[earlier.column].is_optional()
+}
+
+test "dates with no range are where their gaps lead, however little room there is" (seed: u64) {
+  var rng = random.new(seed)
+  for _ in 0..20 {
+    var tables = draw(edit rng)
+    if complaint(samples.describe(tables), seed) != "accepted" { continue }
+    for _ in 0..2 { add_follower(edit rng, edit tables) }
+    expect model.flaw(tables, seed) == none
+  }
+}
+
 test "tables with little room don't depend on unrelated ones, nor those on them" (seed: u64) {
   var rng = random.new(seed)
   for _ in 0..10 {

@@ -2,7 +2,7 @@
 import random { Rng }
 import time
 import ./helpers { complaint, invented }
-import ./samples { Column, Table, Time }
+import ./samples { Column, Range, Table, Time }
 import ./sql_output
 
 // Each value is held as SQL writes it.
@@ -150,7 +150,7 @@ fn is_in_time(
 ) -> Bool {
   later = moment(row[at])
   if row[at].has(' ') != wish.has_clock { return false }
-  if wish.days is some(days) and not days.has(day_of(row[at])) { return false }
+  if not expected_days(tables, index, wish).has(day_of(row[at])) { return false }
   for earlier in wish.after {
     literal = followed(tables, loaded, index, row, earlier) else continue
     if literal == "NULL" or later <= moment(literal) { return false }
@@ -160,6 +160,17 @@ fn is_in_time(
   }
 
   true
+}
+
+// A date with no range is expected on the days that its gap leads to, even in a row where it has
+// nothing to follow.
+fn expected_days(tables: [Table], index: Size, wish: Time) -> Range {
+  if wish.days is some(days) { return days }
+  ([earlier], some(gap)) = (wish.after, wish.gap) else panic("a date has a range or a gap")
+  owner = samples.earlier_table(tables, index, earlier)
+  :time(time) = tables[owner].columns[earlier.column].kind else panic("a date follows a date")
+  before = expected_days(tables, owner, time)
+  Range { low: before.low + gap.low, high: before.high + gap.high }
 }
 
 // The date that this row has to follow, or none if the reference to it is empty.
