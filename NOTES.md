@@ -52,7 +52,8 @@ Dates
 - An `after` that no row could meet is refused, even if its column could be left empty or its table
   could have no rows. The exception is a date that follows the same column of its own table.
 - If the earlier date is empty, so is the later one, which therefore has to be optional. If the
-  reference to the earlier date is empty, the later one is free.
+  reference to the earlier date is empty, the later one is free. If it has no range, it still stays
+  where its gap leads from the earlier column's range, or as near as the dates that follow allow.
 - If a date follows the same column of its own table, and there's no room after the parent's, the
   row gets no parent.
 

@@ -168,11 +168,7 @@ fn allowed(schema: Schema, demand: Demand, open: Map<Place, Span>) -> List<Allow
     :range(place) => [Allowed { place, span: schema.time(place).range, is_certain: true }]
     :order(order) => {
       Order { earlier, later, gap, .. } = order
-      after = Span {
-        low: gap.after(open[earlier].low).low,
-        high: gap.after(open[earlier].high).high,
-      }
-
+      after = gap.after_any(open[earlier])
       [
         Allowed { place: later, span: after, is_certain: order.binds_every_row(schema) },
         Allowed {

@@ -19,6 +19,11 @@ pub fn Gap.after(self, earlier: Int) -> Span {
   Span { low: start + @least * @step, high: start + @most * @step }
 }
 
+// From the first to the last of the times that may follow one in `earlier`.
+pub fn Gap.after_any(self, earlier: Span) -> Span {
+  Span { low: @after(earlier.low).low, high: @after(earlier.high).high }
+}
+
 // The earlier times that leave room for one in `later`.
 pub fn Gap.before(self, later: Span) -> Span {
   Span { low: later.low - @most * @step, high: later.high - @least * @step + @step - 1 }

@@ -96,6 +96,20 @@ test "a date with no range of its own stays near, even if its reference is empty
   expect values(made, "calls.returned").all(day => "2024-01-02" <= day <= "2025-01-05")
 }
 
+test "a date with no range goes only as far away as a later date needs" (seed: u64) {
+  calls = """
+    table calls 20 rows
+      id       key
+      about    ref days optional 50% empty
+      returned date after about.day by 1 day
+    table complaints 1 row
+      call     ref calls
+      made     date 2030-01-06 after call.returned by 1 to 5 days
+    """
+  made = invented("{deliveries("10", "2024-12-31")}\n{calls}", seed)
+  expect values(made, "calls.returned").filter(day => day > "2025-01-01") == ["2030-01-01"]
+}
+
 test "a search that gives up names what it couldn't meet, and doesn't call it impossible" {
   expect complaint(deliveries("366", "2024-12-31", "unique")) == """
     f: no rows were found that meet all of these, though there may be some:
