@@ -59,6 +59,18 @@ test "the limit on every table is named when it's to blame" {
     """
 }
 
+test "the limit on every table is named when only more rows than that would do" {
+  expect complaint("""
+    table a 100 rows
+      id key
+    table pairs
+      x ref a 100000 each
+      y ref a
+      unique x, y
+    """)
+    .contains("f:3: pairs has at most 1,000,000,000 rows, as every table does")
+}
+
 test "the limit on every table isn't named when more rows wouldn't help" {
   expect complaint("table a 1 row\nid key\ntable b 1 row\na ref a 0 each") == """
     f: these counts can't all hold:
@@ -93,6 +105,25 @@ test "a unique date is refused with the range that date order leaves it" {
   range = "date 2024-01-01 to 2024-01-03"
   expect complaint("table t 3 rows\na {range} unique\nb {range} after a")
     .contains("2 possible values (from 2024-01-01 to 2024-01-02, leaving room for any dates")
+}
+
+test "the dates that leave a unique date too few values are named, and no others" {
+  expect complaint("""
+    table days 3 rows
+      day     date 2024-01-01 to 2024-01-03 key
+      closed  date after day by 1 day
+    table orders
+      placed  ref days 1 to 2 each
+      shipped date 2024-01-01 to 2024-01-03 after placed.day
+    """)
+    == """
+      f: these counts can't all hold:
+        f:1: days has at least 3 rows
+        f:2: days.day is unique, and has only 2 possible values (from 2024-01-01 to 2024-01-02, leaving room for any dates that follow) to draw on
+        f:5: orders.placed refers to each row of days at least 1 time
+        f:6: orders.shipped is from 2024-01-01 to 2024-01-03
+        f:6: orders.shipped comes after days.day
+      """
 }
 
 test "a unique reference can't be used twice" {
