@@ -1,4 +1,7 @@
+import random
 import ./helpers { complaint, invented }
+import ./parse
+import ./samples
 
 fn counts(description: Str, seed: u64 = 1) -> List<Count> {
   invented(description, seed).tables.map(rows => rows.count)
@@ -77,6 +80,55 @@ test "the limit on every table isn't named when more rows wouldn't help" {
       f:3: b has at least 1 row
       f:4: b.a refers to each row of a at most 0 times, and is never empty
     """
+}
+
+// Whether any counts up to these caps meet the limits.
+fn can_hold(named: [Limit], caps: [i128]) -> Bool {
+  var most = copy caps
+  loop {
+    before = copy most
+    for limit in named {
+      var room = i128(limit.scale)
+      for table in limit.per { room = min(room * most[table], i128(1) << 80) }
+      if limit.table is some(table) and limit.factor > 0 {
+        most[table] = min(most[table], room / limit.factor)
+      } else if limit.factor > room {
+        return false
+      }
+    }
+
+    if most == before { return true }
+  }
+}
+
+test "named counts conflict even in larger tables, unless the limit is named too" (seed: u64) {
+  var rng = random.new(seed)
+  for _ in 0..50 {
+    var tables = samples.draw(edit rng, 3)
+    for edit table in tables {
+      for edit column in table.columns {
+        :reference(samples.Reference { target, least, most }) = column.kind else continue
+        scale = [1, 1000, 100_000][rng.below(3)]
+        column.kind = :reference(samples.Reference {
+          target,
+          least: least * scale,
+          most: most.map(n => n * scale),
+        })
+      }
+    }
+
+    schema = parse.schema(samples.describe(tables))
+    _ = limits.solve(demands(schema), tables.size, [], (_, low, _) => low) catch conflict {
+      message = explain(schema, conflict.limits).message("f")
+      caps = tables.map(table => {
+        is_named = message.contains("{table.name} has at most 1,000,000,000 rows")
+        i128(if is_named { max_rows } else { max_rows * 1000 })
+      })
+
+      expect (message, can_hold(conflict.limits, caps)) == (message, false)
+      continue
+    }
+  }
 }
 
 test "not every row of a table can be referred to by a later one" {

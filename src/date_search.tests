@@ -1,6 +1,6 @@
 // Judges the refusals of dates across tables, by trying every way to fill a few tiny ones.
 import random { Rng }
-import ./helpers { complaint }
+import ./helpers { complaint, invented }
 import ./model
 import ./samples { Column, Earlier, Plain, Range, Reference, Table, Time, draw_range, one_in }
 
@@ -172,6 +172,42 @@ fn misjudged(tables: [Table], seed: u64) -> Text? {
 test "tiny tables are refused just when no dates and references would do" (seed: u64) {
   var rng = random.new(seed)
   for _ in 0..20 { expect misjudged(draw(edit rng), seed) == none }
+}
+
+// Drops each `after`, `each` and `unique` whose line isn't named.
+fn only_lines(tables: [Table], named: [Int]) -> List<Table> {
+  var kept = copy tables, line = 0
+  for edit table in kept {
+    line += 1
+    for edit column in table.columns {
+      line += 1
+      if named.has(line) { continue }
+      column.is_unique = false
+      column.kind = match column.kind {
+        :time(time) => :time(Time { days: time.days })
+        :reference(reference) => :reference(Reference { target: reference.target })
+        :plain(plain) => :plain(plain)
+      }
+    }
+  }
+
+  kept
+}
+
+test "the lines that are said to conflict do so without the others" (seed: u64) {
+  var rng = random.new(seed)
+  for _ in 0..20 {
+    tables = draw(edit rng)
+    description = samples.describe(tables)
+    _ = invented(description, seed) catch refused {
+      :conflict(summary, reasons) = refused else panic("{refused.message("f")}")
+      if not summary.ends_with("can't all hold") { continue }
+      named = only_lines(tables, reasons.map(reason => reason.line))
+      search = Search { tables: named, uses_every_wish: summary.starts_with("these dates") }
+      expect (description, refused, search.can_finish()) == (description, refused, false)
+      continue
+    }
+  }
 }
 
 // Adds a table whose dates have gaps, and no ranges.
