@@ -32,6 +32,7 @@ Counts
 - A table may leave out its count if a required reference has a maximum. It then gets the middle of
   the counts that fit.
 - No table has more than 1,000,000,000 rows.
+- If later dates leave a unique date too few values, the refusal names those dates too.
 - A share of empty rows gives way to `each`, `unique` and `after`. It never causes a refusal.
 
 References

@@ -4,6 +4,7 @@ import ./counting
 import ./database { Rows }
 import ./limits { Limit, fits }
 import ./load_order { Plan }
+import ./references
 import ./refusal { Reason, Refusal }
 import ./schema { Column, Count, Place, Reference, Schema, Table, Unique, max_rows }
 import ./wishes
@@ -73,16 +74,41 @@ fn wished_count(table: Table, low: Count, high: Count, seed: u64) -> Count {
 fn explain(schema: Schema, conflict: [Limit]) -> Refusal {
   var reasons = conflict.map(limit => limit.reason)
 
-  // If a table has to be large and none of these demands caps it, then `max_rows` does.
+  // If a table has to be large and none of these demands caps it, then `max_rows` does. So it does
+  // where tables only cap each other, if a product of their counts could outgrow the rest.
+  open = unbounded_tables(schema, conflict)
+  could_outgrow = conflict.any(limit => limit.per.count(table => open.has(table)) > 1)
   for index, table in schema.tables {
     is_needed = conflict.any(limit => limit.scale > 0 and limit.per.has(index))
-    if is_needed and not conflict.any(limit => limit.table == index) {
+    is_capped = if could_outgrow {
+      not open.has(index)
+    } else {
+      conflict.any(limit => limit.table == index)
+    }
+
+    if is_needed and not is_capped {
       text = "{table.name} has at most {rows_text(max_rows)}, as every table does"
       reasons.push(Reason { line: table.line, text })
     }
   }
 
   :conflict("these counts can't all hold", reasons)
+}
+
+// The tables whose counts these limits don't tie to any fixed number.
+fn unbounded_tables(schema: Schema, given: [Limit]) -> Set<Size> {
+  var open = Set.of(List.filled_by(schema.tables.size, table => Size(table)))
+  loop {
+    before = open.size
+    for limit in given {
+      table = limit.table else continue
+      if limit.scale == 0 or not limit.per.any(other => open.has(other)) {
+        _ = open.swap_remove(table)
+      }
+    }
+
+    if open.size == before { return open }
+  }
 }
 
 // The order in which counts are settled. It doesn't depend on where a table is in the file, and
@@ -146,22 +172,16 @@ fn reference_demands(schema: Schema, index: Size, position: Size) -> List<Limit>
   :reference(Reference { target, uses }) = column.kind else return []
   path = schema.path(Place { table: index, column: position })
   target_name = schema.tables[target].name
-  each_row = "{path} refers to each row of {target_name}"
   var found = List<Limit>()
 
   if uses.low > 0 {
-    text = "{each_row} at least {times_text(uses.low)}"
+    reason = references.minimum(schema, Place { table: index, column: position })
     found.push(
       if target == index {
-        why = "{text}, but only to earlier rows, so never to the last"
+        why = "{reason.text}, but only to earlier rows, so never to the last"
         Limit { table: target, scale: 0, reason: Reason { line: column.line, text: why } }
       } else {
-        Limit {
-          factor: uses.low,
-          table: target,
-          per: [index],
-          reason: Reason { line: column.line, text },
-        }
+        Limit { factor: uses.low, table: target, per: [index], reason }
       }
     )
   }
@@ -171,7 +191,7 @@ fn reference_demands(schema: Schema, index: Size, position: Size) -> List<Limit>
     text = if uses.high == max_rows {
       "{path} requires a row of {target_name}"
     } else {
-      "{each_row} at most {times_text(uses.high)}, and is never empty"
+      "{path} refers to each row of {target_name} at most {times_text(uses.high)}, and is never empty"
     }
 
     reason = Reason { line: column.line, text }

@@ -1,6 +1,7 @@
 // Checks the `after` wishes, and narrows each column's range until all of them can be met.
 import graph
 import ./gaps { Gap, unbounded }
+import ./references
 import ./refusal { Reason, Refusal }
 import ./schema { Earlier, Place, Schema, Span, Time }
 
@@ -53,7 +54,7 @@ pub fn orders(schema: Schema) -> List<Order> {
       if circle.all(order => order.via is none) { fail conflict(schema, demands) }
       fail Refusal.conflict(
         "dates that follow each other in a circle of references aren't supported",
-        demands.map(demand => describe(schema, demand)),
+        describe_all(schema, demands),
       )
     }
   }
@@ -102,12 +103,17 @@ fn resolve(schema: Schema, later: Place, named: Earlier) -> Order {
   Order { earlier, later, via, gap: Gap { step, least: steps.low, most: steps.high } }
 }
 
-type Demand = range(Place) | order(Order)
+// A `minimum` is an order together with the `each` by which it follows every row of the target.
+type Demand = range(Place) | order(Order) | minimum(Order)
 
 // An inherited order needs no room, since its reference can be left empty.
 fn demands_of(schema: Schema, orders: [Order]) -> List<Demand> {
+  between_columns = orders.filter(order => not order.is_inherited())
+  with_minimum =
+    between_columns.filter(order => order.via is not none and order.follows_every_row(schema))
   schema.time_places().map(place => Demand.range(place))
-    + orders.filter(order => not order.is_inherited()).map(order => Demand.order(order))
+    + between_columns.map(order => Demand.order(order))
+    + with_minimum.map(order => Demand.minimum(order))
 }
 
 // Returns the schema with its ranges narrowed, so that whichever earlier times and references are
@@ -128,11 +134,30 @@ pub fn narrow(schema: Schema, orders: [Order]) -> Schema {
   with_ranges(schema, found)
 }
 
+// For a conflict that's found in the schema from `narrow`. Returns only the demands on dates that
+// it needs, and the schema as those alone narrow it.
+pub fn blame(
+  schema: Schema,
+  orders: [Order],
+  has_conflict: pure fn(Schema) -> Bool,
+) -> (List<Reason>, Schema) {
+  if has_conflict(schema) { return ([], schema) }
+  needed =
+    refusal.needed(demands_of(schema, orders), rest => has_conflict(narrowed_by(schema, rest)))
+  (describe_all(schema, needed), narrowed_by(schema, needed))
+}
+
+fn narrowed_by(schema: Schema, demands: [Demand]) -> Schema {
+  found = windows(schema, demands, :where_certain) else panic("`narrow` accepted these and more")
+  with_ranges(schema, found)
+}
+
 fn with_ranges(schema: Schema, ranges: Map<Place, Span>) -> Schema {
   var narrowed = copy schema
-  for place, range in ranges {
-    time = Time { ..schema.time(place), range }
-    narrowed.tables[place.table].columns[place.column].kind = :time(time)
+  for place, window in ranges {
+    time = schema.time(place)
+    range = gaps.overlap(time.range, window, time.precision.step)
+    narrowed.tables[place.table].columns[place.column].kind = :time(Time { ..time, range })
   }
 
   narrowed
@@ -145,9 +170,12 @@ type Narrowing = as_if_always | where_certain
 fn windows(schema: Schema, demands: [Demand], narrowing: Narrowing) -> Map<Place, Span>? {
   var open =
     Map.of(schema.time_places(), place => (place, Span { low: -unbounded, high: unbounded }))
+
+  // Going both ways carries a change to either end of a chain of dates in one pass.
+  there_and_back = demands + demands.reversed()
   loop {
     before = copy open
-    for demand in demands {
+    for demand in there_and_back {
       for Allowed { place, span, is_certain } in allowed(schema, demand, open) {
         left = gaps.overlap(open[place], span, schema.time(place).precision.step)
         if left.is_empty() { return none }
@@ -174,27 +202,41 @@ fn allowed(schema: Schema, demand: Demand, open: Map<Place, Span>) -> List<Allow
         Allowed {
           place: earlier,
           span: gap.before(open[later]),
-          is_certain: order.follows_every_row(schema),
+          is_certain: order.via is none and order.follows_every_row(schema),
         },
       ]
+    }
+    :minimum(Order { earlier, later, gap, .. }) => {
+      [Allowed { place: earlier, span: gap.before(open[later]), is_certain: true }]
     }
   }
 }
 
 // An order, and the ranges of its two columns.
 pub fn reasons(schema: Schema, order: Order) -> List<Reason> {
-  demands = [Demand.range(order.earlier), :range(order.later), :order(order)]
-  demands.map(demand => describe(schema, demand))
+  describe_all(schema, [Demand.range(order.earlier), :range(order.later), :order(order)])
 }
 
 fn conflict(schema: Schema, demands: [Demand]) -> Refusal {
-  :conflict("these dates can't all hold", demands.map(demand => describe(schema, demand)))
+  :conflict("these dates can't all hold", describe_all(schema, demands))
+}
+
+fn describe_all(schema: Schema, demands: [Demand]) -> List<Reason> {
+  var found = Set<Reason>()
+  for demand in demands {
+    found.add(describe(schema, demand))
+    if demand is :minimum(order) and order.reference() is some(place) {
+      found.add(references.minimum(schema, place))
+    }
+  }
+
+  found.keys()
 }
 
 fn describe(schema: Schema, demand: Demand) -> Reason {
   (place, text) = match demand {
     :range(place) => (place, "is {schema.time(place).range_text()}")
-    :order(Order { earlier, later, .. }) => {
+    :order(Order { earlier, later, .. }) | :minimum(Order { earlier, later, .. }) => {
       by_text = schema.time(later).gap_text() else ""
       (later, "comes after {schema.path(earlier)}{by_text}")
     }

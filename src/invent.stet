@@ -53,6 +53,8 @@ const attempts = 24
 // packing problem, so this is a search that can give up.
 fn crowded_rows(described: Schema, orders: [Order], seed: u64) -> List<Rows> {
   schema = date_order.narrow(described, orders)
+  if not counts.are_possible(schema) { fail count_conflict(described, orders, seed) }
+
   var stuck = List<Place>(), seeds = chance.stream(seed, "", "attempts")
   for attempt in 0..attempts {
     attempt_seed = seeds.next()
@@ -69,6 +71,18 @@ fn crowded_rows(described: Schema, orders: [Order], seed: u64) -> List<Rows> {
   }
 
   fail gave_up(described, orders, stuck)
+}
+
+// Later dates can leave a unique one too few values. They're then part of the conflict.
+fn count_conflict(described: Schema, orders: [Order], seed: u64) -> Refusal {
+  (dates, schema) =
+    date_order.blame(described, orders, narrowed => not counts.are_possible(narrowed))
+  _ = counts.choose(schema, references.plan(schema), seed, Map()) catch refused {
+    :conflict(summary, demands) = refused else return refused
+    return :conflict(summary, Set.of(demands + dates).keys())
+  }
+
+  panic("these counts aren't possible")
 }
 
 // A reference has the most room if it has few rows, and its target has many.

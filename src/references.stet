@@ -67,6 +67,14 @@ pub fn plan(schema: Schema) -> Plan {
   }
 }
 
+// The demand that a reference makes by the low end of its `each`.
+pub fn minimum(schema: Schema, place: Place) -> Reason {
+  column = schema.column(place)
+  :reference(Reference { target, uses }) = column.kind else panic("that's a reference")
+  each_row = "{schema.path(place)} refers to each row of {schema.tables[target].name}"
+  Reason { line: column.line, text: "{each_row} at least {uses.low.with_noun("time", "times")}" }
+}
+
 fn requirement(schema: Schema, link: Link) -> Reason {
   place = Place { table: link.table, column: link.column }
   text = "{schema.path(place)} requires a row of {schema.tables[link.target].name}"

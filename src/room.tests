@@ -134,7 +134,6 @@ test "what's certain to be impossible is still refused as that" {
 test "gifts that every customer has to get are refused with that demand named" {
   expect complaint(gifts("5", 5, "1 each")) == """
     f: these dates can't all hold:
-      f:5: welcome_gifts.customer refers to each row of customers at least 1 time
       f:6: welcome_gifts.sent is from 2020-01-01 to 2020-03-31
       f:6: welcome_gifts.sent comes after customers.joined
       f:8: holiday_gifts.customer refers to each row of customers at least 1 time
