@@ -56,6 +56,41 @@ test "a day that nothing can follow is in its table, but isn't referred to" (see
   for row, ordered in values(made, "deliveries.ordered") { expect ordered < delivered[row] }
 }
 
+test "500 bookings fit into the 7 days that can be used, with 100 rooms" (seed: u64) {
+  description = """
+    table days 366 rows
+      day  date 2024-01-01 to 2024-12-31 key
+    table rooms 100 rows
+      id   key
+    table bookings 500 rows
+      day  ref days
+      room ref rooms
+      paid date 2024-01-01 to 2024-01-08 after day.day
+      unique day, room
+    """
+  expect complaint(description, seed) == "accepted"
+}
+
+test "unique pairs are found when a date follows both of their references" (seed: u64) {
+  description = """
+    table students 100 rows
+      id      key
+      joined  date 2020-01-01 to 2024-12-31
+    table courses 10 rows
+      id      key
+      opened  date 2020-01-01 to 2024-12-31
+    table enrollments 300 rows
+      student ref students
+      course  ref courses
+      made    date 2020-01-01 to 2020-06-30 after student.joined, course.opened
+      unique student, course
+    table gifts 500 rows
+      student ref students
+      sent    date 2024-12-01 to 2024-12-31 after student.joined by 1 to 5 days
+    """
+  expect complaint(description, seed) == "accepted"
+}
+
 test "a range of counts gives way to the dates" (seed: u64) {
   expect invented(deliveries("30 to 5000", "2024-01-31", "unique"), seed).tables[1].count == 30
 }
