@@ -16,15 +16,28 @@ const rounds = 3
 // Returns `count` rows, each with a value from every deck. The count has to be within each deck's
 // size times its uses and, if the rows are distinct, at most the product of the sizes.
 pub fn rows(edit rng: Rng, count: Count, decks: [Deck], are_distinct: Bool) -> List<List<Int>> {
+  var dealt = labeled_deal(edit rng, count, decks)
+
+  // One distinct column is a fair sample already.
+  if decks.size > 1 or not are_distinct { stir(edit rng, edit dealt, decks, are_distinct) }
+  rng.shuffle(edit dealt)
+  dealt
+}
+
+// The same as distinct `rows`, but the combinations of the first so many decks are used evenly.
+pub fn even_rows(edit rng: Rng, count: Count, decks: [Deck]) -> List<List<Int>> {
+  var dealt = labeled_deal(edit rng, count, decks)
+  rng.shuffle(edit dealt)
+  dealt
+}
+
+fn labeled_deal(edit rng: Rng, count: Count, decks: [Deck]) -> List<List<Int>> {
   var dealt = even_deal(count, decks.map(deck => deck.size))
   for column, deck in decks {
     labels = sample(edit rng, min(deck.size, count), deck.size)
     for edit row in dealt { row[column] = labels[row[column]] }
   }
 
-  // One distinct column is a fair sample already.
-  if decks.size > 1 or not are_distinct { stir(edit rng, edit dealt, decks, are_distinct) }
-  rng.shuffle(edit dealt)
   dealt
 }
 

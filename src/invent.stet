@@ -39,7 +39,7 @@ pub fn database(described: Schema, seed: u64) -> Database {
 fn group_rows(described: Schema, seed: u64) -> List<Rows> {
   orders = date_order.orders(described)
   if date_order.leave_room(described, orders) is some(roomy) and counts.are_possible(roomy) {
-    var draft = deal_all(roomy, seed, Map())
+    var draft = deal_all(roomy, seed)
     reorder.all(edit draft, orders, Map(), seed)
     return widened(draft, described)
   }
@@ -59,10 +59,10 @@ fn crowded_rows(described: Schema, orders: [Order], seed: u64) -> List<Rows> {
   for attempt in 0..attempts {
     attempt_seed = seeds.next()
     is_leaning = attempt >= attempts / 3 and attempt % 2 == 0
-    var draft =
-      deal_all(schema, attempt_seed, if is_leaning { leanings(schema, stuck) } else { Map() })
+    wishes = if is_leaning { leanings(schema, stuck) } else { Map() }
+    var draft = deal_all(schema, attempt_seed, wishes, stuck)
     windows = room.make(edit draft, orders, stuck, attempt_seed) catch failed {
-      stuck = [failed.reference] + stuck.filter(other => other != failed.reference)
+      stuck = failed.references + stuck.filter(other => not failed.references.has(other))
       continue
     }
 
@@ -109,11 +109,16 @@ fn gave_up(schema: Schema, orders: [Order], stuck: [Place]) -> Refusal {
 }
 
 // Deals every table's rows. Their dates aren't in order yet.
-fn deal_all(schema: Schema, seed: u64, wishes: Map<Size, Leaning>) -> Database {
+fn deal_all(
+  schema: Schema,
+  seed: u64,
+  wishes: Map<Size, Leaning> = Map(),
+  stuck: [Place] = [],
+) -> Database {
   plan = references.plan(schema)
   row_counts = counts.choose(schema, plan, seed, wishes)
   tables = List.filled_by(schema.tables.size, index => {
-    Job { table: schema.tables[index], index, counts: row_counts, seed }.rows()
+    Job { table: schema.tables[index], index, counts: row_counts, stuck, seed }.rows()
   })
 
   Database { schema, tables, plan }
@@ -133,7 +138,10 @@ fn widened(take draft: Database, described: Schema) -> List<Rows> {
 }
 
 // All that one table's rows depend on. Of the counts, only its own and its targets' matter.
-type Job { table: read Table, index: Size, counts: [Count], seed: u64 }
+// `stuck` has the references that found no room in earlier attempts.
+type Job { table: read Table, index: Size, counts: [Count], stuck: [Place], seed: u64 }
+
+fn Job.was_stuck(self, column: Size) -> Bool { @stuck.has(Place { table: @index, column }) }
 
 fn Job.count(self) -> Count { @counts[@index] }
 
@@ -141,7 +149,8 @@ fn Job.rows(self) -> Rows {
   var dealt = Map<Size, Cells>()
   for demand in @table.uniques {
     if demand.columns.any(position => @never_repeats(position)) { continue }
-    for at, cells in @dealt_cells(demand.columns, true) { dealt[demand.columns[at]] = cells }
+    positions = demand.columns.sorted_by(position => @was_stuck(position))
+    for at, cells in @dealt_cells(positions, true) { dealt[positions[at]] = cells }
   }
 
   columns = List.filled_by(@table.columns.size, position => {
@@ -193,7 +202,8 @@ fn Job.cells(self, position: Size) -> Cells {
   place(values, filled, @count())
 }
 
-// Fills several columns together. If there's more than one, none of them is optional.
+// Fills several columns together. If there's more than one, none of them is optional, and any that
+// were stuck come last.
 fn Job.dealt_cells(self, positions: [Size], are_distinct: Bool) -> List<Cells> {
   var rng = @stream(positions[0])
   filled = choose_rows(edit rng, @filled_count(positions[0]), @count())
@@ -202,7 +212,13 @@ fn Job.dealt_cells(self, positions: [Size], are_distinct: Bool) -> List<Cells> {
     stretch(edit decks, at, filled.size)
   }
 
-  var dealt = deal.rows(edit rng, filled.size, decks, are_distinct)
+  // A reference needs the fewest targets if the rest of its list is spread evenly.
+  var dealt = if are_distinct and positions.any(position => @was_stuck(position)) {
+    deal.even_rows(edit rng, filled.size, decks)
+  } else {
+    deal.rows(edit rng, filled.size, decks, are_distinct)
+  }
+
   if positions.find_where(position => @is_grouped_by(position)) is some(at) {
     dealt.sort_by_int(row => row[at])
   }

@@ -13,25 +13,28 @@ import ./schema { Place, Reference, Schema, Span }
 // For each column of times, each row's window.
 pub type Windows = Map<Place, List<Span>>
 
-// A required reference, for one of whose rows no target had room. Another attempt may do better.
-pub data Stuck { reference: Place }
+// Required references, for one of whose rows no targets had room. Another attempt may do better.
+pub data Stuck { references: List<Place> }
 
-// How many rows a reference tries at random, and how many values a unique date tries.
+// How many rows a reference tries at random or takes back, and how many values a unique date tries.
 const tries = 32
 
 // The draft's ranges have to be narrowed for these orders. The `urgent` references choose first,
 // and share as few rows as they can.
 pub fn make(edit draft: Database, orders: [Order], urgent: [Place], seed: u64) -> Windows {
   between_columns = orders.filter(order => not order.is_inherited())
-  var movers = movable(draft.schema, between_columns)
-    .map(place => Mover.take_out(edit draft, between_columns, place))
+  var teams = by_unique_list(draft.schema, movable(draft.schema, between_columns))
+    .map(places => places.map(place => Mover.take_out(edit draft, between_columns, place)))
   optional = optional_dates(draft.schema, between_columns)
   drawn = optional.map(place => take_cells(edit draft, place))
 
   var board = Board.new(draft, between_columns, seed)
-  board.put_back_references(edit movers, urgent)
+  board.put_back_references(edit teams, urgent)
   for at, place in optional {
-    for row, cell in drawn[at] { _ = board.try_cell(place, row, cell else continue, [place]) }
+    for row, cell in drawn[at] {
+      board.undo.clear()
+      _ = board.try_cell(place, row, cell else continue, [place])
+    }
   }
 
   Board { database, windows, .. } = take board
@@ -48,6 +51,17 @@ fn movable(schema: Schema, orders: [Order]) -> List<Place> {
   })
 
   Set.of(places).keys()
+}
+
+// The references of one unique list are put back together, as a team. Alone, the first couldn't
+// tell when a target has no combinations left. Any other reference is a team by itself.
+fn by_unique_list(schema: Schema, places: [Place]) -> List<List<Place>> {
+  places.group_by(place => (place.table, list_of(schema, place).first() else place.column)).values()
+}
+
+// The columns of the unique list that this one is in, if any.
+fn list_of(schema: Schema, place: Place) -> List<Size> {
+  schema.tables[place.table].unique_with(place.column)?.columns else []
 }
 
 // The optional dates that follow others, each one after those that it follows.
@@ -106,7 +120,7 @@ type Board {
   rng: Rng,
 }
 
-// What a cell or a window was before the latest try.
+// What a cell or a window was before the row that's being put back changed it.
 type Change = cell(Place, Size, Int?) | window(Place, Size, Span)
 
 fn Board.new(take database: Database, orders: [Order], seed: u64) -> Board {
@@ -141,27 +155,75 @@ fn key(database: Database, table: Size, columns: [Size], row: Size) -> List<Int>
   cells
 }
 
-fn Board.put_back_references(edit self, edit movers: List<Mover>, urgent: [Place]) {
+fn Board.put_back_references(edit self, edit teams: List<List<Mover>>, urgent: [Place]) {
   for place in urgent {
-    edit mover = movers.first_where(mover => mover.place == place) else panic("it was stuck")
-    mover.latest = @rng.below(max(mover.uses.size, 1))
-    for row in 0..mover.dealt.size { @search(edit mover, row) }
+    if edit teams.first_where(team => team[0].place == place) is some(team) { @pack(edit team) }
   }
 
   // The tables take turns, or a large one would claim every row before a small one had any.
   for is_optional in [false, true] {
-    for row in 0..(movers.map(mover => mover.dealt.size).max() else 0) {
-      for edit mover in movers {
-        if mover.is_optional != is_optional or urgent.has(mover.place) { continue }
-        some(some(dealt)) = mover.dealt.get(row) else continue
-        if not @try_some(edit mover, row, dealt) and not is_optional { @search(edit mover, row) }
+    for row in 0..(teams.map(team => team[0].dealt.size).max() else 0) {
+      for edit team in teams {
+        if team[0].is_optional != is_optional or urgent.has(team[0].place) { continue }
+        if team[0].dealt.get(row) is some(some(_)) { @put_back(edit team, row, :as_dealt) }
       }
     }
   }
 }
 
+// Puts back all of a team's rows, into few targets. Rows that are alike in the rest of their unique
+// list need different targets, and each such set starts where the one before it did.
+fn Board.pack(edit self, edit team: [Mover]) {
+  for edit mover in team { mover.latest = @rng.below(max(mover.uses.size, 1)) }
+  table = team[0].place.table
+  columns = list_of(@database.schema, team[0].place)
+  alike = List.filled_by(team[0].dealt.size, row => Size(row)).group_by(row => {
+    columns.filter_map(column => @database.cell(Place { table, column }, row))
+  })
+
+  for _, rows in alike {
+    for row in rows { @put_back(edit team, row, :packed) }
+    for edit mover in team { mover.latest = @target_of(mover, rows[0]) }
+  }
+}
+
+// Whether a row tries the targets that it was dealt, or goes straight to the latest with room.
+type Placing = as_dealt | packed
+
+// An optional reference that finds no room stays empty.
+fn Board.put_back(edit self, edit team: [Mover], row: Size, placing: Placing) {
+  @undo.clear()
+  if not @try_team(edit team, row, placing) and not team[0].is_optional {
+    fail Stuck { references: team.map(mover => mover.place) }
+  }
+}
+
+// Finds a target for each reference. One that leaves the others none is taken back.
+fn Board.try_team(edit self, edit team: [Mover], row: Size, placing: Placing) -> Bool {
+  if team.is_empty() { return true }
+  start = @undo.size
+  for taken_back in 0..tries {
+    is_found = (placing is :as_dealt and taken_back == 0 and @try_some(edit team[0], row))
+      or (not team[0].is_optional and @search(edit team[0], row))
+    if not is_found { return false }
+    if @try_team(edit team[1..], row, placing) { return true }
+
+    target_row = @target_of(team[0], row)
+    @undo_to(start)
+    team[0].uses[target_row] -= 1
+    team[0].latest = (target_row + 1) % team[0].uses.size
+  }
+
+  false
+}
+
+fn Board.target_of(self, mover: Mover, row: Size) -> Size {
+  @database.cell(mover.place, row) else panic("it was put back")
+}
+
 // Tries the row that was dealt, and then a few others.
-fn Board.try_some(edit self, edit mover: Mover, row: Size, dealt: Size) -> Bool {
+fn Board.try_some(edit self, edit mover: Mover, row: Size) -> Bool {
+  dealt = mover.dealt[row] else panic("only a cell that was taken out is put back")
   if @try_target(edit mover, row, dealt) { return true }
 
   // Rows stay together by a reference with a minimum, so it can't move.
@@ -179,13 +241,13 @@ fn Board.try_some(edit self, edit mover: Mover, row: Size, dealt: Size) -> Bool 
 }
 
 // Tries every row of the target.
-fn Board.search(edit self, edit mover: Mover, row: Size) {
+fn Board.search(edit self, edit mover: Mover, row: Size) -> Bool {
   for _ in 0..mover.uses.size {
-    if @try_target(edit mover, row, mover.latest) { return }
+    if @try_target(edit mover, row, mover.latest) { return true }
     mover.latest = (mover.latest + 1) % mover.uses.size
   }
 
-  fail Stuck { reference: mover.place }
+  false
 }
 
 fn Board.try_target(edit self, edit mover: Mover, row: Size, target_row: Size) -> Bool {
@@ -198,23 +260,29 @@ fn Board.try_target(edit self, edit mover: Mover, row: Size, target_row: Size) -
 // Fills a cell, if there's then room before each of these dates of its row. Otherwise it changes
 // nothing.
 fn Board.try_cell(edit self, place: Place, row: Size, cell: Int, dates: [Place]) -> Bool {
-  @undo.clear()
+  start = @undo.size
   if @put(place, row, cell) and dates.all(date => @make_room_before(date, row)) { return true }
+  @undo_to(start)
+  false
+}
 
-  for change in replace(edit @undo, []).reversed() {
+// Takes back all but the first `kept` changes.
+fn Board.undo_to(edit self, kept: Size) {
+  for change in @undo.split_off(kept).reversed() {
     match change {
       :cell(changed, at, was) => _ = @put(changed, at, was)
       :window(changed, at, was) => @windows[changed][at] = was
     }
   }
 
-  false
+  // Restoring a cell is recorded as a change too.
+  @undo.truncate(kept)
 }
 
 // Returns false, and changes nothing, if the cell would repeat what's unique.
 fn Board.put(edit self, place: Place, row: Size, cell: Int?) -> Bool {
   was = @database.cell(place, row)
-  columns = @database.schema.tables[place.table].unique_with(place.column)?.columns else []
+  columns = list_of(@database.schema, place)
   old_key = key(@database, place.table, columns, row)
   @database.tables[place.table].columns[place.column][row] = cell
   if columns.first() is some(column) {

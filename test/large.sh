@@ -37,3 +37,18 @@ END
 "$PROGRAM" crowded.tables --out crowded > summary
 test "$(grep -c ',2020-0[123]-' crowded/customers.csv)" -eq 50000
 test "$(grep -c ',2024-1[12]-' crowded/customers.csv)" -eq 50000
+
+# Each room is booked on every one of the 182 days that can be paid for.
+cat > booked.tables <<END
+table days 366 rows
+  day  date 2024-01-01 to 2024-12-31 key
+table rooms 1000 rows
+  id   key
+table bookings 182000 rows
+  day  ref days
+  room ref rooms
+  paid date 2024-01-01 to 2024-07-01 after day.day
+  unique day, room
+END
+"$PROGRAM" booked.tables --out booked > summary
+test "$(tail -n +2 booked/bookings.csv | cut -d, -f1,2 | sort -u | grep -c '^2024-0[1-6]-')" -eq 182000
