@@ -132,8 +132,14 @@ fn never_repeats(database: Database, table: Size, demand: Unique) -> Bool {
 // empty.
 spec fn is_after(database: Database, order: Order, row: Size) -> Bool {
   later = database.seconds(order.later, row) else return true
-  earlier_row = database.earlier_row(order, row) else return true
+  earlier_row = row_to_follow(database, order, row) else return true
   database.seconds(order.earlier, earlier_row) is some(earlier) and earlier < later
+}
+
+// Inventing the dates and checking them both go by `Database.earlier_row`, so the claim doesn't.
+spec fn row_to_follow(database: Database, order: Order, row: Size) -> Int? {
+  column = order.via else return row
+  wishes.cell_of(database.tables[order.later.table], column, row)
 }
 
 fn is_in_order(database: Database, order: Order) -> Bool {

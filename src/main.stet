@@ -4,8 +4,10 @@
 import cli
 import io
 import system
+import ./audit
 import ./csv_output
 import ./database { Database }
+import ./date_order
 import ./invent
 import ./parse
 import ./schema { Place }
@@ -44,6 +46,9 @@ fn would_replace(input: Path, folder: Path, database: Database) -> Bool {
 // first, in case this run is cut short.
 fn save(database: Database, folder: Path) {
   proved require database.is_loadable()
+
+  // Nothing is written but rows that passed the audit.
+  proved require audit.flaw(database, date_order.orders(database.schema)) is none
 
   io.make_folders(folder)
   _lock = io.lock("{folder}/")

@@ -135,10 +135,14 @@ fn insert_start(database: Database, index: Size) -> Text {
 }
 
 fn insert<E>(database: Database, table: Size, row: Size, start: Str, add: fn([u8]) fails E) {
+  claim if succeeds { inserted_values(_, table, row) returned _ }
+
   add("{start} ({inserted_values(database, table, row).map(literal).join(", ")});\n")
 }
 
 fn inserted_values(database: Database, table: Size, row: Size) -> List<Value> {
+  claim table < database.tables.size and result.size == database.tables[table].columns.size
+
   // The references that wait are inserted empty, and nothing else is changed.
   claim every column, value in result {
     if any link in database.plan.deferred { link.table == table and link.column == column } {
