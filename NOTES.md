@@ -1,9 +1,9 @@
 # Notes
 
 ## Open questions
-- The spec names no SQL dialect. The inserts are one transaction of standard SQL with names in double
-  quotes, which MySQL only reads in its ANSI_QUOTES mode. The tables are taken to exist already, and
-  no sequence is moved past the inserted keys.
+- The spec names no SQL dialect. The inserts are one transaction of standard SQL with names in
+  double quotes, which MySQL only reads in its ANSI_QUOTES and NO_BACKSLASH_ESCAPES modes. The
+  tables are taken to exist already, and no sequence is moved past the inserted keys.
 - It doesn't say what "unrelated" means. Here, tables are related if a chain of references joins
   them, in either direction. A new table that refers to old ones can change their rows, by narrowing
   their counts or dates.
@@ -11,10 +11,20 @@
   today only the SQL does.
 - These are refused as unsupported, though some could be met: a column in two unique lists, an
   optional column in a unique list, a unique date that's `after` another, `by` after several
-  columns, and two or more dates that follow each other in a circle of references.
+  columns, and two or more dates that follow each other in a circle of references. The likeliest to
+  be wanted is `unique employee, day` where `day` comes after `employee.hired`.
+- Should a required date be able to follow an optional one through a reference, as when only paid
+  orders have shipments? Today it's refused. It could refer only to the rows that have the date.
+- Should a reference to its own table be able to have a minimum, as when everyone is someone's
+  buddy? Today those counts are said to conflict. It could be filled in afterward, as in a circle.
+- Should a few rows narrow a whole table's dates? Five gifts sent in December 2024, 1 to 5 days
+  after joining, make all 200 customers of 2020 to 2024 join in five weeks. Narrowing only those who
+  get a gift would look more real, but takes the slower search, and changes the rows of existing
+  seeds.
 - May a possible description ever be refused? Finding rows for every one is a packing problem once
   dates, `each` and `unique` meet across tables. Today the search makes 24 attempts and then gives
-  up, without calling the description impossible. Near that edge, the seed can decide.
+  up, without calling the description impossible. Near that edge, the seed can decide. It also gives
+  up where a unique list would need numbered words only because dates rule out some of its targets.
 
 ## Rules that must always hold
 1. The SQL loads: every reference points to a row that's already loaded when its statement runs.
@@ -64,6 +74,7 @@ Text and files
 - Emails use the example domains, and phone numbers the area code 555.
 - Names are ASCII letters, digits and _, and two can't differ only in case. Put quotes around a
   column that's called "table" or "unique".
-- In CSV, an empty cell has no quotes, and empty text is `""`.
+- In CSV, an empty cell has no quotes, and empty text is `""`. So in a table of one column, an empty
+  cell is a blank line, which some readers skip.
 - A run replaces its own files in the folder, but never the description, and leaves other files
   alone. One that's cut short leaves some files missing, and never a new one beside an old one.
