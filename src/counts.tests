@@ -74,6 +74,24 @@ test "the limit on every table is named when only more rows than that would do" 
     .contains("f:3: pairs has at most 1,000,000,000 rows, as every table does")
 }
 
+test "the limit on every table is named when a demand caps the table above it" {
+  expect complaint("""
+    table a 0 to 3 rows
+      id key
+    table b
+      id key
+      a  ref a 100000 each
+    table c 3 rows
+      b  ref b 100000 or more each
+    """)
+    .ends_with("""
+      f:6: c has at least 3 rows
+        f:6: c has at most 1,000,000,000 rows, as every table does
+        f:7: c.b refers to each row of b at least 100,000 times
+        f:7: c.b requires a row of b
+      """)
+}
+
 test "the limit on every table isn't named when more rows wouldn't help" {
   expect complaint("table a 1 row\nid key\ntable b 1 row\na ref a 0 each") == """
     f: these counts can't all hold:
