@@ -73,42 +73,13 @@ fn wished_count(table: Table, low: Count, high: Count, seed: u64) -> Count {
 
 fn explain(schema: Schema, conflict: [Limit]) -> Refusal {
   var reasons = conflict.map(limit => limit.reason)
-
-  // If a table has to be large and none of these demands caps it, then `max_rows` does. So it does
-  // where tables only cap each other, if a product of their counts could outgrow the rest.
-  open = unbounded_tables(schema, conflict)
-  could_outgrow = conflict.any(limit => limit.per.count(table => open.has(table)) > 1)
-  for index, table in schema.tables {
-    is_needed = conflict.any(limit => limit.scale > 0 and limit.per.has(index))
-    is_capped = if could_outgrow {
-      not open.has(index)
-    } else {
-      conflict.any(limit => limit.table == index)
-    }
-
-    if is_needed and not is_capped {
-      text = "{table.name} has at most {rows_text(max_rows)}, as every table does"
-      reasons.push(Reason { line: table.line, text })
-    }
+  for index in limits.too_large(conflict, schema.tables.size) {
+    table = schema.tables[index]
+    text = "{table.name} has at most {rows_text(max_rows)}, as every table does"
+    reasons.push(Reason { line: table.line, text })
   }
 
   :conflict("these counts can't all hold", reasons)
-}
-
-// The tables whose counts these limits don't tie to any fixed number.
-fn unbounded_tables(schema: Schema, given: [Limit]) -> Set<Size> {
-  var open = Set.of(List.filled_by(schema.tables.size, table => Size(table)))
-  loop {
-    before = open.size
-    for limit in given {
-      table = limit.table else continue
-      if limit.scale == 0 or not limit.per.any(other => open.has(other)) {
-        _ = open.swap_remove(table)
-      }
-    }
-
-    if open.size == before { return open }
-  }
 }
 
 // The order in which counts are settled. It doesn't depend on where a table is in the file, and

@@ -168,3 +168,43 @@ fn least(limits: [Limit], counts: [Count], table: Size) -> Count {
 
   high
 }
+
+// The tables for which `max_rows` is part of this conflict.
+pub fn too_large(conflict: [Limit], table_count: Size) -> List<Size> {
+  large = Set.of(conflict.filter(limit => limit.scale > 0).flat_map(limit => limit.per)).keys()
+
+  // If a table has to be large and no limit caps it, then `max_rows` does.
+  uncapped = large.filter(table => not conflict.any(limit => limit.table == table))
+  if conflicts_with_more_rows(conflict, table_count, uncapped) { return uncapped }
+
+  // A limit may cap a table at more than that.
+  refusal.needed(large, kept => conflicts_with_more_rows(conflict, table_count, kept))
+}
+
+// Counts can take very long to fall from `ample`. Giving up only names more tables than are needed.
+const max_passes = 100_000
+
+// Whether the limits still conflict if all but the `kept` tables may have `ample` rows.
+fn conflicts_with_more_rows(limits: [Limit], table_count: Size, kept: [Size]) -> Bool {
+  var counts = List.filled_by(table_count, table => if kept.has(table) { max_rows } else { ample })
+  for _ in 0..max_passes {
+    before = copy counts
+    for limit in limits {
+      // A product that overflows is above any left side.
+      var room = i128(limit.scale)
+      for table in limit.per {
+        room = room.checked_mul(counts[table]) else i128(ample) * max_rows
+      }
+
+      if limit.table is some(table) and i128(limit.factor) * counts[table] > room {
+        counts[table] = Int(room / limit.factor)
+      }
+
+      if limit.table is none and limit.factor > room { return true }
+    }
+
+    if counts == before { return false }
+  }
+
+  false
+}
