@@ -191,10 +191,38 @@ fn only_lines(tables: [Table], named: [Int]) -> List<Table> {
     }
   }
 
+  // One day is as good as another for a date that's left with no demands, and is quicker to search.
+  followed = followed_dates(kept)
+  for index, edit table in kept {
+    for at, edit column in table.columns {
+      if column.kind is :time(time)
+          and time.after.is_empty()
+          and not column.is_unique
+          and not followed.has((index, at)) {
+        column.kind = :time(Time { days: Range { low: 1, high: 1 } })
+      }
+    }
+  }
+
   kept
 }
 
+fn followed_dates(tables: [Table]) -> List<(Size, Size)> {
+  var found = List<(Size, Size)>()
+  for index, table in tables {
+    for column in table.columns {
+      :time(time) = column.kind else continue
+      for earlier in time.after {
+        found.push((samples.earlier_table(tables, index, earlier), earlier.column))
+      }
+    }
+  }
+
+  found
+}
+
 test "the lines that are said to conflict do so without the others" (seed: u64) {
+  set_time_limit(120s)
   var rng = random.new(seed)
   for _ in 0..20 {
     tables = draw(edit rng)

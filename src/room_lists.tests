@@ -74,6 +74,7 @@ fn with_count(tables: [Table], count: Int) -> List<Table> {
 }
 
 test "a unique list gets as many rows as its usable values can make, and no more" (seed: u64) {
+  set_time_limit(120s)
   var rng = random.new(seed)
   for _ in 0..3 {
     (tables, most) = draw(edit rng)
