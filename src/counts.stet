@@ -162,7 +162,8 @@ fn reference_demands(schema: Schema, index: Size, position: Size) -> List<Limit>
     text = if uses.high == max_rows {
       "{path} requires a row of {target_name}"
     } else {
-      "{path} refers to each row of {target_name} at most {times_text(uses.high)}, and is never empty"
+      most = times_text(uses.high)
+      "{path} refers to each row of {target_name} at most {most}, and is never empty"
     }
 
     reason = Reason { line: column.line, text }
