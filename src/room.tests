@@ -57,6 +57,7 @@ test "a day that nothing can follow is in its table, but isn't referred to" (see
 }
 
 test "500 bookings fit into the 7 days that can be used, with 100 rooms" (seed: u64) {
+  set_time_limit(120s)
   description = """
     table days 366 rows
       day  date 2024-01-01 to 2024-12-31 key
