@@ -1,5 +1,7 @@
 // A handful of rows never drags the dates of all the others with it.
+import random { Rng }
 import ./helpers { invented, values }
+import ./samples { one_in }
 
 fn least_in_a_year(days: [Text]) -> Int {
   List.filled_by(5, at => days.count(day => day.starts_with("{2020 + at}"))).min() else 0
@@ -27,4 +29,94 @@ test "orders that aren't recalled are paid in any year" (seed: u64) {
   made = invented(description, seed)
   expect least_in_a_year(values(made, "orders.paid_on")) >= 100
   expect values(made, "orders.recalled_on").count(day => day != "") == 20
+}
+
+fn pick(edit rng: Rng, choices: [Text]) -> Text { choices[rng.below(choices.size)] }
+
+// Adds five rows or so, which leave `many.day` only a part of its five years if it's in one of
+// them. Returns what's added to that column's `after`, to its table, and to the description.
+fn draw_handful(edit rng: Rng) -> (Text, Text, Text) {
+  year = rng.between(2020, 2023)
+  kind = pick(edit rng, ["date", "timestamp"])
+  days = "{kind} {year}-06-01 to {year}-06-30"
+  gap = pick(edit rng, ["", "by 1 to 5 days", "by 1 to 900 days"])
+  reference = "ref many {pick(edit rng, ["", "unique", "0 to 2 each", "optional"])}"
+  few = "table few 5 rows\nid key\nup {reference}\n"
+  match rng.below(5) {
+    0 => ("", "rare {days} after day {gap} optional 99% empty", "")
+    1 => ("", "", "{few}day {days} after up.day {gap} optional 0% empty")
+    2 => ("", "next date after day by 2 days", "{few}day {days} after up.next {gap}")
+    3 => ("cause.day", "cause ref few optional 99% empty", "table few 5 rows\nid key\nday {days}")
+    else => ("", "", "{few}day {days} after up.day {gap}")
+  }
+}
+
+test "whatever follows a few rows, the others keep their spread and their shares" (seed: u64) {
+  set_time_limit(120s)
+  var rng = random.new(seed)
+  (cause, column, table) = draw_handful(edit rng)
+  is_optional = (table.is_empty() or table.contains("0% empty")) and one_in(edit rng, 2)
+
+  (kind, after, wish) = match rng.below(4) {
+    0 if not is_optional => ("timestamp", [cause, "parent.day"], "")
+    1 if cause.is_empty() => ("date", [cause, ""], pick(edit rng, ["unique", "\nunique day, flag"]))
+    else => (pick(edit rng, ["date", "timestamp"]), [cause, ""], "")
+  }
+
+  earlier = after.filter(name => not name.is_empty()).join(", ")
+  order = if earlier.is_empty() { "" } else { "after {earlier}" }
+  share = if is_optional and not wish.has(',') { "optional 10% empty" } else { "" }
+  description = """
+    table many 500 rows
+      id     key
+      flag   boolean
+      parent ref many optional 80% empty
+      day    {kind} 2020-01-01 to 2024-12-31 {order} {share} {wish}
+      {column}
+    {table}
+    """
+  made = invented(description, seed)
+  days = values(made, "many.day")
+  expect (description, least_in_a_year(days) >= 25) == (description, true)
+  expect (description, days.count(day => day == ""))
+    == (description, if share == "" { 0 } else { 50 })
+}
+
+const gifts = """
+  table gifts 5 rows
+    customer ref customers
+    sent     date 2024-12-01 to 2024-12-31 after customer.joined by 1 to 5 days
+  """
+
+test "customers keep their sponsors when their dates are spread" (seed: u64) {
+  customers = """
+    table customers 200 rows
+      id      key
+      sponsor ref customers optional
+      joined  timestamp 2020-01-01 to 2024-12-31 after sponsor.joined
+    """
+  made = invented("{customers}\n{gifts}", seed)
+  expect values(made, "customers.sponsor") == values(invented(customers, seed), "customers.sponsor")
+}
+
+test "unique dates that only just leave room are still accepted, and spread" (seed: u64) {
+  description = """
+    table orders 90 rows
+      id    key
+      paid  date 2020-01-01 to 2020-12-31 unique
+      noted date 2020-01-01 to 2020-03-31 after paid optional 5% empty
+    """
+  made = invented(description, seed)
+  expect values(made, "orders.noted").count(day => day == "") == 5
+  expect values(made, "orders.paid").any(day => day > "2020-03-31")
+}
+
+test "a few rows don't cost a unique date its values" (seed: u64) {
+  description = """
+    table customers 500 rows
+      id     key
+      joined date 2020-01-01 to 2024-12-31 unique optional 10% empty
+    {gifts} optional
+    """
+  expect values(invented(description, seed), "customers.joined").count(day => day == "") == 50
 }
