@@ -134,6 +134,26 @@ pub fn narrow(schema: Schema, orders: [Order]) -> Schema {
   with_ranges(schema, found)
 }
 
+// Where each column's times are expected. One with no range may hold any time where its reference
+// is empty, but should still look like the rows that follow something.
+pub fn usual_times(schema: Schema, orders: [Order]) -> Map<Place, Span> {
+  var usual = Map.of(schema.time_places(), place => (place, schema.time(place).range))
+  for Order { earlier, later, gap, .. } in orders {
+    if not schema.time(later).has_range { usual[later] = gap.after_any(usual[earlier]) }
+  }
+
+  usual
+}
+
+// Whether the schema from `leave_room` has lost a tenth or more of a range in that from `narrow`.
+pub fn is_squeezed(roomy: Schema, narrowed: Schema, orders: [Order]) -> Bool {
+  usual_times(narrowed, orders).any((place, usual) => {
+    time = narrowed.time(place)
+    whole = time.count_in(gaps.overlap(time.range, usual, time.precision.step))
+    (whole - time.count_in(roomy.time(place).range)) * 10 >= whole
+  })
+}
+
 // For a conflict that's found in the schema from `narrow`. Returns only the demands on dates that
 // it needs, and the schema as those alone narrow it.
 pub fn blame(

@@ -10,7 +10,7 @@ import ./references
 import ./refusal { Reason, Refusal }
 import ./related
 import ./reorder
-import ./room
+import ./room { Stuck }
 import ./schema { Count, Place, Schema, Table }
 import ./words
 
@@ -38,39 +38,77 @@ pub fn database(described: Schema, seed: u64) -> Database {
 
 fn group_rows(described: Schema, seed: u64) -> List<Rows> {
   orders = date_order.orders(described)
+  schema = date_order.narrow(described, orders)
   if date_order.leave_room(described, orders) is some(roomy) and counts.are_possible(roomy) {
     var draft = deal_all(roomy, seed)
     reorder.all(edit draft, orders, Map(), seed)
-    return widened(draft, described)
+    if date_order.is_squeezed(roomy, schema, orders) {
+      draft = unsqueezed(draft, schema, orders, seed)
+    }
+
+    return widened(draft, described).tables
   }
 
-  crowded_rows(described, orders, seed)
+  if not counts.are_possible(schema) { fail count_conflict(described, orders, seed) }
+  found = search(schema, orders, seed) catch Stuck(stuck) {
+    fail gave_up(described, orders, stuck.places)
+  }
+
+  widened(found, described).tables
+}
+
+// Narrow ranges can cost a unique date its values, or a row its parent, so new rows are best. But
+// they can run out of room where the squeezed ones didn't, and spreading those always works.
+fn unsqueezed(take squeezed: Database, schema: Schema, orders: [Order], seed: u64) -> Database {
+  {
+    fresh = attempt(schema, orders, seed)
+    if schema.places().all(place => missed_share(fresh, place) <= missed_share(squeezed, place)) {
+      return fresh
+    }
+  } catch Stuck(_) {}
+
+  var draft = widened(squeezed, schema)
+  windows = room.spread(edit draft, orders, seed)
+  reorder.all(edit draft, orders, windows, seed)
+  draft
+}
+
+// By how many rows a column misses its share of empty ones.
+fn missed_share(draft: Database, place: Place) -> Int {
+  rows = draft.tables[place.table]
+  filled = rows.columns[place.column].count(cell => cell is not none)
+  (filled - draft.schema.column(place).filled_share(rows.count)).abs()
 }
 
 const attempts = 24
 
 // For a group whose rows can't all leave room for later dates. Which row should take which is a
 // packing problem, so this is a search that can give up.
-fn crowded_rows(described: Schema, orders: [Order], seed: u64) -> List<Rows> {
-  schema = date_order.narrow(described, orders)
-  if not counts.are_possible(schema) { fail count_conflict(described, orders, seed) }
-
+fn search(schema: Schema, orders: [Order], seed: u64) -> Database {
   var stuck = List<Place>(), seeds = chance.stream(seed, "", "attempts")
-  for attempt in 0..attempts {
-    attempt_seed = seeds.next()
-    is_leaning = attempt >= attempts / 3 and attempt % 2 == 0
+  for number in 0..attempts {
+    is_leaning = number >= attempts / 3 and number % 2 == 0
     wishes = if is_leaning { leanings(schema, stuck) } else { Map() }
-    var draft = deal_all(schema, attempt_seed, wishes, stuck)
-    windows = room.make(edit draft, orders, stuck, attempt_seed) catch failed {
-      stuck = failed.references + stuck.filter(other => not failed.references.has(other))
+    return attempt(schema, orders, seeds.next(), wishes, stuck) catch Stuck(failed) {
+      stuck = failed.places + stuck.filter(other => not failed.places.has(other))
       continue
     }
-
-    reorder.all(edit draft, orders, windows, attempt_seed)
-    return widened(draft, described)
   }
 
-  fail gave_up(described, orders, stuck)
+  fail Stuck { places: stuck }
+}
+
+fn attempt(
+  schema: Schema,
+  orders: [Order],
+  seed: u64,
+  wishes: Map<Size, Leaning> = Map(),
+  stuck: [Place] = [],
+) -> Database {
+  var draft = deal_all(schema, seed, wishes, stuck)
+  windows = room.make(edit draft, orders, stuck, seed)
+  reorder.all(edit draft, orders, windows, seed)
+  draft
 }
 
 // Later dates can leave a unique one too few values. They're then part of the conflict.
@@ -124,17 +162,17 @@ fn deal_all(
   Database { schema, tables, plan }
 }
 
-// The same rows, with each time counted from the start of the range that was described.
-fn widened(take draft: Database, described: Schema) -> List<Rows> {
+// The same rows, with each time counted from the start of its range in the `wider` schema.
+fn widened(take draft: Database, wider: Schema) -> Database {
   var tables = take draft.tables
-  for place in described.time_places() {
-    shift = described.time(place).cell(draft.schema.time(place).range.low)
+  for place in wider.time_places() {
+    shift = wider.time(place).cell(draft.schema.time(place).range.low)
     for edit cell in tables[place.table].columns[place.column] {
       cell = cell.map(value => value + shift)
     }
   }
 
-  tables
+  Database { schema: wider, tables, plan: draft.plan }
 }
 
 // All that one table's rows depend on. Of the counts, only its own and its targets' matter.
@@ -251,8 +289,8 @@ fn stretch(edit decks: List<Deck>, at: Size, count: Count) {
 // How many rows get a value. An optional column's share of empty rows gives way to the demands.
 fn Job.filled_count(self, position: Size) -> Count {
   column = @table.columns[position]
-  empty_percent = column.empty_percent else return @count()
-  var count = @count() - (@count() * empty_percent + 50) / 100
+  if not column.is_optional() { return @count() }
+  var count: Int = column.filled_share(@count())
   deck = @deck(position)
   if deck.uses is some(uses) {
     count = count.clamp(uses.low * deck.size, uses.high * deck.size)

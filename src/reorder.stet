@@ -6,12 +6,12 @@ import ./database { Cells, Database }
 import ./date_order { Order }
 import ./gaps
 import ./room { Windows }
-import ./schema { Place, Schema, Span }
+import ./schema { Span }
 
 // Every time in a row's window has to leave room for these orders. In a column that has no windows,
 // every time in its range does.
 pub fn all(edit database: Database, orders: [Order], windows: Windows, seed: u64) {
-  usual = usual_times(database.schema, orders)
+  usual = date_order.usual_times(database.schema, orders)
   for column_orders in orders.chunks_by(order => order.later) {
     later = column_orders[0].later
     if column_orders.any(order => order.is_inherited()) {
@@ -31,17 +31,6 @@ pub fn all(edit database: Database, orders: [Order], windows: Windows, seed: u64
       database.tables[later.table].columns[later.column][row] = cell
     }
   }
-}
-
-// Where each column's times are expected. One with no range may hold any time where its reference
-// is empty, but should still look like the rows that follow something.
-fn usual_times(schema: Schema, orders: [Order]) -> Map<Place, Span> {
-  var usual = Map.of(schema.time_places(), place => (place, schema.time(place).range))
-  for Order { earlier, later, gap, .. } in orders {
-    if not schema.time(later).has_range { usual[later] = gap.after_any(usual[earlier]) }
-  }
-
-  usual
 }
 
 // A row only refers to earlier rows of its table, so rising dates seldom have to be drawn again.

@@ -14,7 +14,7 @@ import ./schema { Place, Reference, Schema, Span }
 pub type Windows = Map<Place, List<Span>>
 
 // Required references, for one of whose rows no targets had room. Another attempt may do better.
-pub data Stuck { references: List<Place> }
+pub data Stuck { places: List<Place> }
 
 // How many rows a reference tries at random or takes back, and how many values a unique date tries.
 const tries = 32
@@ -34,6 +34,38 @@ pub fn make(edit draft: Database, orders: [Order], urgent: [Place], seed: u64) -
     for row, cell in drawn[at] {
       board.undo.clear()
       _ = board.try_cell(place, row, cell else continue, [place])
+    }
+  }
+
+  Board { database, windows, .. } = take board
+  draft = database
+  windows
+}
+
+// For rows that meet every order. Draws each date again, from all the times that leave room for
+// what really follows it. Nothing else changes, and the old date is among those, so this can't
+// fail.
+pub fn spread(edit draft: Database, orders: [Order], seed: u64) -> Windows {
+  var board = Board.new(draft, orders, seed)
+  for column_orders in orders.chunks_by(order => order.later).list().reversed() {
+    later = column_orders[0].later
+
+    // A row may follow an earlier one of its own table.
+    for row in reverse 0..draft.tables[later.table].count {
+      if draft.cell(later, row) is none { continue }
+      for order in column_orders {
+        earlier_row = draft.earlier_row(order, row) else continue
+        span = order.gap.before(board.windows[later][row])
+        edit window = board.windows[order.earlier][earlier_row]
+        window = gaps.overlap(window, span, draft.schema.time(order.earlier).precision.step)
+      }
+    }
+  }
+
+  for place in draft.schema.time_places() {
+    for row, cell in draft.tables[place.table].columns[place.column] {
+      board.undo.clear()
+      if cell is not none { _ = board.move_into(place, row, board.windows[place][row]) }
     }
   }
 
@@ -194,7 +226,7 @@ type Placing = as_dealt | packed
 fn Board.put_back(edit self, edit team: [Mover], row: Size, placing: Placing) {
   @undo.clear()
   if not @try_team(edit team, row, placing) and not team[0].is_optional {
-    fail Stuck { references: team.map(mover => mover.place) }
+    fail Stuck { places: team.map(mover => mover.place) }
   }
 }
 
@@ -330,7 +362,7 @@ fn Board.narrow(edit self, place: Place, row: Size, span: Span) -> Bool {
 
 fn Board.move_into(edit self, place: Place, row: Size, window: Span) -> Bool {
   first = @database.schema.time(place).cell(window.low)
-  size = @database.schema.time(place).cell(window.high) - first + 1
+  size = @database.schema.time(place).count_in(window)
   start = @rng.below(size)
   for step in 0..min(size, tries) {
     if @put(place, row, first + (start + step) % size) { return true }

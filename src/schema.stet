@@ -80,6 +80,11 @@ pub type Percent = Int where 0 <= it <= 100
 
 pub fn Column.is_optional(self) -> Bool { @empty_percent is not none }
 
+// How many of a table's rows should have a value in this column.
+pub fn Column.filled_share(self, rows: Count) -> Count {
+  rows - (rows * (@empty_percent else 0) + 50) / 100
+}
+
 pub type Kind =
   | serial
   | number(Number)
@@ -118,6 +123,8 @@ pub fn Time.gap_text(self) -> Text? {
 pub fn Time.seconds(self, cell: Int) -> Int { @range.low + cell * @precision.step }
 
 pub fn Time.cell(self, seconds: Int) -> Int { (seconds - @range.low) / @precision.step }
+
+pub fn Time.count_in(self, span: Span) -> Int { @cell(span.high) - @cell(span.low) + 1 }
 
 // `uses` is how many rows refer to each row of the target. With no maximum, it ends at `max_rows`.
 pub data Reference { target: Size, uses: Span }

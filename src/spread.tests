@@ -103,7 +103,7 @@ test "unique dates that only just leave room are still accepted, and spread" (se
   description = """
     table orders 90 rows
       id    key
-      paid  date 2020-01-01 to 2020-12-31 unique
+      paid  date 2020-01-01 to 2024-12-31 unique
       noted date 2020-01-01 to 2020-03-31 after paid optional 5% empty
     """
   made = invented(description, seed)
@@ -119,4 +119,21 @@ test "a few rows don't cost a unique date its values" (seed: u64) {
     {gifts} optional
     """
   expect values(invented(description, seed), "customers.joined").count(day => day == "") == 50
+}
+
+fn joined(last_day: Str, last_gift: Str, seed: u64) -> List<Text> {
+  description = """
+    table customers 500 rows
+      id       key
+      joined   date 2024-01-01 to {last_day}
+    table gifts 1 row
+      customer ref customers
+      sent     date 2024-01-01 to {last_gift} after customer.joined
+    """
+  values(invented(description, seed), "customers.joined")
+}
+
+test "every row leaves room only if that takes less than a tenth of the range" (seed: u64) {
+  expect joined("2024-01-11", "2024-01-11", seed) == joined("2024-01-10", "2024-12-31", seed)
+  expect joined("2024-01-10", "2024-01-10", seed).has("2024-01-10")
 }
