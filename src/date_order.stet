@@ -81,7 +81,7 @@ fn resolve(schema: Schema, later: Place, named: Earlier) -> Order {
     )
   earlier = Place { table: earlier_table, column: position }
 
-  if schema.column(earlier).is_optional() and not column.is_optional() {
+  if via is none and schema.column(earlier).is_optional() and not column.is_optional() {
     text = "{column.name} has to be optional, since it can't follow an empty {named.column}"
     fail refusal.mistake(column.line, text)
   }

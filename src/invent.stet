@@ -5,6 +5,7 @@ import ./chance
 import ./counts { Leaning }
 import ./database { Cells, Database, Rows }
 import ./date_order { Order }
+import ./dated
 import ./deal { Deck }
 import ./references
 import ./refusal { Reason, Refusal }
@@ -39,7 +40,9 @@ pub fn database(described: Schema, seed: u64) -> Database {
 fn group_rows(described: Schema, seed: u64) -> List<Rows> {
   orders = date_order.orders(described)
   schema = date_order.narrow(described, orders)
-  if date_order.leave_room(described, orders) is some(roomy) and counts.are_possible(roomy) {
+  if dated.needed(described, orders).is_empty()
+      and date_order.leave_room(described, orders) is some(roomy)
+      and counts.are_possible(roomy) {
     var draft = deal_all(roomy, seed)
     reorder.all(edit draft, orders, Map(), seed)
     if date_order.is_squeezed(roomy, schema, orders) {

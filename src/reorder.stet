@@ -4,6 +4,7 @@ import random { Rng }
 import ./chance
 import ./database { Cells, Database }
 import ./date_order { Order }
+import ./dated
 import ./gaps
 import ./room { Windows }
 import ./schema { Span }
@@ -12,10 +13,12 @@ import ./schema { Span }
 // every time in its range does.
 pub fn all(edit database: Database, orders: [Order], windows: Windows, seed: u64) {
   usual = date_order.usual_times(database.schema, orders)
+  needed = dated.needed(database.schema, orders)
   for column_orders in orders.chunks_by(order => order.later) {
     later = column_orders[0].later
-    if column_orders.any(order => order.is_inherited()) {
+    for order in column_orders.filter(order => order.is_inherited()) {
       sort_filled(edit database.tables[later.table].columns[later.column])
+      if needed.has(later) { drop_undated_parents(edit database, order) }
     }
 
     purpose = "{database.schema.column(later).name} order"
@@ -39,6 +42,17 @@ fn sort_filled(edit cells: Cells) {
   var falling = cells.filter_map(cell => cell).sorted_by(value => -value)
   for edit cell in cells {
     if cell is not none { cell = falling.pop() }
+  }
+}
+
+// A date that a required one may follow can't be emptied, so its row loses the parent instead.
+fn drop_undated_parents(edit database: Database, order: Order) {
+  reference = order.reference() else panic("an inherited order has a reference")
+  for row in 0..database.tables[reference.table].count {
+    parent = database.cell(reference, row) else continue
+    if database.cell(order.later, row) is not none and database.cell(order.later, parent) is none {
+      database.tables[reference.table].columns[reference.column][row] = none
+    }
   }
 }
 

@@ -3,10 +3,14 @@
 // Each date has a window: the times that leave room for all that follows it so far. The references
 // and optional dates that would narrow a window are taken out, and put back one at a time. A
 // reference that doesn't fit moves to another row, and an optional date stays empty.
+part room_dated
+
 import random { Rng }
 import ./chance
 import ./database { Cells, Database }
 import ./date_order { Order }
+import ./dated
+import ./deal
 import ./gaps
 import ./schema { Place, Reference, Schema, Span }
 
@@ -25,11 +29,16 @@ pub fn make(edit draft: Database, orders: [Order], urgent: [Place], seed: u64) -
   between_columns = orders.filter(order => not order.is_inherited())
   var teams = by_unique_list(draft.schema, movable(draft.schema, between_columns))
     .map(places => places.map(place => Mover.take_out(edit draft, between_columns, place)))
-  optional = optional_dates(draft.schema, between_columns)
+  needed = dated.needed(draft.schema, between_columns)
+  shares = Map.of(needed, place => (place, Share.take_out(edit draft, place)))
+  optional = optional_dates(draft.schema, between_columns).filter(place => not needed.has(place))
   drawn = optional.map(place => take_cells(edit draft, place))
 
   var board = Board.new(draft, between_columns, seed)
+  board.shares = shares
+  board.fill_for_minimums(between_columns)
   board.put_back_references(edit teams, urgent)
+  for place in needed { board.fill_rest(place) }
   for at, place in optional {
     for row, cell in drawn[at] {
       board.undo.clear()
@@ -148,6 +157,8 @@ type Board {
   orders: Map<Place, List<Order>>,  // These are by their later column.
   windows: Windows,
   taken: Map<Place, Set<List<Int>>> = Map(),  // For each unique list, by its first column.
+  shares: Map<Place, Share> = Map(),
+  may_overfill: Bool = false,  // Whether a share of empty rows gives way.
   undo: List<Change> = [],
   rng: Rng,
 }
@@ -204,7 +215,8 @@ fn Board.put_back_references(edit self, edit teams: List<List<Mover>>, urgent: [
 }
 
 // Puts back all of a team's rows, into few targets. Rows that are alike in the rest of their unique
-// list need different targets, and each such set starts where the one before it did.
+// list need different targets, and each such set starts where the one before it did. Once a set has
+// used up the targets that have their dates, more targets get them.
 fn Board.pack(edit self, edit team: [Mover]) {
   for edit mover in team { mover.latest = @rng.below(max(mover.uses.size, 1)) }
   table = team[0].place.table
@@ -214,8 +226,15 @@ fn Board.pack(edit self, edit team: [Mover]) {
   })
 
   for _, rows in alike {
-    for row in rows { @put_back(edit team, row, :packed) }
+    for row in rows {
+      @put_back(edit team, row, :packed) catch _ {
+        @may_overfill = true
+        @put_back(edit team, row, :packed)
+      }
+    }
+
     for edit mover in team { mover.latest = @target_of(mover, rows[0]) }
+    @may_overfill = false
   }
 }
 
@@ -331,6 +350,11 @@ fn Board.put(edit self, place: Place, row: Size, cell: Int?) -> Bool {
     if old_key is some(given_up) { _ = taken.swap_remove(given_up) }
   }
 
+  if edit @shares.get(place) is some(share) {
+    if was is none { share.filled += 1 }
+    if cell is none { share.filled -= 1 }
+  }
+
   @undo.push(:cell(place, row, was))
   true
 }
@@ -349,14 +373,15 @@ fn Board.make_room_before(edit self, later: Place, row: Size) -> Bool {
 }
 
 fn Board.narrow(edit self, place: Place, row: Size, span: Span) -> Bool {
-  seconds = @database.seconds(place, row) else return false
   was = @windows[place][row]
   window = gaps.overlap(was, span, @database.schema.time(place).precision.step)
-  if window == was { return true }
+  held = @database.seconds(place, row)
+  if window == was and held is not none { return true }
   if window.is_empty() { return false }
 
   @undo.push(:window(place, row, was))
   @windows[place][row] = window
+  seconds = held else return @fill(place, row, window)
   (window.has(seconds) or @move_into(place, row, window)) and @make_room_before(place, row)
 }
 

@@ -1,0 +1,75 @@
+// The audit checks that no date follows an empty one, before rows are returned.
+import ./database { Database }
+import ./helpers { complaint, invented, values }
+
+fn shop(shipments: Str, reference: Str, paid: Str = "optional 30% empty") -> Text {
+  """
+    table orders 100 rows
+      id key
+      paid_on date 2024-01-01 to 2024-12-31 {paid}
+    table shipments {shipments} rows
+      order_id ref orders {reference}
+      sent_on date after order_id.paid_on by 1 to 3 days
+    """
+}
+
+fn empties(made: Database, path: Str) -> Int { values(made, path).count(value => value == "") }
+
+fn unpaid(description: Str, seed: u64) -> Int {
+  made = invented(description, seed)
+  paid = values(made, "orders.paid_on")
+  for order in values(made, "shipments.order_id") {
+    if order.to_int() is some(id) { expect paid[id - 1] != "" }
+  }
+
+  empties(made, "orders.paid_on")
+}
+
+test "only paid orders have shipments, and the rest stay unpaid" (seed: u64) {
+  expect unpaid(shop("50", "unique"), seed) == 30
+  expect unpaid(shop("500", ""), seed) == 30
+}
+
+test "the share of unpaid orders gives way only as far as needed" (seed: u64) {
+  expect unpaid(shop("90", "unique"), seed) == 10
+  expect unpaid(shop("151", "0 to 2 each"), seed) == 24
+  expect unpaid(shop("5", "", "optional 100% empty"), seed) == 99
+  expect unpaid(shop("150", each("1 or more each", "1 to 2 each optional")), seed) == 0
+}
+
+test "an optional reference is left empty before the share gives way" (seed: u64) {
+  expect unpaid(shop("100", "unique optional 0% empty"), seed) == 30
+}
+
+test "a paid order has the optional dates that its payment follows" (seed: u64) {
+  paid = """
+    after placed_on optional 30% empty
+    placed_on date 2024-01-01 to 2024-12-31 optional 20% empty
+    """
+  for (count, unplaced, expected) in [(50, 20, 30), (75, 20, 25), (90, 10, 10)] {
+    made = invented(shop("{count}", "unique", paid), seed)
+    expect empties(made, "orders.placed_on") == unplaced
+    expect empties(made, "orders.paid_on") == expected
+  }
+}
+
+test "an order that's paid has no parent that isn't" (seed: u64) {
+  paid = "after parent.paid_on optional 30% empty\nparent ref orders optional"
+  expect unpaid(shop("50", "unique", paid), seed) == 30
+}
+
+test "orders that no one date could serve are paid separately" (seed: u64) {
+  refunds = """
+    table refunds 40 rows
+      order_id ref orders unique
+      made_on date 2024-01-01 to 2024-01-31 after order_id.paid_on
+    """
+  december = shop("45", "unique").replace("date after", "date 2024-12-01 to 2024-12-31 after")
+  expect unpaid("{december}\n{refunds}", seed) == 15
+}
+
+test "too few unique dates for the shipments aren't passed over" {
+  description = shop("32", "unique", "unique optional").replace("2024-12-31", "2024-01-31")
+  expect complaint(description).starts_with("f: no rows were found")
+  expect complaint(description.replace("32 rows", "31 rows")) == "accepted"
+}
