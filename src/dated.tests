@@ -73,3 +73,60 @@ test "too few unique dates for the shipments aren't passed over" {
   expect complaint(description).starts_with("f: no rows were found")
   expect complaint(description.replace("32 rows", "31 rows")) == "accepted"
 }
+
+test "a unique list takes just the paid orders that it needs" (seed: u64) {
+  for (count, expected) in [(210, 30), (211, 29), (270, 10)] {
+    description = shop("{count}", "")
+    expect unpaid("{description}\nparcel number 1 to 3\nunique order_id, parcel", seed) == expected
+  }
+
+  limited = shop("150", "0 to 2 each")
+  expect unpaid("{limited}\nparcel number 1 to 3\nunique order_id, parcel", seed) == 25
+}
+
+test "two tables that need paid orders share them" (seed: u64) {
+  invoices = """
+    table invoices 80 rows
+      order_id ref orders unique
+      made_on date after order_id.paid_on by 1 day
+    """
+  expect unpaid("{shop("90", "unique")}\n{invoices}", seed) == 10
+}
+
+test "two dates that a shipment follows are filled in the same orders" (seed: u64) {
+  description = """
+    table orders 100 rows
+      id key
+      paid_on date 2024-01-01 to 2024-12-31 optional 30% empty
+      packed_on date 2024-01-01 to 2024-12-31 optional 50% empty
+    table shipments 60 rows
+      order_id ref orders unique
+      sent_on date 2024-01-01 to 2024-12-31 after order_id.paid_on, order_id.packed_on
+    """
+  expect unpaid(description, seed) == 30
+  expect empties(invented(description, seed), "orders.packed_on") == 40
+}
+
+test "pairs of rows that both need a date take as few as will do" (seed: u64) {
+  description = """
+    table players 10 rows
+      id key
+      signed date 2024-01-01 to 2024-06-30 optional 50% empty
+    table games 49 rows
+      home ref players
+      away ref players
+      day date 2024-01-01 to 2024-12-31 after home.signed, away.signed
+      unique home, away
+    """
+  expect empties(invented(description, seed), "players.signed") == 3
+}
+
+test "an optional reference uses every paid order before it's left empty" (seed: u64) {
+  expect empties(invented(shop("100", "unique optional 0% empty"), seed), "shipments.order_id")
+    == 30
+}
+
+test "paid orders are all over their table, even when each has a shipment" (seed: u64) {
+  paid = values(invented(shop("50", "unique", "optional 90% empty"), seed), "orders.paid_on")
+  expect paid.chunks_by(day => day == "").size > 10
+}

@@ -5,14 +5,14 @@ import ./chance
 import ./counts { Leaning }
 import ./database { Cells, Database, Rows }
 import ./date_order { Order }
-import ./dated
+import ./dated { Quotas }
 import ./deal { Deck }
 import ./references
 import ./refusal { Reason, Refusal }
 import ./related
 import ./reorder
 import ./room { Stuck }
-import ./schema { Count, Place, Schema, Table }
+import ./schema { Count, Place, Reference, Schema, Table }
 import ./words
 
 pub fn database(described: Schema, seed: u64) -> Database {
@@ -43,7 +43,7 @@ fn group_rows(described: Schema, seed: u64) -> List<Rows> {
   if dated.needed(described, orders).is_empty()
       and date_order.leave_room(described, orders) is some(roomy)
       and counts.are_possible(roomy) {
-    var draft = deal_all(roomy, seed)
+    var draft = deal_all(roomy, orders, seed)
     reorder.all(edit draft, orders, Map(), seed)
     if date_order.is_squeezed(roomy, schema, orders) {
       draft = unsqueezed(draft, schema, orders, seed)
@@ -108,7 +108,7 @@ fn attempt(
   wishes: Map<Size, Leaning> = Map(),
   stuck: [Place] = [],
 ) -> Database {
-  var draft = deal_all(schema, seed, wishes, stuck)
+  var draft = deal_all(schema, orders, seed, wishes, stuck)
   windows = room.make(edit draft, orders, stuck, seed)
   reorder.all(edit draft, orders, windows, seed)
   draft
@@ -152,15 +152,27 @@ fn gave_up(schema: Schema, orders: [Order], stuck: [Place]) -> Refusal {
 // Deals every table's rows. Their dates aren't in order yet.
 fn deal_all(
   schema: Schema,
+  orders: [Order],
   seed: u64,
   wishes: Map<Size, Leaning> = Map(),
   stuck: [Place] = [],
 ) -> Database {
   plan = references.plan(schema)
   row_counts = counts.choose(schema, plan, seed, wishes)
-  tables = List.filled_by(schema.tables.size, index => {
-    Job { table: schema.tables[index], index, counts: row_counts, stuck, seed }.rows()
+  quotas = dated.quotas(schema, orders, row_counts)
+  var tables = List.filled_by(schema.tables.size, index => {
+    Job { table: schema.tables[index], index, counts: row_counts, quotas, stuck, seed }.rows()
   })
+
+  // A table's rows are ranked at random, and every reference that can only use some takes the
+  // first.
+  for place, size in quotas.usable {
+    Reference { target, uses } = schema.reference(place)
+    if target == place.table or uses.low > 0 { continue }
+    var rng = chance.stream(seed, schema.tables[target].name, "dated rows")
+    ranked = deal.sample(edit rng, size, row_counts[target])
+    for edit cell in tables[place.table].columns[place.column] { cell = cell.map(at => ranked[at]) }
+  }
 
   Database { schema, tables, plan }
 }
@@ -180,9 +192,18 @@ fn widened(take draft: Database, wider: Schema) -> Database {
 
 // All that one table's rows depend on. Of the counts, only its own and its targets' matter.
 // `stuck` has the references that found no room in earlier attempts.
-type Job { table: read Table, index: Size, counts: [Count], stuck: [Place], seed: u64 }
+type Job {
+  table: read Table,
+  index: Size,
+  counts: [Count],
+  quotas: read Quotas,
+  stuck: [Place],
+  seed: u64,
+}
 
-fn Job.was_stuck(self, column: Size) -> Bool { @stuck.has(Place { table: @index, column }) }
+fn Job.place(self, column: Size) -> Place { Place { table: @index, column } }
+
+fn Job.was_stuck(self, column: Size) -> Bool { @stuck.has(@place(column)) }
 
 fn Job.count(self) -> Count { @counts[@index] }
 
@@ -271,7 +292,8 @@ fn Job.deck(self, position: Size) -> Deck {
   kind = @table.columns[position].kind
   size = match kind.supply() {
     :values(count) => count
-    :rows_of(target) => @counts[target]
+    :rows_of(target) if target == @index => @count()
+    :rows_of(target) => @quotas.usable.get(@place(position)) else @counts[target]
     :endless => if kind is :words(topic) { words.variety(topic) } else { @count() }
   }
 
@@ -293,7 +315,7 @@ fn stretch(edit decks: List<Deck>, at: Size, count: Count) {
 fn Job.filled_count(self, position: Size) -> Count {
   column = @table.columns[position]
   if not column.is_optional() { return @count() }
-  var count: Int = column.filled_share(@count())
+  var count: Int = @quotas.filled.get(@place(position)) else column.filled_share(@count())
   deck = @deck(position)
   if deck.uses is some(uses) {
     count = count.clamp(uses.low * deck.size, uses.high * deck.size)

@@ -56,7 +56,7 @@ pub fn make(edit draft: Database, orders: [Order], urgent: [Place], seed: u64) -
 // fail.
 pub fn spread(edit draft: Database, orders: [Order], seed: u64) -> Windows {
   var board = Board.new(draft, orders, seed)
-  for column_orders in orders.chunks_by(order => order.later).list().reversed() {
+  for column_orders in orders.chunks_by(order => order.later).reversed() {
     later = column_orders[0].later
 
     // A row may follow an earlier one of its own table.
@@ -131,7 +131,7 @@ type Mover {
 
 // The cells that give each target row its minimum stay in. The ranges leave room for those.
 fn Mover.take_out(edit draft: Database, orders: [Order], place: Place) -> Mover {
-  :reference(reference) = copy draft.schema.column(place).kind else panic("that's a reference")
+  reference = draft.schema.reference(place)
   var dealt = take_cells(edit draft, place)
   var uses = List.filled(draft.tables[reference.target].count, 0)
   for row, edit cell in dealt {

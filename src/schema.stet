@@ -44,6 +44,11 @@ pub fn Schema.time(self, place: Place) -> read Time {
   time
 }
 
+pub fn Schema.reference(self, place: Place) -> Reference {
+  :reference(reference) = @column(place).kind else panic("this column holds references")
+  reference
+}
+
 // A column's full name, such as "orders.id".
 pub fn Schema.path(self, place: Place) -> Text {
   "{@tables[place.table].name}.{@column(place).name}"
