@@ -36,7 +36,7 @@ pub fn orders(schema: Schema) -> List<Order> {
 
   // One column can empty a reference that another goes through. So their turns mustn't depend on
   // where the tables are in the file.
-  columns = schema.time_places().sorted_by(place => schema.tables[place.table].name[..])
+  columns = schema.time_places_by_name()
   all.sort_by(order => schema.tables[order.later.table].name[..])
 
   between_columns = all.filter(order => not order.is_inherited())

@@ -71,7 +71,7 @@ pub fn spread(edit draft: Database, orders: [Order], seed: u64) -> Windows {
     }
   }
 
-  for place in draft.schema.time_places() {
+  for place in draft.schema.time_places_by_name() {
     for row, cell in draft.tables[place.table].columns[place.column] {
       board.undo.clear()
       if cell is not none { _ = board.move_into(place, row, board.windows[place][row]) }

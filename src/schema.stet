@@ -35,6 +35,11 @@ pub fn Schema.time_places(self) -> List<Place> {
   @places().filter(place => @column(place).kind is :time(_))
 }
 
+// This order doesn't depend on where the tables are in the file.
+pub fn Schema.time_places_by_name(self) -> List<Place> {
+  @time_places().sorted_by(place => @tables[place.table].name[..])
+}
+
 pub fn Schema.column(self, place: Place) -> read Column {
   @tables[place.table].columns[place.column]
 }

@@ -137,3 +137,14 @@ test "every row leaves room only if that takes less than a tenth of the range" (
   expect joined("2024-01-11", "2024-01-11", seed) == joined("2024-01-10", "2024-12-31", seed)
   expect joined("2024-01-10", "2024-01-10", seed).has("2024-01-10")
 }
+
+test "spread dates don't depend on the order of the tables" (seed: u64) {
+  customers = """
+    table customers 50 rows
+      id      key
+      sponsor ref customers optional
+      joined  timestamp 2020-01-01 to 2024-12-31 after sponsor.joined
+    """
+  expect values(invented("{customers}\n{gifts}", seed), "customers.joined")
+    == values(invented("{gifts}\n{customers}", seed), "customers.joined")
+}
