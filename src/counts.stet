@@ -9,8 +9,8 @@ import ./refusal { Reason, Refusal }
 import ./schema { Column, Count, Place, Reference, Schema, Table, Unique, max_rows }
 import ./wishes
 
-// Asks for a table's least or greatest count, in place of one that the seed picks.
-pub type Leaning = least | greatest
+// Asks for one of the counts that fit a table, in place of one that the seed picks.
+pub type Leaning = least | greatest | near(Count)
 
 pub fn choose(schema: Schema, plan: Plan, seed: u64, leanings: Map<Size, Leaning>) -> List<Count> {
   // Counts are only said to conflict if no rows at all would meet the description.
@@ -30,6 +30,7 @@ pub fn choose(schema: Schema, plan: Plan, seed: u64, leanings: Map<Size, Leaning
     match leanings.get(table) {
       some(:least) => low
       some(:greatest) => high
+      some(:near(count)) => count.clamp(low, high)
       none => wished_count(schema.tables[table], low, high, seed)
     }
   }) catch conflict {

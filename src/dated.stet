@@ -1,5 +1,7 @@
 // Which rows have to have an optional date, because a required date follows it through a reference.
+import ./counts { Leaning }
 import ./date_order { Order }
+import ./load_order { Plan }
 import ./schema { Count, Place, Reference, Schema, max_rows }
 
 // The optional dates that a required one follows, or that those follow in turn. Each is listed
@@ -37,42 +39,107 @@ fn dates_behind(schema: Schema, orders: [Order], reference: Place) -> List<Place
 pub data Quotas { filled: Map<Place, Count>, usable: Map<Place, Count> }
 
 // Each date keeps its share of empty rows, unless a reference needs more rows than that leaves.
-pub fn quotas(schema: Schema, orders: [Order], counts: [Count]) -> Quotas {
-  dates = Map.of(
-    orders.filter_map(order => order.reference()),
-    reference => (reference, dates_behind(schema, orders, reference)),
-  )
-
-  var filled = Map<Place, Count>()
-  for _, places in dates {
-    for date in places {
-      filled[date] = schema.column(date).filled_share(counts[date.table])
-    }
-  }
-
-  for reference, size in enough(schema, counts, usable_rows(dates, filled)) {
+pub fn quotas(schema: Schema, orders: [Order], row_counts: [Count]) -> Quotas {
+  dates = dates_by_reference(schema, orders)
+  var filled = shares(schema, dates, row_counts)
+  for reference, size in enough(schema, row_counts, usable_rows(dates, filled)) {
     for date in dates[reference] { filled[date] = max(filled[date], size) }
   }
 
   Quotas { filled, usable: usable_rows(dates, filled) }
 }
 
+// Chooses the counts. If a share would give way to those that the seed picks, a table gets fewer
+// rows where its range allows, and after that its target gets more.
+pub fn choose_counts(
+  schema: Schema,
+  orders: [Order],
+  plan: Plan,
+  seed: u64,
+  leanings: Map<Size, Leaning>,
+) -> List<Count> {
+  dates = dates_by_reference(schema, orders)
+  var wishes = copy leanings, chosen = counts.choose(schema, plan, seed, wishes)
+  for reference, _ in dates {
+    (table, target) = (reference.table, schema.reference(reference).target)
+    if schema.reference(reference).uses.low > 0 { continue }
+    if is_short(schema, dates, reference, chosen) and not wishes.has(table) {
+      too_many = chosen[table].partition_point(count => {
+        not is_short(schema, dates, reference, with_count(chosen, table, count))
+      })
+
+      wishes[table] = :near(too_many - 1)
+      chosen = counts.choose(schema, plan, seed, wishes)
+    }
+
+    if is_short(schema, dates, reference, chosen) and not wishes.has(target) {
+      room = max_rows - chosen[target]
+      more = room.partition_point(extra => {
+        is_short(schema, dates, reference, with_count(chosen, target, chosen[target] + extra))
+      })
+
+      if more < room { wishes[target] = :near(chosen[target] + more) }
+      chosen = counts.choose(schema, plan, seed, wishes)
+    }
+  }
+
+  chosen
+}
+
+fn with_count(row_counts: [Count], table: Size, count: Count) -> List<Count> {
+  var changed = copy row_counts
+  changed[table] = count
+  changed
+}
+
+// Whether the shares leave this reference too few rows.
+fn is_short(schema: Schema, dates: Dates, reference: Place, row_counts: [Count]) -> Bool {
+  usable = usable_rows(dates, shares(schema, dates, row_counts))
+  enough(schema, row_counts, usable)[reference] > usable[reference]
+}
+
+// For each reference whose rows need optional dates, those dates.
+type Dates = Map<Place, List<Place>>
+
+fn dates_by_reference(schema: Schema, orders: [Order]) -> Dates {
+  var found = Dates()
+  for order in orders {
+    reference = order.reference() else continue
+    if schema.column(order.earlier).is_optional() and not schema.column(order.later).is_optional() {
+      found[reference] = dates_behind(schema, orders, reference)
+    }
+  }
+
+  found
+}
+
+fn shares(schema: Schema, dates: Dates, row_counts: [Count]) -> Map<Place, Count> {
+  Map.of(
+    dates.values().flat_map(places => places),
+    date => (date, schema.column(date).filled_share(row_counts[date.table])),
+  )
+}
+
 // The dates of one table go to the same rows first, so a reference is held to its scarcest.
-fn usable_rows(dates: Map<Place, List<Place>>, filled: Map<Place, Count>) -> Map<Place, Count> {
-  Map.of_pairs(dates.filter_map((reference, places) => {
-    (reference, try places.map(date => filled[date]).min())
+fn usable_rows(dates: Dates, filled: Map<Place, Count>) -> Map<Place, Count> {
+  Map.of_pairs(dates.map((reference, places) => {
+    (reference, places.map(date => filled[date]).min() else panic("it needs a date"))
   }))
 }
 
 // Raises the references' numbers of usable rows until they suffice for `each` and `unique`.
-fn enough(schema: Schema, counts: [Count], take usable: Map<Place, Count>) -> Map<Place, Count> {
+fn enough(
+  schema: Schema,
+  row_counts: [Count],
+  take usable: Map<Place, Count>,
+) -> Map<Place, Count> {
   var sizes = usable
   for place in sizes.keys() {
     Reference { target, uses } = schema.reference(place)
     if uses.low > 0 {
-      sizes[place] = counts[target]
-    } else if not schema.column(place).is_optional() and counts[place.table] > 0 {
-      sizes[place] = max(sizes[place], counts[place.table].ceil_div(uses.high))
+      sizes[place] = row_counts[target]
+    } else if not schema.column(place).is_optional() and row_counts[place.table] > 0 {
+      sizes[place] = max(sizes[place], row_counts[place.table].ceil_div(uses.high))
     }
   }
 
@@ -80,14 +147,12 @@ fn enough(schema: Schema, counts: [Count], take usable: Map<Place, Count>) -> Ma
     demand = schema.tables[place.table].unique_with(place.column) else continue
     if schema.column(place).is_optional() { continue }
     list = demand.columns.map(column => Place { table: place.table, column })
-    while combinations(schema, counts, sizes, list) < counts[place.table] {
-      scarcest = list
-          .filter(
-            other => sizes.get(other) is some(size)
-              and size < counts[schema.reference(other).target]
-          )
-          .min_by(other => sizes[other])
-        else panic("the counts leave a unique list enough combinations")
+    while combinations(schema, row_counts, sizes, list) < row_counts[place.table] {
+      can_grow = list.filter(other => {
+        sizes.get(other) is some(size) and size < row_counts[schema.reference(other).target]
+      })
+
+      scarcest = can_grow.min_by(other => sizes[other]) else panic("the counts fit this list")
       sizes[scarcest] += 1
     }
   }
@@ -98,7 +163,7 @@ fn enough(schema: Schema, counts: [Count], take usable: Map<Place, Count>) -> Ma
 // How many different rows these columns can make, up to `max_rows`.
 fn combinations(
   schema: Schema,
-  counts: [Count],
+  row_counts: [Count],
   usable: Map<Place, Count>,
   list: [Place],
 ) -> Count {
@@ -107,7 +172,7 @@ fn combinations(
     size = usable.get(place) else match schema.column(place).kind.supply() {
       :endless => max_rows
       :values(count) => min(count, max_rows)
-      :rows_of(target) => counts[target]
+      :rows_of(target) => row_counts[target]
     }
 
     product = min(product * size, max_rows)

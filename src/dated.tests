@@ -130,3 +130,11 @@ test "paid orders are all over their table, even when each has a shipment" (seed
   paid = values(invented(shop("50", "unique", "optional 90% empty"), seed), "orders.paid_on")
   expect paid.chunks_by(day => day == "").size > 10
 }
+
+test "a range of counts gives way before the share does" (seed: u64) {
+  expect unpaid(shop("50 to 100", "unique"), seed) == 30
+  expect unpaid(shop("80 to 100", "unique"), seed) == 20
+
+  made = invented(shop("90", "unique").replace("100 rows", "90 to 150 rows"), seed)
+  expect empties(made, "orders.paid_on") == (made.tables[0].count * 30 + 50) / 100
+}

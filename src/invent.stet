@@ -158,7 +158,7 @@ fn deal_all(
   stuck: [Place] = [],
 ) -> Database {
   plan = references.plan(schema)
-  row_counts = counts.choose(schema, plan, seed, wishes)
+  row_counts = dated.choose_counts(schema, orders, plan, seed, wishes)
   quotas = dated.quotas(schema, orders, row_counts)
   var tables = List.filled_by(schema.tables.size, index => {
     Job { table: schema.tables[index], index, counts: row_counts, quotas, stuck, seed }.rows()
