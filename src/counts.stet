@@ -2,6 +2,7 @@
 import ./chance
 import ./counting
 import ./database { Rows }
+import ./date_order { Order }
 import ./limits { Limit, fits }
 import ./load_order { Plan }
 import ./references
@@ -46,12 +47,13 @@ pub fn are_possible(schema: Schema) -> Bool {
   limits.are_possible(demands(schema), schema.tables.size)
 }
 
-// The demands that limit which rows a required reference can use, and which dates those can have.
-pub fn crowding(schema: Schema, reference: Place, earlier: Place) -> List<Reason> {
+// The demands that limit which rows an order's reference can use, and which dates it can have.
+pub fn crowding(schema: Schema, order: Order) -> List<Reason> {
+  reference = order.reference() else order.later
   var found = size_demands(schema, reference.table).filter(limit => limit.table is none)
-    + size_demands(schema, earlier.table).filter(limit => limit.table is not none)
+    + size_demands(schema, order.earlier.table).filter(limit => limit.table is not none)
     + reference_demands(schema, reference.table, reference.column)
-  for place in [reference, earlier] {
+  for place in [reference, order.earlier, order.later] {
     demand = schema.tables[place.table].unique_with(place.column) else continue
     found += unique_demands(schema, place.table, demand)
   }
@@ -275,7 +277,13 @@ fn supply_text(schema: Schema, column: Column) -> Text {
     :values(count) => {
       text = count.with_noun("possible value", "possible values")
       :time(time) = column.kind else return text
-      "{text} ({time.range_text()}, leaving room for any dates that follow)"
+      why = if time.after.is_empty() {
+        "leaving room for any dates that follow"
+      } else {
+        "in date order"
+      }
+
+      "{text} ({time.range_text()}, {why})"
     }
   }
 }

@@ -86,10 +86,6 @@ fn resolve(schema: Schema, later: Place, named: Earlier) -> Order {
     fail refusal.mistake(column.line, text)
   }
 
-  if table.unique_with(later.column) is not none {
-    fail refusal.mistake(column.line, "{column.name} can't both be unique and come after a date")
-  }
-
   time = schema.time(later)
   if earlier == later and via is not none and not time.has_range {
     fail refusal.mistake(

@@ -66,7 +66,6 @@ test mistake {
   "date after c by 1 day"                  => "t has no date or timestamp called c"
   "date after a.a by 1 day"                => "t has no reference called a"
   "date after a by 1 day"                  => "b has to be optional, since it can't follow an empty a"
-  "date after a by 1 day unique optional"  => "b can't both be unique and come after a date"
   "date after a optional"                  => "give this column a range of dates, or say how long after, as in `by 1 to 5 days`"
   "date after a by 0 to 1 day"             => "`after` means strictly later, so a gap can't start at 0"
   "date after a by 30 hours"               => "a date's gap has to be in whole days"

@@ -41,6 +41,7 @@ fn group_rows(described: Schema, seed: u64) -> List<Rows> {
   orders = date_order.orders(described)
   schema = date_order.narrow(described, orders)
   if dated.needed(described, orders).is_empty()
+      and room.unique_later_dates(described, orders).is_empty()
       and date_order.leave_room(described, orders) is some(roomy)
       and counts.are_possible(roomy) {
     var draft = deal_all(roomy, orders, seed)
@@ -71,8 +72,7 @@ fn unsqueezed(take squeezed: Database, schema: Schema, orders: [Order], seed: u6
   } catch Stuck(_) {}
 
   var draft = widened(squeezed, schema)
-  windows = room.spread(edit draft, orders, seed)
-  reorder.all(edit draft, orders, windows, seed)
+  room.spread(edit draft, orders, seed)
   draft
 }
 
@@ -91,7 +91,7 @@ fn search(schema: Schema, orders: [Order], seed: u64) -> Database {
   var stuck = List<Place>(), seeds = chance.stream(seed, "", "attempts")
   for number in 0..attempts {
     is_leaning = number >= attempts / 3 and number % 2 == 0
-    wishes = if is_leaning { leanings(schema, stuck) } else { Map() }
+    wishes = if is_leaning { leanings(schema, orders, stuck) } else { Map() }
     return attempt(schema, orders, seeds.next(), wishes, stuck) catch Stuck(failed) {
       stuck = failed.places + stuck.filter(other => not failed.places.has(other))
       continue
@@ -109,8 +109,7 @@ fn attempt(
   stuck: [Place] = [],
 ) -> Database {
   var draft = deal_all(schema, orders, seed, wishes, stuck)
-  windows = room.make(edit draft, orders, stuck, seed)
-  reorder.all(edit draft, orders, windows, seed)
+  room.make(edit draft, orders, stuck, seed)
   draft
 }
 
@@ -126,12 +125,17 @@ fn count_conflict(described: Schema, orders: [Order], seed: u64) -> Refusal {
   panic("these counts aren't possible")
 }
 
-// A reference has the most room if it has few rows, and its target has many.
-fn leanings(schema: Schema, stuck: [Place]) -> Map<Size, Leaning> {
+// A reference or a date has the most room if it has few rows, and its target has many.
+fn leanings(schema: Schema, orders: [Order], stuck: [Place]) -> Map<Size, Leaning> {
   var found = Map<Size, Leaning>()
   for place in reverse stuck {
     found[place.table] = :least
     if schema.column(place).kind is :reference(reference) { found[reference.target] = :greatest }
+    for order in orders {
+      if order.later == place and order.earlier.table != place.table {
+        found[order.earlier.table] = :greatest
+      }
+    }
   }
 
   found
@@ -140,10 +144,9 @@ fn leanings(schema: Schema, stuck: [Place]) -> Map<Size, Leaning> {
 fn gave_up(schema: Schema, orders: [Order], stuck: [Place]) -> Refusal {
   var reasons = Set<Reason>()
   for order in orders {
-    reference = order.reference() else continue
-    if not stuck.has(reference) { continue }
+    if not stuck.any(place => place == order.later or place == order.reference()) { continue }
     reasons.extend(date_order.reasons(schema, order))
-    reasons.extend(counts.crowding(schema, reference, order.earlier))
+    reasons.extend(counts.crowding(schema, order))
   }
 
   :conflict("no rows were found that meet all of these, though there may be some", reasons.keys())
@@ -191,7 +194,7 @@ fn widened(take draft: Database, wider: Schema) -> Database {
 }
 
 // All that one table's rows depend on. Of the counts, only its own and its targets' matter.
-// `stuck` has the references that found no room in earlier attempts.
+// `stuck` has the references and dates that found no room in earlier attempts.
 type Job {
   table: read Table,
   index: Size,

@@ -2,7 +2,7 @@
 // doesn't follow the earlier dates of its row.
 import random { Rng }
 import ./chance
-import ./database { Cells, Database }
+import ./database { Database }
 import ./date_order { Order }
 import ./dated
 import ./gaps
@@ -12,12 +12,17 @@ import ./schema { Span }
 // Every time in a row's window has to leave room for these orders. In a column that has no windows,
 // every time in its range does.
 pub fn all(edit database: Database, orders: [Order], windows: Windows, seed: u64) {
+  sort_inherited(edit database, orders)
+  mend(edit database, orders, windows, seed)
+}
+
+// Draws again only the dates that are out of order, or outside their windows.
+pub fn mend(edit database: Database, orders: [Order], windows: Windows, seed: u64) {
   usual = date_order.usual_times(database.schema, orders)
   needed = dated.needed(database.schema, orders)
   for column_orders in orders.chunks_by(order => order.later) {
     later = column_orders[0].later
     for order in column_orders.filter(order => order.is_inherited()) {
-      sort_filled(edit database.tables[later.table].columns[later.column])
       if needed.has(later) { drop_undated_parents(edit database, order) }
     }
 
@@ -38,10 +43,13 @@ pub fn all(edit database: Database, orders: [Order], windows: Windows, seed: u64
 
 // A row only refers to earlier rows of its table, so rising dates seldom have to be drawn again.
 // Otherwise each generation would crowd closer to the end of the range.
-fn sort_filled(edit cells: Cells) {
-  var falling = cells.filter_map(cell => cell).sorted_by(value => -value)
-  for edit cell in cells {
-    if cell is not none { cell = falling.pop() }
+fn sort_inherited(edit database: Database, orders: [Order]) {
+  for order in orders.filter(order => order.is_inherited()) {
+    edit cells = database.tables[order.later.table].columns[order.later.column]
+    var falling = cells.filter_map(cell => cell).sorted_by(value => -value)
+    for edit cell in cells {
+      if cell is not none { cell = falling.pop() }
+    }
   }
 }
 
@@ -84,10 +92,7 @@ fn ordered_cell(
   }
 
   // If the dates that follow leave no usual time open, this takes the nearest.
-  open = Span {
-    low: usual.low.clamp(open.low, open.high),
-    high: usual.high.clamp(open.low, open.high),
-  }
+  open = open.nearest_to(usual)
 
   time = database.schema.time(later)
   if open.has(drawn) { return time.cell(drawn) }

@@ -3,7 +3,7 @@
 // Each date has a window: the times that leave room for all that follows it so far. The references
 // and optional dates that would narrow a window are taken out, and put back one at a time. A
 // reference that doesn't fit moves to another row, and an optional date stays empty.
-part room_dated
+part room_dated, room_unique
 
 import random { Rng }
 import ./chance
@@ -12,20 +12,22 @@ import ./date_order { Order }
 import ./dated
 import ./deal
 import ./gaps
+import ./reorder
 import ./schema { Place, Reference, Schema, Span }
 
 // For each column of times, each row's window.
 pub type Windows = Map<Place, List<Span>>
 
-// Required references, for one of whose rows no targets had room. Another attempt may do better.
+// Required references or unique dates, for one of whose rows there was no room. Another attempt may
+// do better.
 pub data Stuck { places: List<Place> }
 
 // How many rows a reference tries at random or takes back, and how many values a unique date tries.
 const tries = 32
 
-// The draft's ranges have to be narrowed for these orders. The `urgent` references choose first,
-// and share as few rows as they can.
-pub fn make(edit draft: Database, orders: [Order], urgent: [Place], seed: u64) -> Windows {
+// Puts the dates in order. The draft's ranges have to be narrowed for these orders. The `urgent`
+// references choose first, and share as few rows as they can.
+pub fn make(edit draft: Database, orders: [Order], urgent: [Place], seed: u64) {
   between_columns = orders.filter(order => not order.is_inherited())
   var teams = by_unique_list(draft.schema, movable(draft.schema, between_columns))
     .map(places => places.map(place => Mover.take_out(edit draft, between_columns, place)))
@@ -46,15 +48,15 @@ pub fn make(edit draft: Database, orders: [Order], urgent: [Place], seed: u64) -
     }
   }
 
-  Board { database, windows, .. } = take board
-  draft = database
-  windows
+  reorder.all(edit board.database, orders, board.windows, seed)
+  board.fix_unique_dates(edit teams, orders, urgent)
+  draft = take board.database
 }
 
 // For rows that meet every order. Draws each date again, from all the times that leave room for
 // what really follows it. Nothing else changes, and the old date is among those, so this can't
 // fail.
-pub fn spread(edit draft: Database, orders: [Order], seed: u64) -> Windows {
+pub fn spread(edit draft: Database, orders: [Order], seed: u64) {
   var board = Board.new(draft, orders, seed)
   for column_orders in orders.chunks_by(order => order.later).reversed() {
     later = column_orders[0].later
@@ -78,9 +80,8 @@ pub fn spread(edit draft: Database, orders: [Order], seed: u64) -> Windows {
     }
   }
 
-  Board { database, windows, .. } = take board
-  draft = database
-  windows
+  reorder.all(edit board.database, orders, board.windows, seed)
+  draft = take board.database
 }
 
 // The references that a required date goes through, unless they're required and have a minimum.
@@ -336,8 +337,8 @@ fn Board.put(edit self, place: Place, row: Size, cell: Int?) -> Bool {
   columns = list_of(@database.schema, place)
   old_key = key(@database, place.table, columns, row)
   @database.tables[place.table].columns[place.column][row] = cell
-  if columns.first() is some(column) {
-    edit taken = @taken[Place { table: place.table, column }]
+  if columns.first() is some(column)
+      and edit @taken.get(Place { table: place.table, column }) is some(taken) {
     if key(@database, place.table, columns, row) is some(new_key) {
       if taken.has(new_key) {
         @database.tables[place.table].columns[place.column][row] = was
@@ -382,7 +383,10 @@ fn Board.narrow(edit self, place: Place, row: Size, span: Span) -> Bool {
   @undo.push(:window(place, row, was))
   @windows[place][row] = window
   seconds = held else return @fill(place, row, window)
-  (window.has(seconds) or @move_into(place, row, window)) and @make_room_before(place, row)
+
+  // A unique date that follows another gets its time last.
+  may_stay = window.has(seconds) or is_unique_and_later(@database.schema, place)
+  (may_stay or @move_into(place, row, window)) and @make_room_before(place, row)
 }
 
 fn Board.move_into(edit self, place: Place, row: Size, window: Span) -> Bool {

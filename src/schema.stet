@@ -17,6 +17,11 @@ pub fn Span.is_empty(self) -> Bool { @low > @high }
 
 pub fn Span.has(self, number: Int) -> Bool { @low <= number <= @high }
 
+// The part of this span that's in `other`, or else its nearer end.
+pub fn Span.nearest_to(self, other: Span) -> Span {
+  Span { low: other.low.clamp(@low, @high), high: other.high.clamp(@low, @high) }
+}
+
 pub data Schema { tables: List<Table> }
 
 // Where a column is.

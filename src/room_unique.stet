@@ -1,0 +1,285 @@
+// Fixes the dates that are unique, alone or in a list, and also follow others.
+//
+// Each row takes a free time after the dates
+// that it follows. If there's none, those move to make room, and failing that its reference does.
+// Its window then closes on that time, so nothing can move it again.
+part of room
+
+// The columns of one unique list that follow other dates, each after those that it follows.
+type Dates = List<Place>
+
+// Whether a row takes a time at random or the first that's free. If there's little room, `soonest`
+// wastes none after the earlier dates as they are, and `first_possible` moves those up as well.
+type Picking = at_random | soonest | first_possible
+
+// What one list's dates are picked by. Each entry of `skips` leads from a combination that's taken
+// to a later cell, past others that are.
+type Picker {
+  dates: Dates,
+  orders: List<Order>,
+  usual: Map<Place, Span>,
+  picking: Picking,
+  drawn: List<Cells>,
+  skips: Map<List<Int>, Int> = Map(),
+}
+
+fn is_unique_and_later(schema: Schema, place: Place) -> Bool {
+  not schema.time(place).after.is_empty() and not list_of(schema, place).is_empty()
+}
+
+pub fn unique_later_dates(schema: Schema, orders: [Order]) -> List<Place> {
+  Set.of(orders.map(order => order.later))
+    .keys()
+    .filter(place => is_unique_and_later(schema, place))
+}
+
+// The dates are in order, as if none of these were unique. The `urgent` ones choose first.
+fn Board.fix_unique_dates(edit self, edit teams: [List<Mover>], orders: [Order], urgent: [Place]) {
+  places = unique_later_dates(@database.schema, orders)
+  if places.is_empty() { return }
+
+  // A date that was filled from here on wouldn't be fixed.
+  for _, edit share in @shares { share.values.clear() }
+
+  lists = by_unique_list(@database.schema, places)
+  for dates in lists {
+    _ = @taken.swap_remove(list_place(@database.schema, dates[0]))
+  }
+
+  for dates in lists.sorted_by(dates => urgent.find(dates[0]) else urgent.size) {
+    @taken[list_place(@database.schema, dates[0])] = Set()
+    var picker = Picker {
+      dates,
+      orders: orders.filter(order => dates.has(order.later)),
+      usual: date_order.usual_times(@database.schema, orders),
+      picking: if not urgent.has(dates[0]) {
+        :at_random
+      } else if @rng.below(2) == 0 {
+        :soonest
+      } else {
+        :first_possible
+      },
+      drawn: dates.map(date => take_cells(edit @database, date)),
+    }
+
+    @fix_list(edit picker, edit teams, @followed_rows(dates[0], orders))
+  }
+
+  reorder.mend(edit @database, orders, @windows, @rng.next())
+}
+
+fn list_place(schema: Schema, place: Place) -> Place {
+  Place { table: place.table, column: list_of(schema, place)[0] }
+}
+
+// The rows whose date another can't do without.
+fn Board.followed_rows(self, date: Place, orders: [Order]) -> Set<Int> {
+  var found = Set<Int>()
+  for order in orders.filter(order => order.earlier == date and not order.is_inherited()) {
+    if @database.schema.column(order.later).is_optional() and not @shares.has(order.later) {
+      continue
+    }
+
+    for row in 0..@database.tables[order.later.table].count {
+      if @database.cell(order.later, row) is none { continue }
+      found.add(@database.earlier_row(order, row) else continue)
+    }
+  }
+
+  found
+}
+
+// An optional date that finds no time stays empty, unless it's followed.
+fn Board.fix_list(edit self, edit picker: Picker, edit teams: [List<Mover>], followed: Set<Int>) {
+  date = picker.dates[0]
+  var rows = List.filled_by(picker.drawn[0].size, row => Size(row))
+  rows.retain(row => picker.drawn[0][row] is not none)
+  match picker.picking {
+    :at_random => {}
+    :soonest => rows.sort_by(row => @near(picker, date, row).high)
+    :first_possible => rows.sort_by(row => {
+      (@windows[date][row].high, @database.earlier_row(picker.orders[0], row) else -1)
+    })
+  }
+
+  is_optional = @database.schema.column(date).is_optional()
+  for row in rows.sorted_by(row => not followed.has(row) and is_optional) {
+    @undo.clear()
+    if @fix_row(edit picker, row) or (is_optional and not followed.has(row)) { continue }
+    if not @move_a_reference(edit picker, edit teams, row) { fail Stuck { places: picker.dates } }
+  }
+}
+
+// Fixes all of a row's dates in the list, or changes nothing.
+fn Board.fix_row(edit self, edit picker: Picker, row: Size) -> Bool {
+  start = @undo.size
+  for round in 0..tries {
+    is_near = round == 0 and picker.picking is not :first_possible
+    var fixed = 0
+    while fixed < picker.dates.size {
+      cell = @pick(edit picker, fixed, row, is_near, round == 0) else {
+        if fixed == 0 and not is_near { return false }
+        break
+      }
+
+      if not @fix(picker.dates[fixed], row, cell) { break }
+      fixed += 1
+    }
+
+    if fixed == picker.dates.size { return true }
+    @undo_to(start)
+  }
+
+  false
+}
+
+fn Board.fix(edit self, date: Place, row: Size, cell: Int) -> Bool {
+  seconds = @database.schema.time(date).seconds(cell)
+  @undo.push(:window(date, row, @windows[date][row]))
+  @windows[date][row] = Span { low: seconds, high: seconds }
+  @put(date, row, cell) and @make_room_before(date, row)
+}
+
+// A free cell for one of the picker's dates. If it `is_near`, no earlier date has to move.
+fn Board.pick(
+  edit self,
+  edit picker: Picker,
+  at: Size,
+  row: Size,
+  is_near: Bool,
+  is_first_try: Bool,
+) -> Int? {
+  date = picker.dates[at]
+  span = if is_near { @near(picker, date, row) } else { @windows[date][row] }
+  if span.is_empty() { return none }
+
+  time = copy @database.schema.time(date)
+  likely = span.nearest_to(picker.usual[date])
+  from = if is_first_try and picker.picking is not :at_random {
+    likely.low
+  } else if is_near and picker.drawn[at][row] is some(drawn) and likely.has(time.seconds(drawn)) {
+    time.seconds(drawn)
+  } else {
+    time.seconds(@rng.between(time.cell(likely.low), time.cell(likely.high)))
+  }
+
+  @first_free(edit picker, date, row, Span { low: from, high: likely.high })
+    else @first_free(edit picker, date, row, Span { low: likely.low, high: span.high })
+    else @first_free(edit picker, date, row, span)
+}
+
+// The times in a row's window that follow the earlier dates as they are now. A parent in its own
+// table only counts if that leaves some.
+fn Board.near(self, picker: Picker, date: Place, row: Size) -> Span {
+  var open = @windows[date][row]
+  for is_inherited in [false, true] {
+    for order in picker.orders {
+      if order.later != date or order.is_inherited() != is_inherited { continue }
+      earlier_row = @database.earlier_row(order, row) else continue
+      earlier = @database.seconds(order.earlier, earlier_row) else continue
+      left = gaps.overlap(open, order.gap.after(earlier), order.gap.step)
+      if not (is_inherited and left.is_empty()) { open = left }
+    }
+  }
+
+  if open.is_empty() { open } else { open.nearest_to(picker.usual[date]) }
+}
+
+// The first cell in the span that's free, and that the earlier dates can make room for.
+fn Board.first_free(self, edit picker: Picker, date: Place, row: Size, span: Span) -> Int? {
+  time = @database.schema.time(date)
+  var from = span.low
+  loop {
+    possible = try @earliest(date, row, from)
+    if possible > span.high { return none }
+    cell = @skip_taken(edit picker, date, row, time.cell(possible))
+    from = time.seconds(cell)
+    if from == possible { return cell }
+  }
+}
+
+// The earliest time from `from` on that the windows of a date, and of all that it follows, allow.
+fn Board.earliest(self, date: Place, row: Size, from: Int) -> Int? {
+  step = @database.schema.time(date).precision.step
+  var open = gaps.overlap(@windows[date][row], Span { low: from, high: gaps.unbounded }, step)
+  for order in @orders.get(date) else [] {
+    earlier_row = @database.earlier_row(order, row) else continue
+    earlier = try @earliest(order.earlier, earlier_row, order.gap.before(open).low)
+    open.low = max(open.low, order.gap.after(earlier).low)
+  }
+
+  if open.is_empty() { none } else { open.low }
+}
+
+// The first cell from `from` on that wouldn't repeat. It may be past the end of the range.
+fn Board.skip_taken(self, edit picker: Picker, date: Place, row: Size, from: Int) -> Int {
+  var wanted = List<Int>(), at = 0
+  for column in list_of(@database.schema, date) {
+    if column == date.column { at = wanted.size }
+    place = Place { table: date.table, column }
+    wanted.push(if place == date { from } else { @database.cell(place, row) else return from })
+  }
+
+  taken = @taken[list_place(@database.schema, date)]
+  var passed = List<List<Int>>()
+  while taken.has(wanted) {
+    passed.push(wanted)
+    wanted[at] = picker.skips.get(wanted) else (wanted[at] + 1)
+  }
+
+  for combination in take passed { picker.skips[combination] = wanted[at] }
+  wanted[at]
+}
+
+// Points one of the references that the dates go through at a row with room, or else empties it.
+fn Board.move_a_reference(
+  edit self,
+  edit picker: Picker,
+  edit teams: [List<Mover>],
+  row: Size,
+) -> Bool {
+  for edit team in teams {
+    for edit mover in team {
+      if mover.reference.uses.low > 0 or not picker.dates.any(date => mover.dates.has(date)) {
+        continue
+      }
+
+      was = @database.cell(mover.place, row) else continue
+      if @move_reference(edit picker, edit mover, row) {
+        mover.uses[was] -= 1
+        return true
+      }
+    }
+  }
+
+  false
+}
+
+// Tries a few rows at random, and then all of them if the reference is required.
+fn Board.move_reference(edit self, edit picker: Picker, edit mover: Mover, row: Size) -> Bool {
+  start = @undo.size
+  choices = if mover.reference.target == mover.place.table { row } else { mover.uses.size }
+  for number in 0..tries + (if mover.is_optional { 0 } else { choices }) {
+    target_row = if number < tries {
+      @rng.below(choices)
+    } else {
+      (mover.latest + number - tries) % choices
+    }
+
+    if not @try_target(edit mover, row, target_row) { continue }
+    if @fix_row(edit picker, row) {
+      if number >= tries { mover.latest = target_row }
+      return true
+    }
+
+    @undo_to(start)
+    mover.uses[target_row] -= 1
+  }
+
+  if mover.is_optional and @put(mover.place, row, none) and @fix_row(edit picker, row) {
+    return true
+  }
+
+  @undo_to(start)
+  false
+}

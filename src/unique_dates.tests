@@ -1,0 +1,117 @@
+// Dates that are unique and follow others. The audit checks both before rows are returned.
+import ./helpers { complaint, distinct, invented, values }
+
+fn shifts(employees: Int, hired: Str, count: Int, day: Str, reference: Str = "") -> Text {
+  """
+    table employees {employees} rows
+      id key
+      hired_on date {hired}
+    table shifts {count} rows
+      employee_id ref employees {reference}
+      day date {day}
+      unique employee_id, day
+    """
+}
+
+const in_2024 = "2024-01-01 to 2024-12-31 after employee_id.hired_on"
+const until_the_20th = "2024-01-01 to 2024-01-20 after employee_id.hired_on"
+
+test "an employee has one shift a day, after the day of hiring" (seed: u64) {
+  made = invented(shifts(20, "2024-01-01 to 2024-06-30", 500, in_2024), seed)
+  (hired, days) = (values(made, "employees.hired_on"), values(made, "shifts.day"))
+  var seen = Set<(Text, Text)>()
+  for row, employee in values(made, "shifts.employee_id") {
+    expect days[row] > hired[(employee.to_int() else panic("that's a key")) - 1]
+    seen.add((employee, days[row]))
+  }
+
+  expect seen.size == 500
+
+  // Nobody had to be hired earlier to make room.
+  expect hired.any(day => day >= "2024-03-01")
+}
+
+test "shifts can take every day that's left" (seed: u64) {
+  hired = each("2024-01-10 to 2024-01-10", "2024-01-10 to 2024-12-31")
+  made = invented(shifts(3, hired, 30, until_the_20th, each("", "10 each")), seed)
+  expect distinct(values(made, "shifts.day")).size == 10
+}
+
+test "too few days are a conflict of counts, which names the `after`" {
+  expect complaint(shifts(3, "2024-01-10 to 2024-01-10", 31, until_the_20th)) == """
+    f: these counts can't all hold:
+      f:1: employees has at most 3 rows
+      f:3: employees.hired_on is from 2024-01-10 to 2024-01-10
+      f:4: shifts has at least 31 rows
+      f:6: shifts.day comes after employees.hired_on
+      f:7: shifts.employee_id with shifts.day is unique, and has only the rows of employees times 10 possible values (from 2024-01-11 to 2024-01-20, in date order) to draw on
+    """
+}
+
+fn newsletters(count: Int, drafted: Str, published: Str) -> Text {
+  """
+    table newsletters {count} rows
+      id key
+      drafted_on date 2024-01-01 to 2024-01-31 {drafted}
+      published_on {published}
+    """
+}
+
+const soon_after = "date after drafted_on by 1 to 5 days unique"
+
+test "no two newsletters are published on one day" (seed: u64) {
+  for (count, drafted) in [(20, ""), (35, ""), (31, "unique")] {
+    made = invented(newsletters(count, drafted, soon_after), seed)
+    expect distinct(values(made, "newsletters.published_on")).size == count
+  }
+
+  expect complaint(newsletters(36, "", soon_after), seed)
+    .contains("f:4: newsletters.published_on comes after newsletters.drafted_on by 1 day to 5 days")
+}
+
+test "a unique timestamp finds the few times that its gap leads to" (seed: u64) {
+  made = invented(newsletters(31, "", "timestamp after drafted_on by 1 hour unique"), seed)
+  expect distinct(values(made, "newsletters.drafted_on")).size == 31
+}
+
+test "an optional unique date is empty once its days run out" (seed: u64) {
+  made = invented(newsletters(50, "", "{soon_after} optional 0% empty"), seed)
+  expect values(made, "newsletters.published_on").count(day => day == "") == 15
+}
+
+test "a unique date can follow another that's unique and follows one" (seed: u64) {
+  archived = "archived_on date after published_on by 1 to 2 days unique"
+  expect complaint(newsletters(35, "", "{soon_after}\n{archived}"), seed) == "accepted"
+}
+
+test "two dates that follow others can be unique together" (seed: u64) {
+  dates = """
+    date after drafted_on by 1 day
+    pulled_on date after published_on by 1 to 3 days
+    unique published_on, pulled_on
+    """
+  expect complaint(newsletters(80, "", dates), seed) == "accepted"
+}
+
+test "a unique date follows its parent's, and the row keeps that parent" (seed: u64) {
+  description = """
+    table posts 50 rows
+      id     key
+      parent ref posts optional 0% empty
+      day    date 2024-01-01 to 2024-02-19 after parent.day unique
+    """
+  expect values(invented(description, seed), "posts.parent").count(parent => parent == "") == 1
+}
+
+test "a unique date with no range stays near, even if its reference is empty" (seed: u64) {
+  description = """
+    table orders 10 rows
+      id     key
+      paid   date 2024-01-01 to 2024-01-31
+    table calls 30 rows
+      about  ref orders optional 50% empty
+      made   date after about.paid by 1 to 5 days unique
+    """
+  expect values(invented(description, seed), "calls.made")
+    .all(day => "2024-01-02" <= day <= "2024-02-05")
+}
