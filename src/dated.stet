@@ -94,7 +94,10 @@ fn with_count(row_counts: [Count], table: Size, count: Count) -> List<Count> {
 
 // Whether the shares leave this reference too few rows.
 fn is_short(schema: Schema, dates: Dates, reference: Place, row_counts: [Count]) -> Bool {
-  usable = usable_rows(dates, shares(schema, dates, row_counts))
+  var usable = usable_rows(dates, shares(schema, dates, row_counts))
+
+  // These counts are only being tried, and needn't fit the other tables.
+  usable.retain((place, _) => place.table == reference.table)
   enough(schema, row_counts, usable)[reference] > usable[reference]
 }
 

@@ -138,3 +138,22 @@ test "a range of counts gives way before the share does" (seed: u64) {
   made = invented(shop("90", "unique").replace("100 rows", "90 to 150 rows"), seed)
   expect empties(made, "orders.paid_on") == (made.tables[0].count * 30 + 50) / 100
 }
+
+test "a table with a unique list doesn't upset the choice of its target's count" (seed: u64) {
+  description = """
+    table customers 1 row
+      id key
+      joined date 2024-01-01 to 2024-01-31 optional 100% empty
+    table orders 2 rows
+      id key
+      customer ref customers
+      paid date 2024-01-01 to 2024-12-31 after customer.joined
+    table lines 4 rows
+      order ref orders
+      customer ref customers
+      gift boolean
+      sent date after customer.joined by 1 day
+      unique order, customer, gift
+    """
+  expect complaint(description, seed) == "accepted"
+}

@@ -383,10 +383,7 @@ fn Board.narrow(edit self, place: Place, row: Size, span: Span) -> Bool {
   @undo.push(:window(place, row, was))
   @windows[place][row] = window
   seconds = held else return @fill(place, row, window)
-
-  // A unique date that follows another gets its time last.
-  may_stay = window.has(seconds) or is_unique_and_later(@database.schema, place)
-  (may_stay or @move_into(place, row, window)) and @make_room_before(place, row)
+  (window.has(seconds) or @move_into(place, row, window)) and @make_room_before(place, row)
 }
 
 fn Board.move_into(edit self, place: Place, row: Size, window: Span) -> Bool {

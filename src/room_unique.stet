@@ -23,14 +23,10 @@ type Picker {
   skips: Map<List<Int>, Int> = Map(),
 }
 
-fn is_unique_and_later(schema: Schema, place: Place) -> Bool {
-  not schema.time(place).after.is_empty() and not list_of(schema, place).is_empty()
-}
-
 pub fn unique_later_dates(schema: Schema, orders: [Order]) -> List<Place> {
   Set.of(orders.map(order => order.later))
     .keys()
-    .filter(place => is_unique_and_later(schema, place))
+    .filter(place => not list_of(schema, place).is_empty())
 }
 
 // The dates are in order, as if none of these were unique. The `urgent` ones choose first.
@@ -95,7 +91,7 @@ fn Board.fix_list(edit self, edit picker: Picker, edit teams: [List<Mover>], fol
   var rows = List.filled_by(picker.drawn[0].size, row => Size(row))
   rows.retain(row => picker.drawn[0][row] is not none)
   match picker.picking {
-    :at_random => {}
+    :at_random => rows.sort_by(row => @windows[date][row].size())
     :soonest => rows.sort_by(row => @near(picker, date, row).high)
     :first_possible => rows.sort_by(row => {
       (@windows[date][row].high, @database.earlier_row(picker.orders[0], row) else -1)
@@ -103,7 +99,17 @@ fn Board.fix_list(edit self, edit picker: Picker, edit teams: [List<Mover>], fol
   }
 
   is_optional = @database.schema.column(date).is_optional()
-  for row in rows.sorted_by(row => not followed.has(row) and is_optional) {
+
+  // Rows that can do without a date go last, and just before them those with nothing to follow.
+  orders = copy @orders.get(date) else []
+  rows.sort_by(row => {
+    (
+      is_optional and not followed.has(row),
+      orders.all(order => @database.earlier_row(order, row) is none),
+    )
+  })
+
+  for row in rows {
     @undo.clear()
     if @fix_row(edit picker, row) or (is_optional and not followed.has(row)) { continue }
     if not @move_a_reference(edit picker, edit teams, row) { fail Stuck { places: picker.dates } }
@@ -163,9 +169,18 @@ fn Board.pick(
     time.seconds(@rng.between(time.cell(likely.low), time.cell(likely.high)))
   }
 
-  @first_free(edit picker, date, row, Span { low: from, high: likely.high })
-    else @first_free(edit picker, date, row, Span { low: likely.low, high: span.high })
-    else @first_free(edit picker, date, row, span)
+  if @first_free(edit picker, date, row, Span { low: from, high: likely.high }) is some(cell) {
+    return cell
+  }
+
+  // A date with no range looks ever further from its usual times.
+  var reach = 0
+  loop {
+    around = span.nearest_to(Span { low: likely.low - reach, high: likely.high + reach })
+    found = @first_free(edit picker, date, row, around)
+    if found is not none or around == span { return found }
+    reach = reach * 2 + time.precision.step
+  }
 }
 
 // The times in a row's window that follow the earlier dates as they are now. A parent in its own

@@ -115,3 +115,41 @@ test "a unique date with no range stays near, even if its reference is empty" (s
   expect values(invented(description, seed), "calls.made")
     .all(day => "2024-01-02" <= day <= "2024-02-05")
 }
+
+test "a unique date with no range goes only as far back as a later date needs" (seed: u64) {
+  description = """
+    table orders 1 row
+      id     key
+      paid   date 2024-01-10
+    table calls 8 rows
+      about  ref orders optional 100% empty
+      made   date after about.paid by 1 to 5 days unique
+      closed date 2024-01-13 after made
+    """
+  expect values(invented(description, seed), "calls.made").all(day => day >= "2024-01-01")
+}
+
+test "references don't crowd more unique dates into a month than it has days" (seed: u64) {
+  description = """
+    table posts 200 rows
+      id        key
+      drafted   date 2024-01-01 to 2024-12-31
+      published date after drafted by 1 to 5 days unique
+    table comments 500 rows
+      post      ref posts
+      made      date 2024-01-01 to 2024-01-31 after post.published
+    """
+  expect complaint(description, seed) == "accepted"
+}
+
+test "a date with nothing to follow leaves the scarce days to those that do" (seed: u64) {
+  description = """
+    table orders 20 rows
+      id     key
+      paid   date 2024-01-01 to 2024-01-31
+    table calls 100 rows
+      about  ref orders optional 90% empty
+      made   date after about.paid by 1 to 5 days unique
+    """
+  expect values(invented(description, seed), "calls.about").count(order => order == "") == 90
+}
