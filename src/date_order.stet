@@ -1,5 +1,6 @@
 // Checks the `after` wishes, and narrows each column's range until all of them can be met.
 import graph
+import ./date_counts
 import ./gaps { Gap, unbounded }
 import ./references
 import ./refusal { Reason, Refusal }
@@ -150,7 +151,28 @@ pub fn is_squeezed(roomy: Schema, narrowed: Schema, orders: [Order]) -> Bool {
   })
 }
 
-// For a conflict that's found in the schema from `narrow`. Returns only the demands on dates that
+// The schema to count and deal by, given that from `narrow`. Any cell that's dealt by it is in its
+// column's real range.
+pub fn counted(narrowed: Schema, orders: [Order]) -> Schema {
+  counted_by(narrowed, demands_of(narrowed, orders))
+}
+
+fn counted_by(narrowed: Schema, demands: [Demand]) -> Schema {
+  var schema = copy narrowed
+  for demand in demands {
+    match demand {
+      :range(_) => {}
+      :order(order) => date_counts.limit_by_gap(edit schema, narrowed, order)
+      :minimum(Order { earlier, .. }) => {
+        schema.tables[earlier.table].columns[earlier.column].empty_percent = none
+      }
+    }
+  }
+
+  schema
+}
+
+// For a conflict that's found in the schema from `counted`. Returns only the demands on dates that
 // it needs, and the schema as those alone narrow it.
 pub fn blame(
   schema: Schema,
@@ -158,9 +180,16 @@ pub fn blame(
   has_conflict: pure fn(Schema) -> Bool,
 ) -> (List<Reason>, Schema) {
   if has_conflict(schema) { return ([], schema) }
-  needed =
-    refusal.needed(demands_of(schema, orders), rest => has_conflict(narrowed_by(schema, rest)))
-  (describe_all(schema, needed), narrowed_by(schema, needed))
+  needed = refusal.needed(
+    demands_of(schema, orders),
+    rest => has_conflict(counted_by(narrowed_by(schema, rest), rest)),
+  )
+  narrowed = narrowed_by(schema, needed)
+  caps = needed.filter_map(demand => {
+    if demand is :order(order) { date_counts.explain_cap(narrowed, order) } else { none }
+  })
+
+  (describe_all(schema, needed) + caps, counted_by(narrowed, needed))
 }
 
 fn narrowed_by(schema: Schema, demands: [Demand]) -> Schema {

@@ -157,3 +157,14 @@ test "a table with a unique list doesn't upset the choice of its target's count"
     """
   expect complaint(description, seed) == "accepted"
 }
+
+test "a unique date that every order has to have is a conflict of counts" {
+  description = shop("100", "1 each", "unique optional").replace("2024-12-31", "2024-01-31")
+  expect complaint(description) == """
+    f: these counts can't all hold:
+      f:1: orders has at least 100 rows
+      f:3: orders.paid_on is unique, and has only 31 possible values (from 2024-01-01 to 2024-01-31, leaving room for any dates that follow) to draw on
+      f:5: shipments.order_id refers to each row of orders at least 1 time
+      f:6: shipments.sent_on comes after orders.paid_on by 1 day to 3 days
+    """
+}

@@ -53,7 +53,10 @@ fn group_rows(described: Schema, seed: u64) -> List<Rows> {
     return widened(draft, described).tables
   }
 
-  if not counts.are_possible(schema) { fail count_conflict(described, orders, seed) }
+  if not counts.are_possible(date_order.counted(schema, orders)) {
+    fail count_conflict(described, orders, seed)
+  }
+
   found = search(schema, orders, seed) catch Stuck(stuck) {
     fail gave_up(described, orders, stuck.places)
   }
@@ -108,12 +111,13 @@ fn attempt(
   wishes: Map<Size, Leaning> = Map(),
   stuck: [Place] = [],
 ) -> Database {
-  var draft = deal_all(schema, orders, seed, wishes, stuck)
+  var draft = deal_all(date_order.counted(schema, orders), orders, seed, wishes, stuck)
+  draft.schema = schema
   room.make(edit draft, orders, stuck, seed)
   draft
 }
 
-// Later dates can leave a unique one too few values. They're then part of the conflict.
+// Date order can leave a unique date too few values. It's then part of the conflict.
 fn count_conflict(described: Schema, orders: [Order], seed: u64) -> Refusal {
   (dates, schema) =
     date_order.blame(described, orders, narrowed => not counts.are_possible(narrowed))

@@ -153,3 +153,55 @@ test "a date with nothing to follow leaves the scarce days to those that do" (se
     """
   expect values(invented(description, seed), "calls.about").count(order => order == "") == 90
 }
+
+const first_week = "after employee_id.hired_on by 1 to 5 days"
+const any_year = "2020-01-01 to 2024-12-31"
+
+test "a gap gives each employee only so many days" (seed: u64) {
+  reference = each("", "1 or more each", "2 to 9 each")
+  expect complaint(shifts(40, any_year, each(120, 200), first_week, reference), seed) == "accepted"
+}
+
+test "more shifts than a gap has days are a conflict of counts" {
+  expect complaint(shifts(3, any_year, 16, first_week)) == """
+    f: these counts can't all hold:
+      f:1: employees has at most 3 rows
+      f:4: shifts has at least 16 rows
+      f:6: shifts.day comes after employees.hired_on by 1 day to 5 days
+      f:7: shifts.employee_id with shifts.day is unique, and has only the rows of employees times 5 possible values to draw on
+    """
+}
+
+test "a gap limits a date that's unique by itself too" (seed: u64) {
+  alone = shifts(3, any_year, 15, first_week).replace("unique employee_id, day", "unique day")
+  expect complaint(alone, seed) == "accepted"
+  expect complaint(alone.replace("15 rows", "16 rows"), seed) == """
+    f: these counts can't all hold:
+      f:1: employees has at most 3 rows
+      f:4: shifts has at least 16 rows
+      f:5: shifts.employee_id refers to each row of employees at most 5 times, and is never empty
+      f:6: shifts.day comes after employees.hired_on by 1 day to 5 days
+      f:7: shifts.day is unique, so only 5 rows can follow each row of employees
+    """
+}
+
+test "a gap in a row's own dates limits its count" (seed: u64) {
+  pair = "date after drafted_on by 1 to 3 days\nunique drafted_on, published_on"
+  hourly = "timestamp after drafted_on by 1 hour unique"
+  for (most, published) in [(93, pair), (31, hourly)] {
+    expect complaint(newsletters(most, "", published), seed) == "accepted"
+    refused = complaint(newsletters(most + 1, "", published), seed)
+    expect refused.starts_with("f: these counts can't all hold")
+    expect refused.contains("published_on comes after newsletters.drafted_on")
+  }
+}
+
+test "a range of counts stays within what a gap allows" (seed: u64) {
+  description = shifts(3, any_year, 1, first_week).replace("1 rows", "10 to 5000 rows")
+  expect invented(description, seed).tables[1].count <= 15
+}
+
+test "a date has few days for each employee, but many for what follows it" (seed: u64) {
+  description = shifts(40, any_year, 100, first_week)
+  expect complaint("{description}\npaid date after day by 1 day unique", seed) == "accepted"
+}
