@@ -153,6 +153,11 @@ fn Mover.take_out(edit draft: Database, orders: [Order], place: Place) -> Mover 
   }
 }
 
+// How many rows of the target this row may refer to. In its own table, those are the earlier ones.
+fn Mover.choices(self, row: Size) -> Size {
+  if @reference.target == @place.table { row } else { @uses.size }
+}
+
 type Board {
   database: Database,
   orders: Map<Place, List<Order>>,  // These are by their later column.
@@ -280,9 +285,8 @@ fn Board.try_some(edit self, edit mover: Mover, row: Size) -> Bool {
 
   // Rows stay together by a reference with a minimum, so it can't move.
   if mover.reference.uses.low > 0 { return false }
-  choices = if mover.reference.target == mover.place.table { row } else { mover.uses.size }
   for _ in 0..tries {
-    target_row = @rng.below(choices)
+    target_row = @rng.below(mover.choices(row))
     if @try_target(edit mover, row, target_row) {
       mover.latest = target_row
       return true

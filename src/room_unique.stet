@@ -17,6 +17,7 @@ type Picking = at_random | soonest | first_possible
 type Picker {
   dates: Dates,
   orders: List<Order>,
+  references: List<Place>,  // The dates go through these, or earlier ones of their row do.
   usual: Map<Place, Span>,
   picking: Picking,
   drawn: List<Cells>,
@@ -47,6 +48,7 @@ fn Board.fix_unique_dates(edit self, edit teams: [List<Mover>], orders: [Order],
     var picker = Picker {
       dates,
       orders: orders.filter(order => dates.has(order.later)),
+      references: references_behind(orders, dates),
       usual: date_order.usual_times(@database.schema, orders),
       picking: if not urgent.has(dates[0]) {
         :at_random
@@ -62,6 +64,16 @@ fn Board.fix_unique_dates(edit self, edit teams: [List<Mover>], orders: [Order],
   }
 
   reorder.mend(edit @database, orders, @windows, @rng.next())
+}
+
+fn references_behind(orders: [Order], dates: Dates) -> List<Place> {
+  var in_row = copy dates, found = List<Place>()
+  for order in reverse orders {
+    if not in_row.has(order.later) { continue }
+    if order.reference() is some(place) { found.push(place) } else { in_row.push(order.earlier) }
+  }
+
+  found
 }
 
 fn list_place(schema: Schema, place: Place) -> Place {
@@ -87,33 +99,35 @@ fn Board.followed_rows(self, date: Place, orders: [Order]) -> Set<Int> {
 
 // An optional date that finds no time stays empty, unless it's followed.
 fn Board.fix_list(edit self, edit picker: Picker, edit teams: [List<Mover>], followed: Set<Int>) {
-  date = picker.dates[0]
-  var rows = List.filled_by(picker.drawn[0].size, row => Size(row))
-  rows.retain(row => picker.drawn[0][row] is not none)
-  match picker.picking {
-    :at_random => rows.sort_by(row => @windows[date][row].size())
-    :soonest => rows.sort_by(row => @near(picker, date, row).high)
-    :first_possible => rows.sort_by(row => {
-      (@windows[date][row].high, @database.earlier_row(picker.orders[0], row) else -1)
-    })
-  }
-
-  is_optional = @database.schema.column(date).is_optional()
-
-  // Rows that can do without a date go last, and just before them those with nothing to follow.
-  orders = copy @orders.get(date) else []
-  rows.sort_by(row => {
-    (
-      is_optional and not followed.has(row),
-      orders.all(order => @database.earlier_row(order, row) is none),
-    )
-  })
-
-  for row in rows {
+  is_optional = @database.schema.column(picker.dates[0]).is_optional()
+  may_stay_empty =
+    List.filled_by(picker.drawn[0].size, row => is_optional and not followed.has(row))
+  for row in @turns(picker).sorted_by(row => may_stay_empty[row]) {
     @undo.clear()
-    if @fix_row(edit picker, row) or (is_optional and not followed.has(row)) { continue }
+    if @fix_row(edit picker, row) or may_stay_empty[row] { continue }
     if not @move_a_reference(edit picker, edit teams, row) { fail Stuck { places: picker.dates } }
   }
+}
+
+// The rows that have the dates, with the least free first. Those with nothing to follow go last.
+fn Board.turns(self, picker: Picker) -> List<Size> {
+  date = picker.dates[0]
+  orders = picker.orders.filter(order => order.later == date and not order.is_inherited())
+  var turns = List<(Bool, Int, Int, Size)>()
+  for row, cell in picker.drawn[0] {
+    if cell is none { continue }
+    earlier_row = orders.filter_map(order => @database.earlier_row(order, row)).first()
+    window = @windows[date][row]
+    (rank, tie) = match picker.picking {
+      :at_random => (window.high - (@earliest(date, row, window.low) else window.high), 0)
+      :soonest => (@near(picker, date, row).high, 0)
+      :first_possible => (window.high, earlier_row else 0)
+    }
+
+    turns.push((earlier_row is none, rank, tie, row))
+  }
+
+  turns.sorted().map(turn => turn.3)
 }
 
 // Fixes all of a row's dates in the list, or changes nothing.
@@ -255,11 +269,9 @@ fn Board.move_a_reference(
 ) -> Bool {
   for edit team in teams {
     for edit mover in team {
-      if mover.reference.uses.low > 0 or not picker.dates.any(date => mover.dates.has(date)) {
-        continue
-      }
-
+      if not picker.references.has(mover.place) { continue }
       was = @database.cell(mover.place, row) else continue
+      if mover.uses[was] == mover.reference.uses.low { continue }
       if @move_reference(edit picker, edit mover, row) {
         mover.uses[was] -= 1
         return true
@@ -270,11 +282,20 @@ fn Board.move_a_reference(
   false
 }
 
-// Tries a few rows at random, and then all of them if the reference is required.
+// Tries a few rows at random, and then all of them if the reference is required. Rows stay together
+// by one with a minimum, so that can only be emptied.
 fn Board.move_reference(edit self, edit picker: Picker, edit mover: Mover, row: Size) -> Bool {
   start = @undo.size
-  choices = if mover.reference.target == mover.place.table { row } else { mover.uses.size }
-  for number in 0..tries + (if mover.is_optional { 0 } else { choices }) {
+  choices = mover.choices(row)
+  count = if mover.reference.uses.low > 0 {
+    0
+  } else if mover.is_optional {
+    tries
+  } else {
+    tries + choices
+  }
+
+  for number in 0..count {
     target_row = if number < tries {
       @rng.below(choices)
     } else {

@@ -205,3 +205,21 @@ test "a date has few days for each employee, but many for what follows it" (seed
   description = shifts(40, any_year, 100, first_week)
   expect complaint("{description}\npaid date after day by 1 day unique", seed) == "accepted"
 }
+
+test "a reference moves for a unique date that follows it through another" (seed: u64) {
+  description = shifts(40, any_year, 200, "after began by 1 day")
+  began = "began date after employee_id.hired_on by 1 to 6 days"
+  expect complaint("{description}\n{began}", seed) == "accepted"
+}
+
+test "an optional reference keeps its minimum, and is empty once its days run out" (seed: u64) {
+  description = """
+    table orders 2 rows
+      id     key
+      paid   date 2024-01-01 to 2024-01-31
+    table calls 30 rows
+      about  ref orders 1 or more each optional 0% empty
+      made   date after about.paid by 1 to 3 days unique
+    """
+  expect values(invented(description, seed), "calls.about").count(order => order != "") <= 6
+}
