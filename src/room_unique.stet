@@ -131,9 +131,9 @@ fn Board.turns(self, picker: Picker) -> List<Size> {
 }
 
 // Fixes all of a row's dates in the list, or changes nothing.
-fn Board.fix_row(edit self, edit picker: Picker, row: Size) -> Bool {
+fn Board.fix_row(edit self, edit picker: Picker, row: Size, rounds: Int = tries) -> Bool {
   start = @undo.size
-  for round in 0..tries {
+  for round in 0..rounds {
     is_near = round == 0 and picker.picking is not :first_possible
     var fixed = 0
     while fixed < picker.dates.size {
@@ -303,7 +303,10 @@ fn Board.move_reference(edit self, edit picker: Picker, edit mover: Mover, row: 
     }
 
     if not @try_target(edit mover, row, target_row) { continue }
-    if @fix_row(edit picker, row) {
+
+    // A row that's tried at random gets a round in which its dates stay, and one in which they
+    // move.
+    if @fix_row(edit picker, row, if number < tries { 2 } else { tries }) {
       if number >= tries { mover.latest = target_row }
       return true
     }
