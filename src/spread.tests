@@ -148,3 +148,17 @@ test "spread dates don't depend on the order of the tables" (seed: u64) {
   expect values(invented("{customers}\n{gifts}", seed), "customers.joined")
     == values(invented("{gifts}\n{customers}", seed), "customers.joined")
 }
+
+test "one late row near the top of a tree doesn't take the whole tree with it" {
+  staff = """
+    table customers 200 rows
+      id      key
+      sponsor ref customers optional 0% empty
+      joined  date 2020-01-01 to 2024-12-31 after sponsor.joined
+    """
+  description = each(staff, "{staff}\n{gifts}")
+  for seed in 0..100 {
+    days = values(invented(description, u64(seed)), "customers.joined")
+    expect (seed, days.count(day => day >= "2024") <= 120) == (seed, true)
+  }
+}
