@@ -7,6 +7,7 @@ import ./database { Cells, Database, Rows }
 import ./date_order { Order }
 import ./dated { Quotas }
 import ./deal { Deck }
+import ./drag
 import ./references
 import ./refusal { Reason, Refusal }
 import ./related
@@ -37,8 +38,27 @@ pub fn database(described: Schema, seed: u64) -> Database {
   made
 }
 
+const fresh_starts = 8
+
+// If a row has dragged its tree along, this starts again, and takes rows that are better.
 fn group_rows(described: Schema, seed: u64) -> List<Rows> {
   orders = date_order.orders(described)
+  first = ordered_rows(described, orders, seed)
+  if orders.any(order => drag.has_happened(first, order)) {
+    var seeds = chance.stream(seed, "", "fresh starts")
+    for _ in 0..fresh_starts {
+      other = ordered_rows(described, orders, seeds.next()) catch Refusal(_) { break }
+      if keeps_shares(other, first) and not orders.any(order => drag.has_happened(other, order)) {
+        return widened(other, described).tables
+      }
+    }
+  }
+
+  widened(first, described).tables
+}
+
+// The result has its own schema, whose ranges are narrowed.
+fn ordered_rows(described: Schema, orders: [Order], seed: u64) -> Database {
   schema = date_order.narrow(described, orders)
   if dated.needed(described, orders).is_empty()
       and room.unique_later_dates(described, orders).is_empty()
@@ -46,22 +66,15 @@ fn group_rows(described: Schema, seed: u64) -> List<Rows> {
       and counts.are_possible(roomy) {
     var draft = deal_all(roomy, orders, seed)
     reorder.all(edit draft, orders, Map(), seed)
-    if date_order.is_squeezed(roomy, schema, orders) {
-      draft = unsqueezed(draft, schema, orders, seed)
-    }
-
-    return widened(draft, described).tables
+    if not date_order.is_squeezed(roomy, schema, orders) { return draft }
+    return unsqueezed(draft, schema, orders, seed)
   }
 
   if not counts.are_possible(date_order.counted(schema, orders)) {
     fail count_conflict(described, orders, seed)
   }
 
-  found = search(schema, orders, seed) catch Stuck(stuck) {
-    fail gave_up(described, orders, stuck.places)
-  }
-
-  widened(found, described).tables
+  search(schema, orders, seed) catch Stuck(stuck) { fail gave_up(described, orders, stuck.places) }
 }
 
 // Narrow ranges can cost a unique date its values, or a row its parent, so new rows are best. But
@@ -69,14 +82,16 @@ fn group_rows(described: Schema, seed: u64) -> List<Rows> {
 fn unsqueezed(take squeezed: Database, schema: Schema, orders: [Order], seed: u64) -> Database {
   {
     fresh = attempt(schema, orders, seed)
-    if schema.places().all(place => missed_share(fresh, place) <= missed_share(squeezed, place)) {
-      return fresh
-    }
+    if keeps_shares(fresh, squeezed) { return fresh }
   } catch Stuck(_) {}
 
   var draft = widened(squeezed, schema)
   room.spread(edit draft, orders, seed)
   draft
+}
+
+fn keeps_shares(draft: Database, before: Database) -> Bool {
+  draft.schema.places().all(place => missed_share(draft, place) <= missed_share(before, place))
 }
 
 // By how many rows a column misses its share of empty ones.

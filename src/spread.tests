@@ -88,15 +88,18 @@ const gifts = """
     sent     date 2024-12-01 to 2024-12-31 after customer.joined by 1 to 5 days
   """
 
-test "customers keep their sponsors when their dates are spread" (seed: u64) {
+fn unsponsored(description: Str, seed: u64) -> Int {
+  values(invented(description, seed), "customers.sponsor").count(sponsor => sponsor == "")
+}
+
+test "as many customers have sponsors when their dates are spread" (seed: u64) {
   customers = """
     table customers 200 rows
       id      key
       sponsor ref customers optional
       joined  timestamp 2020-01-01 to 2024-12-31 after sponsor.joined
     """
-  made = invented("{customers}\n{gifts}", seed)
-  expect values(made, "customers.sponsor") == values(invented(customers, seed), "customers.sponsor")
+  expect 40 <= unsponsored("{customers}\n{gifts}", seed) <= unsponsored(customers, seed)
 }
 
 test "unique dates that only just leave room are still accepted, and spread" (seed: u64) {
