@@ -110,7 +110,14 @@ fn search(schema: Schema, orders: [Order], seed: u64) -> Database {
   for number in 0..attempts {
     is_leaning = number >= attempts / 3 and number % 2 == 0
     wishes = if is_leaning { leanings(schema, orders, stuck) } else { Map() }
-    return attempt(schema, orders, seeds.next(), wishes, stuck) catch Stuck(failed) {
+    return attempt(
+      schema,
+      orders,
+      seeds.next(),
+      wishes,
+      stuck,
+      number >= attempts / 2,
+    ) catch Stuck(failed) {
       stuck = failed.places + stuck.filter(other => not failed.places.has(other))
       continue
     }
@@ -125,10 +132,11 @@ fn attempt(
   seed: u64,
   wishes: Map<Size, Leaning> = Map(),
   stuck: [Place] = [],
+  is_late: Bool = false,
 ) -> Database {
   var draft = deal_all(date_order.counted(schema, orders), orders, seed, wishes, stuck)
   draft.schema = schema
-  room.make(edit draft, orders, stuck, seed)
+  room.make(edit draft, orders, stuck, is_late, seed)
   draft
 }
 

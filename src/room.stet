@@ -26,8 +26,9 @@ pub data Stuck { places: List<Place> }
 const tries = 32
 
 // Puts the dates in order. The draft's ranges have to be narrowed for these orders. The `urgent`
-// references choose first, and share as few rows as they can.
-pub fn make(edit draft: Database, orders: [Order], urgent: [Place], seed: u64) {
+// references and dates choose first, and take as little room as they can. If it `is_late` in the
+// search, the required unique dates choose ahead of anything optional.
+pub fn make(edit draft: Database, orders: [Order], urgent: [Place], is_late: Bool, seed: u64) {
   between_columns = orders.filter(order => not order.is_inherited())
   var teams = by_unique_list(draft.schema, movable(draft.schema, between_columns))
     .map(places => places.map(place => Mover.take_out(edit draft, between_columns, place)))
@@ -39,7 +40,19 @@ pub fn make(edit draft: Database, orders: [Order], urgent: [Place], seed: u64) {
   var board = Board.new(draft, between_columns, seed)
   board.shares = shares
   board.fill_for_minimums(between_columns)
-  board.put_back_references(edit teams, urgent)
+  for place in urgent {
+    if edit teams.first_where(team => team[0].place == place) is some(team) {
+      board.pack(edit team)
+    }
+  }
+
+  board.put_back_references(edit teams, urgent, false)
+
+  // What's optional looks best if it's placed before the unique dates, but it may take their room.
+  unique = unique_later_dates(draft.schema, orders)
+  early = unique.filter(place => is_late and not draft.schema.column(place).is_optional())
+  board.fix_unique_dates(edit teams, early, orders, urgent)
+  board.put_back_references(edit teams, urgent, true)
   for place in needed { board.fill_rest(place) }
   for at, place in optional {
     for row, cell in drawn[at] {
@@ -49,7 +62,14 @@ pub fn make(edit draft: Database, orders: [Order], urgent: [Place], seed: u64) {
   }
 
   reorder.all(edit board.database, orders, board.windows, seed)
-  board.fix_unique_dates(edit teams, orders, urgent)
+  rest = unique.filter(place => not early.has(place))
+  if not rest.is_empty() {
+    // A date that was filled from here on wouldn't be fixed.
+    for _, edit share in board.shares { share.values.clear() }
+    board.fix_unique_dates(edit teams, rest, orders, urgent)
+    reorder.mend(edit board.database, orders, board.windows, board.rng.next())
+  }
+
   draft = take board.database
 }
 
@@ -204,18 +224,17 @@ fn key(database: Database, table: Size, columns: [Size], row: Size) -> List<Int>
   cells
 }
 
-fn Board.put_back_references(edit self, edit teams: List<List<Mover>>, urgent: [Place]) {
-  for place in urgent {
-    if edit teams.first_where(team => team[0].place == place) is some(team) { @pack(edit team) }
-  }
-
-  // The tables take turns, or a large one would claim every row before a small one had any.
-  for is_optional in [false, true] {
-    for row in 0..(teams.map(team => team[0].dealt.size).max() else 0) {
-      for edit team in teams {
-        if team[0].is_optional != is_optional or urgent.has(team[0].place) { continue }
-        if team[0].dealt.get(row) is some(some(_)) { @put_back(edit team, row, :as_dealt) }
-      }
+// The tables take turns, or a large one would claim every row before a small one had any.
+fn Board.put_back_references(
+  edit self,
+  edit teams: List<List<Mover>>,
+  urgent: [Place],
+  are_optional: Bool,
+) {
+  for row in 0..(teams.map(team => team[0].dealt.size).max() else 0) {
+    for edit team in teams {
+      if team[0].is_optional != are_optional or urgent.has(team[0].place) { continue }
+      if team[0].dealt.get(row) is some(some(_)) { @put_back(edit team, row, :as_dealt) }
     }
   }
 }

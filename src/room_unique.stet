@@ -30,14 +30,14 @@ pub fn unique_later_dates(schema: Schema, orders: [Order]) -> List<Place> {
     .filter(place => not list_of(schema, place).is_empty())
 }
 
-// The dates are in order, as if none of these were unique. The `urgent` ones choose first.
-fn Board.fix_unique_dates(edit self, edit teams: [List<Mover>], orders: [Order], urgent: [Place]) {
-  places = unique_later_dates(@database.schema, orders)
-  if places.is_empty() { return }
-
-  // A date that was filled from here on wouldn't be fixed.
-  for _, edit share in @shares { share.values.clear() }
-
+// The `urgent` dates choose first.
+fn Board.fix_unique_dates(
+  edit self,
+  edit teams: [List<Mover>],
+  places: [Place],
+  orders: [Order],
+  urgent: [Place],
+) {
   lists = by_unique_list(@database.schema, places)
   for dates in lists {
     _ = @taken.swap_remove(list_place(@database.schema, dates[0]))
@@ -62,8 +62,6 @@ fn Board.fix_unique_dates(edit self, edit teams: [List<Mover>], orders: [Order],
 
     @fix_list(edit picker, edit teams, @followed_rows(dates[0], orders))
   }
-
-  reorder.mend(edit @database, orders, @windows, @rng.next())
 }
 
 fn references_behind(orders: [Order], dates: Dates) -> List<Place> {

@@ -223,3 +223,13 @@ test "an optional reference keeps its minimum, and is empty once its days run ou
     """
   expect values(invented(description, seed), "calls.about").count(order => order != "") <= 6
 }
+
+test "an optional date doesn't take the room that unique dates need" (seed: u64) {
+  reviews = """
+    table reviews 50 rows
+      employee_id ref employees
+      held date 2024-01-18 after employee_id.hired_on by 1 day optional 0% empty
+    """
+  description = shifts(3, "2024-01-10 to 2024-01-31", 30, until_the_20th)
+  expect complaint("{description}\n{reviews}", seed) == "accepted"
+}
