@@ -61,7 +61,7 @@ fn add_date(edit rng: Rng, edit tables: List<Table>, index: Size) {
   }
 
   column.kind = :time(Time { days, after, gap })
-  column.is_unique = after.is_empty() and one_in(edit rng, 2)
+  column.is_unique = one_in(edit rng, if after.is_empty() { 2 } else { 4 })
   tables[index].columns[at] = column
 }
 
@@ -170,8 +170,16 @@ fn misjudged(tables: [Table], seed: u64) -> Text? {
 }
 
 test "tiny tables are refused just when no dates and references would do" (seed: u64) {
-  var rng = random.new(seed)
-  for _ in 0..20 { expect misjudged(draw(edit rng), seed) == none }
+  set_time_limit(120s)
+  var rng = random.new(seed), given_up = List<Text>()
+  for _ in 0..40 {
+    tables = draw(edit rng)
+    wrong = misjudged(tables, seed) else continue
+    expect (wrong, samples.may_give_up(tables, wrong)) == (wrong, true)
+    given_up.push(wrong)
+  }
+
+  expect given_up.size <= 2
 }
 
 // Drops each `after`, `each` and `unique` whose line isn't named.

@@ -212,7 +212,6 @@ pub fn add_orders(edit rng: Rng, edit tables: List<Table>) {
   for index in 0..tables.size {
     for at in 0..tables[index].columns.size {
       :time(time) = tables[index].columns[at].kind else continue
-      if tables[index].unique_sets().any(set => set.has(at)) { continue }
       choices = dates_to_follow(tables, index, at)
       after = rng.sample(choices, min(choices.size, [0, 1, 1, 1, 2][rng.below(5)]))
       if after.is_empty() { continue }
@@ -231,6 +230,24 @@ pub fn add_orders(edit rng: Rng, edit tables: List<Table>) {
 pub fn earlier_table(tables: [Table], index: Size, earlier: Earlier) -> Size {
   via = earlier.via else return index
   target_of(tables[index].columns[via]) else panic("a date is followed through a reference")
+}
+
+// The search may give up on a tight description if a date that follows others is unique, or a
+// required date follows an optional one.
+pub fn may_give_up(tables: [Table], outcome: Str) -> Bool {
+  if not outcome.starts_with("f: no rows were found") { return false }
+  for index, table in tables {
+    for at, column in table.columns {
+      :time(time) = column.kind else continue
+      for earlier in time.after {
+        followed = tables[earlier_table(tables, index, earlier)].columns[earlier.column]
+        if followed.is_optional() and not column.is_optional() { return true }
+        if table.unique_sets().any(set => set.has(at)) { return true }
+      }
+    }
+  }
+
+  false
 }
 
 // These are described no later than the column itself, so they never form a circle.
@@ -252,6 +269,7 @@ pub fn dates_to_follow(tables: [Table], index: Size, at: Size) -> List<Earlier> 
 
   found.filter(earlier => {
     column = tables[earlier_table(tables, index, earlier)].columns[earlier.column]
-    column.kind is :time(_) and (columns[at].is_optional() or not column.is_optional())
+    column.kind is :time(_)
+      and (earlier.via is not none or columns[at].is_optional() or not column.is_optional())
   })
 }

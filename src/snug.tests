@@ -34,7 +34,6 @@ fn snug_column(tables: [Table], loaded: Loaded, index: Size, at: Size) -> Column
     days = range_of(rows.map(row => model.day_of(row[at]))) else Range { low: 1, high: 1 }
     column.kind =
       :time(Time { ..time, days, after, gap: if after.is_empty() { none } else { time.gap } })
-    if not after.is_empty() { return column }
   }
 
   column.is_unique = Set.of(rows.map(row => row[at])).size == rows.size
