@@ -20,7 +20,8 @@ What's refused
   in a unique list, `by` after several columns, dates that follow each other in a circle of
   references, and a required date after an optional one of its own row.
 - The search for room makes 24 attempts and then gives up, without calling the description
-  impossible. Near that edge, the seed can decide.
+  impossible. Near that edge, the seed can decide. It also gives up where a unique list would need
+  numbered words only because dates rule out some of its targets.
 
 Counts
 - The seed, which is 1 by default, picks a count from the part of its range that fits. If dates
@@ -29,7 +30,11 @@ Counts
   the counts that fit.
 - No table has more than 1,000,000,000 rows.
 - If date order leaves a unique date too few values, that's a conflict of counts, and the refusal
-  names the `after` and the dates too.
+  names the `after` and the dates too. That goes by each column's range and gap. If the rows only
+  run out because they have different numbers of days, as with `unique start, end`, or because an
+  optional unique date has too few values for those that follow it, the search gives up instead.
+- If a share of empty dates would give way to a count that the seed picks, the table gets fewer rows
+  where its range allows, and after that its target gets more.
 - A share of empty rows gives way to `each`, `unique` and `after`. It never causes a refusal.
 
 References
@@ -49,17 +54,22 @@ Dates
   there's none.
 - But every row may leave room, where that takes less than a tenth of each range in its group of
   related tables. The tenth is of what's left after the demands that bind every row.
-- A date that's unique, alone or in a list, can come after others, with or without a gap.
+- A date that's unique, alone or in a list, takes a free time after those that it follows. If there's
+  none, they move to make room, or else its reference does. If it's optional, it stays empty.
 - An `after` that no row could meet is refused, even if its column could be left empty or its table
   could have no rows. The exception is a date that follows the same column of its own table.
 - If the earlier date is empty, so is an optional later one. The reference of a required one points
   only to rows that have the earlier date. That date's share of empty rows is kept where the counts
-  allow, and otherwise gives way only as far as needed.
+  allow, and otherwise gives way only as far as needed. An optional reference is left empty first.
+- A reference that only optional dates go through stays as it was dealt. So where a required date
+  follows one of those, which follows another optional date, the last one's share can give way more.
 - If the reference to the earlier date is empty, the later one is free. If it has no range, it still
   stays where its gap leads from the earlier column's range, or as near as the dates that follow
   allow.
 - If a date follows the same column of its own table, and there's no room after the parent's, the
-  row gets no parent.
+  row gets no parent. So does a row whose parent has no date, if a required date may follow its own.
+- A row's date pushes those of all the rows below it. If that makes a fifth of a table of 50 rows or
+  more late by a quarter of the range, the rows are invented again, up to 8 times.
 
 Text and files
 - The inserts are one transaction of standard SQL with names in double quotes, which MySQL only

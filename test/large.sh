@@ -52,3 +52,31 @@ table bookings 182000 rows
 END
 "$PROGRAM" booked.tables --out booked > summary
 test "$(tail -n +2 booked/bookings.csv | cut -d, -f1,2 | sort -u | grep -c '^2024-0[1-6]-')" -eq 182000
+
+# Five gifts leave the other customers in every year. Each employee works all five days that the gap
+# allows, and only as many orders are paid as have a shipment.
+cat > following.tables <<END
+table customers 200000 rows
+  id       key
+  joined   date 2020-01-01 to 2024-12-31
+table gifts 5 rows
+  customer ref customers
+  sent     date 2024-12-01 to 2024-12-31 after customer.joined by 1 to 5 days
+table employees 40000 rows
+  id       key
+  hired    date 2020-01-01 to 2024-12-31
+table shifts 200000 rows
+  employee ref employees
+  day      date after employee.hired by 1 to 5 days
+  unique employee, day
+table orders 200000 rows
+  id       key
+  paid     date 2024-01-01 to 2024-12-31 optional 30% empty
+table shipments 180000 rows
+  order    ref orders unique
+  sent     date after order.paid by 1 to 3 days
+END
+"$PROGRAM" following.tables --out following > summary
+test "$(grep -c ',2020-' following/customers.csv)" -gt 39000
+test "$(tail -n +2 following/shifts.csv | sort -u | wc -l)" -eq 200000
+test "$(grep -c ',$' following/orders.csv)" -eq 20000
