@@ -13,6 +13,7 @@ None.
 6. The same description and seed give the same files, and adding an unrelated table leaves the rows
    of all other tables unchanged.
 7. A handful of rows never drags the dates of all the others with it.
+8. A filled reference meets its conditions, in the CSV files and after every SQL statement.
 
 ## Other rules
 What's refused
@@ -43,8 +44,20 @@ References
 - A reference to its own table points to an earlier row. So it has to be optional, it's empty in the
   first row, and it can't have a minimum. One is refused as a conflict of counts.
 - A circle of required references is refused, even if its tables are empty.
-- References are picked independently, so a department's head may work in another department.
+- References with no `where` are picked independently, so a department's head may work in another
+  department.
 - Rows stay together by their first reference with a minimum, as an order's lines do.
+
+Conditions
+- Both sides hold keys of one table, as its key or as references to it. Anything else is a mistake.
+  So is a condition that depends on its own reference, even in another row or through other
+  conditions, and a required reference whose `is` has a right side that could be empty.
+- An empty reference has nothing to meet. An empty side equals nothing.
+- Other references go where the conditions can be met, and rows still spread over all that qualify.
+- A share of empty references is kept where enough rows qualify, and otherwise gives way.
+- If no order of statements keeps the conditions, that's refused as a circle.
+- Too many rows for a unique list of two different rows, or of a row and what it belongs to, is a
+  conflict of counts that names the `where`. Elsewhere the search may give up, naming the conditions.
 
 Dates
 - `after` is strict, and a date counts as its midnight. A date after a timestamp is on a later day,
