@@ -1,6 +1,7 @@
 // Reads a description's tables. README.md gives the language.
 import ./parse_kind
-import ./schema { Column, Count, Percent, Schema, Table, Unique }
+import ./parse_where { Written }
+import ./schema { Column, Count, Percent, Place, Schema, Table, Unique }
 import ./refusal
 import ./tokens { Line }
 
@@ -9,7 +10,7 @@ const default_empty_percent = 20
 pub fn schema(text: Str) -> Schema {
   lines = tokens.split(text)
   table_names = lines.filter_map(table_name)
-  var tables = List<Table>()
+  var tables = List<Table>(), conditions = Map<Place, List<Written>>()
   for unread in lines {
     var line = copy unread
     if line.eat("table") {
@@ -21,11 +22,13 @@ pub fn schema(text: Str) -> Schema {
       tables.push(table)
     } else {
       if tables.is_empty() { fail line.expected("`table`") }
-      edit table = tables[tables.size - 1]
+      last = tables.size - 1
+      edit table = tables[last]
       if line.eat("unique") {
         add_unique_list(edit table, edit line)
       } else {
-        add_column(edit table, edit line, table_names)
+        place = Place { table: last, column: table.columns.size }
+        conditions[place] = add_column(edit table, edit line, table_names)
       }
     }
 
@@ -39,7 +42,7 @@ pub fn schema(text: Str) -> Schema {
     }
   }
 
-  Schema { tables }
+  parse_where.resolve(Schema { tables }, conditions)
 }
 
 // A reference may name a table that's described further down, so the names are read first.
@@ -59,7 +62,8 @@ fn read_heading(edit line: Line) -> Table {
   Table { name, line: line.number, rows }
 }
 
-fn add_column(edit table: Table, edit line: Line, table_names: [Text]) {
+// Returns the column's conditions, which may name columns that haven't been read yet.
+fn add_column(edit table: Table, edit line: Line, table_names: [Text]) -> List<Written> {
   name = line.need_name()
   if table.columns.any(other => is_same_name(other.name, name)) {
     fail line.mistake("{table.name} already has a column called {name}")
@@ -67,6 +71,7 @@ fn add_column(edit table: Table, edit line: Line, table_names: [Text]) {
 
   var is_key = line.eat("key"), is_unique = false
   kind = if is_key { :serial } else { parse_kind.read(edit line, table_names) }
+  conditions = if kind is :reference(_) { parse_where.read(edit line) } else { [] }
   var column = Column { name, line: line.number, kind }
   while not line.is_at_end() {
     if line.eat("key") {
@@ -91,6 +96,8 @@ fn add_column(edit table: Table, edit line: Line, table_names: [Text]) {
   if is_key or is_unique {
     table.uniques.push(Unique { line: line.number, columns: [position] })
   }
+
+  conditions
 }
 
 // Reads what may follow `optional`, as in "5% empty".

@@ -88,7 +88,8 @@ pub data Column {
   name: Text,
   line: Int,
   kind: Kind,
-  empty_percent: Percent? = none,  // This is none unless the column is optional.
+  empty_percent: Percent? = none,    // This is none unless the column is optional.
+  conditions: List<Condition> = [],  // Only a reference has these.
 }
 
 pub type Percent = Int where 0 <= it <= 100
@@ -143,6 +144,19 @@ pub fn Time.count_in(self, span: Span) -> Int { @cell(span.high) - @cell(span.lo
 
 // `uses` is how many rows refer to each row of the target. With no maximum, it ends at `max_rows`.
 pub data Reference { target: Size, uses: Span }
+
+// The `left` side starts from the row that's referred to, and the `right` from the one that refers.
+pub data Condition { left: Side, right: Side, is_equal: Bool, text: Text }
+
+// A column of a row, or of the row that its column `via` refers to. It stands for a row of some
+// table: the one that it's in if it `is_key`, and otherwise the one that it refers to.
+pub data Side { via: Size? = none, column: Size, is_key: Bool }
+
+// Where the column of a side is, if the side starts from a row of `table`.
+pub fn Schema.side_place(self, table: Size, side: Side) -> Place {
+  via = side.via else return Place { table, column: side.column }
+  Place { table: @reference(Place { table, column: via }).target, column: side.column }
+}
 
 // How many different values a column can hold.
 pub type Supply = endless | values(Int) | rows_of(Size)
