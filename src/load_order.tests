@@ -21,7 +21,10 @@ test "a circle of optional references defers only one" {
 }
 
 test "a table can't require a row of its own" {
-  expect plan(1, [required(0, 0)]) fails Circle { links: [Link { table: 0, target: 0, .. }] }
+  expect plan(1, [required(0, 0)]) fails Circle {
+    links: [Link { table: 0, target: 0, .. }],
+    needs: [],
+  }
 }
 
 type Which = Int where 0 <= it <= 3

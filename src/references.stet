@@ -1,5 +1,6 @@
 // The references between a description's tables, and the order in which they can be loaded.
-import ./load_order { Link, Plan }
+import ./conditions
+import ./load_order { Link, Need, Plan }
 import ./refusal { Reason, Refusal }
 import ./schema { Place, Reference, Schema }
 
@@ -33,6 +34,31 @@ pub fn links(schema: Schema) -> List<Link> {
   found
 }
 
+// An `is` fails while any reference that it reads is empty. An `is not` doesn't mind.
+pub fn needs(schema: Schema) -> List<Need> {
+  var found = List<Need>()
+  for place in conditions.places(schema) {
+    for condition in schema.column(place).conditions.filter(condition => condition.is_equal) {
+      for first in conditions.reads(schema, place, condition) {
+        found.push(Need { link: link_at(schema, place), first: link_at(schema, first) })
+      }
+    }
+  }
+
+  found
+}
+
+fn link_at(schema: Schema, place: Place) -> Link {
+  Link {
+    table: place.table,
+    column: place.column,
+    target: schema.reference(place).target,
+    is_optional: schema.column(place).is_optional(),
+  }
+}
+
+fn place_of(link: Link) -> Place { Place { table: link.table, column: link.column } }
+
 // Each table is loaded once, and after all that it refers to, apart from the references that wait.
 pub spec fn is_plan_for(schema: Schema, plan: Plan) -> Bool {
   plan.order.size == schema.tables.size
@@ -59,10 +85,12 @@ pub fn plan(schema: Schema) -> Plan {
     }
   }
 
-  load_order.plan(schema.tables.size, all_links) catch circle {
+  load_order.plan(schema.tables.size, all_links, needs(schema)) catch circle {
+    reasons = circle.links.map(link => requirement(schema, link))
+      + circle.needs.flat_map(need => need_reasons(schema, need))
     fail Refusal.conflict(
       "these references form a circle, so no row could be loaded first (make one optional)",
-      circle.links.map(link => requirement(schema, link)),
+      Set.of(reasons).keys(),
     )
   }
 }
@@ -76,7 +104,14 @@ pub fn minimum(schema: Schema, place: Place) -> Reason {
 }
 
 fn requirement(schema: Schema, link: Link) -> Reason {
-  place = Place { table: link.table, column: link.column }
+  place = place_of(link)
   text = "{schema.path(place)} requires a row of {schema.tables[link.target].name}"
   Reason { line: schema.column(place).line, text }
+}
+
+fn need_reasons(schema: Schema, need: Need) -> List<Reason> {
+  first = place_of(need.first)
+  target = schema.tables[need.first.target].name
+  text = "{schema.path(first)} has to be filled in first, with a row of {target}"
+  [conditions.reason(schema, place_of(need.link)), Reason { line: schema.column(first).line, text }]
 }

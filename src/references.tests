@@ -1,4 +1,5 @@
 import ./helpers { complaint, distinct, invented, values }
+import ./model
 
 test "a reference holds keys of its table, which may be described later" (seed: u64) {
   made = invented("table pets 90 rows\nowner ref people\ntable people 3 rows\nid key", seed)
@@ -77,4 +78,48 @@ test "a key can be of any kind, even a reference" (seed: u64) {
 test "a unique reference to its own table forms a chain" (seed: u64) {
   made = invented("table a 4 rows\nid key\nnext ref a unique optional 0% empty", seed)
   expect values(made, "a.next") == ["", "1", "2", "3"]
+}
+
+test "a circle that a condition closes is refused, with the references and the condition named" {
+  expect complaint("""
+    table departments 2 rows
+      id key
+      head_id ref employees where department_id is id
+    table employees 6 rows
+      id key
+      department_id ref departments optional
+    """)
+    == """
+      f: these references form a circle, so no row could be loaded first (make one optional):
+        f:3: departments.head_id requires a row of employees
+        f:3: departments.head_id refers to employees where department_id is id
+        f:6: employees.department_id has to be filled in first, with a row of departments
+      """
+}
+
+// The statements for two tables in a circle and any others, as their verbs and tables.
+fn statement_order(lead: Str, team: Str, others: Str = "") -> List<Text> {
+  staff = "table staff 1 row\nid key\nteam ref teams {team}"
+  sql = model.statements("table teams 1 row\nid key\nlead ref staff {lead}\n{staff}\n{others}", 1)
+  sql[1..sql.size - 1].map(line => {
+    names = line.split('"').list()
+    if line.starts_with("INSERT") { "{names[1]}" } else { "{names[1]}.{names[3]}" }
+  })
+}
+
+test "the reference that waits is the one whose condition needs the other" {
+  expect statement_order("where team is id optional", "optional")
+    == ["teams", "staff", "teams.lead"]
+  expect statement_order("optional", "where lead is id optional")
+    == ["staff", "teams", "staff.team"]
+}
+
+test "a reference is filled in before the inserts that need it" {
+  reviews = "table reviews 1 row\nauthor ref staff\nteam ref teams where lead is author"
+  expect statement_order("optional", "", reviews) == ["teams", "staff", "teams.lead", "reviews"]
+}
+
+test "a reference waits for one of its own row that it needs" {
+  expect statement_order("optional\nchair ref staff where id is lead optional", "")
+    == ["teams", "staff", "teams.lead", "teams.chair"]
 }

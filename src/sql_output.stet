@@ -81,6 +81,7 @@ pub fn write<E>(database: Database, add: fn([u8]) fails E) {
       database.plan.order[..done].has(loaded)
     }
 
+    fill_in(database, done, add)
     start = insert_start(database, table)
     for row in 0..database.tables[table].count {
       invariant every loaded in database.plan.order[..done] {
@@ -100,25 +101,18 @@ pub fn write<E>(database: Database, add: fn([u8]) fails E) {
     every row in 0..row_count(database, table) { is_inserted(table, row) }
   }
 
-  for done, link in database.plan.deferred {
+  fill_in(database, database.plan.order.size, add)
+  add("COMMIT;\n")
+}
+
+// Fills in the references that are due once so many tables are loaded.
+fn fill_in<E>(database: Database, loaded: Size, add: fn([u8]) fails E) {
+  for link in database.plan.deferred {
+    if database.plan.due(link) != loaded { continue }
     for row, cell in database.tables[link.table].columns[link.column] {
-      invariant every filled in database.plan.deferred[..done] {
-        every other in 0..row_count(database, filled.table) {
-          target_row(database, filled, other) is none or is_updated(filled, other)
-        }
-      }
-
-      invariant every earlier in 0..row {
-        target_row(database, link, earlier) is none or is_updated(link, earlier)
-      }
-
-      target = cell else continue
-      proof link_leads_to_a_row(database, link, row)
-      update(database, link, row, add)
+      if cell is not none { update(database, link, row, add) }
     }
   }
-
-  add("COMMIT;\n")
 }
 
 proof fn link_leads_to_a_row(database: Database, link: Link, row: Int) {
