@@ -1,5 +1,6 @@
 // Decides how many rows each table gets, or says which demands on the counts conflict.
 import ./chance
+import ./conditions
 import ./counting
 import ./database { Rows }
 import ./date_order { Order }
@@ -8,6 +9,7 @@ import ./load_order { Plan }
 import ./references
 import ./refusal { Reason, Refusal }
 import ./schema { Column, Count, Place, Reference, Schema, Table, Unique, max_rows }
+import ./ties
 import ./wishes
 
 // Asks for one of the counts that fit a table, in place of one that the seed picks.
@@ -75,7 +77,7 @@ fn wished_count(table: Table, low: Count, high: Count, seed: u64) -> Count {
 }
 
 fn explain(schema: Schema, conflict: [Limit]) -> Refusal {
-  var reasons = conflict.map(limit => limit.reason)
+  var reasons = conflict.flat_map(limit => [limit.reason] + limit.conditions)
   for index in limits.too_large(conflict, schema.tables.size) {
     table = schema.tables[index]
     text = "{table.name} has at most {rows_text(max_rows)}, as every table does"
@@ -109,7 +111,11 @@ fn demands(schema: Schema) -> List<Limit> {
   for index, table in schema.tables {
     all += size_demands(schema, index)
     for column in 0..table.columns.size { all += reference_demands(schema, index, column) }
-    for demand in table.uniques { all += unique_demands(schema, index, demand) }
+
+    // Of two limits that would do, a conflict names the first.
+    for demand in table.uniques {
+      all += tied_demands(schema, index, demand) + unique_demands(schema, index, demand)
+    }
   }
 
   all
@@ -183,7 +189,7 @@ fn unique_demands(schema: Schema, index: Size, demand: Unique) -> List<Limit> {
   }
 
   columns = demand.columns.map(column => schema.tables[index].columns[column])
-  names = demand.columns.map(column => schema.path(Place { table: index, column })).join(" with ")
+  names = list_text(schema, index, demand)
 
   // An optional column is left empty once its values are used up, unless its targets need more.
   if columns is [only] and only.is_optional() {
@@ -198,6 +204,28 @@ fn unique_demands(schema: Schema, index: Size, demand: Unique) -> List<Limit> {
   supplies = columns.map(column => supply_text(schema, column))
   text = "{names} is unique, and has only {supplies.join(" times ")} to draw on"
   [Limit { table: index, scale, per, reason: Reason { line: demand.line, text } }]
+}
+
+fn list_text(schema: Schema, table: Size, demand: Unique) -> Text {
+  demand.columns.map(column => schema.path(Place { table, column })).join(" with ")
+}
+
+// Once the rest of its list is known, an `is` leaves a column one value, and an `is not` all but
+// one.
+fn tied_demands(schema: Schema, index: Size, demand: Unique) -> List<Limit> {
+  (free, tied) = ties.split(schema, index, demand.columns)
+  if tied.is_empty() { return [] }
+  table = schema.tables[index]
+  (scale, per) = capacity(table, free) else return []
+  per_others = tied.filter(tie => not tie.is_equal).map(tie => tie.target)
+
+  supplies = free.map(column => supply_text(schema, table.columns[column]))
+    + per_others.map(target => "all but one of the rows of {schema.tables[target].name}")
+  names = list_text(schema, index, demand)
+  text = "{names} is unique, and has only {supplies.join(" times ")} to draw on"
+  causes = tied.map(tie => conditions.reason(schema, Place { table: index, column: tie.cause }))
+  reason = Reason { line: demand.line, text }
+  [Limit { table: index, scale, per, per_others, reason, conditions: Set.of(causes).keys() }]
 }
 
 // How many different rows these columns can make, as a number times the counts of some tables. It's

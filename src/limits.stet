@@ -7,13 +7,16 @@ import ./refusal { Reason }
 import ./schema { Count, max_rows }
 
 // Says that factor * (the count of `table`) <= scale * (the product of the counts of `per`).
-// With no `table`, the left side is just `factor`, which sets a minimum on the right.
+// With no `table`, the left side is just `factor`, which sets a minimum on the right. The right
+// side is also multiplied by all but one of the rows of each table in `per_others`.
 pub data Limit {
   factor: Count = 1,
   table: Size? = none,
   scale: Count = 1,
   per: List<Size> = [],
+  per_others: List<Size> = [],
   reason: Reason,
+  conditions: List<Reason> = [],  // These are named along with the reason.
 }
 
 pub data Conflict { limits: List<Limit> }
@@ -27,9 +30,20 @@ pub spec fn product(scale: Int, counts: [Count], tables: [Size]) -> Int {
   product(scale, counts, tables[..tables.size - 1]) * count_of(counts, last)
 }
 
+pub spec fn product_of_others(scale: Int, counts: [Count], tables: [Size]) -> Int {
+  claim if scale >= 0 { result >= 0 }
+
+  last = tables.last() else return scale
+  product_of_others(scale, counts, tables[..tables.size - 1]) * max(count_of(counts, last) - 1, 0)
+}
+
+pub spec fn room_in(limit: Limit, counts: [Count]) -> Int {
+  product_of_others(product(limit.scale, counts, limit.per), counts, limit.per_others)
+}
+
 pub spec fn holds(limit: Limit, counts: [Count]) -> Bool {
   capped = if limit.table is some(table) { count_of(counts, table) } else { 1 }
-  limit.factor * capped <= product(limit.scale, counts, limit.per)
+  limit.factor * capped <= room_in(limit, counts)
 }
 
 pub spec fn fits(limits: [Limit], counts: [Count]) -> Bool {
@@ -45,6 +59,25 @@ proof fn product_grows(scale: Int, counts: [Count], caps: [Count], tables: [Size
   claim product(scale, counts, tables) <= product(scale, caps, tables)
 }
 
+proof fn others_grow(scale: Int, larger: Int, counts: [Count], caps: [Count], tables: [Size]) {
+  require 0 <= scale <= larger, is_within(counts, caps)
+  claim product_of_others(scale, counts, tables) <= product_of_others(larger, caps, tables)
+}
+
+proof fn room_grows(limit: Limit, counts: [Count], caps: [Count]) {
+  require is_within(counts, caps)
+  claim room_in(limit, counts) <= room_in(limit, caps)
+
+  product_grows(limit.scale, counts, caps, limit.per)
+  others_grow(
+    product(limit.scale, counts, limit.per),
+    product(limit.scale, caps, limit.per),
+    counts,
+    caps,
+    limit.per_others,
+  )
+}
+
 pub proof fn product_scales(scale: Int, counts: [Count], tables: [Size]) {
   claim product(scale, counts, tables) == scale * product(1, counts, tables)
 }
@@ -53,10 +86,13 @@ pub proof fn product_scales(scale: Int, counts: [Count], tables: [Size]) {
 const ample = max_rows * max_rows
 
 fn right_side(limit: Limit, counts: [Count]) -> Int {
-  claim result == min(product(limit.scale, counts, limit.per), ample)
+  claim result == min(room_in(limit, counts), ample)
 
   var total: Int = limit.scale
   for table in limit.per { total = Int(min(i128(total) * counts[table], ample)) }
+  for table in limit.per_others {
+    total = Int(min(i128(total) * max(counts[table] - 1, 0), ample))
+  }
 
   total
 }
@@ -71,11 +107,9 @@ fn enforce(limit: Limit, edit counts: List<Count>) -> Bool {
 
   room = right_side(limit, counts)
   prove every other: [Count] {
-    if is_within(other, counts) {
-      product(limit.scale, other, limit.per) <= product(limit.scale, counts, limit.per)
-    }
+    if is_within(other, counts) { room_in(limit, other) <= room_in(limit, counts) }
   } by {
-    if is_within(other, counts) { product_grows(limit.scale, other, counts, limit.per) }
+    if is_within(other, counts) { room_grows(limit, other, counts) }
   }
 
   table = limit.table else return limit.factor <= room
@@ -121,6 +155,28 @@ fn greatest_of_all(limits: [Limit], table_count: Size) -> List<Count>? {
   greatest(limits, List.filled(table_count, Count(max_rows)))
 }
 
+// With `per_others`, counts can fall from `max_rows` by one a pass. So this may miss a conflict
+// there, which only names more limits than are needed.
+fn surely_conflict(limits: [Limit], table_count: Size) -> Bool {
+  claim if result { is_impossible(limits, table_count) }
+
+  if limits.all(limit => limit.per_others.is_empty()) {
+    return greatest_of_all(limits, table_count) is none
+  }
+
+  var counts = List.filled(table_count, Count(max_rows))
+  for _ in 0..max_passes {
+    before = copy counts
+    for limit in limits {
+      if not enforce(limit, edit counts) { return true }
+    }
+
+    if counts == before { break }
+  }
+
+  false
+}
+
 pub fn are_possible(limits: [Limit], table_count: Size) -> Bool {
   greatest_of_all(limits, table_count) is not none
 }
@@ -143,7 +199,7 @@ pub fn solve(
   }
 
   var counts = greatest_of_all(limits, table_count) else {
-    needed = refusal.needed(limits, rest => greatest_of_all(rest, table_count) is none)
+    needed = refusal.needed(limits, rest => rest == limits or surely_conflict(rest, table_count))
     fail Conflict { limits: needed }
   }
 
@@ -171,7 +227,8 @@ fn least(limits: [Limit], counts: [Count], table: Size) -> Count {
 
 // The tables for which `max_rows` is part of this conflict.
 pub fn too_large(conflict: [Limit], table_count: Size) -> List<Size> {
-  large = Set.of(conflict.filter(limit => limit.scale > 0).flat_map(limit => limit.per)).keys()
+  scaled = conflict.filter(limit => limit.scale > 0)
+  large = Set.of(scaled.flat_map(limit => limit.per + limit.per_others)).keys()
 
   // If a table has to be large and no limit caps it, then `max_rows` does.
   uncapped = large.filter(table => not conflict.any(limit => limit.table == table))
@@ -192,8 +249,9 @@ fn conflicts_with_more_rows(limits: [Limit], table_count: Size, kept: [Size]) ->
     for limit in limits {
       // A product that overflows is above any left side.
       var room = i128(limit.scale)
-      for table in limit.per {
-        room = room.checked_mul(counts[table]) else i128(ample) * max_rows
+      others = limit.per_others.map(table => max(counts[table] - 1, 0))
+      for count in limit.per.map(table => counts[table]) + others {
+        room = room.checked_mul(count) else i128(ample) * max_rows
       }
 
       if limit.table is some(table) and i128(limit.factor) * counts[table] > room {

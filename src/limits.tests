@@ -40,6 +40,7 @@ fn is_possible(limits: [Limit]) -> Bool {
     if limits.all(limit => {
       var right: Int = limit.scale
       for table in limit.per { right *= counts[table] }
+      for table in limit.per_others { right *= max(counts[table] - 1, 0) }
       limit.factor * (limit.table.map(table => counts[table]) else 1) <= right
     }) {
       return true
@@ -62,6 +63,25 @@ test "it agrees with trying every count, and names no limit needlessly" (samples
       expect solve(rest, 3, [], (_, low, _) => low) succeeds
     }
 
+    return
+  }
+
+  expect is_possible(limits)
+}
+
+// Without their caps these counts could take a billion passes to fall, so the named limits are only
+// tried up to 6.
+test "it agrees with trying every count, where all but one row counts" (samples: Samples) {
+  caps = between(0, 0, 6) + between(1, 0, 6) + between(2, 0, 6)
+  var limits = copy caps
+  for Sample { factor, table, scale, per } in samples {
+    tables = per.map(which => Size(which))
+    (whole, others) = (tables[..tables.size / 2], tables[tables.size / 2..])
+    limits.push(Limit { factor, table, scale, per: whole, per_others: others, reason })
+  }
+
+  _ = solve(limits, 3, [2, 0, 1], (_, low, high) => (low + high) / 2) catch conflict {
+    expect not is_possible(conflict.limits)
     return
   }
 
