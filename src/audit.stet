@@ -2,7 +2,7 @@
 // bug in the code that invents them, which is too intricate to prove.
 import ./database { Database, Rows, Value }
 import ./date_order { Order }
-import ./schema { Column, Count, Reference, Table, Unique }
+import ./schema { Column, Condition, Count, Place, Reference, Table, Unique }
 import ./wishes
 
 // Describes the first demand that the rows don't meet.
@@ -22,6 +22,18 @@ pub fn flaw(database: Database, orders: [Order]) -> Text? {
     }
   }
 
+  claim if result is none {
+    every index, table in database.schema.tables {
+      every at, column in table.columns {
+        every condition in column.conditions {
+          every row in 0..database.tables[index].count {
+            is_met_as_written(database, index, at, condition, row)
+          }
+        }
+      }
+    }
+  }
+
   schema = database.schema
   if database.tables.size != schema.tables.size { return "a table is missing" }
   for index, table in schema.tables {
@@ -32,6 +44,16 @@ pub fn flaw(database: Database, orders: [Order]) -> Text? {
     for demand in table.uniques {
       if not never_repeats(database, index, demand) {
         return "{table.name} repeats what line {demand.line} says is unique"
+      }
+    }
+  }
+
+  for index, table in schema.tables {
+    for at, column in table.columns {
+      for condition in column.conditions {
+        if not is_met(database, index, at, condition) {
+          return "{table.name}.{column.name} isn't where {condition.text}"
+        }
       }
     }
   }
@@ -123,6 +145,57 @@ fn never_repeats(database: Database, table: Size, demand: Unique) -> Bool {
     if key.has(:null) { continue }
     if seen.has(key) { return false }
     seen.add(key)
+  }
+
+  true
+}
+
+// A column's value in the row that the column `via` refers to. It's null if that's empty.
+fn value_through(database: Database, table: Size, via: Size, column: Size, row: Size) -> Value {
+  owner = database.tables[table].columns[via][row] else return :null
+  database.value(database.schema.reference(Place { table, column: via }).target, column, owner)
+}
+
+// An empty reference has nothing to meet, and an empty side equals nothing.
+spec fn is_met_as_written(
+  database: Database,
+  table: Size,
+  column: Size,
+  condition: Condition,
+  row: Size,
+) -> Bool {
+  if wishes.cell_of(database.tables[table], column, row) is none { return true }
+  left = value_through(database, table, column, condition.left.column, row)
+  right = match condition.right.via {
+    some(via) => value_through(database, table, via, condition.right.column, row)
+    none => database.value(table, condition.right.column, row)
+  }
+
+  if left is :null or right is :null {
+    not condition.is_equal
+  } else {
+    (left == right) == condition.is_equal
+  }
+}
+
+// This too compares the values as they're written, and the search compares cells.
+fn is_met(database: Database, table: Size, column: Size, condition: Condition) -> Bool {
+  claim if result {
+    every row in 0..database.tables[table].count {
+      is_met_as_written(database, table, column, condition, row)
+    }
+  }
+
+  for row in 0..database.tables[table].count {
+    if database.tables[table].columns[column][row] is none { continue }
+    left = value_through(database, table, column, condition.left.column, row)
+    right = if condition.right.via is some(via) {
+      value_through(database, table, via, condition.right.column, row)
+    } else {
+      database.value(table, condition.right.column, row)
+    }
+
+    if (left is not :null and left == right) != condition.is_equal { return false }
   }
 
   true

@@ -49,3 +49,33 @@ test flaw_with_rows {
   4, 4 => "t has the wrong number of rows"
   3, 2 => "t has the wrong number of rows"
 }
+
+// The flaw that's found in one pair of people, where only the first two are in teams.
+fn pair_flaw(condition: Str, first: Int?, second: Int?) -> Text? {
+  var made = invented("""
+    table teams 2 rows
+      id     key
+    table people 3 rows
+      id     key
+      team   ref teams optional
+    table pairs 1 row
+      first  ref people optional
+      second ref people where {condition} optional
+    """)
+  made.tables[1].columns[1] = [0, 1, none]
+  made.tables[2].columns = [[first], [second]]
+  flaw(made, [])
+}
+
+test pair_flaw {
+  "team is first.team", 0, 0        => none
+  "team is first.team", 0, 1        => "pairs.second isn't where team is first.team"
+  "team is first.team", 2, 2        => "pairs.second isn't where team is first.team"
+  "team is first.team", none, 0     => "pairs.second isn't where team is first.team"
+  "team is first.team", 0, none     => none
+  "team is not first.team", 0, 0    => "pairs.second isn't where team is not first.team"
+  "team is not first.team", 0, 1    => none
+  "team is not first.team", 2, 2    => none
+  "team is not first.team", none, 0 => none
+  "id is not first", 1, 1           => "pairs.second isn't where id is not first"
+}

@@ -63,6 +63,18 @@ pub fn crowding(schema: Schema, order: Order) -> List<Reason> {
   found.map(limit => limit.reason)
 }
 
+// The demands that limit which rows a reference can use.
+pub fn crowding_of(schema: Schema, place: Place) -> List<Reason> {
+  var found = size_demands(schema, place.table)
+    + size_demands(schema, schema.reference(place).target)
+    + reference_demands(schema, place.table, place.column)
+  if schema.tables[place.table].unique_with(place.column) is some(demand) {
+    found += unique_demands(schema, place.table, demand)
+  }
+
+  found.map(limit => limit.reason)
+}
+
 fn bounds_its_table(column: Column) -> Bool {
   column.kind is :reference(reference)
     and not column.is_optional()

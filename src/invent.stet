@@ -1,7 +1,9 @@
 // Invents the rows, a column at a time.
 import random { Rng }
+import ./agreement { Unmet }
 import ./audit
 import ./chance
+import ./conditions
 import ./counts { Leaning }
 import ./database { Cells, Database, Rows }
 import ./date_order { Order }
@@ -64,17 +66,19 @@ fn ordered_rows(described: Schema, orders: [Order], seed: u64) -> Database {
       and room.unique_later_dates(described, orders).is_empty()
       and date_order.leave_room(described, orders) is some(roomy)
       and counts.are_possible(roomy) {
-    var draft = deal_all(roomy, orders, seed)
-    reorder.all(edit draft, orders, Map(), seed)
-    if not date_order.is_squeezed(roomy, schema, orders) { return draft }
-    return unsqueezed(draft, schema, orders, seed)
+    {
+      var draft = deal_all(roomy, orders, seed)
+      reorder.all(edit draft, orders, Map(), seed)
+      if not date_order.is_squeezed(roomy, schema, orders) { return draft }
+      return unsqueezed(draft, schema, orders, seed)
+    } catch Unmet(_) {}  // The search below tries other rows and counts.
   }
 
   if not counts.are_possible(date_order.counted(schema, orders)) {
     fail count_conflict(described, orders, seed)
   }
 
-  search(schema, orders, seed) catch Stuck(stuck) { fail gave_up(described, orders, stuck.places) }
+  search(described, schema, orders, seed)
 }
 
 // Narrow ranges can cost a unique date its values, or a row its parent, so new rows are best. But
@@ -83,7 +87,7 @@ fn unsqueezed(take squeezed: Database, schema: Schema, orders: [Order], seed: u6
   {
     fresh = attempt(schema, orders, seed)
     if keeps_shares(fresh, squeezed) { return fresh }
-  } catch Stuck(_) {}
+  } catch Stuck(_) | Unmet(_) {}
 
   var draft = widened(squeezed, schema)
   room.spread(edit draft, orders, seed)
@@ -103,13 +107,13 @@ fn missed_share(draft: Database, place: Place) -> Int {
 
 const attempts = 24
 
-// For a group whose rows can't all leave room for later dates. Which row should take which is a
-// packing problem, so this is a search that can give up.
-fn search(schema: Schema, orders: [Order], seed: u64) -> Database {
-  var stuck = List<Place>(), seeds = chance.stream(seed, "", "attempts")
+// For a group whose rows can't all leave room for later dates, or didn't meet their conditions at
+// the first try. Which row should take which is a packing problem, so this search can give up.
+fn search(described: Schema, schema: Schema, orders: [Order], seed: u64) -> Database {
+  var stuck = List<Place>(), unmet = List<Place>(), seeds = chance.stream(seed, "", "attempts")
   for number in 0..attempts {
     is_leaning = number >= attempts / 3 and number % 2 == 0
-    wishes = if is_leaning { leanings(schema, orders, stuck) } else { Map() }
+    wishes = if is_leaning { leanings(schema, orders, latest_first(unmet, stuck)) } else { Map() }
     return attempt(
       schema,
       orders,
@@ -117,13 +121,22 @@ fn search(schema: Schema, orders: [Order], seed: u64) -> Database {
       wishes,
       stuck,
       number >= attempts / 2,
-    ) catch Stuck(failed) {
-      stuck = failed.places + stuck.filter(other => not failed.places.has(other))
+    ) catch failure {
+      match failure {
+        Stuck(failed) => stuck = latest_first(failed.places, stuck)
+        Unmet(failed) => unmet = latest_first(failed.places, unmet)
+        Refusal(refused) => fail refused
+      }
+
       continue
     }
   }
 
-  fail Stuck { places: stuck }
+  fail gave_up(described, orders, stuck, unmet)
+}
+
+fn latest_first(latest: [Place], earlier: [Place]) -> List<Place> {
+  latest + earlier.filter(other => not latest.has(other))
 }
 
 fn attempt(
@@ -168,12 +181,23 @@ fn leanings(schema: Schema, orders: [Order], stuck: [Place]) -> Map<Size, Leanin
   found
 }
 
-fn gave_up(schema: Schema, orders: [Order], stuck: [Place]) -> Refusal {
+fn gave_up(schema: Schema, orders: [Order], stuck: [Place], unmet: [Place]) -> Refusal {
   var reasons = Set<Reason>()
   for order in orders {
-    if not stuck.any(place => place == order.later or place == order.reference()) { continue }
+    if not (stuck + unmet).any(place => place == order.later or place == order.reference()) {
+      continue
+    }
+
     reasons.extend(date_order.reasons(schema, order))
     reasons.extend(counts.crowding(schema, order))
+  }
+
+  for place in unmet {
+    if not schema.column(place).conditions.is_empty() {
+      reasons.add(conditions.reason(schema, place))
+    }
+
+    reasons.extend(counts.crowding_of(schema, place))
   }
 
   :conflict("no rows were found that meet all of these, though there may be some", reasons.keys())
@@ -204,7 +228,9 @@ fn deal_all(
     for edit cell in tables[place.table].columns[place.column] { cell = cell.map(at => ranked[at]) }
   }
 
-  Database { schema, tables, plan }
+  var draft = Database { schema, tables, plan }
+  agreement.settle(edit draft, seed)
+  draft
 }
 
 // The same rows, with each time counted from the start of its range in the `wider` schema.

@@ -1,0 +1,112 @@
+// Makes references meet their conditions.
+//
+// The references that conditions concern are emptied, and then filled a column at a time, each
+// after those that it reads. A cell that's filled always meets its conditions, its maximum and its
+// unique list. What can be missing is a required cell, or a use that a row's minimum asks for.
+part agreement_cells
+
+import graph
+import random { Rng }
+import ./buckets { Buckets }
+import ./chance
+import ./conditions
+import ./database { Cells, Database }
+
+import ./schema { Condition, Place, Schema, Side, Span }
+import ./words
+
+// References for which the search found no rows. Another attempt may do better.
+pub data Unmet { places: List<Place> }
+
+// For rows that were just dealt.
+pub fn settle(edit draft: Database, seed: u64) {
+  if conditions.places(draft.schema).is_empty() { return }
+  var board = Board.new(draft, seed)
+  board.fill_all()
+  draft = take board.database
+}
+
+// The references that have conditions, those that they read, and those in their unique lists. The
+// order doesn't depend on where the tables are in the file.
+fn concerned(schema: Schema) -> List<Place> {
+  var found = Set<Place>()
+  for place in graph.reachable(conditions.places(schema), from => all_reads(schema, from)) {
+    found.add(place)
+    listed = shared_list(schema, place).map(column => Place { table: place.table, column })
+    found.extend(listed.filter(other => schema.column(other).kind is :reference(_)))
+  }
+
+  // A reference depends on more than any that it reads does, so it comes after those.
+  depths = Map.of(found.keys(), place => {
+    (place, graph.reachable([place], from => all_reads(schema, from)).size)
+  })
+
+  found.keys()
+    .sorted_by(place => (depths[place], schema.tables[place.table].name[..], place.column))
+}
+
+fn all_reads(schema: Schema, place: Place) -> List<Place> {
+  schema.column(place).conditions.flat_map(condition => conditions.reads(schema, place, condition))
+}
+
+// The unique list that a column shares with others, unless one of them never repeats anyway.
+fn shared_list(schema: Schema, place: Place) -> List<Size> {
+  table = schema.tables[place.table]
+  columns = table.unique_with(place.column)?.columns else []
+  never_repeats = columns.any(column => {
+    kind = table.columns[column].kind
+    kind is :serial or (kind is :words(topic) and words.tells_people_apart(topic))
+  })
+
+  if columns.size == 1 or never_repeats { [] } else { columns }
+}
+
+fn Board.fill_all(edit self) {
+  for at in 0..@slots.size {
+    @begin(at)
+    if @debt > 0 { fail Unmet { places: [@slots[at].place] } }
+  }
+}
+
+// Keeps the cells that fit as they were dealt, and fills what others it can without moving any.
+fn Board.begin(edit self, at: Size) {
+  @begun += 1
+  (count, target_count) = (@slots[at].row_count, @slots[at].target_count)
+  @owe(at, @slots[at].uses.low * target_count + if @slots[at].is_optional { 0 } else { count })
+  for row, cell in replace(edit @slots[at].dealt, []) {
+    if cell is some(target) and @fits(at, row, target) { @set(at, row, target) }
+  }
+
+  for target in 0..target_count { @refile(at, target) }
+  for row in @shuffled(copy @slots[at].empty_rows()) {
+    if @slots[at].filled() >= @slots[at].wanted { break }
+    if @pick(at, row) is some(target) { @set(at, row, target) }
+  }
+}
+
+// How many rows of its target a reference tries at once.
+const tries = 16
+
+// A target that fits this row as things are. One that's below its minimum comes first.
+fn Board.pick(edit self, at: Size, row: Size) -> Size? {
+  key = if @slots[at].guide is some(rule) { try @value(rule.right, row) } else { 0 }
+  for is_lacking in [true, false] {
+    bucket = open_bucket(key, is_lacking)
+    size = @slots[at].open.items(bucket).size
+    if size == 0 { continue }
+    start = @rng.below(size)
+    for step in 0..min(size, tries) {
+      position = if size <= tries { (start + step) % size } else { @rng.below(size) }
+      target = @slots[at].open.items(bucket)[position]
+      if @fits(at, row, target) { return target }
+    }
+  }
+
+  none
+}
+
+fn Board.shuffled(edit self, take rows: List<Size>) -> List<Size> {
+  var order = rows
+  @rng.shuffle(edit order)
+  order
+}

@@ -1,0 +1,200 @@
+// The cells that are being filled, and the indexes that follow them.
+part of agreement
+
+// Slots are named by their positions, and the first `begun` are in use. The `debt` counts the cells
+// and uses that they lack.
+type Board {
+  database: Database,
+  slots: List<Slot>,
+  holders: Map<Place, Map<List<Int>, Size>>,  // Which row has each combination of a unique list.
+  begun: Size = 0,
+  debt: Int = 0,
+  rng: Rng,
+}
+
+// A column of references.
+type Slot {
+  place: Place,
+  row_count: Size,
+  target_count: Size,
+  is_optional: Bool,
+  is_internal: Bool,  // Whether it refers to its own table.
+  uses: Span,
+  list: List<Size>,
+  rules: List<Rule>,
+  guide: Rule?,  // The `is` that leaves a row the fewest targets.
+  dealt: Cells,
+  wanted: Int,    // How many rows should be filled.
+  rows: Buckets,  // These are by their target, and the empty ones come last.
+  open: Buckets,  // The targets that have room, by their side of the guide.
+  debt: Int = 0,
+}
+
+// A condition. Each side stands for a row of a table that has `key_count` of them.
+data Rule { left: Route, right: Route, is_equal: Bool, key_count: Size }
+
+// Leads from a row through up to two slots.
+data Route { via: Size?, slot: Size? }
+
+fn open_bucket(key: Size, is_lacking: Bool) -> Size {
+  key * 2 + if is_lacking { 0 } else { 1 }
+}
+
+fn Slot.empty_rows(self) -> [Size] { @rows.items(@target_count) }
+
+fn Slot.filled(self) -> Int { @row_count - @empty_rows().size }
+
+fn Slot.uses_of(self, target: Size) -> Int { @rows.items(target).size }
+
+fn Slot.list_place(self) -> Place { Place { table: @place.table, column: @list[0] } }
+
+fn Board.new(take draft: Database, seed: u64) -> Board {
+  var database = draft
+  places = concerned(database.schema)
+  slots = places.map(place => Slot.take_out(edit database, places, place))
+  listed = slots.filter(slot => not slot.list.is_empty())
+  holders = Map.of(listed, slot => (slot.list_place(), Map<List<Int>, Size>()))
+  Board { database, slots, holders, rng: chance.stream(seed, "", "conditions") }
+}
+
+fn Slot.take_out(edit draft: Database, places: [Place], place: Place) -> Slot {
+  reference = draft.schema.reference(place)
+  row_count = draft.tables[place.table].count
+  target_count = draft.tables[reference.target].count
+  empty: Cells = List.filled(row_count, none)
+  dealt = replace(edit draft.tables[place.table].columns[place.column], empty)
+
+  var uses = reference.uses
+  if draft.schema.tables[place.table].unique_with(place.column)?.columns.size == 1 {
+    uses.high = min(uses.high, 1)
+  }
+
+  var rows = Buckets.new(target_count + 1, row_count)
+  for row in 0..row_count { rows.put(row, target_count) }
+  column = draft.schema.column(place)
+  rules = column.conditions.map(condition => rule_of(draft, places, place, condition))
+  guide = rules.filter(rule => rule.is_equal).max_by(rule => rule.key_count)
+  Slot {
+    place,
+    row_count,
+    target_count,
+    is_optional: column.is_optional(),
+    is_internal: reference.target == place.table,
+    uses,
+    list: shared_list(draft.schema, place),
+    rules,
+    guide,
+    wanted: dealt.count(cell => cell is not none),
+    dealt,
+    rows,
+    open: Buckets.new(2 * (guide?.key_count else 1), target_count),
+  }
+}
+
+fn rule_of(draft: Database, places: [Place], place: Place, condition: Condition) -> Rule {
+  target = draft.schema.reference(place).target
+  left = draft.schema.side_place(target, condition.left)
+  keys = if condition.left.is_key { target } else { draft.schema.reference(left).target }
+  Rule {
+    left: route_of(draft.schema, places, target, condition.left),
+    right: route_of(draft.schema, places, place.table, condition.right),
+    is_equal: condition.is_equal,
+    key_count: draft.tables[keys].count,
+  }
+}
+
+fn route_of(schema: Schema, places: [Place], table: Size, side: Side) -> Route {
+  Route {
+    via: if side.via is some(column) { places.find(Place { table, column }) } else { none },
+    slot: if side.is_key { none } else { places.find(schema.side_place(table, side)) },
+  }
+}
+
+fn Board.cell(self, at: Size, row: Size) -> Size? {
+  Size(try @database.cell(@slots[at].place, row))
+}
+
+// The row that a route leads to, or none if a cell on the way is empty.
+fn Board.value(self, route: Route, row: Size) -> Size? {
+  owner = if route.via is some(via) { try @cell(via, row) } else { row }
+  if route.slot is some(slot) { @cell(slot, owner) } else { owner }
+}
+
+fn Board.holds(self, rule: Rule, row: Size, target: Size) -> Bool {
+  left = @value(rule.left, target)
+  (left is not none and left == @value(rule.right, row)) == rule.is_equal
+}
+
+fn Board.agrees(self, at: Size, row: Size, target: Size) -> Bool {
+  @slots[at].rules.all(rule => @holds(rule, row, target))
+}
+
+// Whether the row could refer to this target, with no other cell changed.
+fn Board.fits(self, at: Size, row: Size, target: Size) -> Bool {
+  (target < row or not @slots[at].is_internal)
+    and @slots[at].uses_of(target) < @slots[at].uses.high
+    and @agrees(at, row, target)
+    and @holder(at, row, target) is none
+}
+
+// The row's cells in the slot's unique list, if it had this target and none were empty.
+fn Board.combination(self, at: Size, row: Size, target: Size?) -> List<Int>? {
+  Slot { place, list, .. } = @slots[at]
+  if list.is_empty() { return none }
+  var cells = List<Int>()
+  for column in list {
+    listed = Place { table: place.table, column }
+    cells.push(if listed == place { try target } else { try @database.cell(listed, row) })
+  }
+
+  cells
+}
+
+// The row that this one would repeat, if it had this target.
+fn Board.holder(self, at: Size, row: Size, target: Size) -> Size? {
+  combination = try @combination(at, row, target)
+  @holders[@slots[at].list_place()].get(combination)
+}
+
+fn Board.set(edit self, at: Size, row: Size, cell: Size?) {
+  place = @slots[at].place
+  was = @cell(at, row)
+  if @combination(at, row, was) is some(given_up) {
+    _ = @holders[@slots[at].list_place()].swap_remove(given_up)
+  }
+
+  if @combination(at, row, cell) is some(taken) { @holders[@slots[at].list_place()][taken] = row }
+  @database.tables[place.table].columns[place.column][row] = cell
+
+  @count_use(at, was, -1)
+  @slots[at].rows.put(row, cell else @slots[at].target_count)
+  @count_use(at, cell, 1)
+  if was is some(target) { @refile(at, target) }
+  if cell is some(target) { @refile(at, target) }
+}
+
+// Keeps the debt up to date. The uses that it sees have to include this one.
+fn Board.count_use(edit self, at: Size, cell: Size?, change: Int) {
+  if cell is some(target) {
+    if @slots[at].uses_of(target) <= @slots[at].uses.low { @owe(at, -change) }
+  } else if not @slots[at].is_optional {
+    @owe(at, change)
+  }
+}
+
+fn Board.owe(edit self, at: Size, more: Int) {
+  @slots[at].debt += more
+  @debt += more
+}
+
+// Moves a target to the bucket that it now belongs in.
+fn Board.refile(edit self, at: Size, target: Size) {
+  uses = @slots[at].uses_of(target)
+  key = if @slots[at].guide is some(rule) { @value(rule.left, target) } else { some(0) }
+  is_lacking = uses < @slots[at].uses.low
+  has_room = uses < @slots[at].uses.high
+  @slots[at].open.put(
+    target,
+    if has_room { key.map(it => open_bucket(it, is_lacking)) } else { none },
+  )
+}
