@@ -3,7 +3,7 @@
 // The references that conditions concern are emptied, and then filled a column at a time, each
 // after those that it reads. A cell that's filled always meets its conditions, its maximum and its
 // unique list. What can be missing is a required cell, or a use that a row's minimum asks for.
-part agreement_cells
+part agreement_cells, agreement_moves
 
 import graph
 import random { Rng }
@@ -64,7 +64,7 @@ fn shared_list(schema: Schema, place: Place) -> List<Size> {
 fn Board.fill_all(edit self) {
   for at in 0..@slots.size {
     @begin(at)
-    if @debt > 0 { fail Unmet { places: [@slots[at].place] } }
+    @repair()
   }
 }
 

@@ -59,3 +59,93 @@ test "a search that gives up names the conditions, and doesn't call them impossi
         f:5: b.y requires a row of a
       """
 }
+
+test "only the few customers who have an address get orders" (seed: u64) {
+  description = """
+    table customers 1000 rows
+      id key
+    table addresses 10 rows
+      id key
+      customer_id ref customers
+    table orders 200 rows
+      id key
+      customer_id ref customers
+      address_id ref addresses 20 each where customer_id is customer_id
+    """
+  made = invented(description, seed)
+  customers = values(made, "orders.customer_id")
+  expect through(made, "orders.address_id", "addresses.customer_id") == customers
+  expect distinct(customers) == distinct(values(made, "addresses.customer_id"))
+  expect distinct(customers).size >= 7
+}
+
+// The audit has seen that the rows of an accepted description meet it.
+fn follows(users: Int, uses: Str, seed: u64) -> Text {
+  description = """
+    table users {users} rows
+      id key
+    table follows {users * (users - 1)} rows
+      follower_id ref users {uses}
+      followed_id ref users {uses} where id is not follower_id
+      unique follower_id, followed_id
+    """
+  complaint(description, seed)
+}
+
+test "everyone can follow everyone else" (seed: u64) {
+  for users in [2, 4, 12] {
+    expect follows(users, "", seed) == "accepted"
+    expect follows(users, "{users - 1} each", seed) == "accepted"
+  }
+}
+
+fn orders(owner: Str, rows: Int, customer: Str, address: Str, seed: u64, rest: Str = "") -> Text {
+  description = """
+    table customers 30 rows
+      id key
+    table addresses 60 rows
+      id key
+      customer ref customers {owner}
+    table orders {rows} rows
+      customer ref customers {customer}
+      address ref addresses {address} where customer is customer
+      {rest}
+    """
+  complaint(description, seed)
+}
+
+test "addresses move to the customers who need them" (seed: u64) {
+  expect orders("", 100, "1 or more each", "", seed) == "accepted"
+  expect orders("optional 90% empty", 100, "1 or more each", "", seed) == "accepted"
+  expect orders("1 to 3 each", 120, "4 each", "2 each", seed) == "accepted"
+  expect orders("", 60, "1 or more each", "1 or more each", seed) == "accepted"
+}
+
+test "a list of a customer and their own address can use every combination" (seed: u64) {
+  expect orders("", 60, "", "", seed, "unique customer, address") == "accepted"
+  expect orders("", 120, "", "", seed, "gift boolean\nunique customer, address, gift") == "accepted"
+}
+
+test "words in a unique list are numbered if the conditions leave too few" {
+  description = """
+    table a 3 rows
+      id key
+    table b {words.variety(:country) * 5} rows
+      x ref a
+      y ref a where id is x
+      country country
+      unique x, y, country
+    """
+  expect complaint(description) == "accepted"
+}
+
+test "a share of empty rows gives way to an `is not`" (seed: u64) {
+  description = """
+    table a 1 row
+      id key
+    table b 5 rows
+      x ref a optional 0% empty
+      y ref a where id is not x
+    """
+  expect values(invented(description, seed), "b.x") == List.filled(5, "")
+}

@@ -9,6 +9,9 @@ type Board {
   holders: Map<Place, Map<List<Int>, Size>>,  // Which row has each combination of a unique list.
   begun: Size = 0,
   debt: Int = 0,
+  move: Move = Move {},
+  work: Int = 0,     // How many cells have been tried or changed.
+  repeats: Int = 0,  // How many targets were turned down for a unique list.
   rng: Rng,
 }
 
@@ -24,11 +27,20 @@ type Slot {
   rules: List<Rule>,
   guide: Rule?,  // The `is` that leaves a row the fewest targets.
   dealt: Cells,
-  wanted: Int,    // How many rows should be filled.
-  rows: Buckets,  // These are by their target, and the empty ones come last.
-  open: Buckets,  // The targets that have room, by their side of the guide.
+  wanted: Int,                 // How many rows should be filled.
+  rows: Buckets,               // These are by their target, and the empty ones come last.
+  open: Buckets,               // The targets that have room, by their side of the guide.
+  loads: Buckets,              // The targets, by their Load.
+  readers: List<Reader> = [],  // These are in the order of their slots.
   debt: Int = 0,
 }
+
+// How a target's uses stand. If it has just its minimum and no room, it has no load.
+type Load = lacking | enough | spare | full
+
+// A slot whose conditions read another's cell, in its own row or in the one that it reaches
+// `through` a slot.
+data Reader { slot: Size, through: Size? }
 
 // A condition. Each side stands for a row of a table that has `key_count` of them.
 data Rule { left: Route, right: Route, is_equal: Bool, key_count: Size }
@@ -51,7 +63,16 @@ fn Slot.list_place(self) -> Place { Place { table: @place.table, column: @list[0
 fn Board.new(take draft: Database, seed: u64) -> Board {
   var database = draft
   places = concerned(database.schema)
-  slots = places.map(place => Slot.take_out(edit database, places, place))
+  var slots = places.map(place => Slot.take_out(edit database, places, place))
+  for at in 0..slots.size {
+    for Rule { left, right, .. } in copy slots[at].rules {
+      sources: List<(Size?, Size?)> = [(left.slot, at), (right.slot, right.via), (right.via, none)]
+      for (source, through) in sources {
+        slots[source else continue].readers.push_unique(Reader { slot: at, through })
+      }
+    }
+  }
+
   listed = slots.filter(slot => not slot.list.is_empty())
   holders = Map.of(listed, slot => (slot.list_place(), Map<List<Int>, Size>()))
   Board { database, slots, holders, rng: chance.stream(seed, "", "conditions") }
@@ -88,6 +109,7 @@ fn Slot.take_out(edit draft: Database, places: [Place], place: Place) -> Slot {
     dealt,
     rows,
     open: Buckets.new(2 * (guide?.key_count else 1), target_count),
+    loads: Buckets.new(Load.all.size, target_count),
   }
 }
 
@@ -129,12 +151,19 @@ fn Board.agrees(self, at: Size, row: Size, target: Size) -> Bool {
   @slots[at].rules.all(rule => @holds(rule, row, target))
 }
 
+// Whether the row could refer to this target, whatever the other references were.
+fn Board.may_refer(self, at: Size, row: Size, target: Size) -> Bool {
+  target < row or not @slots[at].is_internal
+}
+
 // Whether the row could refer to this target, with no other cell changed.
-fn Board.fits(self, at: Size, row: Size, target: Size) -> Bool {
-  (target < row or not @slots[at].is_internal)
-    and @slots[at].uses_of(target) < @slots[at].uses.high
-    and @agrees(at, row, target)
-    and @holder(at, row, target) is none
+fn Board.fits(edit self, at: Size, row: Size, target: Size) -> Bool {
+  @work += 1
+  if @slots[at].uses_of(target) == @slots[at].uses.high { return false }
+  if not @may_refer(at, row, target) or not @agrees(at, row, target) { return false }
+  if @holder(at, row, target) is none { return true }
+  @repeats += 1
+  false
 }
 
 // The row's cells in the slot's unique list, if it had this target and none were empty.
@@ -171,6 +200,10 @@ fn Board.set(edit self, at: Size, row: Size, cell: Size?) {
   @count_use(at, cell, 1)
   if was is some(target) { @refile(at, target) }
   if cell is some(target) { @refile(at, target) }
+  for number in 0..@slots[at].readers.size {
+    Reader { slot, through } = @slots[at].readers[number]
+    if slot < @begun and through == slot { @refile(slot, row) }
+  }
 }
 
 // Keeps the debt up to date. The uses that it sees have to include this one.
@@ -187,14 +220,24 @@ fn Board.owe(edit self, at: Size, more: Int) {
   @debt += more
 }
 
-// Moves a target to the bucket that it now belongs in.
+// Moves a target to the buckets that it now belongs in. If its side of the guide is empty, it has
+// no room.
 fn Board.refile(edit self, at: Size, target: Size) {
-  uses = @slots[at].uses_of(target)
   key = if @slots[at].guide is some(rule) { @value(rule.left, target) } else { some(0) }
-  is_lacking = uses < @slots[at].uses.low
-  has_room = uses < @slots[at].uses.high
-  @slots[at].open.put(
+  edit slot = @slots[at]
+  uses = slot.uses_of(target)
+  has_room = uses < slot.uses.high and key is not none
+  load: Load? = if uses < slot.uses.low {
+    :lacking
+  } else if uses > slot.uses.low {
+    if has_room { :spare } else { :full }
+  } else {
+    if has_room { :enough } else { none }
+  }
+
+  slot.loads.put(target, load.map(known => Int(known)))
+  slot.open.put(
     target,
-    if has_room { key.map(it => open_bucket(it, is_lacking)) } else { none },
+    if has_room { key.map(it => open_bucket(it, load == :lacking)) } else { none },
   )
 }
