@@ -3,7 +3,7 @@
 // The references that conditions concern are emptied, and then filled a column at a time, each
 // after those that it reads. A cell that's filled always meets its conditions, its maximum and its
 // unique list. What can be missing is a required cell, or a use that a row's minimum asks for.
-part agreement_cells, agreement_moves
+part agreement_cells, agreement_moves, agreement_shares
 
 import graph
 import random { Rng }
@@ -22,6 +22,15 @@ pub data Unmet { places: List<Place> }
 pub fn settle(edit draft: Database, seed: u64) {
   if conditions.places(draft.schema).is_empty() { return }
   var board = Board.new(draft, seed)
+
+  // Parents that happen to agree would only get in the way of those that `begin` picks.
+  for edit slot in board.slots {
+    if slot.is_internal and not slot.rules.is_empty() {
+      slot.dealt.clear()
+      slot.wanted = board.database.schema.column(slot.place).filled_share(slot.row_count)
+    }
+  }
+
   board.fill_all()
   draft = take board.database
 }
@@ -65,6 +74,7 @@ fn Board.fill_all(edit self) {
   for at in 0..@slots.size {
     @begin(at)
     @repair()
+    @keep_shares()
   }
 }
 
@@ -77,10 +87,24 @@ fn Board.begin(edit self, at: Size) {
     if cell is some(target) and @fits(at, row, target) { @set(at, row, target) }
   }
 
+  if @slots[at].is_internal { return @pick_parents(at) }
   for target in 0..target_count { @refile(at, target) }
   for row in @shuffled(copy @slots[at].empty_rows()) {
     if @slots[at].filled() >= @slots[at].wanted { break }
     if @pick(at, row) is some(target) { @set(at, row, target) }
+  }
+}
+
+// Each row becomes a target once it has had its turn. Every row that can gets a parent, and those
+// beyond the share lose theirs later.
+fn Board.pick_parents(edit self, at: Size) {
+  is_short = @slots[at].filled() < @slots[at].wanted
+  for row in 0..@slots[at].row_count {
+    if is_short and @cell(at, row) is none and @pick(at, row) is some(target) {
+      @set(at, row, target)
+    }
+
+    @refile(at, row)
   }
 }
 

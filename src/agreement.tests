@@ -149,3 +149,92 @@ test "a share of empty rows gives way to an `is not`" (seed: u64) {
     """
   expect values(invented(description, seed), "b.x") == List.filled(5, "")
 }
+
+fn empty_count(made: Database, column: Str) -> Int { values(made, column).count(key => key == "") }
+
+test "tasks stay within their tenant and their project, and keep their shares" {
+  description = """
+    table tenants 20 rows
+      id key
+    table users 600 rows
+      id key
+      tenant_id ref tenants 1 or more each
+      joined_on date 2020-01-01 to 2024-12-31
+    table projects 150 rows
+      id key
+      tenant_id ref tenants
+      owner_id ref users 0 to 2 each where tenant_id is tenant_id
+      started_on date 2020-01-01 to 2024-12-31 after owner_id.joined_on
+    table tasks 5000 rows
+      id key
+      project_id ref projects 1 or more each
+      assignee_id ref users where tenant_id is project_id.tenant_id optional
+      parent_id ref tasks where project_id is project_id optional 70% empty
+    """
+  made = invented(description, u64(each(1..=3)))
+  expect empty_count(made, "tasks.assignee_id") == 1000
+  expect empty_count(made, "tasks.parent_id") == 3500
+  expect through(made, "projects.owner_id", "users.tenant_id") == values(made, "projects.tenant_id")
+
+  tenants = through(made, "tasks.project_id", "projects.tenant_id")
+  for row, tenant in through(made, "tasks.assignee_id", "users.tenant_id") {
+    expect tenant == "" or tenant == tenants[row]
+  }
+
+  projects = values(made, "tasks.project_id")
+  for row, parent in values(made, "tasks.parent_id") {
+    if parent.to_int() is some(id) { expect id <= row and projects[id - 1] == projects[row] }
+  }
+}
+
+test "every department has a head who works there" (seed: u64) {
+  for (rows, uses) in [(30, "3 to 12 each"), (4, "")] {
+    description = """
+      table departments 4 rows
+        id key
+        head_id ref employees where department_id is id unique optional 0% empty
+      table employees {rows} rows
+        id key
+        department_id ref departments {uses}
+      """
+    made = invented(description, seed)
+    expect through(made, "departments.head_id", "employees.department_id") == ["1", "2", "3", "4"]
+  }
+}
+
+// How many addresses have no customer, how many orders have none, and how many have no address.
+fn empties(owner: Str, customer: Str, address: Str, seed: u64) -> List<Int> {
+  description = """
+    table customers 50 rows
+      id key
+    table addresses 20 rows
+      id key
+      customer ref customers {owner}
+    table orders 100 rows
+      customer ref customers {customer}
+      address ref addresses where customer is customer {address}
+    """
+  made = invented(description, seed)
+  ["addresses.customer", "orders.customer", "orders.address"].map(path => empty_count(made, path))
+}
+
+test "a share is kept where rows qualify, and gives way before those that it reads" (seed: u64) {
+  expect empties("", "", "optional", seed) == [0, 0, 20]
+  expect empties("optional 50% empty", "", "", seed) == [10, 0, 0]
+  expect empties("", "optional 50% empty", "optional", seed) == [0, 50, 50]
+  expect empties("", "2 each", "optional", seed) == [0, 0, 60]
+  expect empties("optional 100% empty", "", "optional", seed) == [20, 0, 100]
+  expect empties("optional 100% empty", "", "", seed) == [19, 0, 0]
+}
+
+test "all but the first row of each family can have a parent" (seed: u64) {
+  description = """
+    table teams 5 rows
+      id   key
+    table staff 200 rows
+      id   key
+      team ref teams
+      next ref staff where team is team unique optional 0% empty
+    """
+  expect empty_count(invented(description, seed), "staff.next") == 5
+}

@@ -33,6 +33,7 @@ type Slot {
   loads: Buckets,              // The targets, by their Load.
   readers: List<Reader> = [],  // These are in the order of their slots.
   debt: Int = 0,
+  accepted_miss: Int = 0,  // How far from `wanted` the last try at its share ended.
 }
 
 // How a target's uses stand. If it has just its minimum and no room, it has no load.

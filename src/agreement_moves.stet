@@ -14,10 +14,13 @@ type Move {
   evicted: List<(Size, Size)> = [],  // Each is a slot and a row.
 }
 
-data Change { at: Size, row: Size, was: Size? }
+data Change { at: Size, row: Size, was: Size?, now: Size? }
 
 // Pressure falls by this part with each gain, so it settles at this many times a gain's work.
 const relief = 32
+
+const far_pressure = 1000
+const giving_pressure = 4000
 
 // Pays off the debt. It gives up after much work with no gain, or much more in all.
 fn Board.repair(edit self) {
@@ -32,8 +35,8 @@ fn Board.repair(edit self) {
 
     @move = Move {
       pressure,
-      may_go_far: pressure > min(1000, patience / 16),
-      may_give_way: pressure > min(4000, patience / 4),
+      may_go_far: pressure > min(far_pressure, patience / 16),
+      may_give_way: pressure > min(giving_pressure, patience / 4),
     }
 
     at = @debtor()
@@ -236,7 +239,7 @@ fn Board.evict(edit self, at: Size, row: Size) -> Bool {
 // enough pressure to pay for it.
 fn Board.change(edit self, at: Size, row: Size, cell: Size?) -> Bool {
   @work += 1
-  @move.changes.push(Change { at, row, was: @cell(at, row) })
+  @move.changes.push(Change { at, row, was: @cell(at, row), now: cell })
   @set(at, row, cell)
   for number in 0..@slots[at].readers.size {
     Reader { slot, through } = @slots[at].readers[number]
@@ -268,5 +271,5 @@ fn Board.refill(edit self) -> Bool {
 }
 
 fn Board.take_back(edit self) {
-  while @move.changes.pop() is some(Change { at, row, was }) { @set(at, row, was) }
+  while @move.changes.pop() is some(Change { at, row, was, now: _ }) { @set(at, row, was) }
 }
