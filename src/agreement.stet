@@ -12,6 +12,7 @@ import ./chance
 import ./conditions
 import ./database { Cells, Database }
 
+import ./regroup
 import ./schema { Condition, Place, Schema, Side, Span }
 import ./words
 
@@ -29,6 +30,31 @@ pub fn settle(edit draft: Database, seed: u64) {
       slot.dealt.clear()
       slot.wanted = board.database.schema.column(slot.place).filled_share(slot.row_count)
     }
+  }
+
+  board.fill_all()
+  draft = take board.database
+  places = board.slots.map(slot => slot.place)
+  regroup.all(edit draft, places)
+  if places.any(place => points_ahead(draft, place)) { mend(edit draft, seed) }
+}
+
+fn points_ahead(draft: Database, place: Place) -> Bool {
+  if draft.schema.reference(place).target != place.table { return false }
+  for row, cell in draft.tables[place.table].columns[place.column] {
+    if cell is some(target) and target >= row { return true }
+  }
+
+  false
+}
+
+// For rows that met their conditions until a few references changed. Rows that are together stay
+// so, unless there's no other way.
+fn mend(edit draft: Database, seed: u64) {
+  var board = Board.new(draft, seed)
+  for edit slot in board.slots {
+    slot.should_stay =
+      board.database.schema.tables[slot.place.table].grouping() == slot.place.column
   }
 
   board.fill_all()

@@ -22,6 +22,7 @@ type Slot {
   target_count: Size,
   is_optional: Bool,
   is_internal: Bool,  // Whether it refers to its own table.
+  should_stay: Bool = false,
   uses: Span,
   list: List<Size>,
   rules: List<Rule>,

@@ -8,7 +8,7 @@ part of agreement
 type Move {
   pressure: Int = 0,
   may_go_far: Bool = false,    // Whether it may change the rows that are referred to.
-  may_give_way: Bool = false,  // Whether it may fill or empty a cell against its column's share.
+  may_give_way: Bool = false,  // Whether it may go against a share, or move what should stay.
   has_given_way: Bool = false,
   changes: List<Change> = [],
   evicted: List<(Size, Size)> = [],  // Each is a slot and a row.
@@ -167,7 +167,7 @@ fn Board.force(edit self, at: Size, row: Size, target: Size) -> Bool {
   if was == target { return true }
   if not @may_refer(at, row, target) { return false }
   is_extra = was is none and @slots[at].filled() >= @slots[at].wanted
-  if is_extra and not @give_way() { return false }
+  if (is_extra or (was is not none and @slots[at].should_stay)) and not @give_way() { return false }
 
   for number in 0..@slots[at].rules.size {
     rule = @slots[at].rules[number]

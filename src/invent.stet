@@ -337,7 +337,7 @@ fn Job.dealt_cells(self, positions: [Size], are_distinct: Bool) -> List<Cells> {
     deal.rows(edit rng, filled.size, decks, are_distinct)
   }
 
-  if positions.find_where(position => @is_grouped_by(position)) is some(at) {
+  if positions.find_where(position => position == @table.grouping()) is some(at) {
     dealt.sort_by_int(row => row[at])
   }
 
@@ -379,13 +379,6 @@ fn Job.filled_count(self, position: Size) -> Count {
 
   can_run_out = @table.unique_with(position) is not none and column.kind.supply() is not :endless
   if can_run_out { min(count, deck.size) } else { count }
-}
-
-// Rows stay together by their first reference with a minimum, as an order's lines do.
-fn Job.is_grouped_by(self, position: Size) -> Bool {
-  position == @table.columns.find_where(column => {
-    column.kind is :reference(reference) and reference.uses.low > 0
-  })
 }
 
 // Picks `count` of the rows, in rising order.

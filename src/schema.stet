@@ -84,6 +84,11 @@ pub fn Table.unique_with(self, column: Size) -> Unique? {
   @uniques.first_where(demand => demand.columns.has(column))
 }
 
+// Rows stay together by their first reference with a minimum, as an order's lines do.
+pub fn Table.grouping(self) -> Size? {
+  @columns.find_where(column => column.kind is :reference(reference) and reference.uses.low > 0)
+}
+
 pub data Column {
   name: Text,
   line: Int,
