@@ -12,6 +12,7 @@ import ./chance
 import ./conditions
 import ./database { Cells, Database }
 
+import ./date_order { Order }
 import ./regroup
 import ./schema { Condition, Place, Schema, Side, Span }
 import ./words
@@ -19,13 +20,17 @@ import ./words
 // References for which the search found no rows. Another attempt may do better.
 pub data Unmet { places: List<Place> }
 
-// For rows that were just dealt.
-pub fn settle(edit draft: Database, seed: u64) {
+// For rows that were just dealt. Some references may only point to the rows that are `usable`.
+pub fn settle(edit draft: Database, usable: Map<Place, List<Int>>, seed: u64) {
   if conditions.places(draft.schema).is_empty() { return }
-  var board = Board.new(draft, seed)
-
-  // Parents that happen to agree would only get in the way of those that `begin` picks.
+  var board = Board.new(draft, [], seed)
   for edit slot in board.slots {
+    if usable.get(slot.place) is some(targets) {
+      slot.is_usable = List.filled(slot.target_count, false)
+      for target in targets { slot.is_usable[target] = true }
+    }
+
+    // Parents that happen to agree would only get in the way of those that `begin` picks.
     if slot.is_internal and not slot.rules.is_empty() {
       slot.dealt.clear()
       slot.wanted = board.database.schema.column(slot.place).filled_share(slot.row_count)
@@ -36,7 +41,7 @@ pub fn settle(edit draft: Database, seed: u64) {
   draft = take board.database
   places = board.slots.map(slot => slot.place)
   regroup.all(edit draft, places)
-  if places.any(place => points_ahead(draft, place)) { mend(edit draft, seed) }
+  if places.any(place => points_ahead(draft, place)) { mend(edit draft, [], seed) }
 }
 
 fn points_ahead(draft: Database, place: Place) -> Bool {
@@ -48,10 +53,12 @@ fn points_ahead(draft: Database, place: Place) -> Bool {
   false
 }
 
-// For rows that met their conditions until a few references changed. Rows that are together stay
+// For rows that met their conditions until some references changed, as they may when dates are put
+// in order. The `orders` hold and go on holding, and no date changes. Rows that are together stay
 // so, unless there's no other way.
-fn mend(edit draft: Database, seed: u64) {
-  var board = Board.new(draft, seed)
+pub fn mend(edit draft: Database, orders: [Order], seed: u64) {
+  if conditions.places(draft.schema).is_empty() { return }
+  var board = Board.new(draft, orders, seed)
   for edit slot in board.slots {
     slot.should_stay =
       board.database.schema.tables[slot.place.table].grouping() == slot.place.column

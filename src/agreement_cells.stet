@@ -6,6 +6,7 @@ part of agreement
 type Board {
   database: Database,
   slots: List<Slot>,
+  ordered_dates: Set<Place>,
   holders: Map<Place, Map<List<Int>, Size>>,  // Which row has each combination of a unique list.
   begun: Size = 0,
   debt: Int = 0,
@@ -26,6 +27,8 @@ type Slot {
   uses: Span,
   list: List<Size>,
   rules: List<Rule>,
+  orders: List<Order>,  // These go through this reference.
+  is_usable: List<Bool>,
   guide: Rule?,  // The `is` that leaves a row the fewest targets.
   dealt: Cells,
   wanted: Int,                 // How many rows should be filled.
@@ -62,10 +65,10 @@ fn Slot.uses_of(self, target: Size) -> Int { @rows.items(target).size }
 
 fn Slot.list_place(self) -> Place { Place { table: @place.table, column: @list[0] } }
 
-fn Board.new(take draft: Database, seed: u64) -> Board {
+fn Board.new(take draft: Database, orders: [Order], seed: u64) -> Board {
   var database = draft
   places = concerned(database.schema)
-  var slots = places.map(place => Slot.take_out(edit database, places, place))
+  var slots = places.map(place => Slot.take_out(edit database, orders, places, place))
   for at in 0..slots.size {
     for Rule { left, right, .. } in copy slots[at].rules {
       sources: List<(Size?, Size?)> = [(left.slot, at), (right.slot, right.via), (right.via, none)]
@@ -77,10 +80,11 @@ fn Board.new(take draft: Database, seed: u64) -> Board {
 
   listed = slots.filter(slot => not slot.list.is_empty())
   holders = Map.of(listed, slot => (slot.list_place(), Map<List<Int>, Size>()))
-  Board { database, slots, holders, rng: chance.stream(seed, "", "conditions") }
+  ordered_dates = Set.of(orders.map(order => order.earlier) + orders.map(order => order.later))
+  Board { database, slots, ordered_dates, holders, rng: chance.stream(seed, "", "conditions") }
 }
 
-fn Slot.take_out(edit draft: Database, places: [Place], place: Place) -> Slot {
+fn Slot.take_out(edit draft: Database, orders: [Order], places: [Place], place: Place) -> Slot {
   reference = draft.schema.reference(place)
   row_count = draft.tables[place.table].count
   target_count = draft.tables[reference.target].count
@@ -106,6 +110,8 @@ fn Slot.take_out(edit draft: Database, places: [Place], place: Place) -> Slot {
     uses,
     list: shared_list(draft.schema, place),
     rules,
+    orders: orders.filter(order => order.reference() == place),
+    is_usable: List.filled(target_count, true),
     guide,
     wanted: dealt.count(cell => cell is not none),
     dealt,
@@ -155,7 +161,14 @@ fn Board.agrees(self, at: Size, row: Size, target: Size) -> Bool {
 
 // Whether the row could refer to this target, whatever the other references were.
 fn Board.may_refer(self, at: Size, row: Size, target: Size) -> Bool {
-  target < row or not @slots[at].is_internal
+  (target < row or not @slots[at].is_internal)
+    and @slots[at].is_usable[target]
+    and @slots[at].orders.all(order => @is_in_order(order, row, target))
+}
+
+fn Board.is_in_order(self, order: Order, row: Size, target: Size) -> Bool {
+  later = @database.seconds(order.later, row) else return true
+  @database.seconds(order.earlier, target) is some(earlier) and order.gap.after(earlier).has(later)
 }
 
 // Whether the row could refer to this target, with no other cell changed.
@@ -228,7 +241,7 @@ fn Board.refile(edit self, at: Size, target: Size) {
   key = if @slots[at].guide is some(rule) { @value(rule.left, target) } else { some(0) }
   edit slot = @slots[at]
   uses = slot.uses_of(target)
-  has_room = uses < slot.uses.high and key is not none
+  has_room = uses < slot.uses.high and key is not none and slot.is_usable[target]
   load: Load? = if uses < slot.uses.low {
     :lacking
   } else if uses > slot.uses.low {

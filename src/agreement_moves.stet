@@ -150,6 +150,7 @@ fn Board.vary_list(edit self, at: Size, row: Size) -> Bool {
     return @force(other, row, @some_target(other) else return false)
   }
 
+  if @ordered_dates.has(place) { return true }
   size = match @database.schema.column(place).kind {
     // Past the last word come numbered ones.
     :words(topic) =>

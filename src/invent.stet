@@ -69,6 +69,7 @@ fn ordered_rows(described: Schema, orders: [Order], seed: u64) -> Database {
     {
       var draft = deal_all(roomy, orders, seed)
       reorder.all(edit draft, orders, Map(), seed)
+      if orders.any(order => order.is_inherited()) { agreement.mend(edit draft, orders, seed) }
       if not date_order.is_squeezed(roomy, schema, orders) { return draft }
       return unsqueezed(draft, schema, orders, seed)
     } catch Unmet(_) {}  // The search below tries other rows and counts.
@@ -91,6 +92,7 @@ fn unsqueezed(take squeezed: Database, schema: Schema, orders: [Order], seed: u6
 
   var draft = widened(squeezed, schema)
   room.spread(edit draft, orders, seed)
+  agreement.mend(edit draft, orders, seed)
   draft
 }
 
@@ -111,17 +113,13 @@ const attempts = 24
 // the first try. Which row should take which is a packing problem, so this search can give up.
 fn search(described: Schema, schema: Schema, orders: [Order], seed: u64) -> Database {
   var stuck = List<Place>(), unmet = List<Place>(), seeds = chance.stream(seed, "", "attempts")
+  var loosened = copy schema
   for number in 0..attempts {
     is_leaning = number >= attempts / 3 and number % 2 == 0
     wishes = if is_leaning { leanings(schema, orders, latest_first(unmet, stuck)) } else { Map() }
-    return attempt(
-      schema,
-      orders,
-      seeds.next(),
-      wishes,
-      stuck,
-      number >= attempts / 2,
-    ) catch failure {
+    is_late = number >= attempts / 2
+    if is_late and not unmet.is_empty() { dated.loosen(edit loosened, orders) }
+    return attempt(loosened, orders, seeds.next(), wishes, stuck, is_late) catch failure {
       match failure {
         Stuck(failed) => stuck = latest_first(failed.places, stuck)
         Unmet(failed) => unmet = latest_first(failed.places, unmet)
@@ -150,6 +148,7 @@ fn attempt(
   var draft = deal_all(date_order.counted(schema, orders), orders, seed, wishes, stuck)
   draft.schema = schema
   room.make(edit draft, orders, stuck, is_late, seed)
+  agreement.mend(edit draft, orders, seed)
   draft
 }
 
@@ -220,16 +219,18 @@ fn deal_all(
 
   // A table's rows are ranked at random, and every reference that can only use some takes the
   // first.
+  var usable = Map<Place, List<Int>>()
   for place, size in quotas.usable {
     Reference { target, uses } = schema.reference(place)
     if target == place.table or uses.low > 0 { continue }
     var rng = chance.stream(seed, schema.tables[target].name, "dated rows")
     ranked = deal.sample(edit rng, size, row_counts[target])
     for edit cell in tables[place.table].columns[place.column] { cell = cell.map(at => ranked[at]) }
+    usable[place] = ranked
   }
 
   var draft = Database { schema, tables, plan }
-  agreement.settle(edit draft, seed)
+  agreement.settle(edit draft, usable, seed)
   draft
 }
 
