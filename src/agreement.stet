@@ -14,7 +14,8 @@ import ./database { Cells, Database }
 
 import ./date_order { Order }
 import ./regroup
-import ./schema { Condition, Place, Schema, Side, Span }
+import ./schema { Condition, Place, Reference, Schema, Side, Span }
+import ./ties
 import ./words
 
 // References for which the search found no rows. Another attempt may do better.

@@ -238,3 +238,17 @@ test "all but the first row of each family can have a parent" (seed: u64) {
     """
   expect empty_count(invented(description, seed), "staff.next") == 5
 }
+
+test "each of many customers and each of their addresses gets an order, with none to spare" {
+  expect complaint("""
+    table customers 1500 rows
+      id key
+    table addresses 3000 rows
+      id key
+      customer ref customers
+    table orders 3000 rows
+      customer ref customers 1 or more each
+      address ref addresses 1 or more each where customer is customer
+    """)
+    == "accepted"
+}

@@ -91,11 +91,6 @@ fn Slot.take_out(edit draft: Database, orders: [Order], places: [Place], place: 
   empty: Cells = List.filled(row_count, none)
   dealt = replace(edit draft.tables[place.table].columns[place.column], empty)
 
-  var uses = reference.uses
-  if draft.schema.tables[place.table].unique_with(place.column)?.columns.size == 1 {
-    uses.high = min(uses.high, 1)
-  }
-
   var rows = Buckets.new(target_count + 1, row_count)
   for row in 0..row_count { rows.put(row, target_count) }
   column = draft.schema.column(place)
@@ -107,7 +102,7 @@ fn Slot.take_out(edit draft: Database, orders: [Order], places: [Place], place: 
     target_count,
     is_optional: column.is_optional(),
     is_internal: reference.target == place.table,
-    uses,
+    uses: Span { low: reference.uses.low, high: most_uses(draft, place) },
     list: shared_list(draft.schema, place),
     rules,
     orders: orders.filter(order => order.reference() == place),
@@ -119,6 +114,32 @@ fn Slot.take_out(edit draft: Database, orders: [Order], places: [Place], place: 
     open: Buckets.new(2 * (guide?.key_count else 1), target_count),
     loads: Buckets.new(Load.all.size, target_count),
   }
+}
+
+// The lower this is, the sooner the search can tell that a target has no room.
+fn most_uses(draft: Database, place: Place) -> Int {
+  Reference { target, uses } = draft.schema.reference(place)
+  table = draft.schema.tables[place.table]
+  count = draft.tables[place.table].count
+  most = min(uses.high, count - uses.low * (draft.tables[target].count - 1))
+  demand = table.unique_with(place.column) else return most
+
+  // A target can be used once with each combination of the rest of its list.
+  (free, tied) = ties.split(draft.schema, place.table, demand.columns)
+  if not free.has(place.column) { return most }
+  var sizes =
+    tied.filter(tie => not tie.is_equal).map(tie => max(draft.tables[tie.target].count - 1, 0))
+  for column in free.filter(column => column != place.column) {
+    sizes.push(match table.columns[column].kind.supply() {
+      :endless => most
+      :values(size) => min(size, most)
+      :rows_of(other) => draft.tables[other].count
+    })
+  }
+
+  var combinations = min(1, most)
+  for size in sizes { combinations = min(combinations * size, most) }
+  combinations
 }
 
 fn rule_of(draft: Database, places: [Place], place: Place, condition: Condition) -> Rule {

@@ -21,12 +21,17 @@ const relief = 32
 
 const far_pressure = 1000
 const giving_pressure = 4000
+const follow_ups = 2
 
 // Pays off the debt. It gives up after much work with no gain, or much more in all.
 fn Board.repair(edit self) {
-  patience = 3000 + 50 * @slots[..@begun].sum(slot => slot.row_count + slot.target_count)
+  size = @slots[..@begun].sum(slot => slot.row_count + slot.target_count)
+  patience = 3000 + 6 * size + min(40 * size, 100_000)
   start = @work
   var best = @debt, last_gain = @work, pressure = 0, blamed = Set.of([@slots[@begun - 1].place])
+
+  // Far moves cost much more than near ones, and get no more than half of the work.
+  var far_work = 0
   while @debt > 0 {
     (debt, work) = (@debt, @work)
     if work - last_gain > patience or work - start > 16 * patience {
@@ -35,7 +40,7 @@ fn Board.repair(edit self) {
 
     @move = Move {
       pressure,
-      may_go_far: pressure > min(far_pressure, patience / 16),
+      may_go_far: pressure > min(far_pressure, patience / 16) and far_work * 2 <= work - start,
       may_give_way: pressure > min(giving_pressure, patience / 4),
     }
 
@@ -44,13 +49,14 @@ fn Board.repair(edit self) {
 
     // After a long wait, the way on may be uphill.
     slack = if work - last_gain > patience / 2 { 2 } else { 0 }
-    is_made = @serve(at) and @refill()
+    is_made = @serve(at) and @refill() and @follow_up(debt)
     if not is_made or @debt > (if @move.has_given_way { debt - 1 } else { best + slack }) {
       @take_back()
     }
 
     @work += 1
     pressure += @work - work
+    if @move.may_go_far { far_work += @work - work }
     if @debt < best {
       (best, last_gain) = (@debt, @work)
       pressure -= pressure / relief
@@ -79,6 +85,19 @@ fn Board.serve(edit self, at: Size) -> Bool {
   }
 }
 
+// A move that has added to the debt may still pay off, if what it evicted is forced in turn.
+fn Board.follow_up(edit self, debt_before: Int) -> Bool {
+  for _ in 0..follow_ups {
+    if @debt <= debt_before { break }
+    left_out =
+      @move.evicted.filter(((at, row)) => not @slots[at].is_optional and @cell(at, row) is none)
+    (at, row) = left_out.min() else break
+    if not @force_some(at, row) or not @refill() { return false }
+  }
+
+  true
+}
+
 fn Board.serve_row(edit self, at: Size, row: Size) -> Bool {
   repeats = @repeats
   if @pick(at, row) is some(target) { return @change(at, row, target) }
@@ -87,6 +106,10 @@ fn Board.serve_row(edit self, at: Size, row: Size) -> Bool {
     if @pick(at, row) is some(target) { return @change(at, row, target) }
   }
 
+  @force_some(at, row)
+}
+
+fn Board.force_some(edit self, at: Size, row: Size) -> Bool {
   agreeing = if @slots[at].guide is some(rule) and @rng.below(3) == 0 {
     @row_across(rule.right, row, rule.left)
   } else {
