@@ -252,3 +252,29 @@ test "each of many customers and each of their addresses gets an order, with non
     """)
     == "accepted"
 }
+
+test "meeting one condition doesn't leave another broken" (seed: u64) {
+  description = """
+    table a 2 rows
+      id key
+    table b 3 rows
+      id key
+      a  ref a optional 50% empty
+    table c 3 rows
+      x  ref b
+      y  ref b 1 or more each where a is not x.a and id is x
+    """
+  expect values(invented(description, seed), "b.a") == ["", "", ""]
+}
+
+test "a share gives way even where that takes several steps" (seed: u64) {
+  description = """
+    table a 3 rows
+      id     key
+      parent ref a where id is not id unique optional 100% empty
+    table b 2 rows
+      x      ref a
+      y      ref a where parent is x unique
+    """
+  expect values(invented(description, seed), "a.parent") == ["", "1", "2"]
+}

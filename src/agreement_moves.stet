@@ -46,13 +46,12 @@ fn Board.repair(edit self) {
 
     at = @debtor()
     blamed.add(@slots[at].place)
-
-    // After a long wait, the way on may be uphill.
-    slack = if work - last_gain > patience / 2 { 2 } else { 0 }
     is_made = @serve(at) and @refill() and @follow_up(debt)
-    if not is_made or @debt > (if @move.has_given_way { debt - 1 } else { best + slack }) {
-      @take_back()
-    }
+
+    // Giving way has to bring a gain. But after a long wait, the way on may even be uphill.
+    is_long = work - last_gain > patience / 2
+    most = if is_long { best + 2 } else if @move.has_given_way { best - 1 } else { best }
+    if not is_made or @debt > most { @take_back() }
 
     @work += 1
     pressure += @work - work
@@ -193,8 +192,10 @@ fn Board.force(edit self, at: Size, row: Size, target: Size) -> Bool {
   is_extra = was is none and @slots[at].filled() >= @slots[at].wanted
   if (is_extra or (was is not none and @slots[at].should_stay)) and not @give_way() { return false }
 
-  for number in 0..@slots[at].rules.size {
-    rule = @slots[at].rules[number]
+  // Meeting one condition may break another, so each gets a second turn.
+  count = @slots[at].rules.size
+  for turn in 0..2 * count {
+    rule = @slots[at].rules[turn % count]
     if not @holds(rule, row, target) and not @bring_about(rule, row, target) { return false }
   }
 
@@ -204,7 +205,6 @@ fn Board.force(edit self, at: Size, row: Size, target: Size) -> Bool {
     return false
   }
 
-  // Meeting one condition may have broken another.
   @fits(at, row, target) and @change(at, row, target)
 }
 

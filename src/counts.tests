@@ -125,7 +125,8 @@ test "named counts conflict even in larger tables, unless the limit is named too
     var tables = samples.draw(edit rng, 3)
     for edit table in tables {
       for edit column in table.columns {
-        :reference(samples.Reference { target, least, most }) = column.kind else continue
+        :reference(samples.Reference { target, least, most, conditions: _ }) =
+          column.kind else continue
         scale = [1, 1000, 100_000][rng.below(3)]
         column.kind = :reference(samples.Reference {
           target,

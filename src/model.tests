@@ -68,11 +68,17 @@ pub fn load(tables: [Table], sql: [Text]) -> Loaded {
       row[names.find(column) else fail Flaw { text: statement }] = value
       check_row(tables, loaded, index, row, at)
       loaded[index][at] = row
+
+      // Other rows' conditions may read this cell.
+      for other, rows in loaded {
+        for stored in rows { check_conditions(tables, loaded, other, stored) }
+      }
     } else {
       start = ["INSERT", "INTO", name] + names + ["VALUES"]
       need(words.size == start.size + names.size and words[..start.size] == start, statement)
       row = copy words[start.size..]
       check_row(tables, loaded, index, row, loaded[index].size)
+      check_conditions(tables, loaded, index, row)
       loaded[index].push(row)
     }
   }
@@ -103,6 +109,38 @@ fn check_row(tables: [Table], loaded: Loaded, index: Size, row: Row, position: S
     for other_position, other in loaded[index] {
       is_alike = set.all(at => row[at] != "NULL" and row[at] == other[at])
       need(other_position == position or not is_alike, "{tables[index].name} repeats {set}")
+    }
+  }
+}
+
+// A column of the row that a reference leads to, which is NULL if the reference is.
+fn value_through(
+  tables: [Table],
+  loaded: Loaded,
+  index: Size,
+  row: Row,
+  via: Size,
+  column: Size,
+) -> Text {
+  if row[via] == "NULL" { return "NULL" }
+  target = samples.target_of(tables[index].columns[via]) else panic("that's a reference")
+  loaded[target][row_with_key(tables, loaded, target, row[via]) else panic("it's loaded")][column]
+}
+
+fn check_conditions(tables: [Table], loaded: Loaded, index: Size, row: Row) {
+  for at, column in tables[index].columns {
+    :reference(reference) = column.kind else continue
+    if row[at] == "NULL" { continue }
+    for condition in reference.conditions {
+      left = value_through(tables, loaded, index, row, at, condition.left)
+      right = if condition.via is some(via) {
+        value_through(tables, loaded, index, row, via, condition.right)
+      } else {
+        row[condition.right]
+      }
+
+      are_equal = left != "NULL" and right != "NULL" and left == right
+      need(are_equal == condition.is_equal, "{tables[index].name}.c{at} disagrees in {row}")
     }
   }
 }

@@ -25,7 +25,14 @@ pub type Kind = plain(Plain) | reference(Reference) | time(Time)
 // `literals` has every value as SQL writes it, or is empty if there are too many to run out.
 pub data Plain { text: Text, literals: List<Text> = [] }
 
-pub data Reference { target: Size, least: Int = 0, most: Int? = none }
+pub data Reference {
+  target: Size,
+  least: Int = 0,
+  most: Int? = none,
+  conditions: List<Condition> = [],
+}
+
+pub data Condition { left: Size, is_equal: Bool, via: Size?, right: Size }
 
 // Both ranges are in days, and day 1 is 2024-01-01.
 pub data Time {
@@ -74,13 +81,19 @@ pub fn describe_table(tables: [Table], table: Table) -> Text {
 fn kind_text(tables: [Table], kind: Kind) -> Text {
   match kind {
     :plain(plain) => plain.text
-    :reference(Reference { target, least, most }) => {
+    :reference(Reference { target, least, most, conditions }) => {
       uses = most.map(high => " {least} to {high} each")
         else if least > 0 { " {least} or more each" } else { "" }
-      "ref {tables[target].name}{uses}"
+      wanted = conditions.map(condition_text).join(" and ")
+      "ref {tables[target].name}{uses}{if wanted == "" { "" } else { " where {wanted}" }}"
     }
     :time(time) => time_text(time)
   }
+}
+
+fn condition_text(condition: Condition) -> Text {
+  verb = if condition.is_equal { "is" } else { "is not" }
+  "c{condition.left} {verb} {condition.via.map(at => "c{at}.") else ""}c{condition.right}"
 }
 
 fn time_text(time: Time) -> Text {
@@ -272,4 +285,31 @@ pub fn dates_to_follow(tables: [Table], index: Size, at: Size) -> List<Earlier> 
     column.kind is :time(_)
       and (earlier.via is not none or columns[at].is_optional() or not column.is_optional())
   })
+}
+
+fn holds_keys_of(column: Column, table: Size, keys: Size) -> Bool {
+  target_of(column) == keys or (column.is_key and table == keys)
+}
+
+// Every `is` that this reference could have, whatever it would depend on.
+pub fn comparisons(tables: [Table], index: Size, at: Size) -> List<Condition> {
+  target = target_of(tables[index].columns[at]) else return []
+  var starts: List<(Size?, Size)> = [(none, index)], found = List<Condition>()
+  for via, column in tables[index].columns { starts.push((via, target_of(column) else continue)) }
+  for (via, owner) in starts {
+    for right, theirs in tables[owner].columns {
+      for left, ours in tables[target].columns {
+        var is_alike = false
+        for keys in 0..tables.size {
+          if holds_keys_of(ours, target, keys) and holds_keys_of(theirs, owner, keys) {
+            is_alike = true
+          }
+        }
+
+        if is_alike { found.push(Condition { left, is_equal: true, via, right }) }
+      }
+    }
+  }
+
+  found
 }

@@ -7,7 +7,7 @@ import ./samples { Column, Range, Reference, Table, Time }
 
 fn range_of(numbers: [Int]) -> Range? { Range { low: try numbers.min(), high: try numbers.max() } }
 
-fn snug(tables: [Table], loaded: Loaded) -> List<Table> {
+pub fn snug(tables: [Table], loaded: Loaded) -> List<Table> {
   var fitted = copy tables
   for index, edit table in fitted {
     table.rows = range_of([loaded[index].size])
@@ -20,9 +20,9 @@ fn snug(tables: [Table], loaded: Loaded) -> List<Table> {
 fn snug_column(tables: [Table], loaded: Loaded, index: Size, at: Size) -> Column {
   var column = copy tables[index].columns[at]
   rows = loaded[index].filter(row => row[at] != "NULL")
-  if column.kind is :reference(Reference { target, .. })
+  if column.kind is :reference(reference)
       and range_of(model.uses(tables, loaded, index, at)) is some(uses) {
-    column.kind = :reference(Reference { target, least: uses.low, most: uses.high })
+    column.kind = :reference(Reference { ..reference, least: uses.low, most: uses.high })
   }
 
   if column.kind is :time(time) {
