@@ -105,8 +105,9 @@ fn choose_deferred(
   for link in optional {
     edges = waits(link, firsts).map(wait => wait.edge())
     closes_circle = edges.any(edge => {
-      graph_of(table_count, kept).shortest_path(edge.target, table => table == link.table)
-        is not none
+      way_back =
+        graph_of(table_count, kept).shortest_path(edge.target, table => table == link.table)
+      edge.target == link.table or way_back is not none
     })
 
     if closes_circle

@@ -123,3 +123,17 @@ test "a reference waits for one of its own row that it needs" {
   expect statement_order("optional\nchair ref staff where id is lead optional", "")
     == ["teams", "staff", "teams.lead", "teams.chair"]
 }
+
+test "a reference waits if what it needs does, and leads back to its own table" {
+  description = """
+    table teams 1 row
+      id     key
+      lead   ref staff optional
+      deputy ref staff where team is id optional
+    table staff 1 row
+      id     key
+      team   ref teams optional
+    """
+  expect invented(description).plan.deferred.map(link => (link.table, link.column))
+    == [(1, 1), (0, 2)]
+}
