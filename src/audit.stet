@@ -22,17 +22,7 @@ pub fn flaw(database: Database, orders: [Order]) -> Text? {
     }
   }
 
-  claim if result is none {
-    every index, table in database.schema.tables {
-      every at, column in table.columns {
-        every condition in column.conditions {
-          every row in 0..database.tables[index].count {
-            is_met_as_written(database, index, at, condition, row)
-          }
-        }
-      }
-    }
-  }
+  claim if result is none { are_met_as_written(database) }
 
   schema = database.schema
   if database.tables.size != schema.tables.size { return "a table is missing" }
@@ -48,16 +38,7 @@ pub fn flaw(database: Database, orders: [Order]) -> Text? {
     }
   }
 
-  for index, table in schema.tables {
-    for at, column in table.columns {
-      for condition in column.conditions {
-        if not is_met(database, index, at, condition) {
-          return "{table.name}.{column.name} isn't where {condition.text}"
-        }
-      }
-    }
-  }
-
+  if condition_flaw(database) is some(found) { return found }
   broken = try orders.first_where(order => not is_in_order(database, order))
   "{schema.path(broken.later)} isn't after {schema.path(broken.earlier)}"
 }
@@ -176,6 +157,52 @@ spec fn is_met_as_written(
   } else {
     (left == right) == condition.is_equal
   }
+}
+
+spec fn are_met_as_written(database: Database) -> Bool {
+  opaque
+  every index, table in database.schema.tables {
+    every at, column in table.columns { column_is_met_as_written(database, index, at, column) }
+  }
+}
+
+spec fn column_is_met_as_written(
+  database: Database,
+  table: Size,
+  at: Size,
+  column: Column,
+) -> Bool {
+  opaque
+  if table >= database.tables.size { return column.conditions.is_empty() }
+  every condition in column.conditions {
+    every row in 0..database.tables[table].count {
+      is_met_as_written(database, table, at, condition, row)
+    }
+  }
+}
+
+fn condition_flaw(database: Database) -> Text? {
+  claim if result is none { are_met_as_written(database) }
+
+  for index, table in database.schema.tables {
+    for at, column in table.columns {
+      if broken_condition(database, index, at, column) is some(text) {
+        return "{table.name}.{column.name} isn't where {text}"
+      }
+    }
+  }
+
+  none
+}
+
+fn broken_condition(database: Database, table: Size, at: Size, column: Column) -> Text? {
+  claim if result is none { column_is_met_as_written(database, table, at, column) }
+
+  for condition in column.conditions {
+    if not is_met(database, table, at, condition) { return condition.text }
+  }
+
+  none
 }
 
 // This too compares the values as they're written, and the search compares cells.

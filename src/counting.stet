@@ -1,6 +1,7 @@
 // What follows about the counts of any rows that meet a description, however they were made.
 import ./database { Rows }
 import ./schema { Column, Count, Reference, Schema, Table, Unique }
+import ./tied_counting
 import ./wishes { are_below, cell_of, uses }
 
 pub spec fn counts_of(tables: [Rows]) -> [Count] { tables.map(rows => rows.count) }
@@ -74,12 +75,23 @@ pub spec fn table_allows(table: Table, index: Int, counts: [Count]) -> Bool {
 
 pub spec fn allows(schema: Schema, counts: [Count]) -> Bool {
   counts.size == schema.tables.size
-    and every index, table in schema.tables { table_allows(table, index, counts) }
+    and (every index, table in schema.tables { table_allows(table, index, counts) })
+    and every index, table in schema.tables {
+      every demand in table.uniques { tied_counting.ties_allow(schema, index, demand, counts) }
+    }
 }
 
 pub proof fn met_rows_are_allowed(schema: Schema, tables: [Rows]) {
   require wishes.are_met(schema, tables)
   claim allows(schema, counts_of(tables))
+
+  prove every index, table in schema.tables {
+    every demand in table.uniques {
+      tied_counting.ties_allow(schema, index, demand, counts_of(tables))
+    }
+  } by {
+    tied_counting.ties_are_allowed(schema, index, demand, tables)
+  }
 
   prove every index, table in schema.tables { table_allows(table, index, counts_of(tables)) } by {
     prove every at, column in table.columns {
@@ -142,7 +154,7 @@ proof fn used_once(cells: [Int?], target: Int) {
   claim uses(cells, target) <= 1
 }
 
-spec fn is_supplied(
+pub spec fn is_supplied(
   table: Table,
   positions: [Size],
   counts: [Count],
@@ -155,13 +167,13 @@ spec fn is_supplied(
 }
 
 // A row's cells, read as the digits of one number.
-spec fn code(table: Table, positions: [Size], counts: [Count], rows: Rows, row: Int) -> Int {
+pub spec fn code(table: Table, positions: [Size], counts: [Count], rows: Rows, row: Int) -> Int {
   last = positions.last() else return 0
   code(table, positions[..positions.size - 1], counts, rows, row) * supply_at(table, last, counts)
     + (cell_of(rows, last, row) else 0)
 }
 
-proof fn codes_differ(
+pub proof fn codes_differ(
   table: Table,
   positions: [Size],
   counts: [Count],

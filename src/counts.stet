@@ -9,7 +9,8 @@ import ./load_order { Plan }
 import ./references
 import ./refusal { Reason, Refusal }
 import ./schema { Column, Count, Place, Reference, Schema, Table, Unique, max_rows }
-import ./ties
+import ./tied_counting
+import ./ties { Tie }
 import ./wishes
 
 // Asks for one of the counts that fit a table, in place of one that the seed picks.
@@ -225,19 +226,75 @@ fn list_text(schema: Schema, table: Size, demand: Unique) -> Text {
 // Once the rest of its list is known, an `is` leaves a column one value, and an `is not` all but
 // one.
 fn tied_demands(schema: Schema, index: Size, demand: Unique) -> List<Limit> {
+  require index < schema.tables.size
+  claim every counts: [Count] {
+    if tied_counting.ties_allow(schema, index, demand, counts) { fits(result, counts) }
+  }
+
   (free, tied) = ties.split(schema, index, demand.columns)
   if tied.is_empty() { return [] }
-  table = schema.tables[index]
-  (scale, per) = capacity(table, free) else return []
-  per_others = tied.filter(tie => not tie.is_equal).map(tie => tie.target)
+  (scale, per) = capacity(schema.tables[index], free) else return []
+  per_others = ruled_out(tied)
+  reason = Reason { line: demand.line, text: tied_text(schema, index, demand, free, per_others) }
+  limit = Limit {
+    table: index,
+    scale,
+    per,
+    per_others,
+    reason,
+    conditions: causes(schema, index, tied),
+  }
 
-  supplies = free.map(column => supply_text(schema, table.columns[column]))
-    + per_others.map(target => "all but one of the rows of {schema.tables[target].name}")
-  names = list_text(schema, index, demand)
-  text = "{names} is unique, and has only {supplies.join(" times ")} to draw on"
-  causes = tied.map(tie => conditions.reason(schema, Place { table: index, column: tie.cause }))
-  reason = Reason { line: demand.line, text }
-  [Limit { table: index, scale, per, per_others, reason, conditions: Set.of(causes).keys() }]
+  prove every counts: [Count] {
+    if tied_counting.ties_allow(schema, index, demand, counts) { limits.holds(limit, counts) }
+  } by {
+    if tied_counting.ties_allow(schema, index, demand, counts) {
+      prove tied_counting.split_allows(schema.tables[index], index, free, tied, counts)
+      limits.others_scale(limits.product(scale, counts, limit.per), counts, limit.per_others)
+      capped_choices(
+        counting.count_of(counts, index),
+        counting.combinations(schema.tables[index], free, counts),
+        limits.product(scale, counts, limit.per),
+        tied_counting.choices(tied, counts),
+      )
+    }
+  }
+
+  [limit]
+}
+
+proof fn capped_choices(count: Int, exact: Int, capped: Int, choices: Int) {
+  require exact >= 0, choices >= 0, min(exact, max_rows) <= capped
+  require count <= max_rows, count <= exact * choices
+  claim count <= capped * choices
+}
+
+// The tables of which each `is not` rules out one row.
+fn ruled_out(tied: [Tie]) -> List<Size> {
+  claim every counts: [Count] {
+    limits.product_of_others(1, counts, result) == tied_counting.choices(tied, counts)
+  }
+
+  var tables = List<Size>()
+  for done, tie in tied {
+    invariant every counts: [Count] {
+      limits.product_of_others(1, counts, tables) == tied_counting.choices(tied[..done], counts)
+    }
+
+    if not tie.is_equal { tables.push(tie.target) }
+  }
+
+  tables
+}
+
+fn tied_text(schema: Schema, index: Size, demand: Unique, free: [Size], others: [Size]) -> Text {
+  supplies = free.map(column => supply_text(schema, schema.tables[index].columns[column]))
+    + others.map(target => "all but one of the rows of {schema.tables[target].name}")
+  "{list_text(schema, index, demand)} is unique, and has only {supplies.join(" times ")} to draw on"
+}
+
+fn causes(schema: Schema, table: Size, tied: [Tie]) -> List<Reason> {
+  Set.of(tied.map(tie => conditions.reason(schema, Place { table, column: tie.cause }))).keys()
 }
 
 // How many different rows these columns can make, as a number times the counts of some tables. It's

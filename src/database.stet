@@ -15,7 +15,9 @@ pub data Rows { count: Count, columns: List<Cells> }
 pub data Database { schema: Schema, tables: List<Rows>, plan: Plan }
 
 pub spec fn Database.is_loadable(self) -> Bool {
-  wishes.are_well_formed(@schema, @tables) and references.is_plan_for(@schema, @plan)
+  wishes.are_well_formed(@schema, @tables)
+    and references.is_plan_for(@schema, @plan)
+    and load_order.is_timely(@plan, references.needs(@schema))
 }
 
 // SQL puts quotes around text, and not around what's bare.

@@ -82,6 +82,10 @@ pub proof fn product_scales(scale: Int, counts: [Count], tables: [Size]) {
   claim product(scale, counts, tables) == scale * product(1, counts, tables)
 }
 
+pub proof fn others_scale(scale: Int, counts: [Count], tables: [Size]) {
+  claim product_of_others(scale, counts, tables) == scale * product_of_others(1, counts, tables)
+}
+
 // No limit's left side is above this, so a larger right side makes no difference.
 const ample = max_rows * max_rows
 
@@ -166,8 +170,16 @@ fn surely_conflict(limits: [Limit], table_count: Size) -> Bool {
 
   var counts = List.filled(table_count, Count(max_rows))
   for _ in 0..max_passes {
+    invariant counts.size == table_count and every other: [Count] {
+      if other.size == table_count and fits(limits, other) { is_within(other, counts) }
+    }
+
     before = copy counts
     for limit in limits {
+      invariant counts.size == table_count and every other: [Count] {
+        if other.size == table_count and fits(limits, other) { is_within(other, counts) }
+      }
+
       if not enforce(limit, edit counts) { return true }
     }
 

@@ -32,6 +32,31 @@ pub spec fn loads_first(order: [Size], target: Size, table: Size) -> Bool {
   every at in 0..order.size { order[at] != table or order[..at].has(target) }
 }
 
+// An early reference is filled in after both its tables are loaded, and no reference gets its value
+// while one that it needs is still waiting.
+pub fn is_timely(plan: Plan, needs: [Need]) -> Bool {
+  plan.deferred.all(link => has_its_tables(plan, link))
+    and needs.all(need => not plan.deferred.has(need.first) or is_in_time(plan, need))
+}
+
+fn has_its_tables(plan: Plan, link: Link) -> Bool {
+  loaded = plan.early.get(link) else return true
+  loaded < plan.order.size
+    and plan.order[..loaded].has(link.table)
+    and plan.order[..loaded].has(link.target)
+}
+
+fn is_in_time(plan: Plan, need: Need) -> Bool {
+  due = plan.due(need.first)
+  if not plan.deferred.has(need.link) {
+    return not plan.order.first_items(due).has(need.link.table)
+  }
+
+  position = plan.deferred.find(need.first) else return true
+  due < plan.due(need.link)
+    or (due == plan.due(need.link) and not plan.deferred[..position + 1].has(need.link))
+}
+
 // No reference may need itself, directly or through others.
 pub fn plan(table_count: Size, links: [Link], needs: [Need] = []) -> Plan {
   // Every table is loaded, and only once.

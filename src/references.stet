@@ -75,6 +75,7 @@ pub spec fn is_plan_for(schema: Schema, plan: Plan) -> Bool {
 
 pub fn plan(schema: Schema) -> Plan {
   claim if succeeds { is_plan_for(schema, result) }
+  claim if succeeds { load_order.is_timely(result, needs(schema)) }
 
   all_links = links(schema)
   for link in all_links {
@@ -85,7 +86,8 @@ pub fn plan(schema: Schema) -> Plan {
     }
   }
 
-  load_order.plan(schema.tables.size, all_links, needs(schema)) catch circle {
+  all_needs = needs(schema)
+  found = load_order.plan(schema.tables.size, all_links, all_needs) catch circle {
     reasons = circle.links.map(link => requirement(schema, link))
       + circle.needs.flat_map(need => need_reasons(schema, need))
     fail Refusal.conflict(
@@ -93,6 +95,12 @@ pub fn plan(schema: Schema) -> Plan {
       Set.of(reasons).keys(),
     )
   }
+
+  if not load_order.is_timely(found, all_needs) {
+    panic("a reference is filled in at the wrong time")
+  }
+
+  found
 }
 
 // The demand that a reference makes by the low end of its `each`.

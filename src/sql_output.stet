@@ -24,6 +24,28 @@ spec fn row_count(database: Database, table: Int) -> Int {
   if 0 <= table < database.tables.size { database.tables[table].count } else { 0 }
 }
 
+spec fn is_filled_in(database: Database, link: Link) -> Bool {
+  every row in 0..row_count(database, link.table) {
+    target_row(database, link, row) is none or is_updated(link, row)
+  }
+}
+
+// The first so many tables are loaded.
+spec fn has_loaded(database: Database, count: Int) -> Bool {
+  every at, table in database.plan.order {
+    if at < count {
+      every row in 0..row_count(database, table) { is_inserted(table, row) }
+    }
+  }
+}
+
+// Every reference that's due before so many tables are loaded is filled in.
+spec fn has_filled_in(database: Database, count: Int) -> Bool {
+  every link in database.plan.deferred {
+    if database.plan.due(link) < count { is_filled_in(database, link) }
+  }
+}
+
 pub fn write<E>(database: Database, add: fn([u8]) fails E) {
   proved require database.is_loadable()
 
@@ -49,6 +71,25 @@ pub fn write<E>(database: Database, add: fn([u8]) fails E) {
       and is_inserted(link.target, target)
   }
 
+  // No reference is inserted or filled in while one that its `is` reads is still waiting.
+  claim before insert(_, table, _, _, _) {
+    every need in references.needs(database.schema) {
+      if need.link.table == table
+          and not database.plan.deferred.has(need.link)
+          and database.plan.deferred.has(need.first) {
+        is_filled_in(database, need.first)
+      }
+    }
+  }
+
+  claim before update(_, link, _, _) {
+    every need in references.needs(database.schema) {
+      if need.link == link and database.plan.deferred.has(need.first) {
+        is_filled_in(database, need.first)
+      }
+    }
+  }
+
   // No row is left out, and no reference is left empty that should be filled in.
   claim if succeeds {
     every table in 0..database.tables.size {
@@ -72,22 +113,41 @@ pub fn write<E>(database: Database, add: fn([u8]) fails E) {
   )
   prove database.plan.order.all_distinct(table => table)
   add("BEGIN;\n")
-  for done, table in database.plan.order {
-    invariant every loaded in database.plan.order[..done] {
-      every row in 0..row_count(database, loaded) { is_inserted(loaded, row) }
-    }
-
+  for done in 0..database.plan.order.size + 1 {
+    invariant has_loaded(database, done) and has_filled_in(database, done)
     invariant every insert(_, loaded, _, _, _) returned _ {
-      database.plan.order[..done].has(loaded)
+      database.plan.order.first_items(done).has(loaded)
     }
 
-    fill_in(database, done, add)
-    start = insert_start(database, table)
-    for row in 0..database.tables[table].count {
-      invariant every loaded in database.plan.order[..done] {
-        every other in 0..row_count(database, loaded) { is_inserted(loaded, other) }
+    for passed, link in database.plan.deferred {
+      invariant has_filled_in(database, done)
+      invariant every other in database.plan.deferred[..passed] {
+        if database.plan.due(other) == done { is_filled_in(database, other) }
       }
 
+      if database.plan.due(link) != done { continue }
+      proof tables_are_loaded_in_time(database, link)
+      for row, cell in database.tables[link.table].columns[link.column] {
+        invariant has_filled_in(database, done)
+        invariant every other in database.plan.deferred[..passed] {
+          if database.plan.due(other) == done { is_filled_in(database, other) }
+        }
+
+        invariant every earlier in 0..row {
+          target_row(database, link, earlier) is none or is_updated(link, earlier)
+        }
+
+        target = cell else continue
+        proof link_leads_to_a_row(database, link, row)
+        update(database, link, row, add)
+      }
+    }
+
+    prove has_filled_in(database, done + 1)
+    table = database.plan.order.get(done) else continue
+    start = insert_start(database, table)
+    for row in 0..database.tables[table].count {
+      invariant has_loaded(database, done)
       invariant every earlier in 0..row { is_inserted(table, earlier) }
       invariant every insert(_, loaded, other, _, _) returned _ {
         database.plan.order[..done].has(loaded) or (loaded == table and other < row)
@@ -97,22 +157,16 @@ pub fn write<E>(database: Database, add: fn([u8]) fails E) {
     }
   }
 
-  prove every table in 0..database.tables.size {
-    every row in 0..row_count(database, table) { is_inserted(table, row) }
-  }
-
-  fill_in(database, database.plan.order.size, add)
   add("COMMIT;\n")
 }
 
-// Fills in the references that are due once so many tables are loaded.
-fn fill_in<E>(database: Database, loaded: Size, add: fn([u8]) fails E) {
-  for link in database.plan.deferred {
-    if database.plan.due(link) != loaded { continue }
-    for row, cell in database.tables[link.table].columns[link.column] {
-      if cell is not none { update(database, link, row, add) }
-    }
-  }
+proof fn tables_are_loaded_in_time(database: Database, link: Link) {
+  require database.is_loadable(), database.plan.deferred.has(link)
+  claim database.plan.due(link) <= database.plan.order.size
+    and database.plan.order[..database.plan.due(link)].has(link.table)
+    and database.plan.order[..database.plan.due(link)].has(link.target)
+
+  prove has_link(database.schema, link) and link.target < database.tables.size
 }
 
 proof fn link_leads_to_a_row(database: Database, link: Link, row: Int) {
