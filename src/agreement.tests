@@ -60,6 +60,19 @@ test "a search that gives up names the conditions, and doesn't call them impossi
       """
 }
 
+test "a condition is named if it leaves no room for another column of its unique list" {
+  expect complaint("""
+    table a 1 row
+      id key
+    table b 2 rows
+      x ref a
+      y ref a where id is not x
+      city city
+      unique x, y, city
+    """)
+    .contains("f:5: b.y refers to a where id is not x")
+}
+
 test "only the few customers who have an address get orders" (seed: u64) {
   description = """
     table customers 1000 rows

@@ -192,8 +192,11 @@ fn gave_up(schema: Schema, orders: [Order], stuck: [Place], unmet: [Place]) -> R
   }
 
   for place in unmet {
-    if not schema.column(place).conditions.is_empty() {
-      reasons.add(conditions.reason(schema, place))
+    // Any condition in a unique list can leave the list's other references without room.
+    table = schema.tables[place.table]
+    for column in table.unique_with(place.column)?.columns else [place.column] {
+      if table.columns[column].conditions.is_empty() { continue }
+      reasons.add(conditions.reason(schema, Place { table: place.table, column }))
     }
 
     reasons.extend(counts.crowding_of(schema, place))
