@@ -59,6 +59,29 @@ test "a circle's optional reference is inserted empty, and filled in afterward" 
   })
 }
 
+test "a condition in a circle adds no new kind of line to the summary" with scenarios {
+  with_tool(() => {
+    write_file(
+      "heads",
+      """
+        table departments 4 rows
+          id key
+          head_id ref employees where department_id is id unique optional 0% empty
+        table employees 30 rows
+          id key
+          department_id ref departments 3 to 12 each
+        """,
+    )
+    summary = """
+      departments: 4 rows
+      employees: 30 rows
+      departments.head_id is part of a circle, so it's filled in after the inserts
+
+      """
+    expect run_command("heads --out o") == CommandResult { stdout: summary }
+  })
+}
+
 test "a description that's refused writes nothing" with scenarios {
   with_tool(() => {
     write_file("bad", "{pets}\ntable cars many")
