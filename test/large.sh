@@ -80,3 +80,35 @@ END
 test "$(grep -c ',2020-' following/customers.csv)" -gt 39000
 test "$(tail -n +2 following/shifts.csv | sort -u | wc -l)" -eq 200000
 test "$(grep -c ',$' following/orders.csv)" -eq 20000
+
+# Every order goes to its own customer's address, and at least nine in ten customers have an order.
+cat > agreeing.tables <<END
+table customers 100000 rows
+  id          key
+  joined_on   date 2020-01-01 to 2024-12-31
+table addresses 200000 rows
+  id          key
+  customer_id ref customers 1 to 3 each
+  street      street
+table orders 500000 rows
+  id          key
+  customer_id ref customers
+  address_id  ref addresses where customer_id is customer_id
+  placed_at   timestamp 2020-01-01 to 2025-06-30 after customer_id.joined_on
+END
+"$PROGRAM" agreeing.tables --out agreeing > summary
+test "$(awk -F, 'NR == FNR { owner[$1] = $2; next } owner[$3] == $2' \
+  agreeing/addresses.csv agreeing/orders.csv | wc -l)" -eq 500000
+test "$(tail -n +2 agreeing/orders.csv | cut -d, -f2 | sort -u | wc -l)" -ge 90000
+
+# Everyone follows everyone else.
+cat > pairs.tables <<END
+table users 400 rows
+  id       key
+table follows 159600 rows
+  follower ref users
+  followed ref users where id is not follower
+  unique follower, followed
+END
+"$PROGRAM" pairs.tables --out pairs > summary
+test "$(awk -F, 'NR > 1 && $1 != $2' pairs/follows.csv | sort -u | wc -l)" -eq 159600
