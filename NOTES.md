@@ -54,7 +54,11 @@ Conditions
   conditions, and a required reference whose `is` has a right side that could be empty.
 - An empty reference has nothing to meet. An empty side equals nothing.
 - Other references go where the conditions can be met, and rows still spread over all that qualify.
-- A share of empty references is kept where enough rows qualify, and otherwise gives way.
+- A share of empty references is kept where enough rows qualify, and otherwise gives way. It does so
+  before the shares of the references that it reads. Other references may move so that more rows
+  qualify, but not just to give more rows a parent in their own table.
+- A reference that waits in a circle is filled in before the first table whose inserts need it, though
+  the summary still says "after the inserts". One whose `is` reads it in the same table waits too.
 - If no order of statements keeps the conditions, that's refused as a circle.
 - Too many rows for a unique list of two different rows, or of a row and what it belongs to, is a
   conflict of counts that names the `where`. Elsewhere the search may give up, naming the conditions.
@@ -93,7 +97,7 @@ Text and files
 - A first or last name that's unique, alone or in a list, needn't match its row's email.
 - Emails use the example domains, and phone numbers the area code 555.
 - Names are ASCII letters, digits and _, and two can't differ only in case. Put quotes around a
-  column that's called "table" or "unique".
+  column that's called "table" or "unique", and around "not" on the right of a condition.
 - In CSV, an empty cell has no quotes, and empty text is `""`. So in a table of one column, an empty
   cell is a blank line, which some readers skip.
 - A run replaces its own files in the folder, but never the description, and leaves other files
