@@ -251,22 +251,10 @@ fn tied_demands(schema: Schema, index: Size, demand: Unique) -> List<Limit> {
     if tied_counting.ties_allow(schema, index, demand, counts) {
       prove tied_counting.split_allows(schema.tables[index], index, free, tied, counts)
       limits.others_scale(limits.product(scale, counts, limit.per), counts, limit.per_others)
-      capped_choices(
-        counting.count_of(counts, index),
-        counting.combinations(schema.tables[index], free, counts),
-        limits.product(scale, counts, limit.per),
-        tied_counting.choices(tied, counts),
-      )
     }
   }
 
   [limit]
-}
-
-proof fn capped_choices(count: Int, exact: Int, capped: Int, choices: Int) {
-  require exact >= 0, choices >= 0, min(exact, max_rows) <= capped
-  require count <= max_rows, count <= exact * choices
-  claim count <= capped * choices
 }
 
 // The tables of which each `is not` rules out one row.
@@ -276,11 +264,7 @@ fn ruled_out(tied: [Tie]) -> List<Size> {
   }
 
   var tables = List<Size>()
-  for done, tie in tied {
-    invariant every counts: [Count] {
-      limits.product_of_others(1, counts, tables) == tied_counting.choices(tied[..done], counts)
-    }
-
+  for tie in tied {
     if not tie.is_equal { tables.push(tie.target) }
   }
 
@@ -310,6 +294,7 @@ fn capacity(table: Table, positions: [Size]) -> (Count, List<Size>)? {
 
   var scale: Count = 1, per = List<Size>()
   for done, position in positions {
+    // The product covers the combinations of the columns so far. The steps below add one column.
     invariant every counts: [Count] {
       min(counting.combinations(table, positions[..done], counts), max_rows)
         <= limits.product(scale, counts, per)

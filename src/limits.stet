@@ -176,6 +176,7 @@ fn surely_conflict(limits: [Limit], table_count: Size) -> Bool {
 
     before = copy counts
     for limit in limits {
+      // No count is ever lowered past one that would fit.
       invariant counts.size == table_count and every other: [Count] {
         if other.size == table_count and fits(limits, other) { is_within(other, counts) }
       }

@@ -67,36 +67,11 @@ spec fn is_obeyed(table: Table, index: Int, tables: [Rows], tie: Tie, row: Int) 
     }
 }
 
-proof fn required_cell(schema: Schema, table: Size, at: Size, tables: [Rows], row: Int) {
-  require wishes.are_well_formed(schema, tables)
-  claim if ties.required_target(schema, table, at) is some(target)
-      and 0 <= row < tables[table].count {
-    target < tables.size
-      and wishes.target_of(schema.tables[table], at) == Int(target)
-      and cell_in(tables, table, at, row) is some(cell)
-      and 0 <= cell < tables[target].count
-  }
-}
-
 proof fn tie_is_obeyed(schema: Schema, index: Size, tables: [Rows], tie: Tie, row: Int) {
   require wishes.are_well_formed(schema, tables), index < tables.size
   require wishes.conditions_hold(schema.tables[index], index, tables)
   require ties.is_binding(schema, index, tie), 0 <= row < tables[index].count
   claim is_obeyed(schema.tables[index], index, tables, tie, row)
-
-  table = schema.tables[index]
-  required_cell(schema, index, tie.column, tables, row)
-  required_cell(schema, index, tie.source, tables, row)
-  if ties.required_target(schema, index, tie.source) is some(owner)
-      and tie.through is some(through)
-      and cell_in(tables, index, tie.source, row) is some(owner_row) {
-    required_cell(schema, owner, through, tables, owner_row)
-  }
-
-  if table.columns[tie.cause].conditions.first_where(each => ties.says(each, tie))
-      is some(condition) {
-    prove wishes.holds(table, index, tables, tie.cause, condition, row)
-  }
 }
 
 // Which of the values that a tie leaves its column this row has.
@@ -171,11 +146,6 @@ proof fn tied_codes_differ(
       digit(table, index, tables, last, first),
       digit(table, index, tables, last, second),
     )
-    prove if tied_code(table, index, tables, free, tied, first)
-        == tied_code(table, index, tables, free, tied, second) {
-      is_shared(tables, index, last.source, first, second)
-        and is_shared(tables, index, last.column, first, second)
-    }
   } else {
     counting.codes_differ(table, free, counts, tables[index], first, second)
   }
@@ -200,8 +170,6 @@ proof fn rows_fit_choices(
   table = schema.tables[index]
   rows = tables[index]
   limit = combinations(table, free, counts_of(tables)) * choices(tied, counts_of(tables))
-  prove wishes.table_is_well_formed(table, index, tables)
-  prove every row in 0..rows.count { is_supplied(table, free, counts_of(tables), rows, row) }
   prove every row in 0..rows.count {
     0 <= tied_code(table, index, tables, free, tied, row) < limit
   } by {
@@ -215,7 +183,6 @@ proof fn rows_fit_choices(
     }
   } by {
     tied_codes_differ(schema, index, tables, free, tied, first, second)
-    prove not wishes.are_alike(rows, list, first, second)
   }
 
   pigeonhole_in_range(
