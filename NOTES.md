@@ -14,6 +14,9 @@ None.
    of all other tables unchanged.
 7. A handful of rows never drags the dates of all the others with it.
 8. A filled reference meets its conditions, in the CSV files and after every SQL statement.
+9. A copy equals the cell that it copies, in the CSV files and in the loaded database. It's empty
+   just when its reference or that cell is. A copy of a reference keeps rule 1 too.
+10. Adding a copy changes no other column's values.
 
 ## Other rules
 What's refused
@@ -62,6 +65,16 @@ Conditions
 - If no order of statements keeps the conditions, that's refused as a circle.
 - Too many rows for a unique list of two different rows, or of a row and what it belongs to, is a
   conflict of counts that names the `where`. Elsewhere the search may give up, naming the conditions.
+
+Copies
+- A copy through a reference that waits in a circle is inserted empty, and is set by the same
+  `UPDATE` as that reference.
+- A copy of a reference that waits is inserted after that's filled in, so its table may load later
+  than it would without the copy. Such a table needs no key.
+- But if the copy's table is in a circle with the one that it copies from, the copy may have to stay
+  empty until `UPDATE`s of its own, which follow those of the original. Only then can a copy differ
+  from its cell between two statements, and only by being empty.
+- The summary never names a copy, even one that waits.
 
 Dates
 - `after` is strict, and a date counts as its midnight. A date after a timestamp is on a later day,
