@@ -2,6 +2,7 @@
 import graph
 import ./date_counts
 import ./gaps { Gap, unbounded }
+import ./parse_copy
 import ./references
 import ./refusal { Reason, Refusal }
 import ./schema { Earlier, Place, Schema, Span, Time }
@@ -66,6 +67,7 @@ fn resolve(schema: Schema, later: Place, named: Earlier) -> Order {
   column = schema.column(later)
   var earlier_table = later.table, via: Size? = none
   if named.via is some(name) {
+    parse_copy.forbid(table, name, column.line, "an `after`")
     via = table.find_column(name)
     some(:reference(reference)) = via.map(position => table.columns[position].kind)
       else fail refusal.mistake(column.line, "{table.name} has no reference called {name}")
@@ -73,6 +75,7 @@ fn resolve(schema: Schema, later: Place, named: Earlier) -> Order {
   }
 
   owner = schema.tables[earlier_table]
+  parse_copy.forbid(owner, named.column, column.line, "an `after`")
   position = owner.columns.find_where(
     other => other.name == named.column and other.kind is :time(_)
   )

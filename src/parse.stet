@@ -1,4 +1,5 @@
 // Reads a description's tables. README.md gives the language.
+import ./parse_copy { WrittenCopy }
 import ./parse_kind
 import ./parse_where { Written }
 import ./schema { Column, Count, Percent, Place, Schema, Table, Unique }
@@ -11,6 +12,7 @@ pub fn schema(text: Str) -> Schema {
   lines = tokens.split(text)
   table_names = lines.filter_map(table_name)
   var tables = List<Table>(), conditions = Map<Place, List<Written>>()
+  var copies = List<List<WrittenCopy>>()
   for unread in lines {
     var line = copy unread
     if line.eat("table") {
@@ -20,15 +22,21 @@ pub fn schema(text: Str) -> Schema {
       }
 
       tables.push(table)
+      copies.push([])
     } else {
       if tables.is_empty() { fail line.expected("`table`") }
       last = tables.size - 1
       edit table = tables[last]
       if line.eat("unique") {
-        add_unique_list(edit table, edit line)
+        add_unique_list(edit table, edit line, copies[last])
       } else {
-        place = Place { table: last, column: table.columns.size }
-        conditions[place] = add_column(edit table, edit line, table_names)
+        name = read_column_name(edit line, table, copies[last])
+        if line.eat("copy") {
+          copies[last].push(parse_copy.read(edit line, name))
+        } else {
+          place = Place { table: last, column: table.columns.size }
+          conditions[place] = add_column(edit table, edit line, name, table_names)
+        }
       }
     }
 
@@ -36,13 +44,14 @@ pub fn schema(text: Str) -> Schema {
   }
 
   if tables.is_empty() { fail refusal.mistake(1, "there are no tables") }
-  for table in tables {
+  described = parse_copy.resolve(Schema { tables }, copies)
+  for table in described.tables {
     if table.columns.is_empty() {
       fail refusal.mistake(table.line, "{table.name} has no columns")
     }
   }
 
-  parse_where.resolve(Schema { tables }, conditions)
+  parse_where.resolve(described, conditions)
 }
 
 // A reference may name a table that's described further down, so the names are read first.
@@ -62,13 +71,18 @@ fn read_heading(edit line: Line) -> Table {
   Table { name, line: line.number, rows }
 }
 
-// Returns the column's conditions, which may name columns that haven't been read yet.
-fn add_column(edit table: Table, edit line: Line, table_names: [Text]) -> List<Written> {
+fn read_column_name(edit line: Line, table: Table, copies: [WrittenCopy]) -> Text {
   name = line.need_name()
-  if table.columns.any(other => is_same_name(other.name, name)) {
+  if table.columns.any(other => is_same_name(other.name, name))
+      or copies.any(other => is_same_name(other.name, name)) {
     fail line.mistake("{table.name} already has a column called {name}")
   }
 
+  name
+}
+
+// Returns the column's conditions, which may name columns that haven't been read yet.
+fn add_column(edit table: Table, edit line: Line, name: Str, table_names: [Text]) -> List<Written> {
   var is_key = line.eat("key"), is_unique = false
   kind = if is_key { :serial } else { parse_kind.read(edit line, table_names) }
   conditions = if kind is :reference(_) { parse_where.read(edit line) } else { [] }
@@ -109,10 +123,14 @@ fn read_empty_percent(edit line: Line) -> Percent {
 }
 
 // Reads what follows `unique` at the start of a line, as in "order_id, product_id".
-fn add_unique_list(edit table: Table, edit line: Line) {
+fn add_unique_list(edit table: Table, edit line: Line, copies: [WrittenCopy]) {
   var columns = List<Size>()
   while columns.is_empty() or line.eat_comma() {
     name = line.need_name()
+    if copies.any(other => other.name == name) {
+      fail parse_copy.misplaced(line.number, name, "a unique list")
+    }
+
     position = table.find_column(name)
       else fail line.mistake("{table.name} has no column called {name} above this line")
     if columns.has(position) { fail line.mistake("{name} is listed twice") }

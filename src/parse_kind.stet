@@ -10,7 +10,7 @@ import ./words { Topic }
 const max_digits = 18
 
 const other_kinds =
-  "key, serial, ref, number, boolean, one_of, pattern, phone, uuid, date, timestamp"
+  "key, serial, ref, copy, number, boolean, one_of, pattern, phone, uuid, date, timestamp"
 
 pub fn read(edit line: Line, table_names: [Text]) -> Kind {
   if line.eat("serial") { return :serial }

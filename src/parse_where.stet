@@ -1,5 +1,6 @@
 // Reads a reference's conditions, as in "where owner_id is from_id.owner_id and id is not from_id".
 import graph
+import ./parse_copy
 import ./refusal
 import ./schema { Condition, Place, Schema, Side }
 import ./tokens { Line }
@@ -21,16 +22,11 @@ pub fn read(edit line: Line) -> List<Written> {
     left = line.need_name()
     line.need("is")
     is_equal = not line.eat("not")
-    (via, right) = line.eat_as(path_of) else (none, line.need_name())
-    found.push(Written { left, is_equal, via, right })
+    path = line.eat_as(tokens.path_of)
+    found.push(Written { left, is_equal, via: path?.0, right: path?.1 else line.need_name() })
   }
 
   found
-}
-
-fn path_of(word: Str) -> (Text?, Text)? {
-  (via, some(column)) = word.cut('.') else return none
-  if tokens.is_name(via) and tokens.is_name(column) { (some(via), column) } else { none }
 }
 
 // Gives each reference its conditions, once every table has been read.
@@ -71,13 +67,15 @@ fn look_up(schema: Schema, place: Place, written: Written) -> Named {
     else return Named { left, via: none, right: find(schema, place.table, written.right, line) }
 
   table = schema.tables[place.table]
-  column = table.columns.find_where(other => other.name == name and other.kind is :reference(_))
+  parse_copy.forbid(table, name, line, "a condition")
+  column = table.find_reference(name)
     else fail refusal.mistake(line, "{table.name} has no reference called {name}")
   via = Place { table: place.table, column }
   Named { left, via, right: find(schema, schema.reference(via).target, written.right, line) }
 }
 
 fn find(schema: Schema, table: Size, name: Str, line: Int) -> Place {
+  parse_copy.forbid(schema.tables[table], name, line, "a condition")
   column = schema.tables[table].find_column(name)
     else fail refusal.mistake(line, "{schema.tables[table].name} has no column called {name}")
   Place { table, column }

@@ -67,8 +67,9 @@ pub fn Schema.path(self, place: Place) -> Text {
 pub data Table {
   name: Text,
   line: Int,
-  rows: Span?,  // This is none if the count follows from a reference.
-  columns: List<Column> = [],
+  rows: Span?,                 // This is none if the count follows from a reference.
+  columns: List<Column> = [],  // The copies aren't among these.
+  copies: List<Copied> = [],
   key: Size? = none,
   uniques: List<Unique> = [],  // No column is in two of these.
 }
@@ -78,6 +79,10 @@ pub data Unique { line: Int, columns: List<Size> }
 
 pub fn Table.find_column(self, name: Str) -> Size? {
   @columns.find_where(column => column.name == name)
+}
+
+pub fn Table.find_reference(self, name: Str) -> Size? {
+  @columns.find_where(column => column.name == name and column.kind is :reference(_))
 }
 
 pub fn Table.unique_with(self, column: Size) -> Unique? {
@@ -96,6 +101,10 @@ pub data Column {
   empty_percent: Percent? = none,    // This is none unless the column is optional.
   conditions: List<Condition> = [],  // Only a reference has these.
 }
+
+// A copy of `column` in the row that the column `via` refers to. It has no cells of its own, and is
+// looked up as it's written, so inventing the rows never sees it.
+pub data Copied { name: Text, line: Int, via: Size, column: Size }
 
 pub type Percent = Int where 0 <= it <= 100
 

@@ -108,6 +108,12 @@ pub fn is_name(text: Str) -> Bool {
     and text.bytes.all(byte => byte.is_letter() or byte.is_digit() or byte == '_')
 }
 
+// Splits a word such as "product_id.price" into its two names.
+pub fn path_of(word: Str) -> (Text, Text)? {
+  (via, some(column)) = word.cut('.') else return none
+  if is_name(via) and is_name(column) { (via, column) } else { none }
+}
+
 // A name may be quoted, so that a column can be called "table" or "unique".
 pub fn Line.need_name(edit self) -> Text {
   if @tokens.first() is some(:word(name) | :quoted(name)) and is_name(name) {
