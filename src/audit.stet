@@ -2,7 +2,7 @@
 // bug in the code that invents them, which is too intricate to prove.
 import ./database { Database, Rows, Value }
 import ./date_order { Order }
-import ./schema { Column, Condition, Count, Place, Reference, Table, Unique }
+import ./schema { Column, Condition, Count, Reference, Table, Unique }
 import ./wishes
 
 // Describes the first demand that the rows don't meet.
@@ -131,12 +131,6 @@ fn never_repeats(database: Database, table: Size, demand: Unique) -> Bool {
   true
 }
 
-// A column's value in the row that the column `via` refers to. It's null if that's empty.
-fn value_through(database: Database, table: Size, via: Size, column: Size, row: Size) -> Value {
-  owner = database.tables[table].columns[via][row] else return :null
-  database.value(database.schema.reference(Place { table, column: via }).target, column, owner)
-}
-
 // An empty reference has nothing to meet, and an empty side equals nothing.
 spec fn is_met_as_written(
   database: Database,
@@ -146,9 +140,9 @@ spec fn is_met_as_written(
   row: Size,
 ) -> Bool {
   if wishes.cell_of(database.tables[table], column, row) is none { return true }
-  left = value_through(database, table, column, condition.left.column, row)
+  left = database.value_through(table, column, condition.left.column, row)
   right = match condition.right.via {
-    some(via) => value_through(database, table, via, condition.right.column, row)
+    some(via) => database.value_through(table, via, condition.right.column, row)
     none => database.value(table, condition.right.column, row)
   }
 
@@ -215,9 +209,9 @@ fn is_met(database: Database, table: Size, column: Size, condition: Condition) -
 
   for row in 0..database.tables[table].count {
     if database.tables[table].columns[column][row] is none { continue }
-    left = value_through(database, table, column, condition.left.column, row)
+    left = database.value_through(table, column, condition.left.column, row)
     right = if condition.right.via is some(via) {
-      value_through(database, table, via, condition.right.column, row)
+      database.value_through(table, via, condition.right.column, row)
     } else {
       database.value(table, condition.right.column, row)
     }

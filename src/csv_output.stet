@@ -4,8 +4,12 @@ import ./database { Database, Value }
 
 // The first line names the columns. An empty cell has no quotes, and empty text does.
 pub fn write<E>(database: Database, table: Size, add: fn([u8]) fails E) {
-  add(line(database.schema.tables[table].columns.map(column => Value.text(column.name))))
-  for row in 0..database.tables[table].count { add(line(database.row(table, row))) }
+  described = database.schema.tables[table]
+  fields = described.fields()
+  add(line(fields.map(field => Value.text(described.name_of(field)))))
+  for row in 0..database.tables[table].count {
+    add(line(fields.map(field => database.field_value(table, field, row))))
+  }
 }
 
 fn line(values: [Value]) -> Text {

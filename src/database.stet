@@ -2,7 +2,7 @@
 import ./date_order { Order }
 import ./load_order { Plan }
 import ./references
-import ./schema { Count, Place, Schema }
+import ./schema { Count, Field, Place, Schema }
 import ./wishes
 import ./words
 
@@ -44,12 +44,21 @@ pub fn Database.value(self, table: Size, column: Size, row: Size) -> Value {
   }
 }
 
-pub fn Database.key_of(self, table: Size) -> Size {
-  @schema.tables[table].key else panic("a table that's referred to has a key")
+// A column's value in the row that the column `via` refers to. It's null if that's empty.
+pub fn Database.value_through(self, table: Size, via: Size, column: Size, row: Size) -> Value {
+  owner = @tables[table].columns[via][row] else return :null
+  @value(@schema.reference(Place { table, column: via }).target, column, owner)
 }
 
-pub fn Database.row(self, table: Size, row: Size) -> List<Value> {
-  List.filled_by(@tables[table].columns.size, column => @value(table, column, row))
+pub fn Database.field_value(self, table: Size, field: Field, row: Size) -> Value {
+  match field {
+    :own(column) => @value(table, column, row)
+    :copied(copied) => @value_through(table, copied.via, copied.column, row)
+  }
+}
+
+pub fn Database.key_of(self, table: Size) -> Size {
+  @schema.tables[table].key else panic("a table that's referred to has a key")
 }
 
 pub fn Database.cell(self, place: Place, row: Size) -> Int? {

@@ -18,11 +18,15 @@ pub fn values(database: Database, path: Str) -> List<Text> {
   (table_name, some(column_name)) = path.cut('.') else panic("a path has a dot")
   table =
     database.schema.tables.find_where(each => each.name == table_name) else panic("no such table")
-  column = database.schema.tables[table].columns.find_where(each => each.name == column_name)
-    else panic("no such column")
-  List.filled_by(database.tables[table].count, row => match database.value(table, column, row) {
-    :null => ""
-    :bare(text) | :text(text) => text
+  described = database.schema.tables[table]
+  fields = described.fields()
+  field =
+    fields.first_where(each => described.name_of(each) == column_name) else panic("no such column")
+  List.filled_by(database.tables[table].count, row => {
+    match database.field_value(table, field, row) {
+      :null => ""
+      :bare(text) | :text(text) => text
+    }
   })
 }
 

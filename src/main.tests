@@ -82,6 +82,35 @@ test "a condition in a circle adds no new kind of line to the summary" with scen
   })
 }
 
+test "a copy is written where it's described, in the same way as its original" with scenarios {
+  with_tool(() => {
+    write_file(
+      "visits",
+      """
+        table pets 1 row
+          id    key
+          name  one_of "Rex, O'Neil"
+          price number 1.50
+          note  one_of ""
+          tame  boolean optional 100% empty
+        table visits 1 row
+          name  copy pet.name
+          pet   ref pets
+          price copy pet.price
+          note  copy pet.note
+          id    key
+          tame  copy pet.tame
+        """,
+    )
+    expect run_command("visits --out o") == CommandResult { stdout: "pets: 1 row\nvisits: 1 row\n" }
+    expect read_file("o/visits.csv")
+      == "name,pet,price,note,id,tame\n\"Rex, O'Neil\",1,1.50,\"\",1,\n"
+    expect read_file("o/inserts.sql")?.lines()[2]
+      == `INSERT INTO "visits" ("name", "pet", "price", "note", "id", "tame") `
+        + "VALUES ('Rex, O''Neil', 1, 1.50, '', 1, NULL);"
+  })
+}
+
 test "a description that's refused writes nothing" with scenarios {
   with_tool(() => {
     write_file("bad", "{pets}\ntable cars many")

@@ -89,6 +89,25 @@ pub fn Table.unique_with(self, column: Size) -> Unique? {
   @uniques.first_where(demand => demand.columns.has(column))
 }
 
+// What's written for each row: a column that has cells of its own, or a copy.
+pub type Field = own(Size) | copied(Copied)
+
+// The columns and the copies, in the order that they were described.
+pub fn Table.fields(self) -> List<Field> {
+  own = List.filled_by(@columns.size, column => Field.own(column))
+  (own + @copies.map(copied => Field.copied(copied))).sorted_by(field => match field {
+    :own(column) => @columns[column].line
+    :copied(copied) => copied.line
+  })
+}
+
+pub fn Table.name_of(self, field: Field) -> Text {
+  match field {
+    :own(column) => @columns[column].name
+    :copied(copied) => copied.name
+  }
+}
+
 // Rows stay together by their first reference with a minimum, as an order's lines do.
 pub fn Table.grouping(self) -> Size? {
   @columns.find_where(column => column.kind is :reference(reference) and reference.uses.low > 0)

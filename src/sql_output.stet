@@ -2,6 +2,7 @@
 import ./database { Database, Value }
 import ./load_order { Link }
 import ./references { has_link }
+import ./schema { Field }
 import ./wishes { cell_of }
 
 spec fn is_inserted(table: Int, row: Int) -> Bool {
@@ -145,7 +146,7 @@ pub fn write<E>(database: Database, add: fn([u8]) fails E) {
 
     prove has_filled_in(database, done + 1)
     table = database.plan.order.get(done) else continue
-    start = insert_start(database, table)
+    inserts = inserts_for(database, table)
     for row in 0..database.tables[table].count {
       invariant has_loaded(database, done)
       invariant every earlier in 0..row { is_inserted(table, earlier) }
@@ -153,7 +154,7 @@ pub fn write<E>(database: Database, add: fn([u8]) fails E) {
         database.plan.order[..done].has(loaded) or (loaded == table and other < row)
       }
 
-      insert(database, table, row, start, add)
+      insert(database, table, row, inserts, add)
     }
   }
 
@@ -176,36 +177,44 @@ proof fn link_leads_to_a_row(database: Database, link: Link, row: Int) {
   }
 }
 
-fn insert_start(database: Database, index: Size) -> Text {
+// What all of a table's inserts share. The `waiting` fields are inserted empty.
+data Inserts { start: Text, fields: List<Field>, waiting: List<Field> }
+
+fn inserts_for(database: Database, index: Size) -> Inserts {
   table = database.schema.tables[index]
-  columns = table.columns.map(column => quoted(column.name)).join(", ")
-  "INSERT INTO {quoted(table.name)} ({columns}) VALUES"
+  fields = table.fields()
+  names = fields.map(field => quoted(table.name_of(field))).join(", ")
+  start = "INSERT INTO {quoted(table.name)} ({names}) VALUES"
+  Inserts { start, fields, waiting: fields.filter(field => waits(database, index, field)) }
 }
 
-fn insert<E>(database: Database, table: Size, row: Size, start: Str, add: fn([u8]) fails E) {
-  claim if succeeds { inserted_values(_, table, row) returned _ }
-
-  add("{start} ({inserted_values(database, table, row).map(literal).join(", ")});\n")
+fn waits(database: Database, table: Size, field: Field) -> Bool {
+  :own(column) = field else return false
+  database.plan.deferred.any(link => link.table == table and link.column == column)
 }
 
-fn inserted_values(database: Database, table: Size, row: Size) -> List<Value> {
-  claim table < database.tables.size and result.size == database.tables[table].columns.size
+fn insert<E>(database: Database, table: Size, row: Size, inserts: Inserts, add: fn([u8]) fails E) {
+  claim if succeeds { inserted_values(_, table, row, inserts) returned _ }
 
-  // The references that wait are inserted empty, and nothing else is changed.
-  claim every column, value in result {
-    if any link in database.plan.deferred { link.table == table and link.column == column } {
-      value == :null
+  values = inserted_values(database, table, row, inserts)
+  add("{inserts.start} ({values.map(literal).join(", ")});\n")
+}
+
+fn inserted_values(database: Database, table: Size, row: Size, inserts: Inserts) -> List<Value> {
+  claim result.size == inserts.fields.size
+
+  // The fields that wait are inserted empty, and nothing else is changed.
+  claim every at, field in inserts.fields {
+    if inserts.waiting.has(field) {
+      result[at] == :null
     } else {
-      value == database.value(table, column, row)
+      result[at] == database.field_value(table, field, row)
     }
   }
 
-  var values = database.row(table, row)
-  for link in database.plan.deferred {
-    if link.table == table { values[link.column] = :null }
-  }
-
-  values
+  inserts.fields.map(field => {
+    if inserts.waiting.has(field) { :null } else { database.field_value(table, field, row) }
+  })
 }
 
 // A table in a circle is referred to, so it has a key by which to find each row.
