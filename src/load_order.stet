@@ -4,7 +4,7 @@ import graph { Graph }
 // A column of `table` that refers to `target`.
 pub data Link { table: Size, column: Size, target: Size, is_optional: Bool }
 
-// A reference whose condition fails until another is filled in.
+// A reference whose condition fails, or whose copy has no value, until another is filled in.
 pub data Need { link: Link, first: Link }
 
 // The `deferred` references are inserted empty, and filled in once every table is loaded. But if an

@@ -1,4 +1,5 @@
 // The references between a description's tables, and the order in which they can be loaded.
+import graph
 import ./conditions
 import ./load_order { Link, Need, Plan }
 import ./refusal { Reason, Refusal }
@@ -34,8 +35,10 @@ pub fn links(schema: Schema) -> List<Link> {
   found
 }
 
+pub fn needs(schema: Schema) -> List<Need> { condition_needs(schema) + copy_needs(schema) }
+
 // An `is` fails while any reference that it reads is empty. An `is not` doesn't mind.
-pub fn needs(schema: Schema) -> List<Need> {
+fn condition_needs(schema: Schema) -> List<Need> {
   var found = List<Need>()
   for place in conditions.places(schema) {
     for condition in schema.column(place).conditions.filter(condition => condition.is_equal) {
@@ -46,6 +49,34 @@ pub fn needs(schema: Schema) -> List<Need> {
   }
 
   found
+}
+
+// A copy gets its value along with its reference, so an original that may wait has to come first.
+// In a circle that could be impossible, so there the copy waits instead.
+fn copy_needs(schema: Schema) -> List<Need> {
+  var found = List<Need>()
+  for table, described in schema.tables {
+    for copied in described.copies {
+      original = schema.original(table, copied)
+      column = schema.column(original)
+      may_wait = column.kind is :reference(_) and column.is_optional()
+      if may_wait and not leads_to(schema, original.table, table) {
+        link = link_at(schema, Place { table, column: copied.via })
+        found.push(Need { link, first: link_at(schema, original) })
+      }
+    }
+  }
+
+  found
+}
+
+// Whether a chain of references, which may be empty, leads from one table to the other.
+fn leads_to(schema: Schema, start: Size, goal: Size) -> Bool {
+  graph
+    .reachable([start], table => schema.tables[table].columns.filter_map(column => {
+      if column.kind is :reference(reference) { some(reference.target) } else { none }
+    }))
+    .has(goal)
 }
 
 fn link_at(schema: Schema, place: Place) -> Link {

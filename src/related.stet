@@ -11,9 +11,11 @@ pub fn groups(schema: Schema) -> List<List<Size>> {
   joined.connected_components().to_lists().map(group => group.map(table => Size(table)).sorted())
 }
 
+// Copies are left out, since they can change the order of loading, and mustn't change any row.
 pub fn only(schema: Schema, group: [Size]) -> Schema {
   var tables = group.map(index => schema.tables[index])
   for edit table in tables {
+    table.copies.clear()
     for edit column in table.columns {
       :reference(Reference { target, uses }) = column.kind else continue
       position = group.find(target) else panic("a group has the targets of its references")

@@ -191,6 +191,11 @@ pub fn Schema.side_place(self, table: Size, side: Side) -> Place {
   Place { table: @reference(Place { table, column: via }).target, column: side.column }
 }
 
+// Where the column is that a copy in `table` copies.
+pub fn Schema.original(self, table: Size, copied: Copied) -> Place {
+  Place { table: @reference(Place { table, column: copied.via }).target, column: copied.column }
+}
+
 // How many different values a column can hold.
 pub type Supply = endless | values(Int) | rows_of(Size)
 

@@ -72,7 +72,7 @@ pub fn write<E>(database: Database, add: fn([u8]) fails E) {
       and is_inserted(link.target, target)
   }
 
-  // No reference is inserted or filled in while one that its `is` reads is still waiting.
+  // No reference is inserted or filled in while one that it needs is still waiting.
   claim before insert(_, table, _, _, _) {
     every need in references.needs(database.schema) {
       if need.link.table == table

@@ -62,3 +62,23 @@ test "the order of the tables in the file changes no row" (seed: u64) {
   expect load(tables, statements(parts.join(""), seed))
     == load(tables, statements(describe(tables), seed))
 }
+
+test "a table outside a circle loads after the reference that it copies is filled in" {
+  description = """
+    table reports 1 row
+      team ref teams
+      lead copy team.lead
+    table teams 1 row
+      id   key
+      lead ref staff optional
+    table staff 1 row
+      id   key
+      team ref teams
+    """
+  expect statements(description, 1)[1..5] == [
+    `INSERT INTO "teams" ("id", "lead") VALUES (1, NULL);`,
+    `INSERT INTO "staff" ("id", "team") VALUES (1, 1);`,
+    `UPDATE "teams" SET "lead" = 1 WHERE "id" = 1;`,
+    `INSERT INTO "reports" ("team", "lead") VALUES (1, 1);`,
+  ]
+}
