@@ -71,9 +71,9 @@ Copies
   `UPDATE` as that reference.
 - A copy of a reference that waits is inserted after that's filled in, so its table may load later
   than it would without the copy. Such a table needs no key.
-- But if the copy's table is in a circle with the one that it copies from, the copy may have to stay
-  empty until `UPDATE`s of its own, which follow those of the original. Only then can a copy differ
-  from its cell between two statements, and only by being empty.
+- But if the copy's table is in a circle with the one that it copies from, or is that table, the
+  copy may stay empty until `UPDATE`s of its own, which come last. Only then can a copy differ from
+  its cell between two statements, and only by being empty.
 - The summary never names a copy, even one that waits.
 
 Dates

@@ -46,7 +46,8 @@ fn has_its_tables(plan: Plan, link: Link) -> Bool {
     and plan.order[..loaded].has(link.target)
 }
 
-fn is_in_time(plan: Plan, need: Need) -> Bool {
+// Whether `need.first`, which is deferred, is filled in before `need.link` gets its value.
+pub fn is_in_time(plan: Plan, need: Need) -> Bool {
   due = plan.due(need.first)
   if not plan.deferred.has(need.link) {
     return not plan.order.first_items(due).has(need.link.table)

@@ -3,7 +3,7 @@ import graph
 import ./conditions
 import ./load_order { Link, Need, Plan }
 import ./refusal { Reason, Refusal }
-import ./schema { Place, Reference, Schema }
+import ./schema { Copied, Place, Reference, Schema }
 
 // Whether the description has this reference.
 pub spec fn has_link(schema: Schema, link: Link) -> Bool {
@@ -68,6 +68,15 @@ fn copy_needs(schema: Schema) -> List<Need> {
   }
 
   found
+}
+
+// Whether a copy's original is still waiting when the copy's reference gets its value.
+pub fn is_late(schema: Schema, plan: Plan, table: Size, copied: Copied) -> Bool {
+  link = link_at(schema, Place { table, column: copied.via })
+  plan.deferred.any(first => {
+    place_of(first) == schema.original(table, copied)
+      and not load_order.is_in_time(plan, Need { link, first })
+  })
 }
 
 // Whether a chain of references, which may be empty, leads from one table to the other.

@@ -2,7 +2,7 @@
 import ./database { Database, Value }
 import ./load_order { Link }
 import ./references { has_link }
-import ./schema { Field }
+import ./schema { Copied, Field }
 import ./wishes { cell_of }
 
 spec fn is_inserted(table: Int, row: Int) -> Bool {
@@ -10,7 +10,7 @@ spec fn is_inserted(table: Int, row: Int) -> Bool {
 }
 
 spec fn is_updated(link: Link, row: Int) -> Bool {
-  any update(_, done_link, done_row, _) returned _ { done_link == link and done_row == row }
+  any update(_, done_link, done_row, _, _) returned _ { done_link == link and done_row == row }
 }
 
 spec fn target_row(database: Database, link: Link, row: Int) -> Int? {
@@ -66,7 +66,7 @@ pub fn write<E>(database: Database, add: fn([u8]) fails E) {
   claim before insert(_, table, row, _, _) { not is_inserted(table, row) }
 
   // A reference is filled in after both its own row and the one that it refers to are inserted.
-  claim before update(_, link, row, _) {
+  claim before update(_, link, row, _, _) {
     is_inserted(link.table, row)
       and target_row(database, link, row) is some(target)
       and is_inserted(link.target, target)
@@ -83,7 +83,7 @@ pub fn write<E>(database: Database, add: fn([u8]) fails E) {
     }
   }
 
-  claim before update(_, link, _, _) {
+  claim before update(_, link, _, _, _) {
     every need in references.needs(database.schema) {
       if need.link == link and database.plan.deferred.has(need.first) {
         is_filled_in(database, need.first)
@@ -128,6 +128,7 @@ pub fn write<E>(database: Database, add: fn([u8]) fails E) {
 
       if database.plan.due(link) != done { continue }
       proof tables_are_loaded_in_time(database, link)
+      copies = copies_with(database, link)
       for row, cell in database.tables[link.table].columns[link.column] {
         invariant has_filled_in(database, done)
         invariant every other in database.plan.deferred[..passed] {
@@ -140,7 +141,7 @@ pub fn write<E>(database: Database, add: fn([u8]) fails E) {
 
         target = cell else continue
         proof link_leads_to_a_row(database, link, row)
-        update(database, link, row, add)
+        update(database, link, row, copies, add)
       }
     }
 
@@ -158,6 +159,7 @@ pub fn write<E>(database: Database, add: fn([u8]) fails E) {
     }
   }
 
+  fill_in_late_copies(database, add)
   add("COMMIT;\n")
 }
 
@@ -189,7 +191,13 @@ fn inserts_for(database: Database, index: Size) -> Inserts {
 }
 
 fn waits(database: Database, table: Size, field: Field) -> Bool {
-  :own(column) = field else return false
+  match field {
+    :own(column) => is_deferred(database, table, column)
+    :copied(copied) => is_deferred(database, table, copied.via) or is_late(database, table, copied)
+  }
+}
+
+fn is_deferred(database: Database, table: Size, column: Size) -> Bool {
   database.plan.deferred.any(link => link.table == table and link.column == column)
 }
 
@@ -217,14 +225,44 @@ fn inserted_values(database: Database, table: Size, row: Size, inserts: Inserts)
   })
 }
 
+// The copies that are set by the same statement as the reference that they go through.
+fn copies_with(database: Database, link: Link) -> List<Copied> {
+  database.schema.tables[link.table].copies.filter(copied => {
+    copied.via == link.column and not is_late(database, link.table, copied)
+  })
+}
+
+fn update<E>(database: Database, link: Link, row: Size, copies: [Copied], add: fn([u8]) fails E) {
+  fields = [Field.own(link.column)] + copies.map(copied => Field.copied(copied))
+  add(update_text(database, link.table, row, fields))
+}
+
+fn is_late(database: Database, table: Size, copied: Copied) -> Bool {
+  references.is_late(database.schema, database.plan, table, copied)
+}
+
+fn fill_in_late_copies<E>(database: Database, add: fn([u8]) fails E) {
+  for table, described in database.schema.tables {
+    for copied in described.copies {
+      if not is_late(database, table, copied) { continue }
+      for row in 0..database.tables[table].count {
+        if database.field_value(table, :copied(copied), row) is :null { continue }
+        add(update_text(database, table, row, [:copied(copied)]))
+      }
+    }
+  }
+}
+
 // A table in a circle is referred to, so it has a key by which to find each row.
-fn update<E>(database: Database, link: Link, row: Size, add: fn([u8]) fails E) {
-  table = database.schema.tables[link.table]
-  key = database.key_of(link.table)
-  value = literal(database.value(link.table, link.column, row))
-  row_key = literal(database.value(link.table, key, row))
-  change = "SET {quoted(table.columns[link.column].name)} = {value}"
-  add("UPDATE {quoted(table.name)} {change} WHERE {quoted(table.columns[key].name)} = {row_key};\n")
+fn update_text(database: Database, index: Size, row: Size, fields: [Field]) -> Text {
+  changes = fields.map(field => equation(database, index, field, row)).join(", ")
+  key = equation(database, index, :own(database.key_of(index)), row)
+  "UPDATE {quoted(database.schema.tables[index].name)} SET {changes} WHERE {key};\n"
+}
+
+fn equation(database: Database, table: Size, field: Field, row: Size) -> Text {
+  name = database.schema.tables[table].name_of(field)
+  "{quoted(name)} = {literal(database.field_value(table, field, row))}"
 }
 
 // Every name is quoted, since "order" and "user" are reserved. No name has a quote in it.

@@ -82,3 +82,26 @@ test "a table outside a circle loads after the reference that it copies is fille
     `INSERT INTO "reports" ("team", "lead") VALUES (1, 1);`,
   ]
 }
+
+test "a copy is set along with a reference that waits, or last if it copies one in its circle" {
+  description = """
+    table teams 1 row
+      id        key
+      lead      ref staff optional
+      lead_name copy lead.name
+      lead_team copy lead.team
+    table staff 1 row
+      id        key
+      name      one_of "Ann"
+      team      ref teams
+      lead      copy team.lead
+    """
+  expect statements(description, 1) == [
+    "BEGIN;",
+    `INSERT INTO "teams" ("id", "lead", "lead_name", "lead_team") VALUES (1, NULL, NULL, NULL);`,
+    `INSERT INTO "staff" ("id", "name", "team", "lead") VALUES (1, 'Ann', 1, NULL);`,
+    `UPDATE "teams" SET "lead" = 1, "lead_name" = 'Ann', "lead_team" = 1 WHERE "id" = 1;`,
+    `UPDATE "staff" SET "lead" = 1 WHERE "id" = 1;`,
+    "COMMIT;",
+  ]
+}
