@@ -1,4 +1,5 @@
 // A plain model of a database, which loads a sample's SQL and judges its rows by the sample alone.
+import graph
 import random { Rng }
 import time
 import ./helpers { complaint, invented }
@@ -60,12 +61,17 @@ pub fn load(tables: [Table], sql: [Text]) -> Loaded {
     words = tokens(statement)
     name = if words[0] == "INSERT" { words[2] } else { words[1] }
     index = tables.find_where(table => table.name == name) else fail Flaw { text: statement }
-    names = List.filled_by(tables[index].columns.size, at => "c{at}")
-    if words is ["UPDATE", _, "SET", column, "=", value, "WHERE", key_column, "=", key] {
+    names = column_names(tables[index])
+    if words is ["UPDATE", _, "SET", ..] {
+      ["WHERE", key_column, "=", key] = words.last_items(4) else fail Flaw { text: statement }
       need(names.find(key_column) == tables[index].key(), "{statement} doesn't go by the key")
       at = row_with_key(tables, loaded, index, key) else fail Flaw { text: "{statement} is lost" }
       var row = copy loaded[index][at]
-      row[names.find(column) else fail Flaw { text: statement }] = value
+      for change in words[3..words.size - 4].chunks(3) {
+        [column, "=", value] = change else fail Flaw { text: statement }
+        row[names.find(column) else fail Flaw { text: statement }] = value
+      }
+
       check_row(tables, loaded, index, row, at)
       loaded[index][at] = row
 
@@ -81,9 +87,16 @@ pub fn load(tables: [Table], sql: [Text]) -> Loaded {
       check_conditions(tables, loaded, index, row)
       loaded[index].push(row)
     }
+
+    check_copies(tables, loaded, is_final: false)
   }
 
+  check_copies(tables, loaded, is_final: true)
   loaded
+}
+
+pub fn column_names(table: Table) -> List<Text> {
+  List.filled_by(table.columns.size + table.copies.size, at => "c{at}")
 }
 
 pub fn row_with_key(tables: [Table], loaded: Loaded, index: Size, key: Str) -> Size? {
@@ -141,6 +154,26 @@ fn check_conditions(tables: [Table], loaded: Loaded, index: Size, row: Row) {
 
       are_equal = left != "NULL" and right != "NULL" and left == right
       need(are_equal == condition.is_equal, "{tables[index].name}.c{at} disagrees in {row}")
+    }
+  }
+}
+
+// Between statements, a copy may still be empty if it's in a circle with its original. An original
+// that's a reference has been checked, so a copy that equals it refers to a row that's loaded.
+fn check_copies(tables: [Table], loaded: Loaded, is_final: Bool) {
+  for index, table in tables {
+    for at, copied in table.copies {
+      column = table.columns.size + at
+      target = samples.target_of(table.columns[copied.via]) else panic("that's a reference")
+      beyond = graph.reachable([target], from => tables[from].columns.filter_map(samples.target_of))
+      may_wait = not is_final and beyond.has(index)
+      for row in loaded[index] {
+        original = value_through(tables, loaded, index, row, copied.via, copied.column)
+        need(
+          row[column] == original or (may_wait and row[column] == "NULL"),
+          "{table.name}.c{column} isn't {original} in {row}",
+        )
+      }
     }
   }
 }

@@ -11,7 +11,10 @@ pub data Table {
   rows: Range?,
   columns: List<Column> = [],
   lists: List<List<Size>> = [],  // Each of these is a line such as `unique a, b`.
+  copies: List<Copied> = [],     // These come after the columns, and are numbered on from them.
 }
+
+pub data Copied { via: Size, column: Size }
 
 pub data Column {
   kind: Kind,
@@ -62,7 +65,7 @@ pub fn describe(tables: [Table]) -> Text {
   tables.map(table => describe_table(tables, table)).join("")
 }
 
-// The heading is followed by a line for each column, and then by one for each unique list.
+// The heading is followed by a line for each column, each copy and each unique list.
 pub fn describe_table(tables: [Table], table: Table) -> Text {
   rows = table.rows.map(range => " {range.low} to {range.high} rows") else ""
   var text = "table {table.name}{rows}\n"
@@ -72,6 +75,10 @@ pub fn describe_table(tables: [Table], table: Table) -> Text {
     if column.is_unique { text += " unique" }
     if column.empty_percent is some(percent) { text += " optional {percent}% empty" }
     text += "\n"
+  }
+
+  for at, copied in table.copies {
+    text += "c{table.columns.size + at} copy c{copied.via}.c{copied.column}\n"
   }
 
   for list in table.lists { text += "unique {list.map(at => "c{at}").join(", ")}\n" }
@@ -312,4 +319,16 @@ pub fn comparisons(tables: [Table], index: Size, at: Size) -> List<Condition> {
   }
 
   found
+}
+
+// Copies about half of the columns that each table's references lead to.
+pub fn add_copies(edit rng: Rng, edit tables: List<Table>) {
+  widths = tables.map(table => table.columns.size)
+  for edit table in tables {
+    for via, reference in table.columns {
+      for column in 0..widths[target_of(reference) else continue] {
+        if one_in(edit rng, 2) { table.copies.push(Copied { via, column }) }
+      }
+    }
+  }
 }

@@ -26,12 +26,13 @@ fn csv_field(literal: Str) -> Text {
 
 test "the CSV files hold what the SQL leaves in the database" (seed: u64) {
   var rng = random.new(seed)
-  tables = draw_accepted(edit rng, seed)
+  var tables = draw_accepted(edit rng, seed)
+  if each(false, true) { samples.add_copies(edit rng, edit tables) }
   made = invented(describe(tables), seed)
   for index, rows in load(tables, statements(describe(tables), seed)) {
     var file = List<u8>()
     csv_output.write(made, index, bytes => file.extend(bytes))
-    heading = List.filled_by(tables[index].columns.size, at => "c{at}")
+    heading = model.column_names(tables[index])
     lines = ([heading] + rows).map(row => "{row.map(value => csv_field(value)).join(",")}\n")
     expect file.utf8() == lines.join("")
   }

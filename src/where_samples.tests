@@ -41,7 +41,7 @@ fn add_condition(edit rng: Rng, edit tables: List<Table>) {
   tables = changed
 }
 
-fn draw_accepted(edit rng: Rng, seed: u64, prefix: Str = "t") -> List<Table> {
+pub fn draw_accepted(edit rng: Rng, seed: u64, prefix: Str = "t") -> List<Table> {
   for _ in 0..1000 {
     tables = draw(edit rng, prefix)
     description = describe(tables)
