@@ -112,3 +112,13 @@ table follows 159600 rows
 END
 "$PROGRAM" pairs.tables --out pairs > summary
 test "$(awk -F, 'NR > 1 && $1 != $2' pairs/follows.csv | sort -u | wc -l)" -eq 159600
+
+# Every line has its product's price, and every person their account's contact, which is in a circle.
+sed 's/0 rows/0000 rows/; s/A-###/A-######/' "$examples/billing.tables" > copying.tables
+"$PROGRAM" copying.tables --out copying > summary
+grep -qx 'lines: 1,500,000 rows' summary
+test "$(awk -F, 'NR == FNR { price[$1] = $2 ""; next } FNR > 1 && price[$2] == $3' \
+  copying/products.csv copying/lines.csv | wc -l)" -eq 1500000
+test "$(awk -F, 'NR == FNR { contact[$1] = $2; next } FNR > 1 && contact[$2] == $4' \
+  copying/accounts.csv copying/people.csv | wc -l)" -eq 200000
+test "$(grep -c '^UPDATE "people"' copying/inserts.sql)" -eq "$(grep -c '[0-9]$' copying/people.csv)"

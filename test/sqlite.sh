@@ -45,4 +45,13 @@ for seed in 1 2 3; do
   expect_none "SELECT 1 FROM tenants WHERE admin_id IS NULL"
   expect_none "SELECT 1 WHERE (SELECT count(reviewer_id), count(parent_id) FROM tasks) != (1600, 600)"
   expect_same_csv tenants users tasks
+
+  # So would these, so the copies that may be empty are compared with their originals.
+  load billing $seed
+  for table in people reminders; do
+    expect_none "SELECT 1 FROM $table t JOIN accounts a ON a.code = t.account
+      WHERE t.contact_id IS NOT a.contact_id"
+  done
+  expect_none "SELECT 1 WHERE (SELECT count(contact_email) FROM accounts) != 45"
+  expect_same_csv accounts people invoices reminders
 done
