@@ -106,3 +106,29 @@ test "a copy is set along with a reference that waits, or last if it copies one 
     "COMMIT;",
   ]
 }
+
+fn updates(first: Str, second: Str) -> List<Text> {
+  description = """
+    table {first}
+    table {second}
+    table staff 1 row
+      id   key
+      team ref teams
+      site ref sites
+    """
+  statements(description, 1).filter(line => line.starts_with("UPDATE"))
+}
+
+test "where both wait, a copy is set with its reference only if its original came first" {
+  teams = "teams 1 row\nid key\nlead ref staff optional\nsite ref sites"
+  sites = "sites 1 row\nid key\nteam ref teams optional\nlead copy team.lead"
+  expect updates(teams, sites) == [
+    `UPDATE "teams" SET "lead" = 1 WHERE "id" = 1;`,
+    `UPDATE "sites" SET "team" = 1, "lead" = 1 WHERE "id" = 1;`,
+  ]
+  expect updates(sites, teams) == [
+    `UPDATE "sites" SET "team" = 1 WHERE "id" = 1;`,
+    `UPDATE "teams" SET "lead" = 1 WHERE "id" = 1;`,
+    `UPDATE "sites" SET "lead" = 1 WHERE "id" = 1;`,
+  ]
+}
