@@ -51,6 +51,18 @@ pub fn Database.value_through(self, table: Size, via: Size, column: Size, row: S
 }
 
 pub fn Database.field_value(self, table: Size, field: Field, row: Size) -> Value {
+  claim if field is :own(column) { result == @value(table, column, row) }
+
+  // A copy is written as its original is in the row referred to, and is empty if there's none.
+  claim if field is :copied(copied) {
+    if @tables[table].columns[copied.via][row] is some(owner) {
+      @schema.tables[table].columns[copied.via].kind is :reference(reference)
+        and result == @value(reference.target, copied.column, owner)
+    } else {
+      result == :null
+    }
+  }
+
   match field {
     :own(column) => @value(table, column, row)
     :copied(copied) => @value_through(table, copied.via, copied.column, row)

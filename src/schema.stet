@@ -94,6 +94,10 @@ pub type Field = own(Size) | copied(Copied)
 
 // The columns and the copies, in the order that they were described.
 pub fn Table.fields(self) -> List<Field> {
+  claim result.size == @columns.size + @copies.size
+  claim every column in 0..@columns.size { result.has(:own(column)) }
+  claim every copied in @copies { result.has(:copied(copied)) }
+
   own = List.filled_by(@columns.size, column => Field.own(column))
   (own + @copies.map(copied => Field.copied(copied))).sorted_by(field => match field {
     :own(column) => @columns[column].line

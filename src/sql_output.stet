@@ -47,6 +47,19 @@ spec fn has_filled_in(database: Database, count: Int) -> Bool {
   }
 }
 
+// The column isn't waiting for an UPDATE, in any row.
+spec fn is_settled(database: Database, table: Int, column: Int) -> Bool {
+  every link in database.plan.deferred {
+    if link.table == table and link.column == column { is_filled_in(database, link) }
+  }
+}
+
+spec fn has_its_original(database: Database, table: Size, copied: Copied) -> Bool {
+  table < database.schema.tables.size
+    and wishes.target_of(database.schema.tables[table], copied.via) is some(target)
+    and is_settled(database, target, copied.column)
+}
+
 pub fn write<E>(database: Database, add: fn([u8]) fails E) {
   proved require database.is_loadable()
 
@@ -90,6 +103,35 @@ pub fn write<E>(database: Database, add: fn([u8]) fails E) {
       }
     }
   }
+
+  // An insert has every column and copy, and leaves a column empty just if it's deferred.
+  claim before insert(_, table, _, inserts, _) { are_inserts_for(database, table, inserts) }
+
+  // No statement gives a copy its value while its original is still waiting.
+  claim before insert(_, table, _, inserts, _) {
+    every copied in database.schema.tables[table].copies {
+      inserts.waiting.has(:copied(copied)) or has_its_original(database, table, copied)
+    }
+  }
+
+  claim before update(_, link, _, copies, _) {
+    every copied in copies {
+      copied.via == link.column and has_its_original(database, link.table, copied)
+    }
+  }
+
+  claim before fill_in_late_copies(_, _) {
+    every link in database.plan.deferred { is_filled_in(database, link) }
+  }
+
+  // A copy that's inserted empty is set along with its reference, or else at the end.
+  claim before update(_, link, _, copies, _) {
+    every copied in database.schema.tables[link.table].copies {
+      if copied.via == link.column { copies.has(copied) or is_late(database, link.table, copied) }
+    }
+  }
+
+  claim if succeeds { fill_in_late_copies returned _ }
 
   // No row is left out, and no reference is left empty that should be filled in.
   claim if succeeds {
@@ -182,7 +224,26 @@ proof fn link_leads_to_a_row(database: Database, link: Link, row: Int) {
 // What all of a table's inserts share. The `waiting` fields are inserted empty.
 data Inserts { start: Text, fields: List<Field>, waiting: List<Field> }
 
+spec fn are_inserts_for(database: Database, index: Size, inserts: Inserts) -> Bool {
+  table = database.schema.tables.get(index) else return false
+  inserts.fields.size == table.columns.size + table.copies.size
+    and (every column in 0..table.columns.size {
+      inserts.fields.has(:own(column))
+        and inserts.waiting.has(:own(column))
+          == any link in database.plan.deferred { link.table == index and link.column == column }
+    })
+    and every copied in table.copies {
+      inserts.fields.has(:copied(copied))
+        and inserts.waiting.has(:copied(copied))
+          == (is_late(database, index, copied) or any link in database.plan.deferred {
+            link.table == index and link.column == copied.via
+          })
+    }
+}
+
 fn inserts_for(database: Database, index: Size) -> Inserts {
+  claim are_inserts_for(database, index, result)
+
   table = database.schema.tables[index]
   fields = table.fields()
   names = fields.map(field => quoted(table.name_of(field))).join(", ")
@@ -242,15 +303,61 @@ fn is_late(database: Database, table: Size, copied: Copied) -> Bool {
 }
 
 fn fill_in_late_copies<E>(database: Database, add: fn([u8]) fails E) {
+  claim if succeeds { has_late_copies(database, database.schema.tables.size) }
+
   for table, described in database.schema.tables {
-    for copied in described.copies {
+    invariant has_late_copies(database, table)
+
+    for passed, copied in described.copies {
+      invariant has_late_copies(database, table)
+      invariant are_copied_if_late(database, table, described.copies[..passed])
+
       if not is_late(database, table, copied) { continue }
       for row in 0..database.tables[table].count {
+        invariant has_late_copies(database, table)
+        invariant are_copied_if_late(database, table, described.copies[..passed])
+        invariant is_copied(database, table, copied, row)
+
         if database.field_value(table, :copied(copied), row) is :null { continue }
-        add(update_text(database, table, row, [:copied(copied)]))
+        update_copy(database, table, copied, row, add)
       }
     }
   }
+}
+
+// The late copies of the first so many tables are filled in.
+spec fn has_late_copies(database: Database, count: Int) -> Bool {
+  every table, described in database.schema.tables {
+    if table < count { are_copied_if_late(database, table, described.copies) }
+  }
+}
+
+spec fn are_copied_if_late(database: Database, table: Size, copies: [Copied]) -> Bool {
+  every copied in copies {
+    if is_late(database, table, copied) {
+      is_copied(database, table, copied, row_count(database, table))
+    }
+  }
+}
+
+// In the first so many rows, this copy has been set wherever it has a value.
+spec fn is_copied(database: Database, table: Size, copied: Copied, count: Int) -> Bool {
+  every row in 0..count {
+    database.field_value(table, :copied(copied), row) is :null
+      or any update_copy(_, done_table, done, done_row, _) returned _ {
+        done_table == table and done == copied and done_row == row
+      }
+  }
+}
+
+fn update_copy<E>(
+  database: Database,
+  table: Size,
+  copied: Copied,
+  row: Size,
+  add: fn([u8]) fails E,
+) {
+  add(update_text(database, table, row, [:copied(copied)]))
 }
 
 // A table in a circle is referred to, so it has a key by which to find each row.
