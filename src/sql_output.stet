@@ -306,16 +306,11 @@ fn fill_in_late_copies<E>(database: Database, add: fn([u8]) fails E) {
   claim if succeeds { has_late_copies(database, database.schema.tables.size) }
 
   for table, described in database.schema.tables {
-    invariant has_late_copies(database, table)
-
     for passed, copied in described.copies {
-      invariant has_late_copies(database, table)
       invariant are_copied_if_late(database, table, described.copies[..passed])
 
       if not is_late(database, table, copied) { continue }
       for row in 0..database.tables[table].count {
-        invariant has_late_copies(database, table)
-        invariant are_copied_if_late(database, table, described.copies[..passed])
         invariant is_copied(database, table, copied, row)
 
         if database.field_value(table, :copied(copied), row) is :null { continue }
