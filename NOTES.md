@@ -70,7 +70,8 @@ Copies
 - A copy through a reference that waits in a circle is inserted empty, and is set by the same
   `UPDATE` as that reference.
 - A copy of a reference that waits is inserted after that's filled in, so its table may load later
-  than it would without the copy. Such a table needs no key.
+  than it would without the copy. Such a table needs no key. Where there are conditions too, that can
+  change which reference of a circle waits.
 - But if the copy's table is in a circle with the one that it copies from, or is that table, the
   copy may stay empty until `UPDATE`s of its own, which come last. Only then can a copy differ from
   its cell between two statements, and only by being empty.

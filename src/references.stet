@@ -58,9 +58,7 @@ fn copy_needs(schema: Schema) -> List<Need> {
   for table, described in schema.tables {
     for copied in described.copies {
       original = schema.original(table, copied)
-      column = schema.column(original)
-      may_wait = column.kind is :reference(_) and column.is_optional()
-      if may_wait and not leads_to(schema, original.table, table) {
+      if may_wait(schema, original) and not leads_to(schema, original.table, table) {
         link = link_at(schema, Place { table, column: copied.via })
         found.push(Need { link, first: link_at(schema, original) })
       }
@@ -68,6 +66,20 @@ fn copy_needs(schema: Schema) -> List<Need> {
   }
 
   found
+}
+
+// An optional reference is only deferred if it leads back to its own table, or if it has conditions
+// and another one does. Needs on the rest would be harmless, but a long chain is slow to plan.
+fn may_wait(schema: Schema, place: Place) -> Bool {
+  column = schema.column(place)
+  :reference(reference) = column.kind else return false
+  ways: List<Size> = if column.conditions.is_empty() {
+    [reference.target]
+  } else {
+    targets(schema, place.table)
+  }
+
+  column.is_optional() and ways.any(way => leads_to(schema, way, place.table))
 }
 
 // Whether a copy's original is still waiting when the copy's reference gets its value.
@@ -81,11 +93,13 @@ pub fn is_late(schema: Schema, plan: Plan, table: Size, copied: Copied) -> Bool 
 
 // Whether a chain of references, which may be empty, leads from one table to the other.
 fn leads_to(schema: Schema, start: Size, goal: Size) -> Bool {
-  graph
-    .reachable([start], table => schema.tables[table].columns.filter_map(column => {
-      if column.kind is :reference(reference) { some(reference.target) } else { none }
-    }))
-    .has(goal)
+  graph.reachable([start], table => targets(schema, table)).has(goal)
+}
+
+fn targets(schema: Schema, table: Size) -> List<Size> {
+  schema.tables[table].columns.filter_map(column => {
+    if column.kind is :reference(reference) { some(reference.target) } else { none }
+  })
 }
 
 fn link_at(schema: Schema, place: Place) -> Link {

@@ -122,3 +122,13 @@ test "$(awk -F, 'NR == FNR { price[$1] = $2 ""; next } FNR > 1 && price[$2] == $
 test "$(awk -F, 'NR == FNR { contact[$1] = $2; next } FNR > 1 && contact[$2] == $4' \
   copying/accounts.csv copying/people.csv | wc -l)" -eq 200000
 test "$(grep -c '^UPDATE "people"' copying/inserts.sql)" -eq "$(grep -c '[0-9]$' copying/people.csv)"
+
+# Each of a thousand tables copies the optional reference of the one before it.
+awk 'BEGIN {
+  print "table t0 10 rows\nid key\nup ref t0 optional"
+  for (n = 1; n < 1000; n++) {
+    print "table t" n " 10 rows\nid key\nup ref t" n - 1 " optional\nabove copy up.up"
+  }
+}' > chain.tables
+"$PROGRAM" chain.tables --out chain > summary
+test "$(grep -c ' rows$' summary)" -eq 1000
