@@ -76,3 +76,116 @@ These break no written rule, but each could surprise a user, and comes with no w
   `0% empty`. README.md says so. A `NOT NULL` on that copy would stop the load.
 - **Nothing checks that the rows fit in memory,** as README.md says. One table of 1,000,000,000 keys
   was killed after 25 seconds, with no message.
+
+## 2027-01-07, at 362f172
+
+The review above checked the rows of accepted descriptions, so I looked at refusals and at how dates
+spread. I made about 185,000 random descriptions, and changed many of the accepted ones in ways that
+keep them possible: more rows in all tables or in some, and larger shares of empty cells. I read the
+spread of some 60 realistic ones, and ran 41 of them at 50 times their size. I also tried 300 related
+tables, with and without a conflict, and odd options. I saw no panic, and none that was changed was
+called impossible. Bugs 1 and 2 weren't tried again, since the code is the same.
+
+### Bugs
+
+**3. A plain description is refused or accepted depending on a table's name.**
+
+    table tenants 20 rows
+      id      key
+    table teams 10 rows
+      id      key
+      tenant  ref tenants
+    table projects 100 rows
+      id      key
+      tenant  ref tenants
+      team    ref teams where tenant is tenant
+    table comments 2000 rows
+      tenant  ref tenants
+      project ref projects where tenant is tenant
+
+- Right: these rows, with the projects and comments in the tenants that have a team. Nothing limits
+  how often a row is used, so it isn't tight. README.md promises this very thing: "if few customers
+  have an address, the orders spread over those."
+- Seen: exit 1, "no rows were found that meet all of these", for each of the seeds 1 to 20. Rename
+  `comments` to `tasks`, and all 20 work. The refusal names only teams and projects.
+- The same shape with 10,000 `customers`, 5,000 `addresses`, 50,000 `orders` and 500,000 `invoices`
+  is refused after 78 seconds. With `payments` for `invoices`, it's written in 1.
+
+**4. A share of empty cells causes a refusal.** NOTES.md says that a share gives way to `each`,
+`unique` and `after`, and "never causes a refusal". Here are two inputs, which may have two causes.
+
+    table authors 10 rows
+      id     key
+    table events 50 rows
+      id     key
+      held   date 2020-01-01 to 2024-12-31 optional 90% empty
+    table reports 300 rows
+      author ref authors
+      event  ref events
+      day    date after event.held by 1 to 5 days
+      unique author, day
+
+- Right: 300 reports, with six events dated where the share would leave five. There's room for 2,500.
+- Seen: exit 1, "no rows were found", for each of the seeds 1 to 20. The refusal doesn't name the
+  share. With `86% empty` or `0% empty`, all 20 work.
+
+The second has a condition, and no dates:
+
+    table customers 5000 rows
+      id       key
+    table cards 1000 rows
+      id       key
+      owner    ref customers unique optional 50% empty
+    table purchases 20000 rows
+      customer ref customers
+      card     ref cards 1 or more each where owner is customer
+
+- Right: every card gets an owner, as happens with `30% empty` or `0% empty`, within about a second.
+- Seen: exit 1, "no rows were found", after 10 seconds, for each of the seeds 1 to 8.
+
+**5. A few rows drag a third of a table's dates to the end of the range.**
+
+    table employees 10000 rows
+      id    key
+      boss  ref employees optional 0% empty
+      hired date 2020-01-01 to 2024-12-31 after boss.hired
+
+- Right: hires spread over the five years, by rule 7 of NOTES.md. With `timestamp` for `date`, about
+  170 are in December 2024, and only the first row has no boss.
+- Seen: exit 0, with 3,135 hired in December 2024, 827 of them on the 31st, and 715 with no boss.
+  Rows 2, 3 and 8 are hired in 2021 and 2022, and about 3,500 rows below them are late as well. The
+  seeds 2 to 5 give 2,599 to 3,216 in that month, and 100,000 rows are as bad. So the fresh starts
+  that NOTES.md describes don't help here.
+- It happens in a small table too, if the rows form a chain. With 1,000 rows and `unique` on `boss`,
+  about a quarter are hired in the last week, and a tenth have no boss. Make `hired` unique as well,
+  and the dates spread evenly, with a boss for all but the first.
+
+**6. Two timestamps in one unique list take minutes for 60,000 rows.** Unlike bug 2, this has no fixed
+gap.
+
+    table users 6000 rows
+      id      key
+      joined  timestamp 2020-01-01 to 2024-12-31
+    table tickets 60000 rows
+      id      key
+      user    ref users
+      parent  ref tickets optional 90% empty
+      opened  timestamp 2024-12-01 to 2024-12-31 after user.joined
+      due     timestamp after parent.opened by 1 to 30 days
+      unique user, due, opened
+    table notes 60000 rows
+      ticket  ref tickets
+      day     date 2024-12-01 to 2024-12-31 after ticket.opened
+
+- Right: under a second. That's what the stricter `unique user, opened` or `unique user, due` takes.
+- Seen: 164 seconds, and then exit 0. With a sixth of the rows it takes 4.
+
+### For the owner to decide
+
+- **Each `after` crowds dates toward the end of a shared range.** Give users, posts and comments the
+  same five years, with a post after its author joined, and a comment after its post, its author and
+  its parent. Half of the comments are then in the last six weeks. With six dates in a row, each
+  after the one before, a fifth of the last column is on the final day. README.md doesn't warn of it.
+- **An optional date that follows its parent's is empty far more than asked.** Take 1,000 rows with
+  `boss ref employees optional 0% empty` and `left date … after boss.left optional 10% empty`. About
+  half have no `left`, since an empty one empties all those below it. NOTES.md allows that.
