@@ -1,6 +1,7 @@
 // Descriptions with plenty of room are accepted, and their rows spread over the targets that
 // qualify. The audit has seen that the rows of an accepted description meet it.
-import ./helpers { distinct, invented, values }
+import random { Rng }
+import ./helpers { complaint, distinct, invented, values }
 
 test "projects and comments spread over the tenants that have a team, under either name" {
   name = each("comments", "tasks")
@@ -23,4 +24,46 @@ test "projects and comments spread over the tenants that have a team, under eith
   expect with_team.size >= 5
   expect distinct(values(made, "projects.tenant")) == with_team
   expect distinct(values(made, "{name}.tenant")) == with_team
+}
+
+fn pick(edit rng: Rng, choices: [Text]) -> Text { choices[rng.below(choices.size)] }
+
+// Only the first table has fewer rows than there are tenants. Each of the others refers to an
+// earlier one in its own tenant, and no row comes near a limit.
+fn draw_levels(edit rng: Rng, names: [Text]) -> Text {
+  var description = """
+    table tenants 20 rows
+      id     key
+    table {names[0]} 8 rows
+      id     key
+      tenant ref tenants
+    """
+  for level in 1..names.size {
+    is_last = level == names.size - 1
+    uses = if is_last { pick(edit rng, ["", "1 or more each", "0 to 900 each"]) } else { "" }
+    above = names[if is_last { rng.between(1, level - 1) } else { rng.below(level) }]
+    description += """
+
+      table {names[level]} {if is_last { 1500 } else { rng.between(80, 120) }} rows
+        id     key
+        tenant ref tenants
+        above  ref {above} {uses} where tenant is tenant
+      """
+  }
+
+  description
+}
+
+test "levels that are kept in their tenant are accepted and spread, under any names" (seed: u64) {
+  set_time_limit(120s)
+  var rng = random.new(seed), names: List<Text> = ["a", "b", "c", "d"]
+  rng.shuffle(edit names)
+  names.truncate(rng.between(3, 4))
+  description = draw_levels(edit rng, names)
+  expect (description, complaint(description, seed)) == (description, "accepted")
+
+  made = invented(description, seed)
+  tenant_counts = names.map(name => distinct(values(made, "{name}.tenant")).size)
+  expect (description, tenant_counts.all(count => count * 2 > tenant_counts[0]))
+    == (description, true)
 }
