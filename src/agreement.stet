@@ -79,9 +79,11 @@ fn concerned(schema: Schema) -> List<Place> {
     found.extend(listed.filter(other => schema.column(other).kind is :reference(_)))
   }
 
-  // A reference depends on more than any that it reads does, so it comes after those.
+  // A reference waits for more than any that it waits for, so it comes after those. In a circle
+  // they tie, and it still comes after those that it reads.
   depths = Map.of(found.keys(), place => {
-    (place, graph.reachable([place], from => all_reads(schema, from)).size)
+    awaited = graph.reachable([place], from => awaited_by(schema, from))
+    (place, (awaited.size, graph.reachable([place], from => all_reads(schema, from)).size))
   })
 
   found.keys()
@@ -90,6 +92,19 @@ fn concerned(schema: Schema) -> List<Place> {
 
 fn all_reads(schema: Schema, place: Place) -> List<Place> {
   schema.column(place).conditions.flat_map(condition => conditions.reads(schema, place, condition))
+}
+
+// A table's conditions move its other references, which is costly once many rows agree with those.
+// So a reference that reads another table waits for all of that table's conditions.
+fn awaited_by(schema: Schema, place: Place) -> List<Place> {
+  var found = all_reads(schema, place)
+  for table in found.map(source => source.table).filter(table => table != place.table) {
+    for column, described in schema.tables[table].columns {
+      if not described.conditions.is_empty() { found.push(Place { table, column }) }
+    }
+  }
+
+  found
 }
 
 // The unique list that a column shares with others, unless one of them never repeats anyway.
