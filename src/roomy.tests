@@ -1,6 +1,7 @@
 // Descriptions with plenty of room are accepted, and their rows spread over the targets that
 // qualify. The audit has seen that the rows of an accepted description meet it.
 import random { Rng }
+import ./database { Database }
 import ./helpers { complaint, distinct, invented, values }
 
 test "projects and comments spread over the tenants that have a team, under either name" {
@@ -66,4 +67,42 @@ test "levels that are kept in their tenant are accepted and spread, under any na
   tenant_counts = names.map(name => distinct(values(made, "{name}.tenant")).size)
   expect (description, tenant_counts.all(count => count * 2 > tenant_counts[0]))
     == (description, true)
+}
+
+// The rows of a table that a column refers to at least twice.
+fn used_twice(made: Database, path: Str) -> List<Text> {
+  keys = values(made, path)
+  distinct(keys).filter(key => keys.count(other => other == key) >= 2)
+}
+
+test "500 transfers spread over the customers who have two accounts" {
+  description = """
+    table customers 10 rows
+      id key
+    table accounts 15 rows
+      id key
+      owner_id ref customers 1 to 3 each
+    table transfers 500 rows
+      from_id ref accounts
+      to_id ref accounts where owner_id is from_id.owner_id and id is not from_id
+      owner copy from_id.owner_id
+    """
+  made = invented(description, u64(each(1..=20)))
+  expect distinct(values(made, "transfers.owner")) == used_twice(made, "accounts.owner_id")
+}
+
+test "orders spread over the customers who have another address to bill" {
+  description = """
+    table customers 1000 rows
+      id key
+    table addresses 1500 rows
+      id key
+      customer ref customers 1 to 3 each
+    table orders 20000 rows
+      customer ref customers
+      ship ref addresses where customer is customer
+      bill ref addresses where customer is customer and id is not ship
+    """
+  made = invented(description)
+  expect distinct(values(made, "orders.customer")) == used_twice(made, "addresses.customer")
 }
