@@ -106,3 +106,36 @@ test "orders spread over the customers who have another address to bill" {
   made = invented(description)
   expect distinct(values(made, "orders.customer")) == used_twice(made, "addresses.customer")
 }
+
+// Some customer can have three addresses, and nothing limits how often one is used.
+fn draw_orders(edit rng: Rng, count: Int) -> Text {
+  customers = rng.between(5, 40)
+  uses = pick(edit rng, ["", "1 to 3 each", "1 or more each"])
+  references = pick(edit rng, [
+    "x ref addresses\ny ref addresses where customer is x.customer and id is not x",
+    """
+      customer ref customers
+      x ref addresses where customer is customer
+      y ref addresses where customer is customer and id is not x
+      """,
+  ])
+  third = "z ref addresses where customer is x.customer and id is not x and id is not y"
+  """
+    table customers {customers} rows
+      id       key
+    table addresses {customers + rng.between(2, customers)} rows
+      id       key
+      customer ref customers {uses}
+    table orders {count} rows
+    {references}
+    {pick(edit rng, ["", "", third])}
+    """
+}
+
+test "however many rows use the same targets again, they're accepted" (seed: u64) {
+  set_time_limit(120s)
+  var rng = random.new(seed)
+  count = [1, 50, 2000][rng.below(3)]
+  description = draw_orders(edit rng, count)
+  expect (description, complaint(description, seed)) == (description, "accepted")
+}
