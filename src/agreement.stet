@@ -122,6 +122,7 @@ fn shared_list(schema: Schema, place: Place) -> List<Size> {
 fn Board.fill_all(edit self) {
   for at in 0..@slots.size {
     @begin(at)
+    @move_rows_to_targets(at)
     @repair()
     @keep_shares()
   }

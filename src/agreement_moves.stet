@@ -23,6 +23,33 @@ const far_pressure = 1000
 const giving_pressure = 4000
 const follow_ups = 2
 
+// How many times a target may turn a row down, at first and then for each row that it takes.
+const chances = 8
+
+// Spreads the rows that lack a required cell over the targets that qualify, changing only their own
+// references. This comes before `repair`, whose far moves could seat many of these rows at the
+// price of a debt that's much harder to pay.
+fn Board.move_rows_to_targets(edit self, at: Size) {
+  if @slots[at].is_optional { return }
+  var hopeful = List.filled_by(@slots[at].target_count, target => (Size(target), chances))
+  while not hopeful.is_empty() and @rng.choice(@slots[at].empty_rows()) is some(row) {
+    spot = @rng.below(hopeful.size)
+    target = hopeful[spot].0
+    is_full = @slots[at].uses_of(target) == @slots[at].uses.high
+    hopeful[spot].1 += if not is_full and @move_row(at, row, target) { chances } else { -1 }
+    if is_full or hopeful[spot].1 == 0 { _ = hopeful.swap_remove(spot) }
+  }
+}
+
+// The first refill may evict the cell again, as when another of the row's takes the same target.
+fn Board.move_row(edit self, at: Size, row: Size, target: Size) -> Bool {
+  debt = @debt
+  @move = Move {}
+  if @force(at, row, target) and @refill() and @refill() and @debt < debt { return true }
+  @take_back()
+  false
+}
+
 // Pays off the debt. It gives up after much work with no gain, or much more in all.
 fn Board.repair(edit self) {
   size = @slots[..@begun].sum(slot => slot.row_count + slot.target_count)
