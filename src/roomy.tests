@@ -139,3 +139,38 @@ test "however many rows use the same targets again, they're accepted" (seed: u64
   description = draw_orders(edit rng, count)
   expect (description, complaint(description, seed)) == (description, "accepted")
 }
+
+// Here the addresses have to move first, so that each has another with the same customer.
+fn draw_all_billed(edit rng: Rng, count: Int) -> Text {
+  customers = rng.between(5, 15)
+  uses = pick(edit rng, ["", "0 to 3 each", "optional 90% empty"])
+  placed = pick(edit rng, ["", "placed date 2020-01-01 to 2025-12-31 after customer.joined"])
+  """
+    table customers {customers} rows
+      id       key
+      joined   date 2020-01-01 to 2024-12-31
+    table addresses {customers + rng.between(1, 5)} rows
+      id       key
+      customer ref customers {uses}
+    table orders {count} rows
+      id       key
+      code     pattern "???-###" unique
+      customer ref customers
+      ship     ref addresses where customer is customer
+      bill     ref addresses 1 or more each where customer is customer and id is not ship
+      {placed}
+    table invoices {count} rows
+      order    ref orders 1 each
+    table notes {count} rows
+      customer ref customers
+      address  ref addresses where customer is customer
+    """
+}
+
+test "many rows don't keep their targets from moving to where they're needed" (seed: u64) {
+  set_time_limit(120s)
+  var rng = random.new(seed)
+  count = [40, 1500][rng.below(2)]
+  description = draw_all_billed(edit rng, count)
+  expect (description, complaint(description, seed)) == (description, "accepted")
+}
