@@ -71,11 +71,11 @@ pub fn mend(edit draft: Database, orders: [Order], seed: u64) {
 
 // The references that have conditions, those that they read, and those in their unique lists. The
 // order doesn't depend on where the tables are in the file.
-fn concerned(schema: Schema) -> List<Place> {
+pub fn concerned(schema: Schema) -> List<Place> {
   var found = Set<Place>()
   for place in graph.reachable(conditions.places(schema), from => all_reads(schema, from)) {
     found.add(place)
-    listed = shared_list(schema, place).map(column => Place { table: place.table, column })
+    listed = schema.shared_list(place).map(column => Place { table: place.table, column })
     found.extend(listed.filter(other => schema.column(other).kind is :reference(_)))
   }
 
@@ -105,18 +105,6 @@ fn awaited_by(schema: Schema, place: Place) -> List<Place> {
   }
 
   found
-}
-
-// The unique list that a column shares with others, unless one of them never repeats anyway.
-fn shared_list(schema: Schema, place: Place) -> List<Size> {
-  table = schema.tables[place.table]
-  columns = table.unique_with(place.column)?.columns else []
-  never_repeats = columns.any(column => {
-    kind = table.columns[column].kind
-    kind is :serial or (kind is :words(topic) and words.tells_people_apart(topic))
-  })
-
-  if columns.size == 1 or never_repeats { [] } else { columns }
 }
 
 fn Board.fill_all(edit self) {

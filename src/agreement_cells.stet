@@ -103,7 +103,7 @@ fn Slot.take_out(edit draft: Database, orders: [Order], places: [Place], place: 
     is_optional: column.is_optional(),
     is_internal: reference.target == place.table,
     uses: Span { low: reference.uses.low, high: most_uses(draft, place) },
-    list: shared_list(draft.schema, place),
+    list: draft.schema.shared_list(place),
     rules,
     orders: orders.filter(order => order.reference() == place),
     is_usable: List.filled(target_count, true),

@@ -14,6 +14,7 @@ import ./references
 import ./refusal { Reason, Refusal }
 import ./related
 import ./reorder
+import ./repeats
 import ./room { Stuck }
 import ./schema { Count, Place, Reference, Schema, Table }
 import ./words
@@ -67,7 +68,7 @@ fn ordered_rows(described: Schema, orders: [Order], seed: u64) -> Database {
       and date_order.leave_room(described, orders) is some(roomy)
       and counts.are_possible(roomy) {
     {
-      var draft = deal_all(roomy, orders, seed)
+      var draft = deal_all(roomy, orders, choose_counts(roomy, orders, seed), [], seed)
       reorder.all(edit draft, orders, Map(), seed)
       if orders.any(order => order.is_inherited()) { agreement.mend(edit draft, orders, seed) }
       if not date_order.is_squeezed(roomy, schema, orders) { return draft }
@@ -86,7 +87,7 @@ fn ordered_rows(described: Schema, orders: [Order], seed: u64) -> Database {
 // they can run out of room where the squeezed ones didn't, and spreading those always works.
 fn unsqueezed(take squeezed: Database, schema: Schema, orders: [Order], seed: u64) -> Database {
   {
-    fresh = attempt(schema, orders, seed)
+    fresh = Attempt { schema, orders, seed }.rows()
     if keeps_shares(fresh, squeezed) { return fresh }
   } catch Stuck(_) | Unmet(_) {}
 
@@ -119,7 +120,13 @@ fn search(described: Schema, schema: Schema, orders: [Order], seed: u64) -> Data
     wishes = if is_leaning { leanings(schema, orders, latest_first(unmet, stuck)) } else { Map() }
     is_late = number >= attempts / 2
     if is_late and not unmet.is_empty() { dated.loosen(edit loosened, orders) }
-    return attempt(loosened, orders, seeds.next(), wishes, stuck, is_late) catch failure {
+    attempt = Attempt { schema: loosened, orders, seed: seeds.next(), wishes, stuck, is_late }
+    return attempt.rows() catch failure {
+      // While there are attempts left, repeats have to leave the rows their spread.
+      if failure is Unmet(_) and number > 0 and attempt.with_repeats(4 << number, 2) is some(made) {
+        return made
+      }
+
       match failure {
         Stuck(failed) => stuck = latest_first(failed.places, stuck)
         Unmet(failed) => unmet = latest_first(failed.places, unmet)
@@ -130,6 +137,11 @@ fn search(described: Schema, schema: Schema, orders: [Order], seed: u64) -> Data
     }
   }
 
+  for number in 1..=attempts / 2 {
+    attempt = Attempt { schema: loosened, orders, seed: seeds.next(), stuck, is_late: true }
+    if attempt.with_repeats(4.pow(number), 0) is some(made) { return made }
+  }
+
   fail gave_up(described, orders, stuck, unmet)
 }
 
@@ -137,19 +149,47 @@ fn latest_first(latest: [Place], earlier: [Place]) -> List<Place> {
   latest + earlier.filter(other => not latest.has(other))
 }
 
-fn attempt(
-  schema: Schema,
+// One try at a group's rows. `stuck` has the references and dates that found no room before.
+type Attempt {
+  schema: read Schema,
   orders: [Order],
   seed: u64,
   wishes: Map<Size, Leaning> = Map(),
   stuck: [Place] = [],
   is_late: Bool = false,
-) -> Database {
-  var draft = deal_all(date_order.counted(schema, orders), orders, seed, wishes, stuck)
-  draft.schema = schema
-  room.make(edit draft, orders, stuck, is_late, seed)
-  agreement.mend(edit draft, orders, seed)
+}
+
+fn Attempt.rows(self) -> Database {
+  counted = date_order.counted(@schema, @orders)
+  @rows_for(counted, choose_counts(counted, @orders, @seed, @wishes))
+}
+
+// Searches for fewer rows, and repeats them. It's none if that fails, or there can't be fewer.
+fn Attempt.with_repeats(self, divisor: Int, least_uses: Count) -> Database? {
+  counted = date_order.counted(@schema, @orders)
+  row_counts = choose_counts(counted, @orders, @seed, @wishes)
+  fewer = repeats.fewer(counted, @orders, row_counts, divisor, least_uses)
+  if fewer == row_counts { return none }
+  found = @rows_for(counted, fewer) catch Stuck(_) | Unmet(_) { return none }
+  quotas = dated.quotas(counted, @orders, row_counts)
+  repeats.fill(deal_tables(counted, row_counts, quotas, [], @seed), found, @orders)
+}
+
+fn Attempt.rows_for(self, counted: Schema, row_counts: [Count]) -> Database {
+  var draft = deal_all(counted, @orders, row_counts, @stuck, @seed)
+  draft.schema = @schema
+  room.make(edit draft, @orders, @stuck, @is_late, @seed)
+  agreement.mend(edit draft, @orders, @seed)
   draft
+}
+
+fn choose_counts(
+  schema: Schema,
+  orders: [Order],
+  seed: u64,
+  wishes: Map<Size, Leaning> = Map(),
+) -> List<Count> {
+  dated.choose_counts(schema, orders, references.plan(schema), seed, wishes)
 }
 
 // Date order can leave a unique date too few values. It's then part of the conflict.
@@ -209,16 +249,12 @@ fn gave_up(schema: Schema, orders: [Order], stuck: [Place], unmet: [Place]) -> R
 fn deal_all(
   schema: Schema,
   orders: [Order],
+  row_counts: [Count],
+  stuck: [Place],
   seed: u64,
-  wishes: Map<Size, Leaning> = Map(),
-  stuck: [Place] = [],
 ) -> Database {
-  plan = references.plan(schema)
-  row_counts = dated.choose_counts(schema, orders, plan, seed, wishes)
   quotas = dated.quotas(schema, orders, row_counts)
-  var tables = List.filled_by(schema.tables.size, index => {
-    Job { table: schema.tables[index], index, counts: row_counts, quotas, stuck, seed }.rows()
-  })
+  var tables = deal_tables(schema, row_counts, quotas, stuck, seed)
 
   // A table's rows are ranked at random, and every reference that can only use some takes the
   // first.
@@ -232,9 +268,21 @@ fn deal_all(
     usable[place] = ranked
   }
 
-  var draft = Database { schema, tables, plan }
+  var draft = Database { schema, tables, plan: references.plan(schema) }
   agreement.settle(edit draft, usable, seed)
   draft
+}
+
+fn deal_tables(
+  schema: Schema,
+  row_counts: [Count],
+  quotas: Quotas,
+  stuck: [Place],
+  seed: u64,
+) -> List<Rows> {
+  List.filled_by(schema.tables.size, index => {
+    Job { table: schema.tables[index], index, counts: row_counts, quotas, stuck, seed }.rows()
+  })
 }
 
 // The same rows, with each time counted from the start of its range in the `wider` schema.

@@ -1,4 +1,7 @@
 import ./helpers { distinct, invented, values }
+import ./parse
+import ./samples
+import ./where_samples
 
 const pets = """
   table pets 200 rows
@@ -111,3 +114,16 @@ test "every kind of words varies from row to row" {
 }
 
 test "a unique list can have no rows" { expect pairs("boolean", "city", 0, 1).is_empty() }
+
+// The search seldom comes to this, so it's tried here on descriptions that don't need it.
+test "rows that repeat those of a smaller search meet the description" (seed: u64) {
+  set_time_limit(120s)
+  var rng = random.new(seed)
+  described = parse.schema(samples.describe(where_samples.draw_accepted(edit rng, seed)))
+  orders = date_order.orders(described)
+  schema = date_order.narrow(described, orders)
+  for divisor in [2, 5, 100] {
+    made = Attempt { schema, orders, seed }.with_repeats(divisor, 0) else continue
+    expect audit.flaw(widened(made, described), orders) == none
+  }
+}

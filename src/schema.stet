@@ -89,6 +89,18 @@ pub fn Table.unique_with(self, column: Size) -> Unique? {
   @uniques.first_where(demand => demand.columns.has(column))
 }
 
+// The unique list that a column shares with others, unless one of them never repeats anyway.
+pub fn Schema.shared_list(self, place: Place) -> List<Size> {
+  table = @tables[place.table]
+  columns = table.unique_with(place.column)?.columns else []
+  never_repeats = columns.any(column => {
+    kind = table.columns[column].kind
+    kind is :serial or (kind is :words(topic) and words.tells_people_apart(topic))
+  })
+
+  if columns.size == 1 or never_repeats { [] } else { columns }
+}
+
 // What's written for each row: a column that has cells of its own, or a copy.
 pub type Field = own(Size) | copied(Copied)
 
