@@ -1,5 +1,8 @@
 // A share of empty cells never causes a refusal.
-import ./helpers { invented, values }
+import random { Rng }
+import ./helpers { complaint, invented, values }
+import ./samples
+import ./where_samples
 
 fn filled_count(description: Str, path: Str, seed: u64) -> Int {
   values(invented(description, seed), path).count(value => value != "")
@@ -34,4 +37,72 @@ test "every card that has to be used gets an owner" {
       card ref cards 1 or more each where owner is customer
     """
   expect filled_count(description, "cards.owner", 1) == 1000
+}
+
+fn pick(edit rng: Rng, choices: [Text]) -> Text { choices[rng.below(choices.size)] }
+
+// Each of these has room to spare with the right cells empty. SHARE stands for a percentage.
+fn draw_demanding(edit rng: Rng) -> Text {
+  match rng.below(3) {
+    0 => """
+      table authors {rng.between(2, 4)} rows
+        id     key
+      table events 40 rows
+        id     key
+        held   date 2020-01-01 to 2024-12-31 optional SHARE empty
+      table reports 60 rows
+        author ref authors
+        event  ref events
+        day    {pick(edit rng, ["date", "timestamp"])} after event.held by {pick(edit rng, ["2", "1 to 3"])} days
+        unique author, day
+      """
+    1 => """
+      table customers 200 rows
+        id       key
+      table cards 60 rows
+        id       key
+        owner    ref customers {pick(edit rng, ["", "unique", "0 to 2 each"])} optional SHARE empty
+      table purchases 600 rows
+        customer ref customers
+        card     ref cards {pick(edit rng, ["1 or more", "0 to 12"])} each where owner is customer
+      """
+    else => """
+      table campaigns 5 rows
+        id       key
+        began    date 2024-12-01 to 2024-12-20
+      table leads 20 rows
+        id       key
+        campaign ref campaigns optional SHARE empty
+        called   date 2020-01-01 to 2024-12-31 after campaign.began optional SHARE empty
+      table sales 15 rows
+        lead     ref leads {pick(edit rng, ["", "unique"])}
+        made     date 2020-01-01 to 2020-12-31 after lead.called
+      """
+  }
+}
+
+test "a share gives way to whatever needs its cells filled, or needs them empty" (seed: u64) {
+  set_time_limit(120s)
+  var rng = random.new(seed)
+  parts = draw_demanding(edit rng).split_text("SHARE").map(part => "{part}")
+  var description = copy parts[0]
+  for part in parts[1..] {
+    description += pick(edit rng, ["0%", "50%", "90%", "100%"]) + part
+  }
+
+  expect (description, complaint(description, seed)) == (description, "accepted")
+}
+
+test "a generated description that's accepted is accepted with any other shares" (seed: u64) {
+  set_time_limit(120s)
+  var rng = random.new(seed)
+  var tables = where_samples.draw_accepted(edit rng, seed)
+  for edit table in tables {
+    for edit column in table.columns {
+      if column.is_optional() { column.empty_percent = samples.draw_percent(edit rng) }
+    }
+  }
+
+  description = samples.describe(tables)
+  expect (description, complaint(description, seed)) == (description, "accepted")
 }
