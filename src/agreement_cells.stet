@@ -63,6 +63,8 @@ fn Slot.filled(self) -> Int { @row_count - @empty_rows().size }
 
 fn Slot.uses_of(self, target: Size) -> Int { @rows.items(target).size }
 
+fn Slot.is_full(self, target: Size) -> Bool { @uses_of(target) == @uses.high }
+
 fn Slot.list_place(self) -> Place { Place { table: @place.table, column: @list[0] } }
 
 fn Board.new(take draft: Database, orders: [Order], seed: u64) -> Board {
@@ -195,7 +197,7 @@ fn Board.is_in_order(self, order: Order, row: Size, target: Size) -> Bool {
 // Whether the row could refer to this target, with no other cell changed.
 fn Board.fits(edit self, at: Size, row: Size, target: Size) -> Bool {
   @work += 1
-  if @slots[at].uses_of(target) == @slots[at].uses.high { return false }
+  if @slots[at].is_full(target) { return false }
   if not @may_refer(at, row, target) or not @agrees(at, row, target) { return false }
   if @holder(at, row, target) is none { return true }
   @repeats += 1

@@ -35,7 +35,7 @@ fn Board.move_rows_to_targets(edit self, at: Size) {
   while not hopeful.is_empty() and @rng.choice(@slots[at].empty_rows()) is some(row) {
     spot = @rng.below(hopeful.size)
     target = hopeful[spot].0
-    is_full = @slots[at].uses_of(target) == @slots[at].uses.high
+    is_full = @slots[at].is_full(target)
     hopeful[spot].1 += if not is_full and @move_row(at, row, target) { chances } else { -1 }
     if is_full or hopeful[spot].1 == 0 { _ = hopeful.swap_remove(spot) }
   }
@@ -227,8 +227,7 @@ fn Board.force(edit self, at: Size, row: Size, target: Size) -> Bool {
   }
 
   if @holder(at, row, target) is some(other) and not @evict(at, other) { return false }
-  if @slots[at].uses_of(target) == @slots[at].uses.high
-      and not @evict(at, @row_with(at, target) else return false) {
+  if @slots[at].is_full(target) and not @evict(at, @row_with(at, target) else return false) {
     return false
   }
 
@@ -252,7 +251,14 @@ fn Board.bring_about(edit self, rule: Rule, row: Size, target: Size) -> Bool {
   }
 
   if @value(fixed, fixed_from) is some(key) { return @lead(route, from, key) }
-  key = @value(route, from) else @rng.below(rule.key_count)
+
+  var key = @value(route, from) else @rng.below(rule.key_count)
+
+  // If the empty side only took keys that are full, no more of its cells would ever be filled.
+  if fixed.slot is some(slot) and @slots[slot].is_full(key) and @rng.below(2) == 0 {
+    key = @some_target(slot) else key
+  }
+
   @lead(fixed, fixed_from, key) and @lead(route, from, key)
 }
 

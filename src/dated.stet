@@ -16,15 +16,6 @@ pub fn needed(schema: Schema, orders: [Order]) -> List<Place> {
   found.sorted_by(place => orders.find_where(order => order.later == place) else -1)
 }
 
-// Lets those dates' shares of empty rows give way by a step, since quotas don't see how many rows
-// conditions need. After six steps, nothing is left of any share.
-pub fn loosen(edit schema: Schema, orders: [Order]) {
-  for place in needed(schema, orders) {
-    edit column = schema.tables[place.table].columns[place.column]
-    column.empty_percent = column.empty_percent.map(percent => max(percent * 3 / 4 - 5, 0))
-  }
-}
-
 // The optional dates that a row needs, for this reference to point to it.
 fn dates_behind(schema: Schema, orders: [Order], reference: Place) -> List<Place> {
   var found = List<Place>()

@@ -13,6 +13,12 @@ pub fn complaint(description: Str, seed: u64 = 1) -> Text {
   "accepted"
 }
 
+// The same for a description that was drawn, which a failing test then shows too.
+pub fn verdict(description: Str, seed: u64) -> Text {
+  outcome = complaint(description, seed)
+  if outcome == "accepted" { outcome } else { "{description}\n{outcome}" }
+}
+
 // The values of a column such as "orders.id", as they're written. An empty cell is "".
 pub fn values(database: Database, path: Str) -> List<Text> {
   (table_name, some(column_name)) = path.cut('.') else panic("a path has a dot")

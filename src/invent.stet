@@ -15,8 +15,9 @@ import ./refusal { Reason, Refusal }
 import ./related
 import ./reorder
 import ./repeats
-import ./room { Stuck }
+import ./room { Stage, Stuck }
 import ./schema { Count, Place, Reference, Schema, Table }
+import ./shares
 import ./words
 
 pub fn database(described: Schema, seed: u64) -> Database {
@@ -108,6 +109,7 @@ fn missed_share(draft: Database, place: Place) -> Int {
   (filled - draft.schema.column(place).filled_share(rows.count)).abs()
 }
 
+// As many again are last resorts, in which shares give way altogether and rows are repeated freely.
 const attempts = 24
 
 // For a group whose rows can't all leave room for later dates, or didn't meet their conditions at
@@ -115,48 +117,57 @@ const attempts = 24
 fn search(described: Schema, schema: Schema, orders: [Order], seed: u64) -> Database {
   var stuck = List<Place>(), unmet = List<Place>(), seeds = chance.stream(seed, "", "attempts")
   var loosened = copy schema
-  for number in 0..attempts {
+  for number in 0..2 * attempts {
     is_leaning = number >= attempts / 3 and number % 2 == 0
     wishes = if is_leaning { leanings(schema, orders, latest_first(unmet, stuck)) } else { Map() }
-    is_late = number >= attempts / 2
-    if is_late and not unmet.is_empty() { dated.loosen(edit loosened, orders) }
-    attempt = Attempt { schema: loosened, orders, seed: seeds.next(), wishes, stuck, is_late }
-    return attempt.rows() catch failure {
-      // While there are attempts left, repeats have to leave the rows their spread.
-      if failure is Unmet(_) and number > 0 and attempt.with_repeats(4 << number, 2) is some(made) {
-        return made
-      }
+    stage = stage_of(number)
+    is_last_resort = number >= attempts
+    if is_last_resort {
+      shares.loosen_all(edit loosened, orders, seeds.next())
+    } else if stage is not :early and not unmet.is_empty() {
+      shares.loosen_dates(edit loosened, orders)
+    }
 
-      match failure {
-        Stuck(failed) => stuck = latest_first(failed.places, stuck)
-        Unmet(failed) => unmet = latest_first(failed.places, unmet)
-        Refusal(refused) => fail refused
+    urgent = copy stuck
+    attempt = Attempt { schema: loosened, orders, seed: seeds.next(), wishes, urgent, stage }
+    if not is_last_resort or loosened != schema {
+      {
+        return attempt.rows()
+      } catch failure {
+        match failure {
+          Stuck(failed) => stuck = latest_first(failed.places, stuck)
+          Unmet(failed) => unmet = latest_first(failed.places, unmet)
+          Refusal(refused) => fail refused
+        }
       }
+    }
 
-      continue
+    // Until the last resorts, a table keeps enough rows of its own to spread over their targets.
+    if number % 2 == 1 and (is_last_resort or not unmet.is_empty()) {
+      least_uses = if is_last_resort { 0 } else { 2 }
+      if attempt.with_repeats(4 << (number % attempts), least_uses) is some(made) { return made }
     }
   }
 
-  for number in 1..=attempts / 2 {
-    attempt = Attempt { schema: loosened, orders, seed: seeds.next(), stuck, is_late: true }
-    if attempt.with_repeats(4.pow(number), 0) is some(made) { return made }
-  }
-
   fail gave_up(described, orders, stuck, unmet)
+}
+
+fn stage_of(number: Int) -> Stage {
+  if number < attempts / 2 { :early } else if number % 4 == 1 { :giving } else { :late }
 }
 
 fn latest_first(latest: [Place], earlier: [Place]) -> List<Place> {
   latest + earlier.filter(other => not latest.has(other))
 }
 
-// One try at a group's rows. `stuck` has the references and dates that found no room before.
+// One try at a group's rows. The `urgent` references and dates found no room before.
 type Attempt {
   schema: read Schema,
   orders: [Order],
   seed: u64,
   wishes: Map<Size, Leaning> = Map(),
-  stuck: [Place] = [],
-  is_late: Bool = false,
+  urgent: [Place] = [],
+  stage: Stage = :early,
 }
 
 fn Attempt.rows(self) -> Database {
@@ -176,9 +187,9 @@ fn Attempt.with_repeats(self, divisor: Int, least_uses: Count) -> Database? {
 }
 
 fn Attempt.rows_for(self, counted: Schema, row_counts: [Count]) -> Database {
-  var draft = deal_all(counted, @orders, row_counts, @stuck, @seed)
+  var draft = deal_all(counted, @orders, row_counts, @urgent, @seed)
   draft.schema = @schema
-  room.make(edit draft, @orders, @stuck, @is_late, @seed)
+  room.make(edit draft, @orders, @urgent, @stage, @seed)
   agreement.mend(edit draft, @orders, @seed)
   draft
 }

@@ -25,10 +25,13 @@ pub data Stuck { places: List<Place> }
 // How many rows a reference tries at random or takes back, and how many values a unique date tries.
 const tries = 32
 
+// Late in the search, the required unique dates choose ahead of anything optional. If it's `giving`
+// as well, more rows get the optional dates that those follow, once no other row has room.
+pub type Stage = early | late | giving
+
 // Puts the dates in order. The draft's ranges have to be narrowed for these orders. The `urgent`
-// references and dates choose first, and take as little room as they can. If it `is_late` in the
-// search, the required unique dates choose ahead of anything optional.
-pub fn make(edit draft: Database, orders: [Order], urgent: [Place], is_late: Bool, seed: u64) {
+// references and dates choose first, and take as little room as they can.
+pub fn make(edit draft: Database, orders: [Order], urgent: [Place], stage: Stage, seed: u64) {
   between_columns = orders.filter(order => not order.is_inherited())
   var teams = by_unique_list(draft.schema, movable(draft.schema, between_columns))
     .map(places => places.map(place => Mover.take_out(edit draft, between_columns, place)))
@@ -50,8 +53,10 @@ pub fn make(edit draft: Database, orders: [Order], urgent: [Place], is_late: Boo
 
   // What's optional looks best if it's placed before the unique dates, but it may take their room.
   unique = unique_later_dates(draft.schema, orders)
-  early = unique.filter(place => is_late and not draft.schema.column(place).is_optional())
-  board.fix_unique_dates(edit teams, early, orders, urgent)
+  early =
+    unique.filter(place => stage is not :early and not draft.schema.column(place).is_optional())
+  is_giving = stage is :giving and not needed.is_empty()
+  board.fix_unique_dates(edit teams, early, orders, urgent, is_giving)
   board.put_back_references(edit teams, urgent, true)
   for place in needed { board.fill_rest(place) }
   for at, place in optional {

@@ -20,6 +20,7 @@ type Picker {
   references: List<Place>,  // The dates go through these, or earlier ones of their row do.
   usual: Map<Place, Span>,
   picking: Picking,
+  is_giving: Bool,
   drawn: List<Cells>,
   skips: Map<List<Int>, Int> = Map(),
 }
@@ -30,13 +31,15 @@ pub fn unique_later_dates(schema: Schema, orders: [Order]) -> List<Place> {
     .filter(place => not list_of(schema, place).is_empty())
 }
 
-// The `urgent` dates choose first.
+// The `urgent` dates choose first. If a share `is_giving` way, the earlier dates aren't moved up,
+// since they'd then overlap, and more of them would be needed.
 fn Board.fix_unique_dates(
   edit self,
   edit teams: [List<Mover>],
   places: [Place],
   orders: [Order],
   urgent: [Place],
+  is_giving: Bool = false,
 ) {
   lists = by_unique_list(@database.schema, places)
   for dates in lists {
@@ -52,11 +55,12 @@ fn Board.fix_unique_dates(
       usual: date_order.usual_times(@database.schema, orders),
       picking: if not urgent.has(dates[0]) {
         :at_random
-      } else if @rng.below(2) == 0 {
+      } else if is_giving or @rng.below(2) == 0 {
         :soonest
       } else {
         :first_possible
       },
+      is_giving,
       drawn: dates.map(date => take_cells(edit @database, date)),
     }
 
@@ -103,7 +107,13 @@ fn Board.fix_list(edit self, edit picker: Picker, edit teams: [List<Mover>], fol
   for row in @turns(picker).sorted_by(row => may_stay_empty[row]) {
     @undo.clear()
     if @fix_row(edit picker, row) or may_stay_empty[row] { continue }
-    if not @move_a_reference(edit picker, edit teams, row) { fail Stuck { places: picker.dates } }
+    if @move_a_reference(edit picker, edit teams, row) { continue }
+    @may_overfill = picker.is_giving
+    if not @may_overfill or not @move_a_reference(edit picker, edit teams, row) {
+      fail Stuck { places: picker.dates }
+    }
+
+    @may_overfill = false
   }
 }
 

@@ -1,0 +1,51 @@
+// Lets shares of empty cells give way a step at a time, for when the search keeps failing. After
+// six steps, it no longer matters what share was asked for.
+import ./agreement
+import ./chance
+import ./conditions
+import ./date_order { Order }
+import ./dated
+import ./schema { Percent, Place, Schema }
+
+// The optional dates that required ones follow get more rows.
+pub fn loosen_dates(edit schema: Schema, orders: [Order]) {
+  for place in dated.needed(schema, orders) { change(edit schema, place, lowered) }
+}
+
+// So do the references that an `is` reads. Columns that can only be in the way get fewer, and those
+// that may help or hinder get any share.
+pub fn loosen_all(edit schema: Schema, orders: [Order], seed: u64) {
+  needed = dated.needed(schema, orders)
+  var helping = Set.of(needed), hindering = Set<Place>()
+  for place in conditions.places(schema) {
+    for condition in schema.column(place).conditions {
+      edit found = if condition.is_equal { helping } else { hindering }
+      found.extend(conditions.reads(schema, place, condition))
+    }
+  }
+
+  // A reference narrows the dates that go through it, and a date limits where it can point.
+  concerned = agreement.concerned(schema)
+  for order in orders {
+    reference = order.reference() else continue
+    if needed.has(order.later) { hindering.add(reference) }
+    if concerned.has(reference) { hindering.add(order.later) }
+  }
+
+  for place in helping.difference(hindering) { change(edit schema, place, lowered) }
+  for place in hindering.difference(helping) { change(edit schema, place, raised) }
+  for place in helping.intersection(hindering) {
+    var rng = chance.stream(seed, schema.path(place), "share")
+    drawn = rng.between(0, 100)
+    change(edit schema, place, _ => drawn)
+  }
+}
+
+fn change(edit schema: Schema, place: Place, step: fn(Percent) -> Percent) {
+  edit column = schema.tables[place.table].columns[place.column]
+  column.empty_percent = column.empty_percent.map(step)
+}
+
+fn lowered(percent: Percent) -> Percent { max(percent * 3 / 4 - 5, 0) }
+
+fn raised(percent: Percent) -> Percent { 100 - lowered(100 - percent) }
