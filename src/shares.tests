@@ -122,7 +122,23 @@ test "a generated description that's accepted is accepted with any other shares"
   description = samples.describe(tables)
   lucky = List
     .filled_by(5, more => seed +% u64(more))
-    .first_where(other => { verdict(description, other) == "accepted" })
+    .first_where(other => verdict(description, other) == "accepted")
 
   expect verdict(description, lucky else seed) == "accepted"
+}
+
+test "an optional reference with a minimum can lead to dates with little room" (seed: u64) {
+  description = """
+    table campaigns 31 rows
+      id       key
+      began    date 2024-12-01 to 2024-12-31 unique
+    table leads 10 rows
+      id       key
+      campaign ref campaigns optional 0% empty
+      called   date 2024-12-01 to 2024-12-10 after campaign.began optional
+    table sales 30 rows
+      lead     ref leads 1 or more each optional 50% empty
+      made     date after lead.called by 2 days
+    """
+  expect verdict(description, seed) == "accepted"
 }
