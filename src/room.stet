@@ -248,6 +248,8 @@ fn Board.put_back_references(
 // list need different targets, and each such set starts where the one before it did. Once a set has
 // used up the targets that have their dates, more targets get them.
 fn Board.pack(edit self, edit team: [Mover]) {
+  require not team[0].is_optional  // Every row has to end up with a target.
+
   for edit mover in team { mover.latest = @rng.below(max(mover.uses.size, 1)) }
   table = team[0].place.table
   columns = list_of(@database.schema, team[0].place)
