@@ -43,13 +43,16 @@ pub fn make(edit draft: Database, orders: [Order], urgent: [Place], stage: Stage
   var board = Board.new(draft, between_columns, seed)
   board.shares = shares
   board.fill_for_minimums(between_columns)
-  for place in urgent {
+
+  // An optional reference can be stuck on its minimum, but packing the rest wouldn't help that.
+  packed = urgent.filter(place => not board.database.schema.column(place).is_optional())
+  for place in packed {
     if edit teams.first_where(team => team[0].place == place) is some(team) {
       board.pack(edit team)
     }
   }
 
-  board.put_back_references(edit teams, urgent, false)
+  board.put_back_references(edit teams, packed, false)
 
   // What's optional looks best if it's placed before the unique dates, but it may take their room.
   unique = unique_later_dates(draft.schema, orders)
@@ -57,7 +60,7 @@ pub fn make(edit draft: Database, orders: [Order], urgent: [Place], stage: Stage
     unique.filter(place => stage is not :early and not draft.schema.column(place).is_optional())
   is_giving = stage is :giving and not needed.is_empty()
   board.fix_unique_dates(edit teams, early, orders, urgent, is_giving)
-  board.put_back_references(edit teams, urgent, true)
+  board.put_back_references(edit teams, packed, true)
   for place in needed { board.fill_rest(place) }
   for at, place in optional {
     for row, cell in drawn[at] {
@@ -233,12 +236,12 @@ fn key(database: Database, table: Size, columns: [Size], row: Size) -> List<Int>
 fn Board.put_back_references(
   edit self,
   edit teams: List<List<Mover>>,
-  urgent: [Place],
+  packed: [Place],
   are_optional: Bool,
 ) {
   for row in 0..(teams.map(team => team[0].dealt.size).max() else 0) {
     for edit team in teams {
-      if team[0].is_optional != are_optional or urgent.has(team[0].place) { continue }
+      if team[0].is_optional != are_optional or packed.has(team[0].place) { continue }
       if team[0].dealt.get(row) is some(some(_)) { @put_back(edit team, row, :as_dealt) }
     }
   }
