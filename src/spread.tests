@@ -165,3 +165,29 @@ test "one late row near the top of a tree doesn't take the whole tree with it" {
     expect (seed, days.count(day => day >= "2024") <= 120) == (seed, true)
   }
 }
+
+// How many of these dates or timestamps are in the fifth of these years that has the most.
+fn most_in_a_fifth(times: [Text], first_year: Int, years: Int) -> Int {
+  var by_fifth = [0; 5]
+  for text in times.filter(text => text != "") {
+    year = text[..4].to_int() else panic("a date starts with its year")
+    by_fifth[(year - first_year) * 5 / years] += 1
+  }
+
+  by_fifth.max() else 0
+}
+
+test "hires spread over the range, and nearly everyone has a boss" {
+  (count, first_year, boss, seed) =
+    each((10_000, 2020, "", 1), (1000, 2020, "unique", 1), (2000, 2015, "", 167))
+  description = """
+    table employees {count} rows
+      id key
+      boss ref employees {boss} optional 0% empty
+      hired date {first_year}-01-01 to 2024-12-31 after boss.hired
+    """
+  made = invented(description, u64(seed))
+  expect most_in_a_fifth(values(made, "employees.hired"), first_year, 2025 - first_year) * 100
+    <= 35 * count
+  expect values(made, "employees.boss").count(key => key == "") * 100 <= 2 * count
+}
