@@ -191,3 +191,41 @@ test "hires spread over the range, and nearly everyone has a boss" {
     <= 35 * count
   expect values(made, "employees.boss").count(key => key == "") * 100 <= 2 * count
 }
+
+// Many rows draw the same day, and a row's parent may be the one just before it.
+fn draw_tree(edit rng: Rng, count: Int) -> Text {
+  limit = pick(edit rng, ["", "unique", "0 to 2 each"])
+  gap = pick(edit rng, ["", "", "by 1 to 3000 days"])
+  more = pick(edit rng, [
+    "",
+    "desk number 1 to 9\nunique desk, hired",
+    "trained date 2020-01-01 to 2024-12-31 after boss.trained",
+    "table gifts 5 rows\nto ref staff\nsent date 2024-12-01 to 2024-12-31 after to.hired by 3 days",
+    "table gifts 5 rows\nto ref staff\nsent date 2020-06-01 to 2020-06-30 after to.hired",
+  ])
+
+  """
+    table staff {count} rows
+      id    key
+      boss  ref staff {limit} optional 0% empty
+      hired {pick(edit rng, ["date", "date", "timestamp"])} 2020-01-01 to 2024-12-31 after boss.hired {gap}
+    {more}
+    """
+}
+
+test "dates that follow their parents' spread over the range, and few rows lose theirs" (
+  seed: u64,
+) {
+  set_time_limit(120s)
+  var rng = random.new(seed)
+  count = rng.between(1000, 4000)
+  description = draw_tree(edit rng, count)
+  made = invented(description, seed)
+  crowd = most_in_a_fifth(values(made, "staff.hired"), 2020, 5)
+  roots = values(made, "staff.boss").count(key => key == "")
+
+  // A gift can still take up to a fifth of the rows with it.
+  (most_crowd, most_roots) = if description.contains("gifts") { (45, 5) } else { (35, 2) }
+  expect (description, crowd * 100 <= most_crowd * count, roots * 100 <= most_roots * count)
+    == (description, true, true)
+}
