@@ -44,21 +44,28 @@ pub fn database(described: Schema, seed: u64) -> Database {
 
 const fresh_starts = 8
 
-// If a row has dragged its tree along, this starts again, and takes rows that are better.
 fn group_rows(described: Schema, seed: u64) -> List<Rows> {
   orders = date_order.orders(described)
-  first = ordered_rows(described, orders, seed)
-  if orders.any(order => drag.has_happened(first, order)) {
-    var seeds = chance.stream(seed, "", "fresh starts")
-    for _ in 0..fresh_starts {
-      other = ordered_rows(described, orders, seeds.next()) catch Refusal(_) { break }
-      if keeps_shares(other, first) and not orders.any(order => drag.has_happened(other, order)) {
-        return widened(other, described).tables
-      }
+  widened(
+    undragged(ordered_rows(described, orders, seed), described, orders, seed),
+    described,
+  ).tables
+}
+
+// If a row has dragged its tree along, this starts again, and takes rows that are better. Failing
+// that, it lets a few rows lose their parents.
+fn undragged(take first: Database, described: Schema, orders: [Order], seed: u64) -> Database {
+  if not orders.any(order => drag.has_happened(first, order)) { return first }
+  var seeds = chance.stream(seed, "", "fresh starts")
+  for _ in 0..fresh_starts {
+    other = ordered_rows(described, orders, seeds.next()) catch Refusal(_) { break }
+    if keeps_shares(other, first) and not orders.any(order => drag.has_happened(other, order)) {
+      return other
     }
   }
 
-  widened(first, described).tables
+  brittle = orders.map(order => Order { ..order, is_brittle: drag.has_happened(first, order) })
+  ordered_rows(described, brittle, seed) catch Refusal(_) { first }
 }
 
 // The result has its own schema, whose ranges are narrowed.
@@ -89,7 +96,7 @@ fn ordered_rows(described: Schema, orders: [Order], seed: u64) -> Database {
 fn unsqueezed(take squeezed: Database, schema: Schema, orders: [Order], seed: u64) -> Database {
   {
     fresh = Attempt { schema, orders, seed }.rows()
-    if keeps_shares(fresh, squeezed) { return fresh }
+    if keeps_shares(fresh, squeezed) or orders.any(order => order.is_brittle) { return fresh }
   } catch Stuck(_) | Unmet(_) {}
 
   var draft = widened(squeezed, schema)

@@ -5,19 +5,15 @@ import ./chance
 import ./database { Database }
 import ./date_order { Order }
 import ./dated
+import ./drag
 import ./gaps
 import ./room { Windows }
 import ./schema { Span }
+import ./stock { Stock }
 
 // Every time in a row's window has to leave room for these orders. In a column that has no windows,
 // every time in its range does.
 pub fn all(edit database: Database, orders: [Order], windows: Windows, seed: u64) {
-  sort_inherited(edit database, orders)
-  mend(edit database, orders, windows, seed)
-}
-
-// Draws again only the dates that are out of order, or outside their windows.
-pub fn mend(edit database: Database, orders: [Order], windows: Windows, seed: u64) {
   usual = date_order.usual_times(database.schema, orders)
   needed = dated.needed(database.schema, orders)
   for column_orders in orders.chunks_by(order => order.later) {
@@ -28,28 +24,54 @@ pub fn mend(edit database: Database, orders: [Order], windows: Windows, seed: u6
 
     purpose = "{database.schema.column(later).name} order"
     var rng = chance.stream(seed, database.schema.tables[later.table].name, purpose)
-    for row in 0..database.tables[later.table].count {
-      window = if windows.get(later) is some(by_row) {
-        by_row[row]
-      } else {
-        database.schema.time(later).range
-      }
-
-      cell = ordered_cell(edit rng, edit database, column_orders, row, window, usual[later])
-      database.tables[later.table].columns[later.column][row] = cell
-    }
+    put_in_order(edit rng, edit database, column_orders, windows, usual[later])
   }
 }
 
-// A row only refers to earlier rows of its table, so rising dates seldom have to be drawn again.
-// Otherwise each generation would crowd closer to the end of the range.
-fn sort_inherited(edit database: Database, orders: [Order]) {
-  for order in orders.filter(order => order.is_inherited()) {
-    edit cells = database.tables[order.later.table].columns[order.later.column]
-    var falling = cells.filter_map(cell => cell).sorted_by(value => -value)
-    for edit cell in cells {
-      if cell is not none { cell = falling.pop() }
+// For one column. If it follows its parent's, each row in turn takes the earliest date left that
+// fits. Drawing one anywhere after the parent's would drag all the rows below along.
+fn put_in_order(
+  edit rng: Rng,
+  edit database: Database,
+  orders: [Order],
+  windows: Windows,
+  usual: Span,
+) {
+  later = orders[0].later
+  time = copy database.schema.time(later)
+  drawn = List.filled_by(database.tables[later.table].count, row => database.seconds(later, row))
+  is_inherited = orders.any(order => order.is_inherited())
+  var stock = Stock.new(if is_inherited { drawn.filter_map(seconds => seconds) } else { [] })
+  families = orders
+    .filter(order => order.is_brittle)
+    .map(order => (order, drag.family_sizes(database, order)))
+  for row, own in drawn {
+    if own is none { continue }
+    for (order, sizes) in families {
+      if sizes[row] * 10 >= sizes.size {
+        drop_late_parent(edit database, order, row, stock.lowest() else panic("this row has one"))
+      }
     }
+
+    window = if windows.get(later) is some(by_row) { by_row[row] } else { time.range }
+
+    // If the dates that follow leave no usual time open, this takes the nearest.
+    open = open_times(edit database, orders, row, window).map(span => span.nearest_to(usual))
+    offered = if is_inherited { stock.take_lowest(open) } else { own }
+    database.tables[later.table].columns[later.column][row] = open.map(span => {
+      if offered is some(seconds) and span.has(seconds) { return time.cell(seconds) }
+      rng.between(time.cell(span.low), time.cell(span.high))
+    })
+  }
+}
+
+// Empties the reference if the parent's date is a quarter of the range after the row's `due` one.
+fn drop_late_parent(edit database: Database, order: Order, row: Size, due: Int) {
+  parent = database.earlier_row(order, row) else return
+  earlier = database.seconds(order.earlier, parent) else return
+  if (earlier - due) * 4 > database.schema.time(order.later).range.size()
+      and order.via is some(reference) {
+    database.tables[order.later.table].columns[reference][row] = none
   }
 }
 
@@ -64,17 +86,9 @@ fn drop_undated_parents(edit database: Database, order: Order) {
   }
 }
 
-// Returns the row's date. If an inherited order leaves no room for one, it empties that reference.
-fn ordered_cell(
-  edit rng: Rng,
-  edit database: Database,
-  orders: [Order],
-  row: Size,
-  window: Span,
-  usual: Span,
-) -> Int? {
-  later = orders[0].later
-  drawn = try database.seconds(later, row)
+// The times that the row's date may have, or none if it has to be empty. If an inherited order
+// leaves no room, this empties that reference.
+fn open_times(edit database: Database, orders: [Order], row: Size, window: Span) -> Span? {
   var open = window
 
   // There's always room after the other orders, as long as they come first.
@@ -85,16 +99,11 @@ fn ordered_cell(
     earlier = try database.seconds(order.earlier, earlier_row)
     left = gaps.overlap(open, order.gap.after(earlier), order.gap.step)
     if left.is_empty() and order.is_inherited() and order.via is some(reference) {
-      database.tables[later.table].columns[reference][row] = none
+      database.tables[order.later.table].columns[reference][row] = none
     } else {
       open = left
     }
   }
 
-  // If the dates that follow leave no usual time open, this takes the nearest.
-  open = open.nearest_to(usual)
-
-  time = database.schema.time(later)
-  if open.has(drawn) { return time.cell(drawn) }
-  rng.between(time.cell(open.low), time.cell(open.high))
+  open
 }

@@ -75,7 +75,7 @@ pub fn make(edit draft: Database, orders: [Order], urgent: [Place], stage: Stage
     // A date that was filled from here on wouldn't be fixed.
     for _, edit share in board.shares { share.values.clear() }
     board.fix_unique_dates(edit teams, rest, orders, urgent)
-    reorder.mend(edit board.database, orders, board.windows, board.rng.next())
+    reorder.all(edit board.database, orders, board.windows, board.rng.next())
   }
 
   draft = take board.database

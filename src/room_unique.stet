@@ -183,10 +183,16 @@ fn Board.pick(
 
   time = copy @database.schema.time(date)
   likely = span.nearest_to(picker.usual[date])
-  from = if is_first_try and picker.picking is not :at_random {
+  drawn = if is_near { picker.drawn[at][row].map(cell => time.seconds(cell)) } else { none }
+
+  // If a parent's date had to move past this one, a random time would drag the rows below along.
+  is_overtaken = drawn is some(seconds)
+    and seconds < likely.low
+    and picker.orders.any(order => order.later == date and order.is_inherited())
+  from = if is_overtaken or (is_first_try and picker.picking is not :at_random) {
     likely.low
-  } else if is_near and picker.drawn[at][row] is some(drawn) and likely.has(time.seconds(drawn)) {
-    time.seconds(drawn)
+  } else if drawn is some(seconds) and likely.has(seconds) {
+    seconds
   } else {
     time.seconds(@rng.between(time.cell(likely.low), time.cell(likely.high)))
   }
