@@ -6,6 +6,7 @@
 part room_dated, room_unique
 
 import random { Rng }
+import ./calendar
 import ./chance
 import ./database { Cells, Database }
 import ./date_order { Order }

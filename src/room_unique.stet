@@ -13,7 +13,7 @@ type Dates = List<Place>
 type Picking = at_random | soonest | first_possible
 
 // What one list's dates are picked by. Each entry of `skips` leads from a combination that's taken
-// to a later cell, past others that are.
+// to a later cell, past others that are. Rows that can have other times of day have other skips.
 type Picker {
   dates: Dates,
   orders: List<Order>,
@@ -22,7 +22,7 @@ type Picker {
   picking: Picking,
   is_giving: Bool,
   drawn: List<Cells>,
-  skips: Map<List<Int>, Int> = Map(),
+  skips: Map<Span, Map<List<Int>, Int>> = Map(),
 }
 
 pub fn unique_later_dates(schema: Schema, orders: [Order]) -> List<Place> {
@@ -201,12 +201,13 @@ fn Board.pick(
     return cell
   }
 
+  if @first_free(edit picker, date, row, span) is none { return none }
+
   // A date with no range looks ever further from its usual times.
   var reach = 0
   loop {
     around = span.nearest_to(Span { low: likely.low - reach, high: likely.high + reach })
-    found = @first_free(edit picker, date, row, around)
-    if found is not none or around == span { return found }
+    if @first_free(edit picker, date, row, around) is some(cell) { return cell }
     reach = reach * 2 + time.precision.step
   }
 }
@@ -254,7 +255,8 @@ fn Board.earliest(self, date: Place, row: Size, from: Int) -> Int? {
   if open.is_empty() { none } else { open.low }
 }
 
-// The first cell from `from` on that wouldn't repeat. It may be past the end of the range.
+// The first cell from `from` on that wouldn't repeat, at a time of day that the row can have. It
+// may be past the end of the range.
 fn Board.skip_taken(self, edit picker: Picker, date: Place, row: Size, from: Int) -> Int {
   var wanted = List<Int>(), at = 0
   for column in list_of(@database.schema, date) {
@@ -264,14 +266,39 @@ fn Board.skip_taken(self, edit picker: Picker, date: Place, row: Size, from: Int
   }
 
   taken = @taken[list_place(@database.schema, date)]
+  if not taken.has(wanted) { return from }
+
+  time = @database.schema.time(date)
+  hours = @times_of_day(date, row)
+  edit skips = picker.skips.get_or_insert(hours, Map())
   var passed = List<List<Int>>()
   while taken.has(wanted) {
     passed.push(wanted)
-    wanted[at] = picker.skips.get(wanted) else (wanted[at] + 1)
+    wanted[at] = skips.get(wanted) else time.cell(next_among(hours, time.seconds(wanted[at] + 1)))
   }
 
-  for combination in take passed { picker.skips[combination] = wanted[at] }
+  for combination in take passed { skips[combination] = wanted[at] }
   wanted[at]
+}
+
+// How long after some midnight the row's date has to be. A narrow gap after a date leaves a
+// timestamp only a part of each day, and the times between those parts are never taken.
+fn Board.times_of_day(self, date: Place, row: Size) -> Span {
+  time = @database.schema.time(date)
+  if time.gap is not none
+      and time.precision.step < calendar.day
+      and @orders.get(date) is some([order])
+      and @database.earlier_row(order, row) is some(earlier_row) {
+    return order.gap.after_any(@times_of_day(order.earlier, earlier_row))
+  }
+
+  Span { low: 0, high: calendar.day - time.precision.step }
+}
+
+// The first time from `seconds` on that's within these hours of some day.
+fn next_among(hours: Span, seconds: Int) -> Int {
+  past = (seconds - hours.low).floor_mod(calendar.day)
+  if past < hours.size() { seconds } else { seconds - past + calendar.day }
 }
 
 // Points one of the references that the dates go through at a row with room, or else empties it.
@@ -310,6 +337,7 @@ fn Board.move_reference(edit self, edit picker: Picker, edit mover: Mover, row: 
   }
 
   for number in 0..count {
+    if number == tries and not @is_in_the_way(edit picker, mover, row) { break }
     target_row = if number < tries {
       @rng.below(choices)
     } else {
@@ -335,4 +363,12 @@ fn Board.move_reference(edit self, edit picker: Picker, edit mover: Mover, row: 
 
   @undo_to(start)
   false
+}
+
+// Whether the row's dates could be fixed without this reference. If not, no target would help.
+fn Board.is_in_the_way(edit self, edit picker: Picker, mover: Mover, row: Size) -> Bool {
+  start = @undo.size
+  is_fixed = @put(mover.place, row, none) and @fix_row(edit picker, row)
+  @undo_to(start)
+  is_fixed
 }
