@@ -100,6 +100,22 @@ test "the limit on every table isn't named when more rows wouldn't help" {
     """
 }
 
+test "the limit on every table isn't named when two `each` contradict each other" {
+  expect complaint("""
+    table a 1 to 1000000 rows
+      id key
+    table b
+      x ref a 30000 or more each
+      y ref a 0 to 29999 each
+    """)
+    == """
+      f: these counts can't all hold:
+        f:1: a has at least 1 row
+        f:4: b.x refers to each row of a at least 30,000 times
+        f:5: b.y refers to each row of a at most 29,999 times, and is never empty
+      """
+}
+
 // Whether any counts up to these caps meet the limits.
 fn can_hold(named: [Limit], caps: [i128]) -> Bool {
   var most = copy caps
