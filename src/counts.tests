@@ -1,4 +1,4 @@
-import random
+import random { Rng }
 import ./helpers { complaint, invented }
 import ./parse
 import ./samples
@@ -114,6 +114,33 @@ test "the limit on every table isn't named when two `each` contradict each other
         f:4: b.x refers to each row of a at least 30,000 times
         f:5: b.y refers to each row of a at most 29,999 times, and is never empty
       """
+}
+
+// Each row of `a` needs `many` rows of the last table, and allows a hair fewer.
+fn draw_near_miss(edit rng: Rng) -> Text {
+  (first, second) =
+    (10.pow(rng.below(5)) + rng.between(1, 9), 10.pow(rng.below(5)) + rng.between(1, 9))
+  many = first * second
+  a = "table a 1 to {rng.between(2, 1000)} rows\nid key"
+  last = "table last 0 to 1000000000 rows\nx ref a {many} or more each"
+  match rng.below(4) {
+    0 => "{a}\n{last}\ny ref a 0 to {many - 1} each"
+    1 => "{a}\ntable b\nid key\na ref a 0 to {first} each\ntable last\nx ref a {many + 1} or more each\nb ref b 0 to {second} each"
+    2 => "{a}\ntable sizes {many - 1} rows\nid key\n{last}\nsize ref sizes\nunique x, size"
+    else => "{a}\ntable items {many} rows\nid key\nowner ref a\n{last} where id is not item.owner\nitem ref items\nunique x, item"
+  }
+}
+
+test "demands that conflict at any size are named without any limit on size" (seed: u64) {
+  var rng = random.new(seed)
+  description = draw_near_miss(edit rng)
+  outcome = complaint(description)
+  expect outcome.starts_with("f: these counts can't all hold")
+  sizes = outcome.lines().filter(line => line.contains("has at most"))
+  expect (
+    description,
+    sizes.filter(line => not line.contains("sizes has") and not line.contains("items has")),
+  ) == (description, [])
 }
 
 // Whether any counts up to these caps meet the limits.
