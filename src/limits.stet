@@ -5,6 +5,7 @@
 // limit forces it finds those, with no search.
 import ./refusal { Reason }
 import ./schema { Count, max_rows }
+import ./spirals
 
 // Says that factor * (the count of `table`) <= scale * (the product of the counts of `per`).
 // With no `table`, the left side is just `factor`, which sets a minimum on the right. The right
@@ -21,7 +22,7 @@ pub data Limit {
 
 pub data Conflict { limits: List<Limit> }
 
-spec fn count_of(counts: [Count], table: Size) -> Int { counts.get(table) else 0 }
+pub spec fn count_of(counts: [Count], table: Size) -> Int { counts.get(table) else 0 }
 
 pub spec fn product(scale: Int, counts: [Count], tables: [Size]) -> Int {
   claim if scale >= 0 { result >= 0 }
@@ -159,8 +160,8 @@ fn greatest_of_all(limits: [Limit], table_count: Size) -> List<Count>? {
   greatest(limits, List.filled(table_count, Count(max_rows)))
 }
 
-// With `per_others`, counts can fall from `max_rows` by one a pass. So this may miss a conflict
-// there, which only names more limits than are needed.
+// With `per_others`, counts can fall from `max_rows` by one a pass. So this gives up in the end,
+// which only names more limits than are needed.
 fn surely_conflict(limits: [Limit], table_count: Size) -> Bool {
   claim if result { is_impossible(limits, table_count) }
 
@@ -169,7 +170,7 @@ fn surely_conflict(limits: [Limit], table_count: Size) -> Bool {
   }
 
   var counts = List.filled(table_count, Count(max_rows))
-  for _ in 0..max_passes {
+  for pass in 0..max_passes {
     invariant counts.size == table_count and every other: [Count] {
       if other.size == table_count and fits(limits, other) { is_within(other, counts) }
     }
@@ -185,9 +186,25 @@ fn surely_conflict(limits: [Limit], table_count: Size) -> Bool {
     }
 
     if counts == before { break }
+    if pass == max_passes / 2 { empty_spirals(limits, before, edit counts) }
   }
 
   false
+}
+
+// Lowers to 0 each count that's still falling, if it would get there in the end.
+fn empty_spirals(limits: [Limit], before: [Count], edit counts: List<Count>) {
+  claim counts.size == (old counts).size
+  claim every other: [Count] {
+    if is_within(other, old counts) and fits(limits, other) { is_within(other, counts) }
+  }
+
+  caps = counts.map(count => Int(count))
+  for table in 0..counts.size {
+    if counts[table] < before[table] and spirals.must_be_empty(limits, caps, table) {
+      counts[table] = 0
+    }
+  }
 }
 
 pub fn are_possible(limits: [Limit], table_count: Size) -> Bool {
@@ -251,13 +268,14 @@ pub fn too_large(conflict: [Limit], table_count: Size) -> List<Size> {
   refusal.needed(large, kept => conflicts_with_more_rows(conflict, table_count, kept))
 }
 
-// Counts can take very long to fall from `ample`. Giving up only names more tables than are needed.
+// Counts can take very long to fall, so halfway through this many passes, those that are in a
+// spiral are emptied. Giving up only names more demands than are needed.
 const max_passes = 100_000
 
 // Whether the limits still conflict if all but the `kept` tables may have `ample` rows.
 fn conflicts_with_more_rows(limits: [Limit], table_count: Size, kept: [Size]) -> Bool {
   var counts = List.filled_by(table_count, table => if kept.has(table) { max_rows } else { ample })
-  for _ in 0..max_passes {
+  for pass in 0..max_passes {
     before = copy counts
     for limit in limits {
       // A product that overflows is above any left side.
@@ -275,6 +293,12 @@ fn conflicts_with_more_rows(limits: [Limit], table_count: Size, kept: [Size]) ->
     }
 
     if counts == before { return false }
+    if pass != max_passes / 2 { continue }
+    for table in 0..table_count {
+      if counts[table] < before[table] and spirals.must_be_empty(limits, counts, table) {
+        counts[table] = 0
+      }
+    }
   }
 
   false
