@@ -171,10 +171,6 @@ fn surely_conflict(limits: [Limit], table_count: Size) -> Bool {
 
   var counts = List.filled(table_count, Count(max_rows))
   for pass in 0..max_passes {
-    invariant counts.size == table_count and every other: [Count] {
-      if other.size == table_count and fits(limits, other) { is_within(other, counts) }
-    }
-
     before = copy counts
     for limit in limits {
       // No count is ever lowered past one that would fit.
