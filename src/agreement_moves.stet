@@ -23,8 +23,8 @@ const far_pressure = 1000
 const giving_pressure = 4000
 const follow_ups = 2
 
-// How many times a target may turn a row down, at first and then for each row that it takes.
-const chances = 8
+// A target that no row has yet is given up after this many rows.
+const chances = 3
 
 // Spreads the rows that lack a required cell over the targets that qualify, changing only their own
 // references. This comes before `repair`, whose far moves could seat many of these rows at the
@@ -32,12 +32,22 @@ const chances = 8
 fn Board.move_rows_to_targets(edit self, at: Size) {
   if @slots[at].is_optional { return }
   var hopeful = List.filled_by(@slots[at].target_count, target => (Size(target), chances))
-  while not hopeful.is_empty() and @rng.choice(@slots[at].empty_rows()) is some(row) {
+
+  // If even the targets that have rows keep turning them down, the rest of the rows can't move.
+  var misses = 0
+  while misses < 2 * tries and not hopeful.is_empty() {
+    row = @rng.choice(@slots[at].empty_rows()) else return
     spot = @rng.below(hopeful.size)
     target = hopeful[spot].0
-    is_full = @slots[at].is_full(target)
-    hopeful[spot].1 += if not is_full and @move_row(at, row, target) { chances } else { -1 }
-    if is_full or hopeful[spot].1 == 0 { _ = hopeful.swap_remove(spot) }
+    if @slots[at].is_full(target) or hopeful[spot].1 == 0 {
+      _ = hopeful.swap_remove(spot)
+    } else if @move_row(at, row, target) {
+      misses = 0
+    } else if @slots[at].uses_of(target) > 0 {
+      misses += 1
+    } else {
+      hopeful[spot].1 -= 1
+    }
   }
 }
 

@@ -21,14 +21,13 @@ pub fn fewer(
   for table, count in row_counts {
     thinned.tables[table].rows = Span { low: count, high: count }
     if count == 0 or not can_repeat(schema, places, table) { continue }
-    var wanted = count / divisor
-    for place in places.filter(place => place.table == table) {
-      :reference(Reference { target, uses }) = schema.column(place).kind else continue
-      if target != table {
-        wanted = max(wanted, max(least_uses, 2 * uses.low) * row_counts[target])
-      }
-    }
+    floors = places.filter(place => place.table == table).filter_map(place => {
+      :reference(Reference { target, uses }) = schema.column(place).kind else return none
+      if target == table { none } else { max(least_uses, 2 * uses.low) * row_counts[target] }
+    })
 
+    // A table that uses no targets only shrinks if it has to along with another.
+    wanted = max(count / divisor, floors.max() else count)
     thinned.tables[table].rows = Span { low: 1, high: count }
     wishes[table] = :near(min(wanted, count))
   }

@@ -36,7 +36,7 @@ pub fn loosen_all(edit schema: Schema, orders: [Order], seed: u64) {
   for place in hindering.difference(helping) { change(edit schema, place, raised) }
   for place in helping.intersection(hindering) {
     var rng = chance.stream(seed, schema.path(place), "share")
-    drawn = rng.between(0, 100)
+    drawn = [0, 100, rng.between(0, 100)][rng.below(3)]
     change(edit schema, place, _ => drawn)
   }
 }
