@@ -40,7 +40,7 @@ test "every card that has to be used gets an owner" {
 }
 
 test "a date is left empty if it would cost a row the parent that a condition needs" (seed: u64) {
-  follower = each("", "held date after of.formed by 1 day")
+  (uses, follower) = each(("0 to 3 each", ""), ("", "held date after of.formed by 1 day"))
   description = """
     table teams 5 rows
       id     key
@@ -48,7 +48,7 @@ test "a date is left empty if it would cost a row the parent that a condition ne
       formed date 2024-01-06 to 2024-01-08 after parent.formed by 3 days optional 0% empty
     table audits 10 rows
       of     ref teams
-      by     ref teams 0 to 3 each where parent is of
+      by     ref teams {uses} where parent is of
       {follower}
     """
   expect verdict(description, seed) == "accepted"
