@@ -32,9 +32,8 @@ pub fn database(described: Schema, seed: u64) -> Database {
   plan = references.plan(described)
   var tables = List.filled(described.tables.size, Rows { count: 0, columns: [] })
   for group in related.groups(described) {
-    for at, rows in take group_rows(related.only(described, group), seed) {
-      tables[group[at]] = rows
-    }
+    schema = shares.without_hopeless(related.only(described, group))
+    for at, rows in take group_rows(schema, seed) { tables[group[at]] = rows }
   }
 
   made = Database { schema: described, tables, plan }
@@ -46,10 +45,8 @@ const fresh_starts = 8
 
 fn group_rows(described: Schema, seed: u64) -> List<Rows> {
   orders = date_order.orders(described)
-  widened(
-    undragged(ordered_rows(described, orders, seed), described, orders, seed),
-    described,
-  ).tables
+  first = ordered_rows(described, orders, seed)
+  widened(undragged(first, described, orders, seed), described).tables
 }
 
 // If a row has dragged its tree along, this starts again, and takes rows that are better. Failing

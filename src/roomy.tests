@@ -3,6 +3,7 @@
 import random { Rng }
 import ./database { Database }
 import ./helpers { distinct, invented, values, verdict }
+import ./samples { pick }
 
 test "projects and comments spread over the tenants that have a team, under either name" {
   name = each("comments", "tasks")
@@ -26,8 +27,6 @@ test "projects and comments spread over the tenants that have a team, under eith
   expect distinct(values(made, "projects.tenant")) == with_team
   expect distinct(values(made, "{name}.tenant")) == with_team
 }
-
-fn pick(edit rng: Rng, choices: [Text]) -> Text { choices[rng.below(choices.size)] }
 
 // Only the first table has fewer rows than there are tenants. Each of the others refers to an
 // earlier one in its own tenant, and no row comes near a limit.

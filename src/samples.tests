@@ -144,6 +144,8 @@ const ample_kinds = [
 
 pub fn one_in(edit rng: Rng, odds: Int) -> Bool { rng.below(odds) == 0 }
 
+pub fn pick(edit rng: Rng, choices: [Text]) -> Text { choices[rng.below(choices.size)] }
+
 pub fn draw_range(edit rng: Rng, low: Int, high: Int) -> Range {
   (first, second) = (rng.between(low, high), rng.between(low, high))
   Range { low: min(first, second), high: max(first, second) }

@@ -1,11 +1,26 @@
-// Lets shares of empty cells give way a step at a time, for when the search keeps failing. After
-// six steps, it no longer matters what share was asked for.
+// Lets shares of empty cells give way. When the search keeps failing, that's a step at a time, and
+// after six steps it no longer matters what share was asked for.
 import ./agreement
 import ./chance
 import ./conditions
 import ./date_order { Order }
 import ./dated
-import ./schema { Percent, Place, Schema }
+import ./schema { Percent, Place, Reference, Schema }
+
+// If every row is referred to under an `is`, none can be empty in the column that it compares.
+pub fn without_hopeless(schema: Schema) -> Schema {
+  var changed = copy schema
+  for place in conditions.places(schema) {
+    Reference { target, uses } = schema.reference(place)
+    for condition in schema.column(place).conditions {
+      if uses.low > 0 and condition.is_equal {
+        change(edit changed, schema.side_place(target, condition.left), _ => 0)
+      }
+    }
+  }
+
+  changed
+}
 
 // The optional dates that required ones follow get more rows.
 pub fn loosen_dates(edit schema: Schema, orders: [Order]) {

@@ -1,12 +1,8 @@
 // A share of empty cells never causes a refusal.
 import random { Rng }
 import ./helpers { invented, values, verdict }
-import ./samples
+import ./samples { pick }
 import ./where_samples
-
-fn filled_count(description: Str, path: Str, seed: u64) -> Int {
-  values(invented(description, seed), path).count(value => value != "")
-}
 
 test "a few more events get dates, if the reports need their days" (seed: u64) {
   description = """
@@ -21,11 +17,10 @@ test "a few more events get dates, if the reports need their days" (seed: u64) {
       day date after event.held by 1 to 5 days
       unique author, day
     """
-  expect 6 <= filled_count(description, "events.held", seed) <= 10
+  expect 6 <= values(invented(description, seed), "events.held").count(day => day != "") <= 10
 }
 
 test "every card that has to be used gets an owner" {
-  set_time_limit(120s)
   description = """
     table customers 5000 rows
       id key
@@ -36,7 +31,11 @@ test "every card that has to be used gets an owner" {
       customer ref customers
       card ref cards 1 or more each where owner is customer
     """
-  expect filled_count(description, "cards.owner", 1) == 1000
+  made = invented(description)
+  expect not values(made, "cards.owner").has("")
+
+  // The cards that the share would have left out get as many purchases as the others.
+  expect values(made, "purchases.card").group_by(card => card).all((_, uses) => uses.size >= 3)
 }
 
 test "a date is left empty if it would cost a row the parent that a condition needs" (seed: u64) {
@@ -53,8 +52,6 @@ test "a date is left empty if it would cost a row the parent that a condition ne
     """
   expect verdict(description, seed) == "accepted"
 }
-
-fn pick(edit rng: Rng, choices: [Text]) -> Text { choices[rng.below(choices.size)] }
 
 // Each of these has room to spare with the right cells empty. SHARE stands for a percentage.
 fn draw_demanding(edit rng: Rng) -> Text {

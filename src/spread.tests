@@ -1,7 +1,7 @@
 // A handful of rows never drags the dates of all the others with it.
 import random { Rng }
 import ./helpers { invented, values }
-import ./samples { one_in }
+import ./samples { one_in, pick }
 
 fn least_in_a_year(days: [Text]) -> Int {
   List.filled_by(5, at => days.count(day => day.starts_with("{2020 + at}"))).min() else 0
@@ -30,8 +30,6 @@ test "orders that aren't recalled are paid in any year" (seed: u64) {
   expect least_in_a_year(values(made, "orders.paid_on")) >= 100
   expect values(made, "orders.recalled_on").count(day => day != "") == 20
 }
-
-fn pick(edit rng: Rng, choices: [Text]) -> Text { choices[rng.below(choices.size)] }
 
 // Adds five rows or so, which leave `many.day` only a part of its five years if it's in one of
 // them. Returns what's added to that column's `after`, to its table, and to the description.
