@@ -9,7 +9,7 @@ import graph
 import random { Rng }
 import ./buckets { Buckets }
 import ./chance
-import ./conditions
+import ./conditions { all_reads }
 import ./database { Cells, Database }
 
 import ./date_order { Order }
@@ -88,10 +88,6 @@ pub fn concerned(schema: Schema) -> List<Place> {
 
   found.keys()
     .sorted_by(place => (depths[place], schema.tables[place.table].name[..], place.column))
-}
-
-fn all_reads(schema: Schema, place: Place) -> List<Place> {
-  schema.column(place).conditions.flat_map(condition => conditions.reads(schema, place, condition))
 }
 
 // A table's conditions move its other references, which is costly once many rows agree with those.

@@ -12,6 +12,10 @@ pub fn reads(schema: Schema, place: Place, condition: Condition) -> List<Place> 
     + side_reads(schema, place.table, condition.right)
 }
 
+pub fn all_reads(schema: Schema, place: Place) -> List<Place> {
+  schema.column(place).conditions.flat_map(condition => reads(schema, place, condition))
+}
+
 fn side_reads(schema: Schema, table: Size, side: Side) -> List<Place> {
   var found = List<Place>()
   if side.via is some(column) { found.push(Place { table, column }) }

@@ -32,8 +32,9 @@ pub fn database(described: Schema, seed: u64) -> Database {
   plan = references.plan(described)
   var tables = List.filled(described.tables.size, Rows { count: 0, columns: [] })
   for group in related.groups(described) {
-    schema = shares.without_hopeless(related.only(described, group))
-    for at, rows in take group_rows(schema, seed) { tables[group[at]] = rows }
+    for at, rows in take group_rows(related.only(described, group), seed) {
+      tables[group[at]] = rows
+    }
   }
 
   made = Database { schema: described, tables, plan }
@@ -73,7 +74,8 @@ fn ordered_rows(described: Schema, orders: [Order], seed: u64) -> Database {
       and date_order.leave_room(described, orders) is some(roomy)
       and counts.are_possible(roomy) {
     {
-      var draft = deal_all(roomy, orders, choose_counts(roomy, orders, seed), [], seed)
+      row_counts = choose_counts(roomy, orders, seed)
+      var draft = deal_all(shares.without_hopeless(roomy), orders, row_counts, [], seed)
       reorder.all(edit draft, orders, Map(), seed)
       if orders.any(order => order.is_inherited()) { agreement.mend(edit draft, orders, seed) }
       if not date_order.is_squeezed(roomy, schema, orders) { return draft }

@@ -7,15 +7,17 @@ import ./date_order { Order }
 import ./dated
 import ./schema { Percent, Place, Reference, Schema }
 
-// If every row is referred to under an `is`, none can be empty in the column that it compares.
+// If every row is referred to under an `is`, none can be empty in the column that it compares. It's
+// dealt full, unless other conditions read it too, for which the search had better fill it.
 pub fn without_hopeless(schema: Schema) -> Schema {
   var changed = copy schema
+  all_reads = conditions.places(schema).flat_map(place => conditions.all_reads(schema, place))
   for place in conditions.places(schema) {
     Reference { target, uses } = schema.reference(place)
-    for condition in schema.column(place).conditions {
-      if uses.low > 0 and condition.is_equal {
-        change(edit changed, schema.side_place(target, condition.left), _ => 0)
-      }
+    [only] = schema.column(place).conditions else continue
+    compared = schema.side_place(target, only.left)
+    if uses.low > 0 and only.is_equal and all_reads.count(other => other == compared) == 1 {
+      change(edit changed, compared, _ => 0)
     }
   }
 
