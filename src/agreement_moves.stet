@@ -39,7 +39,11 @@ fn Board.move_rows_to_targets(edit self, at: Size) {
     row = @rng.choice(@slots[at].empty_rows()) else return
     spot = @rng.below(hopeful.size)
     target = hopeful[spot].0
-    if @slots[at].is_full(target) or hopeful[spot].1 == 0 {
+    is_hopeless = hopeful[spot].1 == 0
+
+    // Such a target has to be made to qualify, and the rows that it has lost show `repair` how.
+    if is_hopeless and @slots[at].uses_of(target) < @slots[at].uses.low { return }
+    if is_hopeless or @slots[at].is_full(target) {
       _ = hopeful.swap_remove(spot)
     } else if @move_row(at, row, target) {
       misses = 0
@@ -68,7 +72,7 @@ fn Board.repair(edit self) {
   var best = @debt, last_gain = @work, pressure = 0, blamed = Set.of([@slots[@begun - 1].place])
 
   // Far moves cost much more than near ones, and get no more than half of the work.
-  var far_work = 0
+  var far_work = 0, last_spread = @work
   while @debt > 0 {
     (debt, work) = (@debt, @work)
     if work - last_gain > patience or work - start > 16 * patience {
@@ -93,6 +97,13 @@ fn Board.repair(edit self) {
     @work += 1
     pressure += @work - work
     if @move.may_go_far { far_work += @work - work }
+
+    // By now, far moves may have made targets qualify that the rest of the rows can simply move to.
+    if @work - last_spread > patience {
+      @move_rows_to_targets(@begun - 1)
+      last_spread = @work
+    }
+
     if @debt < best {
       (best, last_gain) = (@debt, @work)
       pressure -= pressure / relief
@@ -264,9 +275,10 @@ fn Board.bring_about(edit self, rule: Rule, row: Size, target: Size) -> Bool {
 
   var key = @value(route, from) else @rng.below(rule.key_count)
 
-  // If the empty side only took keys that are full, no more of its cells would ever be filled.
+  // If the empty side only took keys that are full, no more of its cells would ever be filled. One
+  // that's in use comes first, since another condition may need rows that share a key.
   if fixed.slot is some(slot) and @slots[slot].is_full(key) and @rng.below(2) == 0 {
-    key = @some_target(slot) else key
+    key = @target_with(slot, :spare) else @some_target(slot) else key
   }
 
   @lead(fixed, fixed_from, key) and @lead(route, from, key)

@@ -115,19 +115,21 @@ fn missed_share(draft: Database, place: Place) -> Int {
   (filled - draft.schema.column(place).filled_share(rows.count)).abs()
 }
 
-// As many again are last resorts, in which shares give way altogether and rows are repeated freely.
-const attempts = 24
+const attempts = 48
+
+// From this attempt on, shares give way altogether, and rows are repeated more freely.
+const last_resorts = 24
 
 // For a group whose rows can't all leave room for later dates, or didn't meet their conditions at
 // the first try. Which row should take which is a packing problem, so this search can give up.
 fn search(described: Schema, schema: Schema, orders: [Order], seed: u64) -> Database {
   var stuck = List<Place>(), unmet = List<Place>(), seeds = chance.stream(seed, "", "attempts")
   var loosened = copy schema
-  for number in 0..2 * attempts {
-    is_leaning = number >= attempts / 3 and number % 2 == 0
+  for number in 0..attempts {
+    is_leaning = number >= last_resorts / 3 and number % 2 == 0
     wishes = if is_leaning { leanings(schema, orders, latest_first(unmet, stuck)) } else { Map() }
     stage = stage_of(number)
-    is_last_resort = number >= attempts
+    is_last_resort = number >= last_resorts
     if is_last_resort {
       shares.loosen_all(edit loosened, orders, seeds.next())
     } else if stage is not :early and not unmet.is_empty() {
@@ -136,22 +138,22 @@ fn search(described: Schema, schema: Schema, orders: [Order], seed: u64) -> Data
 
     urgent = copy stuck
     attempt = Attempt { schema: loosened, orders, seed: seeds.next(), wishes, urgent, stage }
-    if not is_last_resort or loosened != schema {
-      {
-        return attempt.rows()
-      } catch failure {
-        match failure {
-          Stuck(failed) => stuck = latest_first(failed.places, stuck)
-          Unmet(failed) => unmet = latest_first(failed.places, unmet)
-          Refusal(refused) => fail refused
-        }
+    {
+      return attempt.rows()
+    } catch failure {
+      match failure {
+        Stuck(failed) => stuck = latest_first(failed.places, stuck)
+        Unmet(failed) => unmet = latest_first(failed.places, unmet)
+        Refusal(refused) => fail refused
       }
     }
 
     // Until the last resorts, a table keeps enough rows of its own to spread over their targets.
     if number % 2 == 1 and (is_last_resort or not unmet.is_empty()) {
       least_uses = if is_last_resort { 0 } else { 2 }
-      if attempt.with_repeats(4 << (number % attempts), least_uses) is some(made) { return made }
+      if attempt.with_repeats(4 << (number % last_resorts), least_uses) is some(made) {
+        return made
+      }
     }
   }
 
@@ -159,7 +161,7 @@ fn search(described: Schema, schema: Schema, orders: [Order], seed: u64) -> Data
 }
 
 fn stage_of(number: Int) -> Stage {
-  if number < attempts / 2 { :early } else if number % 4 == 1 { :giving } else { :late }
+  if number < last_resorts / 2 { :early } else if number % 4 == 1 { :giving } else { :late }
 }
 
 fn latest_first(latest: [Place], earlier: [Place]) -> List<Place> {
