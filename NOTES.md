@@ -1,7 +1,9 @@
 # Notes
 
 ## Open questions
-None.
+- Does rule 7 cover a tree with a short gap? With `after boss.hired by 1 to 30 days` and `0% empty`,
+  everyone is hired within a year or so of the first row, since a boss is any earlier row. Spreading
+  them would take a far deeper tree, or more rows with no boss. I left the tree as it's dealt.
 
 ## Rules that must always hold
 1. The SQL loads: every reference points to a row that's already loaded when its statement runs.
@@ -17,15 +19,23 @@ None.
 9. A copy equals the cell that it copies, in the CSV files and in the loaded database. It's empty
    just when its reference or that cell is. A copy of a reference keeps rule 1 too.
 10. Adding a copy changes no other column's values.
+11. If more rows would only use the same targets again, with no limit on that, asking for them never
+    gets my description refused.
+12. A share of empty cells never causes a refusal.
 
 ## Other rules
 What's refused
 - These aren't supported, though some could be met: a column in two unique lists, an optional column
   in a unique list, `by` after several columns, dates that follow each other in a circle of
   references, and a required date after an optional one of its own row.
-- The search for room makes 24 attempts and then gives up, without calling the description
-  impossible. Near that edge, the seed can decide. It also gives up where a unique list would need
-  numbered words only because dates rule out some of its targets.
+- The search for room makes 48 attempts and then gives up, without calling the description
+  impossible. Near that edge the seed can decide, and so can anything that changes the draws, such as
+  a name, a count or a share. It also gives up where a unique list would need numbered words only
+  because dates rule out some of its targets.
+- In the last 24 attempts, each share that a condition or a required date depends on may give way
+  altogether, up or down, and so further than was needed.
+- Rows that only use their targets again may repeat the references and ordered dates of the row
+  before. That's only after the search has failed with all of them different.
 
 Counts
 - The seed, which is 1 by default, picks a count from the part of its range that fits. If dates
@@ -39,7 +49,7 @@ Counts
   optional unique date has too few values for those that follow it, the search gives up instead.
 - If a share of empty dates would give way to a count that the seed picks, the table gets fewer rows
   where its range allows, and after that its target gets more.
-- A share of empty rows gives way to `each`, `unique` and `after`. It never causes a refusal.
+- A share of empty rows gives way to `each`, `unique`, `after` and conditions.
 
 References
 - Tables are related if a chain of references joins them, in either direction. A new table that
@@ -92,6 +102,7 @@ Dates
 - If the earlier date is empty, so is an optional later one. The reference of a required one points
   only to rows that have the earlier date. That date's share of empty rows is kept where the counts
   allow, and otherwise gives way only as far as needed. An optional reference is left empty first.
+  For a unique date, it may give way by a few rows more.
 - A reference that only optional dates go through stays as it was dealt. So where a required date
   follows one of those, which follows another optional date, the last one's share can give way more.
 - If the reference to the earlier date is empty, the later one is free. If it has no range, it still
@@ -99,8 +110,11 @@ Dates
   allow.
 - If a date follows the same column of its own table, and there's no room after the parent's, the
   row gets no parent. So does a row whose parent has no date, if a required date may follow its own.
-- A row's date pushes those of all the rows below it. If that makes a fifth of a table of 50 rows or
-  more late by a quarter of the range, the rows are invented again, up to 8 times.
+- Each such row in turn takes the earliest date left that fits, of dates drawn from the whole range.
+  So they mostly rise with the rows, and a chain that reaches the end starts again with no parent.
+- A row that something else makes late pushes all the rows below it. If that moves a fifth of a table
+  of 50 rows or more by a quarter of the range, the rows are invented again, up to 8 times. After
+  that, the few rows that would pass it on to a tenth of the table lose their parents.
 
 Text and files
 - The inserts are one transaction of standard SQL with names in double quotes, which MySQL only
