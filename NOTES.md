@@ -113,8 +113,8 @@ Dates
 - Each such row in turn takes the earliest date left that fits, of dates drawn from the whole range.
   So they mostly rise with the rows, and a chain that reaches the end starts again with no parent.
 - A row that something else makes late pushes all the rows below it. If that moves a fifth of a table
-  of 50 rows or more by a quarter of the range, the rows are invented again, up to 8 times. After
-  that, the few rows that would pass it on to a tenth of the table lose their parents.
+  of 50 rows or more by a quarter of the range, the rows are invented again, up to 32 times. If
+  that doesn't help, the few rows that would pass it on to a tenth of the table lose their parents.
 
 Text and files
 - The inserts are one transaction of standard SQL with names in double quotes, which MySQL only

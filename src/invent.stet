@@ -42,7 +42,10 @@ pub fn database(described: Schema, seed: u64) -> Database {
   made
 }
 
-const fresh_starts = 8
+const fresh_starts = 32
+
+// If this many of those are dragged too, more wouldn't help.
+const dragged_starts = 8
 
 fn group_rows(described: Schema, seed: u64) -> List<Rows> {
   orders = date_order.orders(described)
@@ -54,10 +57,13 @@ fn group_rows(described: Schema, seed: u64) -> List<Rows> {
 // that, it lets a few rows lose their parents.
 fn undragged(take first: Database, described: Schema, orders: [Order], seed: u64) -> Database {
   if not orders.any(order => drag.has_happened(first, order)) { return first }
-  var seeds = chance.stream(seed, "", "fresh starts")
+  var seeds = chance.stream(seed, "", "fresh starts"), dragged = 0
   for _ in 0..fresh_starts {
     other = ordered_rows(described, orders, seeds.next()) catch Refusal(_) { break }
-    if keeps_shares(other, first) and not orders.any(order => drag.has_happened(other, order)) {
+    if orders.any(order => drag.has_happened(other, order)) {
+      dragged += 1
+      if dragged == dragged_starts { break }
+    } else if keeps_shares(other, first) {
       return other
     }
   }
