@@ -1,10 +1,5 @@
 # Notes
 
-## Open questions
-- Does rule 7 cover a tree with a short gap? With `after boss.hired by 1 to 30 days` and `0% empty`,
-  everyone is hired within a year or so of the first row, since a boss is any earlier row. Spreading
-  them would take a far deeper tree, or more rows with no boss. I left the tree as it's dealt.
-
 ## Rules that must always hold
 1. The SQL loads: every reference points to a row that's already loaded when its statement runs.
 2. A unique column, or a unique list of columns, never repeats.
@@ -14,7 +9,8 @@
 5. A date that I said comes after another always does, so it never follows an empty one.
 6. The same description and seed give the same files, and adding an unrelated table leaves the rows
    of all other tables unchanged.
-7. A handful of rows never drags the dates of all the others with it.
+7. A handful of rows never drags the dates of all the others with it. This doesn't cover a tree whose
+   dates have a short gap, since I asked for that gap.
 8. A filled reference meets its conditions, in the CSV files and after every SQL statement.
 9. A copy equals the cell that it copies, in the CSV files and in the loaded database. It's empty
    just when its reference or that cell is. A copy of a reference keeps rule 1 too.
