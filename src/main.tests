@@ -180,3 +180,91 @@ test "a run that's cut short leaves whole files, and no new one beside an old on
       or left.all(file => file is none or after.has(file))
   })
 }
+
+fn run_on(description: Str) -> CommandResult {
+  write_file("in.tables", description)
+  run_command("in.tables --out out")
+}
+
+test "the summary gives the counts that were chosen" with scenarios {
+  with_tool(() => {
+    lines = """
+      table orders 100 rows
+        id key
+      table lines
+        order_id ref orders 2 to 5 each
+        sku pattern "SKU-##"
+        unique order_id, sku
+      """
+    expect run_on(lines) == CommandResult { stdout: "orders: 100 rows\nlines: 350 rows\n" }
+
+    deliveries = """
+      table days 366 rows
+        day date 2024-01-01 to 2024-12-31 key
+      table deliveries 30 to 5000 rows
+        ordered ref days unique
+        delivered date 2024-01-01 to 2024-01-31 after ordered.day
+      """
+    expect run_on(deliveries) == CommandResult { stdout: "days: 366 rows\ndeliveries: 30 rows\n" }
+  })
+}
+
+test "a tree with a short gap is accepted, and stays near its first row's date" with scenarios {
+  with_tool(() => {
+    description = """
+      table employees 5000 rows
+        id key
+        boss ref employees optional 0% empty
+        hired date 2020-01-01 to 2024-12-31 after boss.hired by 1 to 30 days
+      """
+    expect run_on(description) == CommandResult { stdout: "employees: 5,000 rows\n" }
+    expect read_file("out/employees.csv")?.count(",2020-") == 5000
+  })
+}
+
+fn expect_refused(description: Str, message: Str) {
+  outcome = run_on(description)
+  expect outcome.exit_code == 1 and outcome.stdout == ""
+  expect outcome.stderr.contains(message)
+}
+
+test "conflicts of dates or counts exit with 1, and so does giving up" with scenarios {
+  with_tool(() => {
+    dates = """
+      table orders 10 rows
+        placed date 2024-03-01 to 2024-03-31
+        shipped date 2024-03-01 to 2024-03-07 after placed by 7 to 9 days
+      """
+    expect_refused(dates, "these dates can't all hold")
+
+    counts = """
+      table orders 600000000 rows
+        id key
+      table lines
+        order_id ref orders 2 to 5 each
+      """
+    expect_refused(counts, "lines has at most 1,000,000,000 rows, as every table does")
+
+    conditions = """
+      table accounts 1 row
+        id key
+      table transfers 2 rows
+        from_id ref accounts
+        to_id ref accounts where id is not from_id
+      """
+    expect_refused(conditions, "though there may be some")
+  })
+}
+
+test "a mistake in a condition is named before one in an `after`" with scenarios {
+  with_tool(() => {
+    description = """
+      table users 5 rows
+        id key
+        seen date after joined by 1 day
+      table posts 5 rows
+        author ref users where id is editor
+      """
+    expect_refused(description, "in.tables:5: posts has no column called editor")
+  })
+}
