@@ -87,6 +87,19 @@ pub fn Database.earlier_row(self, order: Order, row: Size) -> Int? {
   @cell(Place { table: order.later.table, column }, row)
 }
 
+// The same rows, with each time counted from the start of its range in the `wider` schema.
+pub fn Database.widened(take self, wider: Schema) -> Database {
+  var tables = take @tables
+  for place in wider.time_places() {
+    shift = wider.time(place).cell(@schema.time(place).range.low)
+    for edit cell in tables[place.table].columns[place.column] {
+      cell = cell.map(value => value + shift)
+    }
+  }
+
+  Database { schema: wider, tables, plan: @plan }
+}
+
 fn decimal_text(units: Int, places: Size) -> Text {
   if places == 0 { return "{units}" }
   scale = 10.pow(places)

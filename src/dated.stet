@@ -1,7 +1,7 @@
 // Which rows have to have an optional date, because a required date follows it through a reference.
 import ./counts { Leaning }
 import ./date_order { Order }
-import ./load_order { Plan }
+import ./references
 import ./schema { Count, Place, Reference, Schema, max_rows }
 
 // The optional dates that a required one follows, or that those follow in turn. Each is listed
@@ -54,10 +54,10 @@ pub fn quotas(schema: Schema, orders: [Order], row_counts: [Count]) -> Quotas {
 pub fn choose_counts(
   schema: Schema,
   orders: [Order],
-  plan: Plan,
   seed: u64,
-  leanings: Map<Size, Leaning>,
+  leanings: Map<Size, Leaning> = Map(),
 ) -> List<Count> {
+  plan = references.plan(schema)
   dates = dates_by_reference(schema, orders)
   var wishes = copy leanings, chosen = counts.choose(schema, plan, seed, wishes)
   for reference, _ in dates {

@@ -1,4 +1,5 @@
 import random
+import ./audit
 import ./parse
 import ./samples
 import ./where_samples
@@ -11,7 +12,8 @@ test "rows that repeat those of a smaller search meet the description" (seed: u6
   orders = date_order.orders(described)
   schema = date_order.narrow(described, orders)
   for divisor in [2, 5, 100] {
-    made = Attempt { schema, orders, seed }.with_repeats(divisor, 0) else continue
-    expect audit.flaw(widened(made, described), orders) == none
+    made = Attempt { schema, orders, seed }.with_repeats(Repeating { divisor, least_uses: 0 })
+      else continue
+    expect audit.flaw(made.widened(described), orders) == none
   }
 }
