@@ -8,8 +8,8 @@ import ./refusal { Reason, Refusal }
 import ./schema { Earlier, Place, Schema, Span, Time }
 
 // In each row, `later` comes after `earlier`, which is in the same row or the one that the column
-// `via` refers to. If it `is_brittle`, a few rows had better lose their parents than drag the rest.
-pub data Order { earlier: Place, later: Place, via: Size?, gap: Gap, is_brittle: Bool = false }
+// `via` refers to.
+pub data Order { earlier: Place, later: Place, via: Size?, gap: Gap }
 
 // Whether a column follows itself in another row, as a reply follows the comment that it answers.
 pub fn Order.is_inherited(self) -> Bool { @earlier == @later and @via is not none }

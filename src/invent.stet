@@ -47,18 +47,23 @@ const dragged_starts = 8
 
 fn group_rows(described: Schema, seed: u64) -> List<Rows> {
   orders = date_order.orders(described)
-  first = ordered_rows(described, orders, seed)
-  undragged(first, described, orders, seed).widened(described).tables
+  start = Start { described, orders, seed }
+  start.undragged(start.rows()).widened(described).tables
 }
+
+// One start at a group's rows. Under the `brittle` orders, a few rows had better lose their parents
+// than drag the rest along.
+type Start { described: read Schema, orders: [Order], seed: u64, brittle: [Order] = [] }
 
 // If a row has dragged its tree along, this starts again, and takes rows that are better. Failing
 // that, it lets a few rows lose their parents.
-fn undragged(take first: Database, described: Schema, orders: [Order], seed: u64) -> Database {
-  if not orders.any(order => drag.has_happened(first, order)) { return first }
-  var seeds = chance.stream(seed, "", "fresh starts"), dragged = 0
+fn Start.undragged(self, take first: Database) -> Database {
+  brittle = @orders.filter(order => drag.has_happened(first, order))
+  if brittle.is_empty() { return first }
+  var seeds = chance.stream(@seed, "", "fresh starts"), dragged = 0
   for _ in 0..fresh_starts {
-    other = ordered_rows(described, orders, seeds.next()) catch Refusal(_) { break }
-    if orders.any(order => drag.has_happened(other, order)) {
+    other = Start { ..self, seed: seeds.next() }.rows() catch Refusal(_) { break }
+    if @orders.any(order => drag.has_happened(other, order)) {
       dragged += 1
       if dragged == dragged_starts { break }
     } else if keeps_shares(other, first) {
@@ -66,32 +71,31 @@ fn undragged(take first: Database, described: Schema, orders: [Order], seed: u64
     }
   }
 
-  brittle = orders.map(order => Order { ..order, is_brittle: drag.has_happened(first, order) })
-  ordered_rows(described, brittle, seed) catch Refusal(_) { first }
+  Start { ..self, brittle }.rows() catch Refusal(_) { first }
 }
 
 // The result has its own schema, whose ranges are narrowed.
-fn ordered_rows(described: Schema, orders: [Order], seed: u64) -> Database {
-  schema = date_order.narrow(described, orders)
-  if first_try(described, schema, orders, seed) is some(draft) { return draft }
-  if not counts.are_possible(date_order.counted(schema, orders)) {
-    fail count_conflict(described, orders, seed)
+fn Start.rows(self) -> Database {
+  narrowed = date_order.narrow(@described, @orders)
+  if @first_try(narrowed) is some(draft) { return draft }
+  if not counts.are_possible(date_order.counted(narrowed, @orders)) {
+    fail count_conflict(@described, @orders, @seed)
   }
 
-  search.rows(described, schema, orders, seed)
+  search.rows(@described, narrowed, @orders, @brittle, @seed)
 }
 
 // The ordinary way, which needs no search: every row leaves room for the dates that may follow it.
 // It's none if they can't all do so, or if these rows can't meet their conditions.
-fn first_try(described: Schema, schema: Schema, orders: [Order], seed: u64) -> Database? {
-  roomy = try with_room_in_every_row(described, orders)
+fn Start.first_try(self, narrowed: Schema) -> Database? {
+  roomy = try with_room_in_every_row(@described, @orders)
   {
-    row_counts = dated.choose_counts(roomy, orders, seed)
-    var draft = dealer.draft(shares.without_hopeless(roomy), orders, row_counts, [], seed)
-    reorder.all(edit draft, orders, Map(), seed)
-    if orders.any(order => order.is_inherited()) { agreement.mend(edit draft, orders, seed) }
-    if not date_order.is_squeezed(roomy, schema, orders) { return draft }
-    return unsqueezed(draft, schema, orders, seed)
+    row_counts = dated.choose_counts(roomy, @orders, @seed)
+    var draft = dealer.draft(shares.without_hopeless(roomy), @orders, row_counts, [], @seed)
+    reorder.all(edit draft, @orders, @brittle, Map(), @seed)
+    if @orders.any(order => order.is_inherited()) { agreement.mend(edit draft, @orders, @seed) }
+    if not date_order.is_squeezed(roomy, narrowed, @orders) { return draft }
+    return @unsqueezed(draft, narrowed)
   } catch Unmet(_) {
     return none
   }
@@ -107,15 +111,15 @@ fn with_room_in_every_row(described: Schema, orders: [Order]) -> Schema? {
 
 // Narrow ranges can cost a unique date its values, or a row its parent, so new rows are best. But
 // they can run out of room where the squeezed ones didn't, and spreading those always works.
-fn unsqueezed(take squeezed: Database, schema: Schema, orders: [Order], seed: u64) -> Database {
+fn Start.unsqueezed(self, take squeezed: Database, narrowed: Schema) -> Database {
   {
-    fresh = Attempt { schema, orders, seed }.rows()
-    if keeps_shares(fresh, squeezed) or orders.any(order => order.is_brittle) { return fresh }
+    fresh = Attempt { schema: narrowed, orders: @orders, seed: @seed, brittle: @brittle }.rows()
+    if keeps_shares(fresh, squeezed) or not @brittle.is_empty() { return fresh }
   } catch Stuck(_) | Unmet(_) {}
 
-  var draft = squeezed.widened(schema)
-  room.spread(edit draft, orders, seed)
-  agreement.mend(edit draft, orders, seed)
+  var draft = squeezed.widened(narrowed)
+  room.spread(edit draft, @orders, @brittle, @seed)
+  agreement.mend(edit draft, @orders, @seed)
   draft
 }
 

@@ -12,8 +12,15 @@ import ./schema { Span }
 import ./stock { Stock }
 
 // Every time in a row's window has to leave room for these orders. In a column that has no windows,
-// every time in its range does.
-pub fn all(edit database: Database, orders: [Order], windows: Windows, seed: u64) {
+// every time in its range does. Under the `brittle` ones, a row with many below it loses a parent
+// whose date is late.
+pub fn all(
+  edit database: Database,
+  orders: [Order],
+  brittle: [Order],
+  windows: Windows,
+  seed: u64,
+) {
   usual = date_order.usual_times(database.schema, orders)
   needed = dated.needed(database.schema, orders)
   for column_orders in orders.chunks_by(order => order.later) {
@@ -24,7 +31,7 @@ pub fn all(edit database: Database, orders: [Order], windows: Windows, seed: u64
 
     purpose = "{database.schema.column(later).name} order"
     var rng = chance.stream(seed, database.schema.tables[later.table].name, purpose)
-    put_in_order(edit rng, edit database, column_orders, windows, usual[later])
+    put_in_order(edit rng, edit database, column_orders, brittle, windows, usual[later])
   }
 }
 
@@ -34,6 +41,7 @@ fn put_in_order(
   edit rng: Rng,
   edit database: Database,
   orders: [Order],
+  brittle: [Order],
   windows: Windows,
   usual: Span,
 ) {
@@ -43,7 +51,7 @@ fn put_in_order(
   is_inherited = orders.any(order => order.is_inherited())
   var stock = Stock.new(if is_inherited { drawn.filter_map(seconds => seconds) } else { [] })
   families = orders
-    .filter(order => order.is_brittle)
+    .filter(order => brittle.has(order))
     .map(order => (order, drag.family_sizes(database, order)))
   for row, own in drawn {
     if own is none { continue }

@@ -32,7 +32,14 @@ pub type Stage = early | late | giving
 
 // Puts the dates in order. The draft's ranges have to be narrowed for these orders. The `urgent`
 // references and dates choose first, and take as little room as they can.
-pub fn make(edit draft: Database, orders: [Order], urgent: [Place], stage: Stage, seed: u64) {
+pub fn make(
+  edit draft: Database,
+  orders: [Order],
+  brittle: [Order],
+  urgent: [Place],
+  stage: Stage,
+  seed: u64,
+) {
   between_columns = orders.filter(order => not order.is_inherited())
   var teams = by_unique_list(draft.schema, movable(draft.schema, between_columns))
     .map(places => places.map(place => Mover.take_out(edit draft, between_columns, place)))
@@ -70,13 +77,13 @@ pub fn make(edit draft: Database, orders: [Order], urgent: [Place], stage: Stage
     }
   }
 
-  reorder.all(edit board.database, orders, board.windows, seed)
+  reorder.all(edit board.database, orders, brittle, board.windows, seed)
   rest = unique.filter(place => not early.has(place))
   if not rest.is_empty() {
     // A date that was filled from here on wouldn't be fixed.
     for _, edit share in board.shares { share.values.clear() }
     board.fix_unique_dates(edit teams, rest, orders, urgent)
-    reorder.all(edit board.database, orders, board.windows, board.rng.next())
+    reorder.all(edit board.database, orders, brittle, board.windows, board.rng.next())
   }
 
   draft = take board.database
@@ -85,7 +92,7 @@ pub fn make(edit draft: Database, orders: [Order], urgent: [Place], stage: Stage
 // For rows that meet every order. Draws each date again, from all the times that leave room for
 // what really follows it. Nothing else changes, and the old date is among those, so this can't
 // fail.
-pub fn spread(edit draft: Database, orders: [Order], seed: u64) {
+pub fn spread(edit draft: Database, orders: [Order], brittle: [Order], seed: u64) {
   var board = Board.new(draft, orders, seed)
   for column_orders in orders.chunks_by(order => order.later).reversed() {
     later = column_orders[0].later
@@ -109,7 +116,7 @@ pub fn spread(edit draft: Database, orders: [Order], seed: u64) {
     }
   }
 
-  reorder.all(edit board.database, orders, board.windows, seed)
+  reorder.all(edit board.database, orders, brittle, board.windows, seed)
   draft = take board.database
 }
 

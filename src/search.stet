@@ -16,10 +16,15 @@ import ./schedule { Repeating }
 import ./schema { Count, Place, Schema }
 import ./shares
 
-// The ranges of `schema` are those of `described`, narrowed for the orders.
-pub fn rows(described: Schema, schema: Schema, orders: [Order], seed: u64) -> Database {
+pub fn rows(
+  described: Schema,
+  narrowed: Schema,
+  orders: [Order],
+  brittle: [Order],
+  seed: u64,
+) -> Database {
   var stuck = List<Place>(), unmet = List<Place>(), seeds = chance.stream(seed, "", "attempts")
-  var loosened = copy schema
+  var loosened = copy narrowed
   for tactics in schedule.attempts() {
     match tactics.phase {
       :as_asked | :other_counts => {}
@@ -33,9 +38,10 @@ pub fn rows(described: Schema, schema: Schema, orders: [Order], seed: u64) -> Da
       schema: loosened,
       orders,
       seed: seeds.next(),
-      wishes: leanings(schema, orders, blamed),
+      wishes: leanings(narrowed, orders, blamed),
       urgent,
       stage: tactics.stage,
+      brittle,
     }
 
     {
@@ -71,6 +77,7 @@ pub data Attempt {
   wishes: Map<Size, Leaning> = Map(),
   urgent: [Place] = [],
   stage: Stage = :early,
+  brittle: [Order] = [],
 }
 
 pub fn Attempt.rows(self) -> Database {
@@ -92,7 +99,7 @@ fn Attempt.with_repeats(self, repeating: Repeating) -> Database? {
 fn Attempt.rows_for(self, counted: Schema, row_counts: [Count]) -> Database {
   var draft = dealer.draft(counted, @orders, row_counts, @urgent, @seed)
   draft.schema = @schema
-  room.make(edit draft, @orders, @urgent, @stage, @seed)
+  room.make(edit draft, @orders, @brittle, @urgent, @stage, @seed)
   agreement.mend(edit draft, @orders, @seed)
   draft
 }
