@@ -75,7 +75,7 @@ pub fn concerned(schema: Schema) -> List<Place> {
   var found = Set<Place>()
   for place in graph.reachable(conditions.places(schema), from => all_reads(schema, from)) {
     found.add(place)
-    listed = schema.shared_list(place).map(column => Place { table: place.table, column })
+    listed = schema.combination_list(place).map(column => Place { table: place.table, column })
     found.extend(listed.filter(other => schema.column(other).kind is :reference(_)))
   }
 

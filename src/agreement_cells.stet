@@ -26,6 +26,7 @@ type Slot {
   should_stay: Bool = false,
   uses: Span,
   list: List<Size>,
+  list_place: Place,
   rules: List<Rule>,
   orders: List<Order>,  // These go through this reference.
   is_usable: List<Bool>,
@@ -65,8 +66,6 @@ fn Slot.uses_of(self, target: Size) -> Int { @rows.items(target).size }
 
 fn Slot.is_full(self, target: Size) -> Bool { @uses_of(target) == @uses.high }
 
-fn Slot.list_place(self) -> Place { Place { table: @place.table, column: @list[0] } }
-
 fn Board.new(take draft: Database, orders: [Order], seed: u64) -> Board {
   var database = draft
   places = concerned(database.schema)
@@ -81,7 +80,7 @@ fn Board.new(take draft: Database, orders: [Order], seed: u64) -> Board {
   }
 
   listed = slots.filter(slot => not slot.list.is_empty())
-  holders = Map.of(listed, slot => (slot.list_place(), Map<List<Int>, Size>()))
+  holders = Map.of(listed, slot => (slot.list_place, Map<List<Int>, Size>()))
   ordered_dates = Set.of(orders.map(order => order.earlier) + orders.map(order => order.later))
   Board { database, slots, ordered_dates, holders, rng: chance.stream(seed, "", "conditions") }
 }
@@ -90,8 +89,7 @@ fn Slot.take_out(edit draft: Database, orders: [Order], places: [Place], place: 
   reference = draft.schema.reference(place)
   row_count = draft.tables[place.table].count
   target_count = draft.tables[reference.target].count
-  empty: Cells = List.filled(row_count, none)
-  dealt = replace(edit draft.tables[place.table].columns[place.column], empty)
+  dealt = draft.take_cells(place)
 
   var rows = Buckets.new(target_count + 1, row_count)
   for row in 0..row_count { rows.put(row, target_count) }
@@ -105,7 +103,8 @@ fn Slot.take_out(edit draft: Database, orders: [Order], places: [Place], place: 
     is_optional: column.is_optional(),
     is_internal: reference.target == place.table,
     uses: Span { low: reference.uses.low, high: most_uses(draft, place) },
-    list: draft.schema.shared_list(place),
+    list: draft.schema.combination_list(place),
+    list_place: draft.schema.list_place(place),
     rules,
     orders: orders.filter(order => order.reference() == place),
     is_usable: List.filled(target_count, true),
@@ -220,17 +219,17 @@ fn Board.combination(self, at: Size, row: Size, target: Size?) -> List<Int>? {
 // The row that this one would repeat, if it had this target.
 fn Board.holder(self, at: Size, row: Size, target: Size) -> Size? {
   combination = try @combination(at, row, target)
-  @holders[@slots[at].list_place()].get(combination)
+  @holders[@slots[at].list_place].get(combination)
 }
 
 fn Board.set(edit self, at: Size, row: Size, cell: Size?) {
   place = @slots[at].place
   was = @cell(at, row)
   if @combination(at, row, was) is some(given_up) {
-    _ = @holders[@slots[at].list_place()].swap_remove(given_up)
+    _ = @holders[@slots[at].list_place].swap_remove(given_up)
   }
 
-  if @combination(at, row, cell) is some(taken) { @holders[@slots[at].list_place()][taken] = row }
+  if @combination(at, row, cell) is some(taken) { @holders[@slots[at].list_place][taken] = row }
   @database.tables[place.table].columns[place.column][row] = cell
 
   @count_use(at, was, -1)

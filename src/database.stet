@@ -77,6 +77,12 @@ pub fn Database.cell(self, place: Place, row: Size) -> Int? {
   @tables[place.table].columns[place.column][row]
 }
 
+// Empties a column, and returns the cells that it had.
+pub fn Database.take_cells(edit self, place: Place) -> Cells {
+  empty: Cells = List.filled(@tables[place.table].count, none)
+  replace(edit @tables[place.table].columns[place.column], empty)
+}
+
 pub fn Database.seconds(self, place: Place, row: Size) -> Int? {
   @schema.time(place).seconds(try @cell(place, row))
 }

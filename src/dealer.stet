@@ -71,7 +71,7 @@ fn Dealer.count(self) -> Count { @counts[@index] }
 fn Dealer.rows(self) -> Rows {
   var dealt = Map<Size, Cells>()
   for demand in @table.uniques {
-    if demand.columns.any(position => @never_repeats(position)) { continue }
+    if demand.columns.any(position => @needs_no_deal(position)) { continue }
     positions = demand.columns.sorted_by(position => @was_stuck(position))
     for at, cells in @dealt_cells(positions, true) { dealt[positions[at]] = cells }
   }
@@ -83,14 +83,11 @@ fn Dealer.rows(self) -> Rows {
   Rows { count: @count(), columns }
 }
 
-// Whether `cells` keeps this column unique when it's asked to be, with no need for a deal.
-fn Dealer.never_repeats(self, position: Size) -> Bool {
-  match @table.columns[position].kind {
-    :serial => true
-    :words(topic) => words.tells_people_apart(topic)
-    :reference(reference) => reference.target == @index
-    :number(_) | :boolean | :choice(_) | :pattern(_) | :time(_) => false
-  }
+// Whether `cells` keeps this column unique when it's asked to be, with no need for a deal. It does
+// for a reference to its own table too, by giving each parent one child.
+fn Dealer.needs_no_deal(self, position: Size) -> Bool {
+  kind = @table.columns[position].kind
+  kind.never_repeats() or (kind is :reference(reference) and reference.target == @index)
 }
 
 fn Dealer.stream(self, position: Size) -> Rng {

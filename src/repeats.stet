@@ -43,7 +43,7 @@ fn searched(schema: Schema, orders: [Order]) -> List<Place> {
   }
 
   for place in found.keys() {
-    found.extend(schema.shared_list(place).map(column => Place { table: place.table, column }))
+    found.extend(schema.combination_list(place).map(column => Place { table: place.table, column }))
   }
 
   found.keys()
@@ -62,10 +62,10 @@ fn can_repeat(schema: Schema, places: [Place], table: Size) -> Bool {
 fn is_unlimited(schema: Schema, place: Place) -> Bool {
   column = schema.column(place)
   has_maximum = column.kind is :reference(reference) and reference.uses.high < max_rows
-  is_unique = schema.tables[place.table].unique_with(place.column)?.columns.size == 1
+  is_unique = schema.unique_list(place).size == 1
   needs_own_key =
     column.conditions.any(it => it.is_equal and it.right.is_key and it.right.via is none)
-  not (has_maximum or is_unique or needs_own_key) and schema.shared_list(place).is_empty()
+  not (has_maximum or is_unique or needs_own_key) and schema.combination_list(place).is_empty()
 }
 
 // Gives the rows that were just `dealt` the cells that the search `found` for fewer. A row is next

@@ -46,7 +46,7 @@ pub fn make(
   needed = dated.needed(draft.schema, between_columns)
   shares = Map.of(needed, place => (place, Share.take_out(edit draft, place)))
   optional = optional_dates(draft.schema, between_columns).filter(place => not needed.has(place))
-  drawn = optional.map(place => take_cells(edit draft, place))
+  drawn = optional.map(place => draft.take_cells(place))
 
   var board = Board.new(draft, between_columns, seed)
   board.shares = shares
@@ -134,12 +134,7 @@ fn movable(schema: Schema, orders: [Order]) -> List<Place> {
 // The references of one unique list are put back together, as a team. Alone, the first couldn't
 // tell when a target has no combinations left. Any other reference is a team by itself.
 fn by_unique_list(schema: Schema, places: [Place]) -> List<List<Place>> {
-  places.group_by(place => (place.table, list_of(schema, place).first() else place.column)).values()
-}
-
-// The columns of the unique list that this one is in, if any.
-fn list_of(schema: Schema, place: Place) -> List<Size> {
-  schema.tables[place.table].unique_with(place.column)?.columns else []
+  places.group_by(place => schema.list_place(place)).values()
 }
 
 // The optional dates that follow others, each one after those that it follows.
@@ -147,11 +142,6 @@ fn optional_dates(schema: Schema, orders: [Order]) -> List<Place> {
   Set.of(orders.map(order => order.later))
     .keys()
     .filter(place => schema.column(place).is_optional())
-}
-
-fn take_cells(edit draft: Database, place: Place) -> Cells {
-  empty: Cells = List.filled(draft.tables[place.table].count, none)
-  replace(edit draft.tables[place.table].columns[place.column], empty)
 }
 
 // A reference that's being put back, and the `dates` that go through it. A search of its target
@@ -169,7 +159,7 @@ type Mover {
 // The cells that give each target row its minimum stay in. The ranges leave room for those.
 fn Mover.take_out(edit draft: Database, orders: [Order], place: Place) -> Mover {
   reference = draft.schema.reference(place)
-  var dealt = take_cells(edit draft, place)
+  var dealt = draft.take_cells(place)
   var uses = List.filled(draft.tables[reference.target].count, 0)
   for row, edit cell in dealt {
     target_row = cell else continue
@@ -198,7 +188,7 @@ type Board {
   database: Database,
   orders: Map<Place, List<Order>>,  // These are by their later column.
   windows: Windows,
-  taken: Map<Place, Set<List<Int>>> = Map(),  // For each unique list, by its first column.
+  taken: Map<Place, Set<List<Int>>> = Map(),  // For each unique list, by its `list_place`.
   shares: Map<Place, Share> = Map(),
   may_overfill: Bool = false,  // Whether a share of empty rows gives way.
   undo: List<Change> = [],
@@ -263,7 +253,7 @@ fn Board.pack(edit self, edit team: [Mover]) {
 
   for edit mover in team { mover.latest = @rng.below(max(mover.uses.size, 1)) }
   table = team[0].place.table
-  columns = list_of(@database.schema, team[0].place)
+  columns = @database.schema.unique_list(team[0].place)
   alike = List.filled_by(team[0].dealt.size, row => Size(row)).group_by(row => {
     columns.filter_map(column => @database.cell(Place { table, column }, row))
   })
@@ -375,11 +365,10 @@ fn Board.undo_to(edit self, kept: Size) {
 // Returns false, and changes nothing, if the cell would repeat what's unique.
 fn Board.put(edit self, place: Place, row: Size, cell: Int?) -> Bool {
   was = @database.cell(place, row)
-  columns = list_of(@database.schema, place)
+  columns = @database.schema.unique_list(place)
   old_key = key(@database, place.table, columns, row)
   @database.tables[place.table].columns[place.column][row] = cell
-  if columns.first() is some(column)
-      and edit @taken.get(Place { table: place.table, column }) is some(taken) {
+  if not columns.is_empty() and edit @taken.get(@database.schema.list_place(place)) is some(taken) {
     if key(@database, place.table, columns, row) is some(new_key) {
       if taken.has(new_key) {
         @database.tables[place.table].columns[place.column][row] = was

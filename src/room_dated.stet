@@ -6,7 +6,7 @@ part of room
 type Share { values: List<Int>, filled: Int = 0 }
 
 fn Share.take_out(edit draft: Database, place: Place) -> Share {
-  Share { values: take_cells(edit draft, place).filter_map(cell => cell) }
+  Share { values: draft.take_cells(place).filter_map(cell => cell) }
 }
 
 // A reference with a minimum can't move, so the rows that it refers to get their dates.

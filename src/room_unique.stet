@@ -28,7 +28,7 @@ type Picker {
 pub fn unique_later_dates(schema: Schema, orders: [Order]) -> List<Place> {
   Set.of(orders.map(order => order.later))
     .keys()
-    .filter(place => not list_of(schema, place).is_empty())
+    .filter(place => not schema.unique_list(place).is_empty())
 }
 
 // The `urgent` dates choose first. If a share `is_giving` way, the earlier dates aren't moved up,
@@ -43,11 +43,11 @@ fn Board.fix_unique_dates(
 ) {
   lists = by_unique_list(@database.schema, places)
   for dates in lists {
-    _ = @taken.swap_remove(list_place(@database.schema, dates[0]))
+    _ = @taken.swap_remove(@database.schema.list_place(dates[0]))
   }
 
   for dates in lists.sorted_by(dates => urgent.find(dates[0]) else urgent.size) {
-    @taken[list_place(@database.schema, dates[0])] = Set()
+    @taken[@database.schema.list_place(dates[0])] = Set()
     var picker = Picker {
       dates,
       orders: orders.filter(order => dates.has(order.later)),
@@ -61,7 +61,7 @@ fn Board.fix_unique_dates(
         :first_possible
       },
       is_giving,
-      drawn: dates.map(date => take_cells(edit @database, date)),
+      drawn: dates.map(date => @database.take_cells(date)),
     }
 
     @fix_list(edit picker, edit teams, @followed_rows(dates[0], orders))
@@ -76,10 +76,6 @@ fn references_behind(orders: [Order], dates: Dates) -> List<Place> {
   }
 
   found
-}
-
-fn list_place(schema: Schema, place: Place) -> Place {
-  Place { table: place.table, column: list_of(schema, place)[0] }
 }
 
 // The rows whose date another can't do without.
@@ -259,13 +255,13 @@ fn Board.earliest(self, date: Place, row: Size, from: Int) -> Int? {
 // may be past the end of the range.
 fn Board.skip_taken(self, edit picker: Picker, date: Place, row: Size, from: Int) -> Int {
   var wanted = List<Int>(), at = 0
-  for column in list_of(@database.schema, date) {
+  for column in @database.schema.unique_list(date) {
     if column == date.column { at = wanted.size }
     place = Place { table: date.table, column }
     wanted.push(if place == date { from } else { @database.cell(place, row) else return from })
   }
 
-  taken = @taken[list_place(@database.schema, date)]
+  taken = @taken[@database.schema.list_place(date)]
   if not taken.has(wanted) { return from }
 
   time = @database.schema.time(date)

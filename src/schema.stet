@@ -89,16 +89,28 @@ pub fn Table.unique_with(self, column: Size) -> Unique? {
   @uniques.first_where(demand => demand.columns.has(column))
 }
 
-// The unique list that a column shares with others, unless one of them never repeats anyway.
-pub fn Schema.shared_list(self, place: Place) -> List<Size> {
-  table = @tables[place.table]
-  columns = table.unique_with(place.column)?.columns else []
-  never_repeats = columns.any(column => {
-    kind = table.columns[column].kind
-    kind is :serial or (kind is :words(topic) and words.tells_people_apart(topic))
-  })
+// The columns of the unique list that this one is in, which may be just itself. It's empty if the
+// column isn't in one.
+pub fn Schema.unique_list(self, place: Place) -> [Size] {
+  for demand in @tables[place.table].uniques {
+    if demand.columns.has(place.column) { return demand.columns }
+  }
 
-  if columns.size == 1 or never_repeats { [] } else { columns }
+  []
+}
+
+// The place that stands for a column's unique list, which is the list's first column. A column
+// that's in no list stands for itself.
+pub fn Schema.list_place(self, place: Place) -> Place {
+  Place { table: place.table, column: @unique_list(place).first() else place.column }
+}
+
+// The unique list, if its combinations have to be kept apart. It's empty if the column is unique by
+// itself, or if one of the list's columns never repeats anyway.
+pub fn Schema.combination_list(self, place: Place) -> [Size] {
+  list = @unique_list(place)
+  never_repeats = list.any(column => @tables[place.table].columns[column].kind.never_repeats())
+  if list.size == 1 or never_repeats { [] } else { list }
 }
 
 // What's written for each row: a column that has cells of its own, or a copy.
@@ -210,6 +222,15 @@ pub fn Schema.side_place(self, table: Size, side: Side) -> Place {
 // Where the column is that a copy in `table` copies.
 pub fn Schema.original(self, table: Size, copied: Copied) -> Place {
   Place { table: @reference(Place { table, column: copied.via }).target, column: copied.column }
+}
+
+// Whether each row gets its own value if it's asked to, with no need to look at the other rows.
+pub fn Kind.never_repeats(self) -> Bool {
+  match self {
+    :serial => true
+    :words(topic) => words.tells_people_apart(topic)
+    :number(_) | :boolean | :choice(_) | :pattern(_) | :time(_) | :reference(_) => false
+  }
 }
 
 // How many different values a column can hold.

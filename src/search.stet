@@ -133,10 +133,10 @@ fn gave_up(schema: Schema, orders: [Order], stuck: [Place], unmet: [Place]) -> R
 
   for place in unmet {
     // Any condition in a unique list can leave the list's other references without room.
-    table = schema.tables[place.table]
-    for column in table.unique_with(place.column)?.columns else [place.column] {
-      if table.columns[column].conditions.is_empty() { continue }
-      reasons.add(conditions.reason(schema, Place { table: place.table, column }))
+    for column in schema.unique_list(place) + [place.column] {
+      listed = Place { table: place.table, column }
+      if schema.column(listed).conditions.is_empty() { continue }
+      reasons.add(conditions.reason(schema, listed))
     }
 
     reasons.extend(counts.crowding_of(schema, place))
