@@ -4,7 +4,7 @@
 // and those in its way are evicted and take what else fits. It's taken back if the debt has grown.
 part of agreement
 
-// `pressure` is the recent work that has got nowhere. As it rises, moves get bolder.
+// As the `pressure` of their Effort rises, moves get bolder.
 type Move {
   pressure: Int = 0,
   may_go_far: Bool = false,    // Whether it may change the rows that are referred to.
@@ -16,11 +16,7 @@ type Move {
 
 data Change { at: Size, row: Size, was: Size?, now: Size? }
 
-// Pressure falls by this part with each gain, so it settles at this many times a gain's work.
-const relief = 32
-
-const far_pressure = 1000
-const giving_pressure = 4000
+// How many times a move may force a cell that it has evicted.
 const follow_ups = 2
 
 // A target that no row has yet is given up after this many rows.
@@ -67,22 +63,18 @@ fn Board.move_row(edit self, at: Size, row: Size, target: Size) -> Bool {
 // Pays off the debt. It gives up after much work with no gain, or much more in all.
 fn Board.repair(edit self) {
   size = @slots[..@begun].sum(slot => slot.row_count + slot.target_count)
-  patience = 3000 + 6 * size + min(40 * size, 100_000)
-  start = @work
-  var best = @debt, last_gain = @work, pressure = 0, blamed = Set.of([@slots[@begun - 1].place])
+  var effort = Effort.for_debt(size, @work)
+  var best = @debt, blamed = Set.of([@slots[@begun - 1].place])
 
   // Far moves cost much more than near ones, and get no more than half of the work.
   var far_work = 0, last_spread = @work
   while @debt > 0 {
     (debt, work) = (@debt, @work)
-    if work - last_gain > patience or work - start > 16 * patience {
-      fail Unmet { places: blamed.keys() }
-    }
-
+    if effort.is_spent(work) { fail Unmet { places: blamed.keys() } }
     @move = Move {
-      pressure,
-      may_go_far: pressure > min(far_pressure, patience / 16) and far_work * 2 <= work - start,
-      may_give_way: pressure > min(giving_pressure, patience / 4),
+      pressure: effort.pressure,
+      may_go_far: effort.calls_for_going_far() and far_work * 2 <= work - effort.start,
+      may_give_way: effort.calls_for_giving_way(),
     }
 
     at = @debtor()
@@ -90,23 +82,23 @@ fn Board.repair(edit self) {
     is_made = @serve(at) and @refill() and @follow_up(debt)
 
     // Giving way has to bring a gain. But after a long wait, the way on may even be uphill.
-    is_long = work - last_gain > patience / 2
-    most = if is_long { best + 2 } else if @move.has_given_way { best - 1 } else { best }
+    is_stalled = effort.is_stalled(work)
+    most = if is_stalled { best + 2 } else if @move.has_given_way { best - 1 } else { best }
     if not is_made or @debt > most { @take_back() }
 
     @work += 1
-    pressure += @work - work
+    effort.record_move(@work - work)
     if @move.may_go_far { far_work += @work - work }
 
     // By now, far moves may have made targets qualify that the rest of the rows can simply move to.
-    if @work - last_spread > patience {
+    if @work - last_spread > effort.patience {
       @move_rows_to_targets(@begun - 1)
       last_spread = @work
     }
 
     if @debt < best {
-      (best, last_gain) = (@debt, @work)
-      pressure -= pressure / relief
+      best = @debt
+      effort.record_gain(@work)
     }
   }
 }

@@ -28,22 +28,15 @@ fn Board.keep_share(edit self, at: Size) {
 }
 
 fn Board.make_rows_qualify(edit self, at: Size) {
-  patience = 3000 + 8 * @slots[at].row_count
-  start = @work
-  var last_gain = @work, pressure = 0
-  while @slots[at].filled() < @slots[at].wanted
-      and @work - last_gain <= patience
-      and @work - start <= 16 * patience {
+  var effort = Effort.for_share(@slots[at].row_count, @work)
+  while @slots[at].filled() < @slots[at].wanted and not effort.is_spent(@work) {
     work = @work
-    @move = Move { pressure, may_go_far: pressure > far_pressure }
+    @move = Move { pressure: effort.pressure, may_go_far: effort.pressure > far_pressure }
     row = @rng.choice(@slots[at].empty_rows()) else panic("a row is empty")
     is_kept = @keep_if_harmless(at, @serve_row(at, row), 1)
     @work += 1
-    pressure += @work - work
-    if is_kept {
-      last_gain = @work
-      pressure -= pressure / relief
-    }
+    effort.record_move(@work - work)
+    if is_kept { effort.record_gain(@work) }
   }
 }
 
