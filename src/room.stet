@@ -46,47 +46,67 @@ pub fn make(
   needed = dated.needed(draft.schema, between_columns)
   shares = Map.of(needed, place => (place, Share.take_out(edit draft, place)))
   optional = optional_dates(draft.schema, between_columns).filter(place => not needed.has(place))
-  drawn = optional.map(place => draft.take_cells(place))
-
-  var board = Board.new(draft, between_columns, seed)
-  board.shares = shares
-  board.fill_for_minimums(between_columns)
-
-  // An optional reference can be stuck on its minimum, but packing the rest wouldn't help that.
-  packed = urgent.filter(place => not board.database.schema.column(place).is_optional())
-  for place in packed {
-    if edit teams.first_where(team => team[0].place == place) is some(team) {
-      board.pack(edit team)
-    }
-  }
-
-  board.put_back_references(edit teams, packed, false)
+  drawn = Map.of(optional, place => (place, draft.take_cells(place)))
 
   // What's optional looks best if it's placed before the unique dates, but it may take their room.
   unique = unique_later_dates(draft.schema, orders)
   early =
     unique.filter(place => stage is not :early and not draft.schema.column(place).is_optional())
-  is_giving = stage is :giving and not needed.is_empty()
-  board.fix_unique_dates(edit teams, early, orders, urgent, is_giving)
-  board.put_back_references(edit teams, packed, true)
-  for place in needed { board.fill_rest(place) }
-  for at, place in optional {
-    for row, cell in drawn[at] {
-      board.undo.clear()
-      _ = board.try_cell(place, row, cell else continue, [place])
-    }
-  }
-
-  reorder.all(edit board.database, orders, brittle, board.windows, seed)
   rest = unique.filter(place => not early.has(place))
+
+  var board = Board.new(draft, between_columns, seed)
+  board.shares = shares
+  board.place_required(edit teams, early, orders, urgent, stage)
+  board.place_optional(edit teams, drawn)
+  reorder.all(edit board.database, orders, brittle, board.windows, seed)
   if not rest.is_empty() {
     // A date that was filled from here on wouldn't be fixed.
-    for _, edit share in board.shares { share.values.clear() }
-    board.fix_unique_dates(edit teams, rest, orders, urgent)
+    board.fix_unique_dates(edit teams, rest, orders, urgent, :no_more)
     reorder.all(edit board.database, orders, brittle, board.windows, board.rng.next())
   }
 
   draft = take board.database
+}
+
+// These are the only steps in which a share of empty dates may give way. It does so for a
+// reference that has a minimum or is `urgent`, and in the `giving` stage for a `unique` date.
+fn Board.place_required(
+  edit self,
+  edit teams: List<List<Mover>>,
+  unique: [Place],
+  orders: [Order],
+  urgent: [Place],
+  stage: Stage,
+) {
+  @fill_for_minimums(orders)
+
+  // An optional reference can be stuck on its minimum, but packing the rest wouldn't help that.
+  for place in urgent {
+    if edit teams.first_where(team => team[0].place == place) is some(team)
+        and not team[0].is_optional {
+      @pack(edit team)
+    }
+  }
+
+  @put_back_references(edit teams, mover => not mover.is_optional and not urgent.has(mover.place))
+  is_giving = stage is :giving and not @shares.is_empty()
+  filling: Filling = if is_giving { :past_share } else { :within_share }
+  @fix_unique_dates(edit teams, unique, orders, urgent, filling)
+}
+
+// Places the optional references, and then the optional dates, where there's room left for them.
+fn Board.place_optional(edit self, edit teams: List<List<Mover>>, drawn: Map<Place, Cells>) {
+  // A share never gives way to anything optional.
+  claim before Board.begin_turn(_, filling) { filling == :within_share }
+
+  @put_back_references(edit teams, mover => mover.is_optional)
+  for place in @shares.keys() { @fill_rest(place) }
+  for place, cells in drawn {
+    for row, cell in cells {
+      @begin_turn(:within_share)
+      _ = @try_cell(place, row, cell else continue, [place])
+    }
+  }
 }
 
 // For rows that meet every order. Draws each date again, from all the times that leave room for
@@ -111,7 +131,7 @@ pub fn spread(edit draft: Database, orders: [Order], brittle: [Order], seed: u64
 
   for place in draft.schema.time_places_by_name() {
     for row, cell in draft.tables[place.table].columns[place.column] {
-      board.undo.clear()
+      board.begin_turn(:no_more)
       if cell is not none { _ = board.move_into(place, row, board.windows[place][row]) }
     }
   }
@@ -190,8 +210,8 @@ type Board {
   windows: Windows,
   taken: Map<Place, Set<List<Int>>> = Map(),  // For each unique list, by its `list_place`.
   shares: Map<Place, Share> = Map(),
-  may_overfill: Bool = false,  // Whether a share of empty rows gives way.
-  undo: List<Change> = [],
+  filling: Filling = :no_more,  // What this turn may fill.
+  undo: List<Change> = [],      // What this turn has changed.
   rng: Rng,
 }
 
@@ -223,6 +243,12 @@ fn Board.new(take database: Database, orders: [Order], seed: u64) -> Board {
   }
 }
 
+// A turn places one row. What earlier turns changed can no longer be taken back.
+fn Board.begin_turn(edit self, filling: Filling) {
+  @filling = filling
+  @undo.clear()
+}
+
 // A row's cells in a unique list, or none if one of them is empty.
 fn key(database: Database, table: Size, columns: [Size], row: Size) -> List<Int>? {
   var cells = List<Int>()
@@ -230,17 +256,15 @@ fn key(database: Database, table: Size, columns: [Size], row: Size) -> List<Int>
   cells
 }
 
-// The tables take turns, or a large one would claim every row before a small one had any.
-fn Board.put_back_references(
-  edit self,
-  edit teams: List<List<Mover>>,
-  packed: [Place],
-  are_optional: Bool,
-) {
+// Puts back the teams whose first reference `is_due`. The tables take turns, or a large one would
+// claim every row before a small one had any.
+fn Board.put_back_references(edit self, edit teams: List<List<Mover>>, is_due: fn(Mover) -> Bool) {
+  are_due = teams.map(team => is_due(team[0]))
   for row in 0..(teams.map(team => team[0].dealt.size).max() else 0) {
-    for edit team in teams {
-      if team[0].is_optional != are_optional or packed.has(team[0].place) { continue }
-      if team[0].dealt.get(row) is some(some(_)) { @put_back(edit team, row, :as_dealt) }
+    for at, edit team in teams {
+      if are_due[at] and team[0].dealt.get(row) is some(some(_)) {
+        @put_back(edit team, row, :as_dealt, :within_share)
+      }
     }
   }
 }
@@ -259,15 +283,15 @@ fn Board.pack(edit self, edit team: [Mover]) {
   })
 
   for _, rows in alike {
+    var filling = Filling.within_share
     for row in rows {
-      @put_back(edit team, row, :packed) catch _ {
-        @may_overfill = true
-        @put_back(edit team, row, :packed)
+      @put_back(edit team, row, :packed, filling) catch _ {
+        filling = :past_share
+        @put_back(edit team, row, :packed, filling)
       }
     }
 
     for edit mover in team { mover.latest = @target_of(mover, rows[0]) }
-    @may_overfill = false
   }
 }
 
@@ -275,8 +299,8 @@ fn Board.pack(edit self, edit team: [Mover]) {
 type Placing = as_dealt | packed
 
 // An optional reference that finds no room stays empty.
-fn Board.put_back(edit self, edit team: [Mover], row: Size, placing: Placing) {
-  @undo.clear()
+fn Board.put_back(edit self, edit team: [Mover], row: Size, placing: Placing, filling: Filling) {
+  @begin_turn(filling)
   if not @try_team(edit team, row, placing) and not team[0].is_optional {
     fail Stuck { places: team.map(mover => mover.place) }
   }

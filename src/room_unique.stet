@@ -1,8 +1,8 @@
 // Fixes the dates that are unique, alone or in a list, and also follow others.
 //
-// Each row takes a free time after the dates
-// that it follows. If there's none, those move to make room, and failing that its reference does.
-// Its window then closes on that time, so nothing can move it again.
+// Each row takes a free time after the dates that it follows. If there's none, those move to make
+// room, and failing that its reference does. Its window then closes on that time, so nothing can
+// move it again.
 part of room
 
 // The columns of one unique list that follow other dates, each after those that it follows.
@@ -20,7 +20,7 @@ type Picker {
   references: List<Place>,  // The dates go through these, or earlier ones of their row do.
   usual: Map<Place, Span>,
   picking: Picking,
-  is_giving: Bool,
+  filling: Filling,  // It only goes past a share for a row that has no other room.
   drawn: List<Cells>,
   skips: Map<Span, Map<List<Int>, Int>> = Map(),
 }
@@ -31,7 +31,7 @@ pub fn unique_later_dates(schema: Schema, orders: [Order]) -> List<Place> {
     .filter(place => not schema.unique_list(place).is_empty())
 }
 
-// The `urgent` dates choose first. If a share `is_giving` way, the earlier dates aren't moved up,
+// The `urgent` dates choose first. If they may go past a share, the earlier dates aren't moved up,
 // since they'd then overlap, and more of them would be needed.
 fn Board.fix_unique_dates(
   edit self,
@@ -39,7 +39,7 @@ fn Board.fix_unique_dates(
   places: [Place],
   orders: [Order],
   urgent: [Place],
-  is_giving: Bool = false,
+  filling: Filling,
 ) {
   lists = by_unique_list(@database.schema, places)
   for dates in lists {
@@ -55,12 +55,12 @@ fn Board.fix_unique_dates(
       usual: date_order.usual_times(@database.schema, orders),
       picking: if not urgent.has(dates[0]) {
         :at_random
-      } else if is_giving or @rng.below(2) == 0 {
+      } else if filling is :past_share or @rng.below(2) == 0 {
         :soonest
       } else {
         :first_possible
       },
-      is_giving,
+      filling,
       drawn: dates.map(date => @database.take_cells(date)),
     }
 
@@ -100,16 +100,17 @@ fn Board.fix_list(edit self, edit picker: Picker, edit teams: [List<Mover>], fol
   is_optional = @database.schema.column(picker.dates[0]).is_optional()
   may_stay_empty =
     List.filled_by(picker.drawn[0].size, row => is_optional and not followed.has(row))
+  may_give_way = picker.filling is :past_share
   for row in @turns(picker).sorted_by(row => may_stay_empty[row]) {
-    @undo.clear()
+    @begin_turn(if may_give_way { :within_share } else { picker.filling })
     if @fix_row(edit picker, row) or may_stay_empty[row] { continue }
     if @move_a_reference(edit picker, edit teams, row) { continue }
-    @may_overfill = picker.is_giving
-    if not @may_overfill or not @move_a_reference(edit picker, edit teams, row) {
-      fail Stuck { places: picker.dates }
+    if may_give_way {
+      @begin_turn(:past_share)
+      if @move_a_reference(edit picker, edit teams, row) { continue }
     }
 
-    @may_overfill = false
+    fail Stuck { places: picker.dates }
   }
 }
 
