@@ -3,7 +3,7 @@
 // The references that conditions concern are emptied, and then filled a column at a time, each
 // after those that it reads. A cell that's filled always meets its conditions, its maximum and its
 // unique list. What can be missing is a required cell, or a use that a row's minimum asks for.
-part agreement_cells, agreement_effort, agreement_moves, agreement_shares
+part agreement_cells, agreement_effort, agreement_moves, agreement_optional
 
 import graph
 import random { Rng }

@@ -12,7 +12,7 @@ type Board {
   debt: Int = 0,
   move: Move = Move {},
   work: Int = 0,     // How many cells have been tried or changed.
-  repeats: Int = 0,  // How many targets were turned down for a unique list.
+  clashes: Int = 0,  // How many targets were turned down for a unique list.
   rng: Rng,
 }
 
@@ -199,7 +199,7 @@ fn Board.fits(edit self, at: Size, row: Size, target: Size) -> Bool {
   if @slots[at].is_full(target) { return false }
   if not @may_refer(at, row, target) or not @agrees(at, row, target) { return false }
   if @holder(at, row, target) is none { return true }
-  @repeats += 1
+  @clashes += 1
   false
 }
 

@@ -138,9 +138,9 @@ fn Board.follow_up(edit self, debt_before: Int) -> Bool {
 }
 
 fn Board.serve_row(edit self, at: Size, row: Size) -> Bool {
-  repeats = @repeats
+  clashes = @clashes
   if @pick(at, row) is some(target) { return @change(at, row, target) }
-  if @repeats > repeats and @rng.below(2) == 0 {
+  if @clashes > clashes and @rng.below(2) == 0 {
     if not @vary_list(at, row) { return false }
     if @pick(at, row) is some(target) { return @change(at, row, target) }
   }

@@ -41,7 +41,7 @@ pub data Quotas { filled: Map<Place, Count>, usable: Map<Place, Count> }
 // Each date keeps its share of empty rows, unless a reference needs more rows than that leaves.
 pub fn quotas(schema: Schema, orders: [Order], row_counts: [Count]) -> Quotas {
   dates = dates_by_reference(schema, orders)
-  var filled = shares(schema, dates, row_counts)
+  var filled = filled_as_asked(schema, dates, row_counts)
   for reference, size in enough(schema, row_counts, usable_rows(dates, filled)) {
     for date in dates[reference] { filled[date] = max(filled[date], size) }
   }
@@ -94,7 +94,7 @@ fn with_count(row_counts: [Count], table: Size, count: Count) -> List<Count> {
 
 // Whether the shares leave this reference too few rows.
 fn is_short(schema: Schema, dates: Dates, reference: Place, row_counts: [Count]) -> Bool {
-  var usable = usable_rows(dates, shares(schema, dates, row_counts))
+  var usable = usable_rows(dates, filled_as_asked(schema, dates, row_counts))
 
   // These counts are only being tried, and needn't fit the other tables.
   usable.retain((place, _) => place.table == reference.table)
@@ -116,7 +116,8 @@ fn dates_by_reference(schema: Schema, orders: [Order]) -> Dates {
   found
 }
 
-fn shares(schema: Schema, dates: Dates, row_counts: [Count]) -> Map<Place, Count> {
+// How many rows have each date, if its share of empty rows is kept.
+fn filled_as_asked(schema: Schema, dates: Dates, row_counts: [Count]) -> Map<Place, Count> {
   Map.of(
     dates.values().flat_map(places => places),
     date => (date, schema.column(date).filled_share(row_counts[date.table])),

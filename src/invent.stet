@@ -9,6 +9,7 @@ import ./date_order { Order }
 import ./dated
 import ./dealer
 import ./drag
+import ./loosening
 import ./references
 import ./refusal { Refusal }
 import ./related
@@ -16,7 +17,6 @@ import ./reorder
 import ./room { Stuck }
 import ./schema { Place, Schema }
 import ./search { Attempt }
-import ./shares
 
 pub fn database(described: Schema, seed: u64) -> Database {
   // No rows are returned without passing the audit.
@@ -91,7 +91,8 @@ fn Start.first_try(self, narrowed: Schema) -> Database? {
   roomy = try with_room_in_every_row(@described, @orders)
   {
     row_counts = dated.choose_counts(roomy, @orders, @seed)
-    var draft = dealer.draft(shares.without_hopeless(roomy), @orders, row_counts, [], @seed)
+    loosened = loosening.with_compared_columns_full(roomy)
+    var draft = dealer.draft(loosened, @orders, row_counts, [], @seed)
     reorder.all(edit draft, @orders, @brittle, Map(), @seed)
     if @orders.any(order => order.is_inherited()) { agreement.mend(edit draft, @orders, @seed) }
     if not date_order.is_squeezed(roomy, narrowed, @orders) { return draft }

@@ -1,5 +1,8 @@
-// Puts dates in order. Each one was drawn from its column's whole range, and is drawn again if it
-// doesn't follow the earlier dates of its row.
+// Puts dates in order, a column at a time. A date stays as it was dealt if it follows the earlier
+// dates of its row, is drawn again if it doesn't, and is emptied if one of those is empty.
+//
+// Dates that follow their parent's are instead handed out again from the earliest up. A row loses
+// its parent if there's no room after that one's date, or to keep it from dragging others along.
 import random { Rng }
 import ./chance
 import ./database { Database }

@@ -44,7 +44,7 @@ pub fn make(
   var teams = by_unique_list(draft.schema, movable(draft.schema, between_columns))
     .map(places => places.map(place => Mover.take_out(edit draft, between_columns, place)))
   needed = dated.needed(draft.schema, between_columns)
-  shares = Map.of(needed, place => (place, Share.take_out(edit draft, place)))
+  allotments = Map.of(needed, place => (place, Allotment.take_out(edit draft, place)))
   optional = optional_dates(draft.schema, between_columns).filter(place => not needed.has(place))
   drawn = Map.of(optional, place => (place, draft.take_cells(place)))
 
@@ -55,7 +55,7 @@ pub fn make(
   rest = unique.filter(place => not early.has(place))
 
   var board = Board.new(draft, between_columns, seed)
-  board.shares = shares
+  board.allotments = allotments
   board.place_required(edit teams, early, orders, urgent, stage)
   board.place_optional(edit teams, drawn)
   reorder.all(edit board.database, orders, brittle, board.windows, seed)
@@ -89,7 +89,7 @@ fn Board.place_required(
   }
 
   @put_back_references(edit teams, mover => not mover.is_optional and not urgent.has(mover.place))
-  is_giving = stage is :giving and not @shares.is_empty()
+  is_giving = stage is :giving and not @allotments.is_empty()
   filling: Filling = if is_giving { :past_share } else { :within_share }
   @fix_unique_dates(edit teams, unique, orders, urgent, filling)
 }
@@ -100,7 +100,7 @@ fn Board.place_optional(edit self, edit teams: List<List<Mover>>, drawn: Map<Pla
   claim before Board.begin_turn(_, filling) { filling == :within_share }
 
   @put_back_references(edit teams, mover => mover.is_optional)
-  for place in @shares.keys() { @fill_rest(place) }
+  for place in @allotments.keys() { @fill_rest(place) }
   for place, cells in drawn {
     for row, cell in cells {
       @begin_turn(:within_share)
@@ -209,7 +209,7 @@ type Board {
   orders: Map<Place, List<Order>>,  // These are by their later column.
   windows: Windows,
   taken: Map<Place, Set<List<Int>>> = Map(),  // For each unique list, by its `list_place`.
-  shares: Map<Place, Share> = Map(),
+  allotments: Map<Place, Allotment> = Map(),
   filling: Filling = :no_more,  // What this turn may fill.
   undo: List<Change> = [],      // What this turn has changed.
   rng: Rng,
@@ -405,9 +405,9 @@ fn Board.put(edit self, place: Place, row: Size, cell: Int?) -> Bool {
     if old_key is some(given_up) { _ = taken.swap_remove(given_up) }
   }
 
-  if edit @shares.get(place) is some(share) {
-    if was is none { share.filled += 1 }
-    if cell is none { share.filled -= 1 }
+  if edit @allotments.get(place) is some(allotment) {
+    if was is none { allotment.filled += 1 }
+    if cell is none { allotment.filled -= 1 }
   }
 
   @undo.push(:cell(place, row, was))

@@ -7,16 +7,16 @@ part of room
 type Filling = no_more | within_share | past_share
 
 // The values that a column was dealt, and how many of its rows are filled so far.
-type Share { values: List<Int>, filled: Int = 0 }
+type Allotment { values: List<Int>, filled: Int = 0 }
 
-fn Share.take_out(edit draft: Database, place: Place) -> Share {
-  Share { values: draft.take_cells(place).filter_map(cell => cell) }
+fn Allotment.take_out(edit draft: Database, place: Place) -> Allotment {
+  Allotment { values: draft.take_cells(place).filter_map(cell => cell) }
 }
 
 // A reference with a minimum can't move, so the rows that it refers to get their dates.
 fn Board.fill_for_minimums(edit self, orders: [Order]) {
   for order in orders {
-    if order.is_inherited() or not @shares.has(order.earlier) { continue }
+    if order.is_inherited() or not @allotments.has(order.earlier) { continue }
     reference = order.reference() else continue
     for row in 0..@database.tables[reference.table].count {
       @begin_turn(:past_share)
@@ -38,8 +38,8 @@ fn Board.fill_rest(edit self, place: Place) {
 // Gives an empty cell a time in its window, and makes room before it.
 fn Board.fill(edit self, place: Place, row: Size, window: Span) -> Bool {
   if @filling is :no_more { return false }
-  share = @shares.get(place) else return false
-  dealt = share.values.get(share.filled)
+  allotment = @allotments.get(place) else return false
+  dealt = allotment.values.get(allotment.filled)
   if dealt is none and @filling is :within_share { return false }
 
   is_as_dealt = dealt is some(cell)

@@ -82,7 +82,7 @@ fn references_behind(orders: [Order], dates: Dates) -> List<Place> {
 fn Board.followed_rows(self, date: Place, orders: [Order]) -> Set<Int> {
   var found = Set<Int>()
   for order in orders.filter(order => order.earlier == date and not order.is_inherited()) {
-    if @database.schema.column(order.later).is_optional() and not @shares.has(order.later) {
+    if @database.schema.column(order.later).is_optional() and not @allotments.has(order.later) {
       continue
     }
 

@@ -9,12 +9,12 @@ import ./database { Database }
 import ./date_order { Order }
 import ./dated
 import ./dealer
+import ./loosening
 import ./refusal { Reason, Refusal }
 import ./repeats
 import ./room { Stage, Stuck }
 import ./schedule { Repeating }
 import ./schema { Count, Place, Schema }
-import ./shares
 
 pub fn rows(
   described: Schema,
@@ -28,8 +28,8 @@ pub fn rows(
   for tactics in schedule.attempts() {
     match tactics.phase {
       :as_asked | :other_counts => {}
-      :giving_way => if not unmet.is_empty() { shares.loosen_dates(edit loosened, orders) }
-      :last_resort => shares.loosen_all(edit loosened, orders, seeds.next())
+      :giving_way => if not unmet.is_empty() { loosening.fill_more_dates(edit loosened, orders) }
+      :last_resort => loosening.step_all(edit loosened, orders, seeds.next())
     }
 
     blamed = if tactics.is_leaning { latest_first(unmet, stuck) } else { [] }

@@ -9,7 +9,7 @@ import ./schema { Percent, Place, Reference, Schema }
 
 // If every row is referred to under an `is`, none can be empty in the column that it compares. It's
 // dealt full, unless other conditions read it too, for which the search had better fill it.
-pub fn without_hopeless(schema: Schema) -> Schema {
+pub fn with_compared_columns_full(schema: Schema) -> Schema {
   var changed = copy schema
   all_reads = conditions.places(schema).flat_map(place => conditions.all_reads(schema, place))
   for place in conditions.places(schema) {
@@ -25,13 +25,13 @@ pub fn without_hopeless(schema: Schema) -> Schema {
 }
 
 // The optional dates that required ones follow get more rows.
-pub fn loosen_dates(edit schema: Schema, orders: [Order]) {
+pub fn fill_more_dates(edit schema: Schema, orders: [Order]) {
   for place in dated.needed(schema, orders) { change(edit schema, place, lowered) }
 }
 
-// So do the references that an `is` reads. Columns that can only be in the way get fewer, and those
-// that may help or hinder get any share.
-pub fn loosen_all(edit schema: Schema, orders: [Order], seed: u64) {
+// Those dates get more rows, and so do the references that an `is` reads. Columns that can only be
+// in the way get fewer, and those that may help or hinder get any share.
+pub fn step_all(edit schema: Schema, orders: [Order], seed: u64) {
   needed = dated.needed(schema, orders)
   var helping = Set.of(needed), hindering = Set<Place>()
   for place in conditions.places(schema) {
