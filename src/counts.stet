@@ -50,26 +50,33 @@ pub fn are_possible(schema: Schema) -> Bool {
   limits.are_possible(demands(schema), schema.tables.size)
 }
 
-// The demands that limit which rows an order's reference can use, and which dates it can have.
-pub fn crowding(schema: Schema, order: Order) -> List<Reason> {
+// The demands to name if an order found no room. Only many later rows or few earlier ones make it
+// tight, so it leaves out the other end of each count.
+pub fn reasons_for_order(schema: Schema, order: Order) -> List<Reason> {
   reference = order.reference() else order.later
-  var found = size_demands(schema, reference.table).filter(limit => limit.table is none)
+  sizes = size_demands(schema, reference.table).filter(limit => limit.table is none)
     + size_demands(schema, order.earlier.table).filter(limit => limit.table is not none)
-    + reference_demands(schema, reference.table, reference.column)
-  for place in [reference, order.earlier, order.later] {
-    demand = schema.tables[place.table].unique_with(place.column) else continue
-    found += unique_demands(schema, place.table, demand)
-  }
-
-  found.map(limit => limit.reason)
+  reasons_around(schema, sizes, reference, [order.earlier, order.later])
 }
 
-// The demands that limit which rows a reference can use.
-pub fn crowding_of(schema: Schema, place: Place) -> List<Reason> {
-  var found = size_demands(schema, place.table)
-    + size_demands(schema, schema.reference(place).target)
-    + reference_demands(schema, place.table, place.column)
-  if schema.tables[place.table].unique_with(place.column) is some(demand) {
+// The demands to name if a reference couldn't meet its conditions. Either end of a count may
+// matter.
+pub fn reasons_for_condition(schema: Schema, reference: Place) -> List<Reason> {
+  sizes =
+    size_demands(schema, reference.table) + size_demands(schema, schema.reference(reference).target)
+  reasons_around(schema, sizes, reference, [])
+}
+
+// These `sizes`, the reference's own demands, and the unique lists that it and the `dates` are in.
+fn reasons_around(
+  schema: Schema,
+  sizes: [Limit],
+  reference: Place,
+  dates: [Place],
+) -> List<Reason> {
+  var found = sizes + reference_demands(schema, reference.table, reference.column)
+  for place in [reference] + dates {
+    demand = schema.tables[place.table].unique_with(place.column) else continue
     found += unique_demands(schema, place.table, demand)
   }
 

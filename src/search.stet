@@ -128,7 +128,7 @@ fn gave_up(schema: Schema, orders: [Order], stuck: [Place], unmet: [Place]) -> R
     }
 
     reasons.extend(date_order.reasons(schema, order))
-    reasons.extend(counts.crowding(schema, order))
+    reasons.extend(counts.reasons_for_order(schema, order))
   }
 
   for place in unmet {
@@ -139,7 +139,7 @@ fn gave_up(schema: Schema, orders: [Order], stuck: [Place], unmet: [Place]) -> R
       reasons.add(conditions.reason(schema, listed))
     }
 
-    reasons.extend(counts.crowding_of(schema, place))
+    reasons.extend(counts.reasons_for_condition(schema, place))
   }
 
   :conflict("no rows were found that meet all of these, though there may be some", reasons.keys())
