@@ -4,7 +4,7 @@
 // another, and if any counts fit, there are greatest ones. Lowering each count only as far as some
 // limit forces it finds those, with no search.
 import ./refusal { Reason }
-import ./schema { Count, max_rows }
+import ./schema { Cap, Count, ample, max_rows }
 import ./spirals
 
 // Says that factor * (the count of `table`) <= scale * (the product of the counts of `per`).
@@ -22,50 +22,50 @@ pub data Limit {
 
 pub data Conflict { limits: List<Limit> }
 
-pub spec fn count_of(counts: [Count], table: Size) -> Int { counts.get(table) else 0 }
+pub spec fn count_of(counts: [Cap], table: Size) -> Int { counts.get(table) else 0 }
 
-pub spec fn product(scale: Int, counts: [Count], tables: [Size]) -> Int {
+pub spec fn product(scale: Int, counts: [Cap], tables: [Size]) -> Int {
   claim if scale >= 0 { result >= 0 }
 
   last = tables.last() else return scale
   product(scale, counts, tables[..tables.size - 1]) * count_of(counts, last)
 }
 
-pub spec fn product_of_others(scale: Int, counts: [Count], tables: [Size]) -> Int {
+pub spec fn product_of_others(scale: Int, counts: [Cap], tables: [Size]) -> Int {
   claim if scale >= 0 { result >= 0 }
 
   last = tables.last() else return scale
   product_of_others(scale, counts, tables[..tables.size - 1]) * max(count_of(counts, last) - 1, 0)
 }
 
-pub spec fn room_in(limit: Limit, counts: [Count]) -> Int {
+pub spec fn room_in(limit: Limit, counts: [Cap]) -> Int {
   product_of_others(product(limit.scale, counts, limit.per), counts, limit.per_others)
 }
 
-pub spec fn holds(limit: Limit, counts: [Count]) -> Bool {
+pub spec fn holds(limit: Limit, counts: [Cap]) -> Bool {
   capped = if limit.table is some(table) { count_of(counts, table) } else { 1 }
   limit.factor * capped <= room_in(limit, counts)
 }
 
-pub spec fn fits(limits: [Limit], counts: [Count]) -> Bool {
+pub spec fn fits(limits: [Limit], counts: [Cap]) -> Bool {
   every limit in limits { holds(limit, counts) }
 }
 
-spec fn is_within(counts: [Count], caps: [Count]) -> Bool {
+spec fn is_within(counts: [Cap], caps: [Cap]) -> Bool {
   counts.size == caps.size and every table in 0..counts.size { counts[table] <= caps[table] }
 }
 
-proof fn product_grows(scale: Int, counts: [Count], caps: [Count], tables: [Size]) {
+proof fn product_grows(scale: Int, counts: [Cap], caps: [Cap], tables: [Size]) {
   require scale >= 0, is_within(counts, caps)
   claim product(scale, counts, tables) <= product(scale, caps, tables)
 }
 
-proof fn others_grow(scale: Int, larger: Int, counts: [Count], caps: [Count], tables: [Size]) {
+proof fn others_grow(scale: Int, larger: Int, counts: [Cap], caps: [Cap], tables: [Size]) {
   require 0 <= scale <= larger, is_within(counts, caps)
   claim product_of_others(scale, counts, tables) <= product_of_others(larger, caps, tables)
 }
 
-proof fn room_grows(limit: Limit, counts: [Count], caps: [Count]) {
+proof fn room_grows(limit: Limit, counts: [Cap], caps: [Cap]) {
   require is_within(counts, caps)
   claim room_in(limit, counts) <= room_in(limit, caps)
 
@@ -79,31 +79,34 @@ proof fn room_grows(limit: Limit, counts: [Count], caps: [Count]) {
   )
 }
 
-pub proof fn product_scales(scale: Int, counts: [Count], tables: [Size]) {
+pub proof fn product_scales(scale: Int, counts: [Cap], tables: [Size]) {
   claim product(scale, counts, tables) == scale * product(1, counts, tables)
 }
 
-pub proof fn others_scale(scale: Int, counts: [Count], tables: [Size]) {
+pub proof fn others_scale(scale: Int, counts: [Cap], tables: [Size]) {
   claim product_of_others(scale, counts, tables) == scale * product_of_others(1, counts, tables)
 }
 
 // No limit's left side is above this, so a larger right side makes no difference.
-const ample = max_rows * max_rows
+const most_room = i128(ample) * max_rows
 
-fn right_side(limit: Limit, counts: [Count]) -> Int {
-  claim result == min(room_in(limit, counts), ample)
+fn right_side(limit: Limit, counts: [Cap]) -> i128 {
+  claim min(result, most_room) == min(room_in(limit, counts), most_room)
 
-  var total: Int = limit.scale
-  for table in limit.per { total = Int(min(i128(total) * counts[table], ample)) }
-  for table in limit.per_others {
-    total = Int(min(i128(total) * max(counts[table] - 1, 0), ample))
-  }
-
+  var total = i128(limit.scale)
+  for table in limit.per { total = times(total, counts[table]) }
+  for table in limit.per_others { total = times(total, max(counts[table] - 1, 0)) }
   total
 }
 
+fn times(room: i128, count: Cap) -> i128 {
+  // This is the usual case, and is much quicker since it can't overflow.
+  if Int.of(room) is some(small) { return i128(small) * count }
+  room.checked_mul(count) else most_room
+}
+
 // Lowers a count, if need be, until the limit holds for it. Returns false if no count would do.
-fn enforce(limit: Limit, edit counts: List<Count>) -> Bool {
+fn enforce(limit: Limit, edit counts: List<Cap>) -> Bool {
   claim is_within(counts, old counts)
   claim if result and counts == old counts { holds(limit, counts) }
   claim every other: [Count] {
@@ -118,21 +121,31 @@ fn enforce(limit: Limit, edit counts: List<Count>) -> Bool {
   }
 
   table = limit.table else return limit.factor <= room
-  if limit.factor * counts[table] > room { counts[table] = room / limit.factor }
+  if i128(limit.factor) * counts[table] > room { counts[table] = Int(room / limit.factor) }
   true
 }
 
-// The greatest counts that meet the limits without going over the caps.
-fn greatest(limits: [Limit], caps: [Count]) -> List<Count>? {
-  claim if result is some(counts) { fits(limits, counts) and is_within(counts, caps) }
+// Counts can take very long to fall. With `limited` patience, those that are in a spiral are
+// emptied halfway through `max_passes`, and at the end of those the counts are left as they are.
+type Patience = endless | limited
+
+const max_passes = 100_000
+
+// Lowers the counts until they meet every limit. Returns false if it finds that none would.
+fn lower(limits: [Limit], edit counts: List<Cap>, patience: Patience) -> Bool {
+  claim is_within(counts, old counts)
+  claim if result and patience is :endless { fits(limits, counts) }
+
+  // No count is ever lowered past one that would fit.
   claim every other: [Count] {
-    if is_within(other, caps) and fits(limits, other) { result is not none }
+    if is_within(other, old counts) and fits(limits, other) { result and is_within(other, counts) }
   }
 
-  var counts = copy caps
-  loop {
+  var pass = 0
+  while patience is :endless or pass < max_passes {
+    invariant is_within(counts, old counts)
     invariant every other: [Count] {
-      if is_within(other, caps) and fits(limits, other) { is_within(other, counts) }
+      if is_within(other, old counts) and fits(limits, other) { is_within(other, counts) }
     }
 
     before = copy counts
@@ -142,11 +155,44 @@ fn greatest(limits: [Limit], caps: [Count]) -> List<Count>? {
       // A pass that lowers nothing has found that every limit holds.
       invariant if counts == before { fits(limits[..done], counts) }
 
-      if not enforce(limit, edit counts) { return none }
+      if not enforce(limit, edit counts) { return false }
     }
 
-    if counts == before { return counts }
+    if counts == before { return true }
+    if patience is :limited and pass == max_passes / 2 {
+      empty_spirals(limits, before, edit counts)
+    }
+
+    pass += 1
   }
+
+  true
+}
+
+// Lowers to 0 each count that's still falling, if it would get there in the end.
+fn empty_spirals(limits: [Limit], before: [Cap], edit counts: List<Cap>) {
+  claim is_within(counts, old counts)
+  claim every other: [Count] {
+    if is_within(other, old counts) and fits(limits, other) { is_within(other, counts) }
+  }
+
+  for table in 0..counts.size {
+    if counts[table] < before[table] and spirals.must_be_empty(limits, counts, table) {
+      counts[table] = 0
+    }
+  }
+}
+
+// The greatest counts that meet the limits without going over the caps.
+fn greatest(limits: [Limit], caps: [Count]) -> List<Count>? {
+  claim if result is some(counts) { fits(limits, counts) and is_within(counts, caps) }
+  claim every other: [Count] {
+    if is_within(other, caps) and fits(limits, other) { result is not none }
+  }
+
+  var counts: List<Cap> = caps
+  if not lower(limits, edit counts, :endless) { return none }
+  counts.map(count => Count(count))
 }
 
 spec fn is_impossible(limits: [Limit], table_count: Size) -> Bool {
@@ -165,42 +211,9 @@ fn greatest_of_all(limits: [Limit], table_count: Size) -> List<Count>? {
 fn surely_conflict(limits: [Limit], table_count: Size) -> Bool {
   claim if result { is_impossible(limits, table_count) }
 
-  if limits.all(limit => limit.per_others.is_empty()) {
-    return greatest_of_all(limits, table_count) is none
-  }
-
-  var counts = List.filled(table_count, Count(max_rows))
-  for pass in 0..max_passes {
-    before = copy counts
-    for limit in limits {
-      // No count is ever lowered past one that would fit.
-      invariant counts.size == table_count and every other: [Count] {
-        if other.size == table_count and fits(limits, other) { is_within(other, counts) }
-      }
-
-      if not enforce(limit, edit counts) { return true }
-    }
-
-    if counts == before { break }
-    if pass == max_passes / 2 { empty_spirals(limits, before, edit counts) }
-  }
-
-  false
-}
-
-// Lowers to 0 each count that's still falling, if it would get there in the end.
-fn empty_spirals(limits: [Limit], before: [Count], edit counts: List<Count>) {
-  claim counts.size == (old counts).size
-  claim every other: [Count] {
-    if is_within(other, old counts) and fits(limits, other) { is_within(other, counts) }
-  }
-
-  caps = counts.map(count => Int(count))
-  for table in 0..counts.size {
-    if counts[table] < before[table] and spirals.must_be_empty(limits, caps, table) {
-      counts[table] = 0
-    }
-  }
+  falls_slowly = limits.any(limit => not limit.per_others.is_empty())
+  var counts = List.filled(table_count, Cap(max_rows))
+  not lower(limits, edit counts, if falls_slowly { :limited } else { :endless })
 }
 
 pub fn are_possible(limits: [Limit], table_count: Size) -> Bool {
@@ -264,38 +277,10 @@ pub fn too_large(conflict: [Limit], table_count: Size) -> List<Size> {
   refusal.needed(large, kept => conflicts_with_more_rows(conflict, table_count, kept))
 }
 
-// Counts can take very long to fall, so halfway through this many passes, those that are in a
-// spiral are emptied. Giving up only names more demands than are needed.
-const max_passes = 100_000
-
-// Whether the limits still conflict if all but the `kept` tables may have `ample` rows.
+// Whether the limits still conflict if all but the `kept` tables may have `ample` rows. Giving up
+// only names more demands than are needed.
 fn conflicts_with_more_rows(limits: [Limit], table_count: Size, kept: [Size]) -> Bool {
-  var counts = List.filled_by(table_count, table => if kept.has(table) { max_rows } else { ample })
-  for pass in 0..max_passes {
-    before = copy counts
-    for limit in limits {
-      // A product that overflows is above any left side.
-      var room = i128(limit.scale)
-      others = limit.per_others.map(table => max(counts[table] - 1, 0))
-      for count in limit.per.map(table => counts[table]) + others {
-        room = room.checked_mul(count) else i128(ample) * max_rows
-      }
-
-      if limit.table is some(table) and i128(limit.factor) * counts[table] > room {
-        counts[table] = Int(room / limit.factor)
-      }
-
-      if limit.table is none and limit.factor > room { return true }
-    }
-
-    if counts == before { return false }
-    if pass != max_passes / 2 { continue }
-    for table in 0..table_count {
-      if counts[table] < before[table] and spirals.must_be_empty(limits, counts, table) {
-        counts[table] = 0
-      }
-    }
-  }
-
-  false
+  var counts =
+    List.filled_by(table_count, table => Cap(if kept.has(table) { max_rows } else { ample }))
+  not lower(limits, edit counts, :limited)
 }

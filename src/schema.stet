@@ -6,7 +6,11 @@ import ./words { Topic }
 // The product of two counts has to fit in an Int.
 pub const max_rows = 1_000_000_000
 
-pub type Count = Int where 0 <= it <= max_rows
+// This stands for any number of rows, when asking whether `max_rows` is to blame for a conflict.
+pub const ample = max_rows * max_rows
+
+pub type Cap = Int where 0 <= it <= ample
+pub type Count = Cap where it <= max_rows
 
 // Both ends are included.
 pub data Span { low: Int, high: Int }
