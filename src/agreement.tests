@@ -1,10 +1,4 @@
-import ./helpers { complaint, distinct, invented, values }
-
-// For each row, a column of the row that a serial key leads to. It's "" if the reference is empty.
-fn through(made: Database, reference: Str, column: Str) -> List<Text> {
-  found = values(made, column)
-  values(made, reference).map(key => if key.to_int() is some(id) { found[id - 1] } else { "" })
-}
+import ./helpers { complaint, distinct, empty_count, invented, looked_up, values }
 
 const shop = """
   table customers 1000 rows
@@ -24,7 +18,7 @@ const shop = """
 test "orders go to their own customer's address, and spread over the customers" {
   made = invented(shop, u64(each(1..=3)))
   customers = values(made, "orders.customer_id")
-  expect through(made, "orders.address_id", "addresses.customer_id") == customers
+  expect looked_up(made, "orders.address_id", "addresses.customer_id") == customers
   expect distinct(customers).size >= 900
   expect distinct(values(made, "orders.address_id")).size >= 1700
 }
@@ -41,8 +35,8 @@ test "each account sends to the other of its owner" (seed: u64) {
       to_id ref accounts where owner_id is from_id.owner_id and id is not from_id unique
     """
   made = invented(description, seed)
-  owners = through(made, "transfers.from_id", "accounts.owner_id")
-  expect through(made, "transfers.to_id", "accounts.owner_id") == owners
+  owners = looked_up(made, "transfers.from_id", "accounts.owner_id")
+  expect looked_up(made, "transfers.to_id", "accounts.owner_id") == owners
   senders = values(made, "transfers.from_id")
   for row, receiver in values(made, "transfers.to_id") { expect receiver != senders[row] }
 }
@@ -87,7 +81,7 @@ test "only the few customers who have an address get orders" (seed: u64) {
     """
   made = invented(description, seed)
   customers = values(made, "orders.customer_id")
-  expect through(made, "orders.address_id", "addresses.customer_id") == customers
+  expect looked_up(made, "orders.address_id", "addresses.customer_id") == customers
   expect distinct(customers) == distinct(values(made, "addresses.customer_id"))
   expect distinct(customers).size >= 7
 }
@@ -163,8 +157,6 @@ test "a share of empty rows gives way to an `is not`" (seed: u64) {
   expect values(invented(description, seed), "b.x") == List.filled(5, "")
 }
 
-fn empty_count(made: Database, column: Str) -> Int { values(made, column).count(key => key == "") }
-
 test "tasks stay within their tenant and their project, and keep their shares" {
   description = """
     table tenants 20 rows
@@ -187,16 +179,18 @@ test "tasks stay within their tenant and their project, and keep their shares" {
   made = invented(description, u64(each(1..=3)))
   expect empty_count(made, "tasks.assignee_id") == 1000
   expect empty_count(made, "tasks.parent_id") == 3500
-  expect through(made, "projects.owner_id", "users.tenant_id") == values(made, "projects.tenant_id")
+  expect looked_up(made, "projects.owner_id", "users.tenant_id")
+    == values(made, "projects.tenant_id")
 
-  tenants = through(made, "tasks.project_id", "projects.tenant_id")
-  for row, tenant in through(made, "tasks.assignee_id", "users.tenant_id") {
+  tenants = looked_up(made, "tasks.project_id", "projects.tenant_id")
+  for row, tenant in looked_up(made, "tasks.assignee_id", "users.tenant_id") {
     expect tenant == "" or tenant == tenants[row]
   }
 
   projects = values(made, "tasks.project_id")
+  parents_projects = looked_up(made, "tasks.parent_id", "tasks.project_id")
   for row, parent in values(made, "tasks.parent_id") {
-    if parent.to_int() is some(id) { expect id <= row and projects[id - 1] == projects[row] }
+    if parent.to_int() is some(id) { expect id <= row and parents_projects[row] == projects[row] }
   }
 }
 
@@ -211,12 +205,12 @@ test "every department has a head who works there" (seed: u64) {
         department_id ref departments {uses}
       """
     made = invented(description, seed)
-    expect through(made, "departments.head_id", "employees.department_id") == ["1", "2", "3", "4"]
+    expect looked_up(made, "departments.head_id", "employees.department_id") == ["1", "2", "3", "4"]
   }
 }
 
 // How many addresses have no customer, how many orders have none, and how many have no address.
-fn empties(owner: Str, customer: Str, address: Str, seed: u64) -> List<Int> {
+fn empty_counts(owner: Str, customer: Str, address: Str, seed: u64) -> List<Int> {
   description = """
     table customers 50 rows
       id key
@@ -232,12 +226,12 @@ fn empties(owner: Str, customer: Str, address: Str, seed: u64) -> List<Int> {
 }
 
 test "a share is kept where rows qualify, and gives way before those that it reads" (seed: u64) {
-  expect empties("", "", "optional", seed) == [0, 0, 20]
-  expect empties("optional 50% empty", "", "", seed) == [10, 0, 0]
-  expect empties("", "optional 50% empty", "optional", seed) == [0, 50, 50]
-  expect empties("", "2 each", "optional", seed) == [0, 0, 60]
-  expect empties("optional 100% empty", "", "optional", seed) == [20, 0, 100]
-  expect empties("optional 100% empty", "", "", seed) == [19, 0, 0]
+  expect empty_counts("", "", "optional", seed) == [0, 0, 20]
+  expect empty_counts("optional 50% empty", "", "", seed) == [10, 0, 0]
+  expect empty_counts("", "optional 50% empty", "optional", seed) == [0, 50, 50]
+  expect empty_counts("", "2 each", "optional", seed) == [0, 0, 60]
+  expect empty_counts("optional 100% empty", "", "optional", seed) == [20, 0, 100]
+  expect empty_counts("optional 100% empty", "", "", seed) == [19, 0, 0]
 }
 
 test "all but the first row of each family can have a parent" (seed: u64) {

@@ -1,4 +1,4 @@
-import ./helpers { complaint, invented, values }
+import ./helpers { complaint, filled_count, invented, values }
 
 // The audit has seen that the rows of an accepted description meet their conditions and their
 // dates.
@@ -19,7 +19,7 @@ fn shipments(paid: Str, uses: Str) -> Text {
 }
 
 fn paid_count(paid: Str, uses: Str, seed: u64) -> Int {
-  values(invented(shipments(paid, uses), seed), "orders.paid").count(day => day != "")
+  filled_count(invented(shipments(paid, uses), seed), "orders.paid")
 }
 
 test "only a customer's own paid orders get shipments, and the share of those is kept" (seed: u64) {

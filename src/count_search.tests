@@ -1,6 +1,6 @@
 // Judges the refusals of counts, by trying every way to fill a sample's tables.
 import random
-import ./helpers { complaint, invented }
+import ./helpers { invented }
 import ./samples { Column, Range, Table }
 
 const max_rows = 3

@@ -1,10 +1,4 @@
-import ./helpers { invented, values }
-
-// For each cell of a reference, `original` in the row that has that `key`. An empty cell is "".
-fn looked_up(made: Database, reference: Str, key: Str, original: Str) -> List<Text> {
-  (keys, originals) = (values(made, key), values(made, original))
-  values(made, reference).map(cell => keys.find(cell).map(row => originals[row]) else "")
-}
+import ./helpers { empty_count, filled_count, invented, looked_up, values }
 
 test "every line has its product's price and name" (seed: u64) {
   description = """
@@ -23,11 +17,9 @@ test "every line has its product's price and name" (seed: u64) {
       unique order_id, product_id
     """
   made = invented(description, seed)
-  expect values(made, "lines.unit_price").count(price => price != "") == 300
-  expect values(made, "lines.unit_price")
-    == looked_up(made, "lines.product_id", "products.id", "products.price")
-  expect values(made, "lines.product_name")
-    == looked_up(made, "lines.product_id", "products.id", "products.name")
+  expect filled_count(made, "lines.unit_price") == 300
+  expect values(made, "lines.unit_price") == looked_up(made, "lines.product_id", "products.price")
+  expect values(made, "lines.product_name") == looked_up(made, "lines.product_id", "products.name")
 }
 
 test "a copy is empty just when its reference or its original is" (seed: u64) {
@@ -43,11 +35,9 @@ test "a copy is empty just when its reference or its original is" (seed: u64) {
       assignee_id    ref users optional
     """
   made = invented(description, seed)
-  expect values(made, "tasks.assignee_email").count(email => email == "") == 40
-  expect values(made, "tasks.assignee_email")
-    == looked_up(made, "tasks.assignee_id", "users.id", "users.email")
-  expect values(made, "tasks.assignee_phone")
-    == looked_up(made, "tasks.assignee_id", "users.id", "users.phone")
+  expect empty_count(made, "tasks.assignee_email") == 40
+  expect values(made, "tasks.assignee_email") == looked_up(made, "tasks.assignee_id", "users.email")
+  expect values(made, "tasks.assignee_phone") == looked_up(made, "tasks.assignee_id", "users.phone")
 }
 
 test "a copy of a reference refers to the same row" (seed: u64) {
@@ -65,8 +55,7 @@ test "a copy of a reference refers to the same row" (seed: u64) {
   made = invented(description, seed)
   codes = values(made, "tenants.code")
   expect values(made, "tasks.tenant").count(code => codes.has(code)) == 1000
-  expect values(made, "tasks.tenant")
-    == looked_up(made, "tasks.project_id", "projects.id", "projects.tenant")
+  expect values(made, "tasks.tenant") == looked_up(made, "tasks.project_id", "projects.tenant")
 }
 
 test "a copy can come from another row of its own table" (seed: u64) {
@@ -79,5 +68,5 @@ test "a copy can come from another row of its own table" (seed: u64) {
     """
   made = invented(description, seed)
   expect values(made, "employees.manager_name")
-    == looked_up(made, "employees.manager_id", "employees.id", "employees.name")
+    == looked_up(made, "employees.manager_id", "employees.name")
 }

@@ -1,6 +1,5 @@
 // The audit checks that no date follows an empty one, before rows are returned.
-import ./database { Database }
-import ./helpers { complaint, invented, values }
+import ./helpers { complaint, empty_count, invented, looked_up, values }
 
 fn shop(shipments: Str, reference: Str, paid: Str = "optional 30% empty") -> Text {
   """
@@ -13,16 +12,14 @@ fn shop(shipments: Str, reference: Str, paid: Str = "optional 30% empty") -> Tex
     """
 }
 
-fn empties(made: Database, path: Str) -> Int { values(made, path).count(value => value == "") }
-
 fn unpaid(description: Str, seed: u64) -> Int {
   made = invented(description, seed)
-  paid = values(made, "orders.paid_on")
-  for order in values(made, "shipments.order_id") {
-    if order.to_int() is some(id) { expect paid[id - 1] != "" }
+  paid = looked_up(made, "shipments.order_id", "orders.paid_on")
+  for row, order in values(made, "shipments.order_id") {
+    if order != "" { expect paid[row] != "" }
   }
 
-  empties(made, "orders.paid_on")
+  empty_count(made, "orders.paid_on")
 }
 
 test "only paid orders have shipments, and the rest stay unpaid" (seed: u64) {
@@ -48,8 +45,8 @@ test "a paid order has the optional dates that its payment follows" (seed: u64) 
     """
   for (count, unplaced, expected) in [(50, 20, 30), (75, 20, 25), (90, 10, 10)] {
     made = invented(shop("{count}", "unique", paid), seed)
-    expect empties(made, "orders.placed_on") == unplaced
-    expect empties(made, "orders.paid_on") == expected
+    expect empty_count(made, "orders.placed_on") == unplaced
+    expect empty_count(made, "orders.paid_on") == expected
   }
 }
 
@@ -104,7 +101,7 @@ test "two dates that a shipment follows are filled in the same orders" (seed: u6
       sent_on date 2024-01-01 to 2024-12-31 after order_id.paid_on, order_id.packed_on
     """
   expect unpaid(description, seed) == 30
-  expect empties(invented(description, seed), "orders.packed_on") == 40
+  expect empty_count(invented(description, seed), "orders.packed_on") == 40
 }
 
 test "pairs of rows that both need a date take as few as will do" (seed: u64) {
@@ -118,11 +115,11 @@ test "pairs of rows that both need a date take as few as will do" (seed: u64) {
       day date 2024-01-01 to 2024-12-31 after home.signed, away.signed
       unique home, away
     """
-  expect empties(invented(description, seed), "players.signed") == 3
+  expect empty_count(invented(description, seed), "players.signed") == 3
 }
 
 test "an optional reference uses every paid order before it's left empty" (seed: u64) {
-  expect empties(invented(shop("100", "unique optional 0% empty"), seed), "shipments.order_id")
+  expect empty_count(invented(shop("100", "unique optional 0% empty"), seed), "shipments.order_id")
     == 30
 }
 
@@ -136,7 +133,7 @@ test "a range of counts gives way before the share does" (seed: u64) {
   expect unpaid(shop("80 to 100", "unique"), seed) == 20
 
   made = invented(shop("90", "unique").replace("100 rows", "90 to 150 rows"), seed)
-  expect empties(made, "orders.paid_on") == (made.tables[0].count * 30 + 50) / 100
+  expect empty_count(made, "orders.paid_on") == (made.tables[0].count * 30 + 50) / 100
 }
 
 test "a table with a unique list doesn't upset the choice of its target's count" (seed: u64) {

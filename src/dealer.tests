@@ -1,4 +1,4 @@
-import ./helpers { distinct, invented, values }
+import ./helpers { distinct, empty_count, invented, values }
 
 const pets = """
   table pets 200 rows
@@ -14,7 +14,7 @@ test "each column holds all of its kind's values, and no others" (seed: u64) {
   expect distinct(values(made, "pets.weight")) == ["-0.1", "0.0", "0.1"]
   expect distinct(values(made, "pets.tame")) == ["false", "true"]
   expect distinct(values(made, "pets.species")) == ["", "cat", "dog"]
-  expect values(made, "pets.species").count(species => species == "") == 50
+  expect empty_count(made, "pets.species") == 50
 }
 
 test "the seed decides the rows" {

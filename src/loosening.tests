@@ -1,6 +1,6 @@
 // A share of empty cells never causes a refusal.
 import random { Rng }
-import ./helpers { invented, values, verdict }
+import ./helpers { empty_count, filled_count, invented, values, verdict }
 import ./samples { pick }
 import ./where_samples
 
@@ -17,7 +17,7 @@ test "a few more events get dates, if the reports need their days" (seed: u64) {
       day date after event.held by 1 to 5 days
       unique author, day
     """
-  expect 6 <= values(invented(description, seed), "events.held").count(day => day != "") <= 10
+  expect 6 <= filled_count(invented(description, seed), "events.held") <= 10
 }
 
 test "every card that has to be used gets an owner" {
@@ -32,7 +32,7 @@ test "every card that has to be used gets an owner" {
       card ref cards 1 or more each where owner is customer
     """
   made = invented(description)
-  expect not values(made, "cards.owner").has("")
+  expect empty_count(made, "cards.owner") == 0
 
   // The cards that the share would have left out get as many purchases as the others.
   expect values(made, "purchases.card").group_by(card => card).all((_, uses) => uses.size >= 3)

@@ -1,11 +1,9 @@
+import ./helpers { parse_complaint }
 import ./schema { Kind, Number, Span }
 
-fn complaint(text: Str) -> Text {
-  _ = schema(text) catch refused { return refused.message("f") }
-  "accepted"
+fn column_complaint(line: Str) -> Text {
+  parse_complaint("table t 1 row\n{line}").trim_prefix("f:2: ")
 }
-
-fn column_complaint(line: Str) -> Text { complaint("table t 1 row\n{line}").trim_prefix("f:2: ") }
 
 fn column(line: Str) -> Column { schema("table t 1 row\n{line}").tables[0].columns[0] }
 
@@ -27,7 +25,7 @@ test "an optional column has a share of empty rows" {
   expect column("n boolean optional 5% empty").empty_percent == 5
 }
 
-test complaint {
+test parse_complaint {
   ""                                    => "f:1: there are no tables"
   "id key"                              => "f:1: expected `table`, but found `id`"
   "table t 3 rows"                      => "f:1: t has no columns"
@@ -60,7 +58,7 @@ test "a unique list that follows from another is dropped" {
   expect uniques("unique a, b\nunique b, c, a\nunique b") == [[1]]
 }
 
-fn list_complaint(lines: Str) -> Text { complaint("{three_columns}{lines}") }
+fn list_complaint(lines: Str) -> Text { parse_complaint("{three_columns}{lines}") }
 
 test list_complaint {
   "unique a, d"                     => "f:5: t has no column called d above this line"

@@ -1,3 +1,4 @@
+import ./helpers { parse_complaint }
 import ./parse
 
 // The column that's tried is on line 13.
@@ -53,12 +54,7 @@ test "the key of a reference's row is the reference itself" {
     == conditions("to ref accounts where id is from")[0].right
 }
 
-fn complaint(text: Str) -> Text {
-  _ = parse.schema(text) catch refused { return refused.message("f") }
-  "accepted"
-}
-
-fn mistake(rest: Str) -> Text { complaint(bank("to ref accounts {rest}")) }
+fn mistake(rest: Str) -> Text { parse_complaint(bank("to ref accounts {rest}")) }
 
 test mistake {
   "where"                       => "f:13: expected a name made of ASCII letters, digits and _, but found the end of the line"
@@ -85,16 +81,16 @@ test mistake {
 }
 
 test "only a reference has conditions" {
-  expect complaint(bank("to boolean where id is from")).ends_with("but found `where`")
+  expect parse_complaint(bank("to boolean where id is from")).ends_with("but found `where`")
 }
 
 test "a condition can't depend on its own reference in another row" {
-  expect complaint("table t 2 rows\nid key\nup ref t where up is not id optional")
+  expect parse_complaint("table t 2 rows\nid key\nup ref t where up is not id optional")
     == "f:3: the conditions of t.up depend on t.up itself"
 }
 
 test "a condition can't depend on its own reference through other conditions" {
-  expect complaint("""
+  expect parse_complaint("""
     table teams 2 rows
       id   key
       lead ref staff where team is id optional

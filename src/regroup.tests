@@ -1,4 +1,4 @@
-import ./helpers { invented, values }
+import ./helpers { empty_count, invented, values }
 
 fn is_rising(keys: [Text]) -> Bool { keys.filter_map(key => key.to_int()).is_sorted() }
 
@@ -27,7 +27,7 @@ test "rows that were moved stay together by their first reference with a minimum
     expect is_rising(values(made, path))
   }
 
-  expect values(made, "orders.like").count(key => key == "") == 35
+  expect empty_count(made, "orders.like") == 35
   firsts = values(made, "orders.first")
   for row, name in values(made, "orders.name") { expect name.starts_with(firsts[row]) }
 }

@@ -1,5 +1,5 @@
 import time
-import ./helpers { complaint, distinct, invented, values }
+import ./helpers { complaint, distinct, filled_count, invented, looked_up, values }
 
 const shop = """
   table customers 10 rows
@@ -13,13 +13,12 @@ const shop = """
 
 test "shipping is after payment, which is after joining" (seed: u64) {
   made = invented(shop, seed)
-  (joined, paid) = (values(made, "customers.joined"), values(made, "orders.paid"))
-  shipped = values(made, "orders.shipped")
-  for row, customer in values(made, "orders.customer") {
+  (paid, shipped) = (values(made, "orders.paid"), values(made, "orders.shipped"))
+  for row, joined in looked_up(made, "orders.customer", "customers.joined") {
     expect (paid[row] == "") == (shipped[row] == "")
     if paid[row] == "" { continue }
     expect shipped[row] > paid[row]
-    expect paid[row] > "{joined[(customer.to_int() else panic("that's a key")) - 1]} 00:00:00"
+    expect joined != "" and paid[row] > "{joined} 00:00:00"
   }
 }
 
@@ -38,10 +37,10 @@ test "a reply comes after its parent, and has none if there's no room" (seed: u6
       day    date 2024-01-01 to 2024-01-03 after parent.day
     """
   made = invented(description, seed)
-  (parents, days) = (values(made, "posts.parent"), values(made, "posts.day"))
-  expect parents.any(parent => parent != "")
-  for row, parent in parents {
-    if parent.to_int() is some(id) { expect days[row] > days[id - 1] }
+  days = values(made, "posts.day")
+  expect filled_count(made, "posts.parent") > 0
+  for row, parents_day in looked_up(made, "posts.parent", "posts.day") {
+    if parents_day != "" { expect days[row] > parents_day }
   }
 }
 

@@ -1,6 +1,6 @@
 // In these descriptions, some rows can't leave room for the dates that follow. The audit checks
 // every demand before rows are returned.
-import ./helpers { complaint, distinct, invented, values }
+import ./helpers { complaint, distinct, filled_count, invented, looked_up, values }
 
 fn gifts(customers: Str, count: Int, uses: Str = "") -> Text {
   """
@@ -18,13 +18,12 @@ fn gifts(customers: Str, count: Int, uses: Str = "") -> Text {
 
 test "gifts that no one customer could get go to different customers" (seed: u64) {
   made = invented(gifts(each("2", "1 to 3", "200"), each(5, 300)), seed)
-  joined = values(made, "customers.joined")
   for (table, first, last) in [
     ("welcome", "2020-01-01", "2020-03-30"),
     ("holiday", "2024-11-26", "2024-12-30"),
   ] {
-    for customer in values(made, "{table}_gifts.customer") {
-      expect first <= joined[(customer.to_int() else panic("that's a key")) - 1] <= last
+    for joined in looked_up(made, "{table}_gifts.customer", "customers.joined") {
+      expect first <= joined <= last
     }
   }
 }
@@ -103,7 +102,7 @@ test "an optional date or reference is empty where there's no room" (seed: u64) 
     == values(made, "t.a").map(day => day == "2024-01-03")
 
   linked = invented(deliveries("50", "2024-07-01", "optional 0% empty"), seed)
-  expect values(linked, "deliveries.ordered").count(day => day != "") > 40
+  expect filled_count(linked, "deliveries.ordered") > 40
 }
 
 test "an optional reference keeps just its minimum where more would leave no room" (seed: u64) {

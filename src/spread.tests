@@ -1,6 +1,6 @@
 // A handful of rows never drags the dates of all the others with it.
 import random { Rng }
-import ./helpers { invented, values }
+import ./helpers { empty_count, filled_count, invented, values }
 import ./samples { one_in, pick }
 
 fn least_in_a_year(days: [Text]) -> Int {
@@ -28,7 +28,7 @@ test "orders that aren't recalled are paid in any year" (seed: u64) {
     """
   made = invented(description, seed)
   expect least_in_a_year(values(made, "orders.paid_on")) >= 100
-  expect values(made, "orders.recalled_on").count(day => day != "") == 20
+  expect filled_count(made, "orders.recalled_on") == 20
 }
 
 // Adds five rows or so, which leave `many.day` only a part of its five years if it's in one of
@@ -76,7 +76,7 @@ test "whatever follows a few rows, the others keep their spread and their shares
   made = invented(description, seed)
   days = values(made, "many.day")
   expect (description, least_in_a_year(days) >= 25) == (description, true)
-  expect (description, days.count(day => day == ""))
+  expect (description, empty_count(made, "many.day"))
     == (description, if share == "" { 0 } else { 50 })
 }
 
@@ -87,7 +87,7 @@ const gifts = """
   """
 
 fn unsponsored(description: Str, seed: u64) -> Int {
-  values(invented(description, seed), "customers.sponsor").count(sponsor => sponsor == "")
+  empty_count(invented(description, seed), "customers.sponsor")
 }
 
 test "as many customers have sponsors when their dates are spread" (seed: u64) {
@@ -108,7 +108,7 @@ test "unique dates that only just leave room are still accepted, and spread" (se
       noted date 2020-01-01 to 2020-03-31 after paid optional 5% empty
     """
   made = invented(description, seed)
-  expect values(made, "orders.noted").count(day => day == "") == 5
+  expect empty_count(made, "orders.noted") == 5
   expect values(made, "orders.paid").any(day => day > "2020-03-31")
 }
 
@@ -119,7 +119,7 @@ test "a few rows don't cost a unique date its values" (seed: u64) {
       joined date 2020-01-01 to 2024-12-31 unique optional 10% empty
     {gifts} optional
     """
-  expect values(invented(description, seed), "customers.joined").count(day => day == "") == 50
+  expect empty_count(invented(description, seed), "customers.joined") == 50
 }
 
 fn joined(last_day: Str, last_gift: Str, seed: u64) -> List<Text> {
@@ -187,7 +187,7 @@ test "hires spread over the range, and nearly everyone has a boss" {
   made = invented(description, u64(seed))
   expect most_in_a_fifth(values(made, "employees.hired"), first_year, 2025 - first_year) * 100
     <= 35 * count
-  expect values(made, "employees.boss").count(key => key == "") * 100 <= 2 * count
+  expect empty_count(made, "employees.boss") * 100 <= 2 * count
 }
 
 // Many rows draw the same day, and a row's parent may be the one just before it.
@@ -220,7 +220,7 @@ test "dates that follow their parents' spread over the range, and few rows lose 
   description = draw_tree(edit rng, count)
   made = invented(description, seed)
   crowd = most_in_a_fifth(values(made, "staff.hired"), 2020, 5)
-  roots = values(made, "staff.boss").count(key => key == "")
+  roots = empty_count(made, "staff.boss")
 
   // A gift can still take up to a fifth of the rows with it.
   (most_crowd, most_roots) = if description.contains("gifts") { (45, 5) } else { (35, 2) }

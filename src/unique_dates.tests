@@ -1,5 +1,5 @@
 // Dates that are unique and follow others. The audit checks both before rows are returned.
-import ./helpers { complaint, distinct, invented, values }
+import ./helpers { complaint, distinct, empty_count, filled_count, invented, looked_up, values }
 
 fn shifts(employees: Int, hired: Str, count: Int, day: Str, reference: Str = "") -> Text {
   """
@@ -18,17 +18,18 @@ const until_the_20th = "2024-01-01 to 2024-01-20 after employee_id.hired_on"
 
 test "an employee has one shift a day, after the day of hiring" (seed: u64) {
   made = invented(shifts(20, "2024-01-01 to 2024-06-30", 500, in_2024), seed)
-  (hired, days) = (values(made, "employees.hired_on"), values(made, "shifts.day"))
+  hired = looked_up(made, "shifts.employee_id", "employees.hired_on")
+  days = values(made, "shifts.day")
   var seen = Set<(Text, Text)>()
   for row, employee in values(made, "shifts.employee_id") {
-    expect days[row] > hired[(employee.to_int() else panic("that's a key")) - 1]
+    expect hired[row] != "" and days[row] > hired[row]
     seen.add((employee, days[row]))
   }
 
   expect seen.size == 500
 
   // Nobody had to be hired earlier to make room.
-  expect hired.any(day => day >= "2024-03-01")
+  expect values(made, "employees.hired_on").any(day => day >= "2024-03-01")
 }
 
 test "shifts can take every day that's left" (seed: u64) {
@@ -76,7 +77,7 @@ test "a unique timestamp finds the few times that its gap leads to" (seed: u64) 
 
 test "an optional unique date is empty once its days run out" (seed: u64) {
   made = invented(newsletters(50, "", "{soon_after} optional 0% empty"), seed)
-  expect values(made, "newsletters.published_on").count(day => day == "") == 15
+  expect empty_count(made, "newsletters.published_on") == 15
 }
 
 test "a unique date can follow another that's unique and follows one" (seed: u64) {
@@ -100,7 +101,7 @@ test "a unique date follows its parent's, and the row keeps that parent" (seed: 
       parent ref posts optional 0% empty
       day    date 2024-01-01 to 2024-02-19 after parent.day unique
     """
-  expect values(invented(description, seed), "posts.parent").count(parent => parent == "") == 1
+  expect empty_count(invented(description, seed), "posts.parent") == 1
 }
 
 test "a unique date with no range stays near, even if its reference is empty" (seed: u64) {
@@ -151,7 +152,7 @@ test "a date with nothing to follow leaves the scarce days to those that do" (se
       about  ref orders optional 90% empty
       made   date after about.paid by 1 to 5 days unique
     """
-  expect values(invented(description, seed), "calls.about").count(order => order == "") == 90
+  expect empty_count(invented(description, seed), "calls.about") == 90
 }
 
 const first_week = "after employee_id.hired_on by 1 to 5 days"
@@ -221,7 +222,7 @@ test "an optional reference keeps its minimum, and is empty once its days run ou
       about  ref orders 1 or more each optional 0% empty
       made   date after about.paid by 1 to 3 days unique
     """
-  expect values(invented(description, seed), "calls.about").count(order => order != "") <= 6
+  expect filled_count(invented(description, seed), "calls.about") <= 6
 }
 
 test "an optional date doesn't take the room that unique dates need" (seed: u64) {
