@@ -1,6 +1,6 @@
 // Judges the refusals of counts, by trying every way to fill a sample's tables.
 import random
-import ./helpers { invented }
+import ./helpers { invented, mismatch }
 import ./samples { Column, Range, Table }
 
 const max_rows = 3
@@ -140,14 +140,14 @@ test "counts are refused just when no rows would do, and the named lines are to 
     tables = samples.draw(edit rng, max_rows)
     description = samples.describe(tables)
     _ = invented(description, seed) catch refused {
-      expect (description, is_possible(tables)) == (description, false)
+      expect mismatch(description, is_possible(tables), false) == none
       :conflict("these counts can't all hold", reasons) =
         refused else panic("{refused.message("f")}")
       named = only_lines(tables, reasons.map(reason => reason.line))
-      expect (description, is_possible(named)) == (description, false)
+      expect mismatch(description, is_possible(named), false) == none
       continue
     }
 
-    expect (description, is_possible(tables)) == (description, true)
+    expect mismatch(description, is_possible(tables), true) == none
   }
 }

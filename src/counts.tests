@@ -1,5 +1,5 @@
 import random { Rng }
-import ./helpers { complaint, invented }
+import ./helpers { complaint, invented, mismatch }
 import ./parse
 import ./samples
 
@@ -137,10 +137,8 @@ test "demands that conflict at any size are named without any limit on size" (se
   outcome = complaint(description)
   expect outcome.starts_with("f: these counts can't all hold")
   sizes = outcome.lines().filter(line => line.contains("has at most"))
-  expect (
-    description,
-    sizes.filter(line => not line.contains("sizes has") and not line.contains("items has")),
-  ) == (description, [])
+  needless = sizes.filter(line => not line.contains("sizes has") and not line.contains("items has"))
+  expect mismatch(description, needless.join("\n"), "") == none
 }
 
 // Whether any counts up to these caps meet the limits.
@@ -187,7 +185,7 @@ test "named counts conflict even in larger tables, unless the limit is named too
         i128(if is_named { max_rows } else { max_rows * 1000 })
       })
 
-      expect (message, can_hold(conflict.limits, caps)) == (message, false)
+      expect mismatch(message, can_hold(conflict.limits, caps), false) == none
       continue
     }
   }

@@ -1,6 +1,6 @@
 // Judges the refusals of dates across tables, by trying every way to fill a few tiny ones.
 import random { Rng }
-import ./helpers { complaint, invented }
+import ./helpers { complaint, invented, mismatch }
 import ./model
 import ./samples { Column, Earlier, Plain, Range, Reference, Table, Time, draw_range, one_in }
 
@@ -175,7 +175,7 @@ test "tiny tables are refused just when no dates and references would do" (seed:
   for _ in 0..40 {
     tables = draw(edit rng)
     wrong = misjudged(tables, seed) else continue
-    expect (wrong, samples.may_give_up(tables, wrong)) == (wrong, true)
+    expect mismatch(wrong, samples.may_give_up(tables, wrong), true) == none
     given_up.push(wrong)
   }
 
@@ -240,7 +240,7 @@ test "the lines that are said to conflict do so without the others" (seed: u64) 
       if not summary.ends_with("can't all hold") { continue }
       named = only_lines(tables, reasons.map(reason => reason.line))
       search = Search { tables: named, uses_every_wish: summary.starts_with("these dates") }
-      expect (description, refused, search.can_finish()) == (description, refused, false)
+      expect mismatch(description + refused.message("f"), search.can_finish(), false) == none
       continue
     }
   }
@@ -289,15 +289,6 @@ test "tables with little room don't depend on unrelated ones, nor those on them"
   for _ in 0..10 {
     (ours, theirs) = (draw(edit rng), model.draw_accepted(edit rng, seed, "u"))
     if complaint(samples.describe(ours), seed) != "accepted" { continue }
-    var parts = ours.map(table => samples.describe_table(ours, table))
-      + theirs.map(table => samples.describe_table(theirs, table))
-    rng.shuffle(edit parts)
-
-    together = model.statements(parts.join(""), seed)
-    for (tables, other_prefix) in [(ours, "u"), (theirs, "t")] {
-      own = together.filter(line => not model.is_about(line, other_prefix))
-      expect model.load(tables, own)
-        == model.load(tables, model.statements(samples.describe(tables), seed))
-    }
+    model.expect_independent(edit rng, ours, theirs, seed)
   }
 }

@@ -19,10 +19,10 @@ pub fn parse_complaint(description: Str) -> Text {
   "accepted"
 }
 
-// The same for a description that was drawn, which a failing test then shows too.
-pub fn verdict(description: Str, seed: u64) -> Text {
-  outcome = complaint(description, seed)
-  if outcome == "accepted" { outcome } else { "{description}\n{outcome}" }
+// For a description that was drawn, which a failing test has to show. It's none if what was `found`
+// for it is as `expected`.
+pub fn mismatch<T: Equal + Shown>(description: Str, found: T, expected: T) -> Text? {
+  if found == expected { none } else { "{description}\nexpected {expected}, but found {found}" }
 }
 
 // The table of a column such as "orders.id", and the column's name.

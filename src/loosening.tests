@@ -1,6 +1,6 @@
 // A share of empty cells never causes a refusal.
 import random { Rng }
-import ./helpers { empty_count, filled_count, invented, values, verdict }
+import ./helpers { complaint, empty_count, filled_count, invented, mismatch, values }
 import ./samples { pick }
 import ./where_samples
 
@@ -50,7 +50,7 @@ test "a date is left empty if it would cost a row the parent that a condition ne
       by     ref teams {uses} where parent is of
       {follower}
     """
-  expect verdict(description, seed) == "accepted"
+  expect complaint(description, seed) == "accepted"
 }
 
 // Each of these has room to spare with the right cells empty. SHARE stands for a percentage.
@@ -102,7 +102,7 @@ test "a share gives way to whatever needs its cells filled, or needs them empty"
     description += pick(edit rng, ["0%", "50%", "90%", "100%"]) + part
   }
 
-  expect verdict(description, seed) == "accepted"
+  expect mismatch(description, complaint(description, seed), "accepted") == none
 }
 
 test "a generated description that's accepted is accepted with any other shares" (seed: u64) {
@@ -119,9 +119,9 @@ test "a generated description that's accepted is accepted with any other shares"
   description = samples.describe(tables)
   lucky = List
     .filled_by(5, more => seed +% u64(more))
-    .first_where(other => verdict(description, other) == "accepted")
+    .first_where(other => complaint(description, other) == "accepted")
 
-  expect verdict(description, lucky else seed) == "accepted"
+  expect mismatch(description, complaint(description, lucky else seed), "accepted") == none
 }
 
 test "an optional reference with a minimum can lead to dates with little room" (seed: u64) {
@@ -137,5 +137,5 @@ test "an optional reference with a minimum can lead to dates with little room" (
       lead     ref leads 1 or more each optional 50% empty
       made     date after lead.called by 2 days
     """
-  expect verdict(description, seed) == "accepted"
+  expect complaint(description, seed) == "accepted"
 }

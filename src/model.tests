@@ -274,3 +274,17 @@ pub fn flaw(tables: [Table], seed: u64) -> Text? {
   check_wishes(tables, load(tables, sql)) catch found { return "{found.text}, in\n{description}" }
   none
 }
+
+// Shuffles two unrelated samples into one description, and expects each to get the rows that it
+// gets by itself. The names of `ours` start with t, and those of `theirs` with u.
+pub fn expect_independent(edit rng: Rng, ours: List<Table>, theirs: List<Table>, seed: u64) {
+  var parts = ours.map(table => samples.describe_table(ours, table))
+    + theirs.map(table => samples.describe_table(theirs, table))
+  rng.shuffle(edit parts)
+
+  together = statements(parts.join(""), seed)
+  for (tables, other_prefix) in [(ours, "u"), (theirs, "t")] {
+    own = together.filter(line => not is_about(line, other_prefix))
+    expect load(tables, own) == load(tables, statements(samples.describe(tables), seed))
+  }
+}

@@ -1,7 +1,7 @@
 // Draws a table with a unique list, where dates leave only some rows of each target usable. Just
 // how many is known, and so is the number of different rows that the list can make.
 import random { Rng }
-import ./helpers { complaint }
+import ./helpers { complaint, mismatch }
 import ./model
 import ./samples { Column, Earlier, Plain, Range, Reference, Table, Time, one_in }
 
@@ -80,7 +80,7 @@ test "a unique list gets as many rows as its usable values can make, and no more
     (tables, most) = draw(edit rng)
     fitting = with_count(tables, if one_in(edit rng, 2) { most } else { rng.between(1, most) })
     description = samples.describe(fitting)
-    expect (description, complaint(description, seed)) == (description, "accepted")
+    expect mismatch(description, complaint(description, seed), "accepted") == none
     expect model.flaw(fitting, seed) == none
     expect complaint(samples.describe(with_count(tables, most + 1)), seed) != "accepted"
   }

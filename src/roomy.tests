@@ -2,7 +2,7 @@
 // qualify. The audit has seen that the rows of an accepted description meet it.
 import random { Rng }
 import ./database { Database }
-import ./helpers { distinct, invented, values, verdict }
+import ./helpers { complaint, distinct, invented, mismatch, values }
 import ./samples { pick }
 
 test "projects and comments spread over the tenants that have a team, under either name" {
@@ -60,12 +60,12 @@ test "levels that are kept in their tenant are accepted and spread, under any na
   rng.shuffle(edit names)
   names.truncate(rng.between(3, 4))
   description = draw_levels(edit rng, names)
-  expect verdict(description, seed) == "accepted"
+  expect mismatch(description, complaint(description, seed), "accepted") == none
 
   made = invented(description, seed)
   tenant_counts = names.map(name => distinct(values(made, "{name}.tenant")).size)
-  expect (description, tenant_counts.all(count => count * 2 > tenant_counts[0]))
-    == (description, true)
+  are_spread = tenant_counts.all(count => count * 2 > tenant_counts[0])
+  expect mismatch(description, are_spread, true) == none
 }
 
 // The rows of a table that a column refers to at least twice.
@@ -136,7 +136,7 @@ test "however many rows use the same targets again, they're accepted" (seed: u64
   var rng = random.new(seed)
   count = [1, 50, 2000][rng.below(3)]
   description = draw_orders(edit rng, count)
-  expect verdict(description, seed) == "accepted"
+  expect mismatch(description, complaint(description, seed), "accepted") == none
 }
 
 // Here the addresses have to move first, so that each has another with the same customer.
@@ -171,5 +171,5 @@ test "many rows don't keep their targets from moving to where they're needed" (s
   var rng = random.new(seed)
   count = [40, 1500][rng.below(2)]
   description = draw_all_billed(edit rng, count)
-  expect verdict(description, seed) == "accepted"
+  expect mismatch(description, complaint(description, seed), "accepted") == none
 }

@@ -1,6 +1,6 @@
 // A handful of rows never drags the dates of all the others with it.
 import random { Rng }
-import ./helpers { empty_count, filled_count, invented, values }
+import ./helpers { empty_count, filled_count, invented, mismatch, values }
 import ./samples { one_in, pick }
 
 fn least_in_a_year(days: [Text]) -> Int {
@@ -75,9 +75,9 @@ test "whatever follows a few rows, the others keep their spread and their shares
     """
   made = invented(description, seed)
   days = values(made, "many.day")
-  expect (description, least_in_a_year(days) >= 25) == (description, true)
-  expect (description, empty_count(made, "many.day"))
-    == (description, if share == "" { 0 } else { 50 })
+  expect mismatch(description, least_in_a_year(days) >= 25, true) == none
+  empty = if share == "" { 0 } else { 50 }
+  expect mismatch(description, empty_count(made, "many.day"), empty) == none
 }
 
 const gifts = """
@@ -224,6 +224,6 @@ test "dates that follow their parents' spread over the range, and few rows lose 
 
   // A gift can still take up to a fifth of the rows with it.
   (most_crowd, most_roots) = if description.contains("gifts") { (45, 5) } else { (35, 2) }
-  expect (description, crowd * 100 <= most_crowd * count, roots * 100 <= most_roots * count)
-    == (description, true, true)
+  expect mismatch(description, crowd * 100 <= most_crowd * count, true) == none
+  expect mismatch(description, roots * 100 <= most_roots * count, true) == none
 }

@@ -3,7 +3,7 @@ import random { Rng }
 import ./helpers { complaint }
 import ./model { load, statements }
 import ./parse
-import ./samples { Column, Condition, Reference, Table, describe, describe_table, one_in }
+import ./samples { Column, Condition, Reference, Table, describe, one_in }
 import ./snug
 
 // Conditions need several ways to reach one table, so this adds references as well.
@@ -65,15 +65,7 @@ test "neither unrelated tables nor the order in the file change rows with condit
   set_time_limit(120s)
   var rng = random.new(seed)
   (ours, theirs) = (draw_accepted(edit rng, seed), draw_accepted(edit rng, seed, "u"))
-  var parts = ours.map(table => describe_table(ours, table))
-    + theirs.map(table => describe_table(theirs, table))
-  rng.shuffle(edit parts)
-
-  together = statements(parts.join(""), seed)
-  for (tables, other_prefix) in [(ours, "u"), (theirs, "t")] {
-    own = together.filter(line => not model.is_about(line, other_prefix))
-    expect load(tables, own) == load(tables, statements(describe(tables), seed))
-  }
+  model.expect_independent(edit rng, ours, theirs, seed)
 }
 
 test "conditions that some rows meet are never called impossible" (seed: u64) {

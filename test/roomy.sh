@@ -2,10 +2,8 @@
 # Conditions with room to spare, on many rows. Each run takes a few seconds at most.
 set -eu
 
-run() {
-  cat > in.tables
-  timeout 60 "$PROGRAM" in.tables --out out > summary
-}
+. "$(dirname "$0")/helpers"
+time_limit=60
 
 # Prints the different values in a column of a table, if at least so many rows have them.
 used() {

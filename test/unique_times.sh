@@ -3,14 +3,8 @@
 # if its time grew with the square of the rows.
 set -eu
 
-run() {
-  cat > in.tables
-  timeout 40 "$PROGRAM" in.tables --out out > summary || {
-    echo "exit code $? for:"
-    cat in.tables
-    exit 1
-  }
-}
+. "$(dirname "$0")/helpers"
+time_limit=40
 
 # There are too few countries and days for all the flights that should have an order.
 flights() {
