@@ -334,3 +334,26 @@ pub fn add_copies(edit rng: Rng, edit tables: List<Table>) {
     }
   }
 }
+
+// A description that's possible, but on which the search gives up. The last reference has to differ
+// from 80 others, and there are only two targets, so all 80 have to be the same. If they
+// `are_tied`, conditions say so too, and the search then finds the rows.
+pub fn one_against_many(are_tied: Bool) -> List<Table> {
+  key = Column { kind: :plain(Plain { text: "serial" }), is_key: true }
+  var columns: List<Column> = [key], differences = List<Condition>()
+  for at in 1..=80 {
+    var reference = Reference { target: 0 }
+    if are_tied and at > 1 {
+      reference.conditions.push(Condition { left: 0, is_equal: true, via: none, right: 1 })
+    }
+
+    columns.push(Column { kind: :reference(reference) })
+    differences.push(Condition { left: 0, is_equal: false, via: none, right: at })
+  }
+
+  columns.push(Column { kind: :reference(Reference { target: 0, conditions: differences }) })
+  [
+    Table { name: "t0", rows: Range { low: 2, high: 2 }, columns: [key] },
+    Table { name: "t1", rows: Range { low: 1, high: 1 }, columns },
+  ]
+}

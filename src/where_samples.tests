@@ -68,15 +68,30 @@ test "neither unrelated tables nor the order in the file change rows with condit
   model.expect_independent(edit rng, ours, theirs, seed)
 }
 
-test "conditions that some rows meet are never called impossible" (seed: u64) {
-  set_time_limit(120s)
-  var rng = random.new(seed)
-  tables = draw_accepted(edit rng, seed)
-  fitted = snug.snug(tables, load(tables, statements(describe(tables), seed)))
+// Fits the tables snugly around the rows that this SQL loads, and judges the answer for that.
+// Returns whether the search found rows again.
+fn is_found_again(tables: [Table], sql: [Text], seed: u64) -> Bool {
+  fitted = snug.snug(tables, load(tables, sql))
   outcome = complaint(describe(fitted), seed)
   if outcome == "accepted" {
     expect model.flaw(fitted, seed) == none
   } else {
     expect outcome.starts_with("f: no rows were found")
   }
+
+  outcome == "accepted"
+}
+
+test "conditions that some rows meet are never called impossible" (seed: u64) {
+  set_time_limit(120s)
+  var rng = random.new(seed)
+  tables = draw_accepted(edit rng, seed)
+  _ = is_found_again(tables, statements(describe(tables), seed), seed)
+}
+
+// The search hardly ever gives up on a drawn sample that's possible, so this one is written by
+// hand.
+test "conditions that some rows meet aren't called impossible, even if the search gives up" {
+  sql = statements(describe(samples.one_against_many(are_tied: true)), 1)
+  expect not is_found_again(samples.one_against_many(are_tied: false), sql, 1)
 }

@@ -133,25 +133,34 @@ fn is_complete(tables: [Table], spot: Spot, filled: Filled) -> Bool {
   })
 }
 
-test "tiny tables with conditions are refused just when no references would do" (seed: u64) {
-  set_time_limit(120s)
-  var rng = random.new(seed), given_up = List<Text>()
-  for _ in 0..6 {
-    sample = draw(edit rng)
-    description = samples.describe(sample.tables)
-    outcome = complaint(description, seed)
-    if outcome == "accepted" {
-      expect model.flaw(sample.tables, seed) == none
-    } else if not outcome.starts_with("f: these references form a circle") {
-      if is_possible(sample) {
-        expect outcome.starts_with("f: no rows were found")
-        given_up.push(description)
-      }
-
-      expect outcome.starts_with("f: these counts") or outcome.contains(" where ")
-    }
+// Judges the answer for a sample, and returns whether the search gave up though it's possible.
+fn is_given_up(sample: Sample, seed: u64) -> Bool {
+  outcome = complaint(samples.describe(sample.tables), seed)
+  if outcome == "accepted" {
+    expect model.flaw(sample.tables, seed) == none
+    return false
   }
 
+  if outcome.starts_with("f: these references form a circle") { return false }
+  expect outcome.starts_with("f: these counts") or outcome.contains(" where ")
+  if not is_possible(sample) { return false }
+  expect outcome.starts_with("f: no rows were found")
+  true
+}
+
+test "tiny tables with conditions are refused just when no references would do" (seed: u64) {
+  set_time_limit(120s)
+  var rng = random.new(seed)
+  drawn = List.filled_by(6, _ => draw(edit rng))
+
   // The search may give up on a tight description, but should do so very seldom.
-  expect given_up.size <= 1
+  expect drawn.count(sample => is_given_up(sample, seed)) <= 1
+}
+
+// The search hardly ever gives up on a drawn sample that's possible, so this one is written by
+// hand.
+test "tiny tables that defeat the search aren't called impossible" {
+  tables = samples.one_against_many(are_tied: false)
+  spots = List.filled_by(tables[1].columns.size - 1, at => Spot { table: 1, column: at + 1 })
+  expect is_given_up(Sample { tables, spots }, 1)
 }
