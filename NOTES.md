@@ -9,8 +9,8 @@
 5. A date that I said comes after another always does, so it never follows an empty one.
 6. The same description and seed give the same files, and adding an unrelated table leaves the rows
    of all other tables unchanged.
-7. A handful of rows never drags the dates of all the others with it. This doesn't cover a tree whose
-   dates have a short gap, since I asked for that gap.
+7. A handful of rows never drags the dates of all the others with it. This doesn't cover a tree
+   whose dates have a short gap, since I asked for that gap.
 8. A filled reference meets its conditions, in the CSV files and after every SQL statement.
 9. A copy equals the cell that it copies, in the CSV files and in the loaded database. It's empty
    just when its reference or that cell is. A copy of a reference keeps rule 1 too.
@@ -20,18 +20,42 @@
 12. A share of empty cells never causes a refusal.
 
 ## Other rules
+These are the ones that neither SPEC.md nor README.md gives.
+
 What's refused
 - These aren't supported, though some could be met: a column in two unique lists, an optional column
   in a unique list, `by` after several columns, dates that follow each other in a circle of
   references, and a required date after an optional one of its own row.
-- The search for room makes 48 attempts and then gives up, without calling the description
-  impossible. Near that edge the seed can decide, and so can anything that changes the draws, such as
-  a name, a count or a share. It also gives up where a unique list would need numbered words only
-  because dates rule out some of its targets.
-- In the last 24 attempts, each share that a condition or a required date depends on may give way
-  altogether, up or down, and so further than was needed.
-- Rows that only use their targets again may repeat the references and ordered dates of the row
-  before. That's only after the search has failed with all of them different.
+- A circle of required references is refused, even if its tables are empty. So is an `after` that no
+  row could meet, even if its column could be empty or its table could have no rows, unless the date
+  follows the same column of its own table.
+- Too many rows for a unique list are a conflict of counts. It names the `after` and the dates if
+  their ranges and gaps leave too few values. It names the `where` if the list is of two different
+  rows, or of a row and what it belongs to.
+
+When the search gives up
+- It gives up after 48 attempts, and names the dates or conditions that found no room, with their
+  counts. Near that edge, anything that changes the draws can decide, such as the seed, a name, a
+  count or a share. Giving up can take a minute for tens of thousands of rows. These cases are known
+  to lead there:
+  - Conditions are impossible in some way that isn't a conflict of counts, or are tight, as when
+    every address has to be used along with two others of its customer's.
+  - A unique date runs out only because rows have different numbers of days, as with
+    `unique start, end`, or because it's optional and has too few values for the dates that follow
+    it.
+  - A unique list would need numbered words only because dates rule out some of its targets.
+
+When a share of empty cells gives way
+- A share is kept where enough rows qualify, and otherwise gives way to `each`, `unique`, `after`
+  and conditions.
+  - A share of dates gives way only as far as needed, and last. First an optional reference is left
+    empty, the table gets fewer rows where its range allows, and after that its target gets more.
+  - A share of references gives way before the shares of those that its conditions read. Other
+    references may move so that more rows qualify, but not just to give more rows a parent in their
+    own table.
+  - A share can go further than needed for a unique date, by a few rows, and behind a reference that
+    only optional dates go through, since that doesn't move. In the search's last 24 attempts, any
+    that a condition or a required date depends on may give way altogether, up or down.
 
 Counts
 - The seed, which is 1 by default, picks a count from the part of its range that fits. If dates
@@ -39,78 +63,53 @@ Counts
 - A table may leave out its count if a required reference has a maximum. It then gets the middle of
   the counts that fit.
 - No table has more than 1,000,000,000 rows.
-- If date order leaves a unique date too few values, that's a conflict of counts, and the refusal
-  names the `after` and the dates too. That goes by each column's range and gap. If the rows only
-  run out because they have different numbers of days, as with `unique start, end`, or because an
-  optional unique date has too few values for those that follow it, the search gives up instead.
-- If a share of empty dates would give way to a count that the seed picks, the table gets fewer rows
-  where its range allows, and after that its target gets more.
-- A share of empty rows gives way to `each`, `unique`, `after` and conditions.
 
 References
 - Tables are related if a chain of references joins them, in either direction. A new table that
   refers to old ones can change their rows, by narrowing their counts or dates.
 - A reference to its own table points to an earlier row. So it has to be optional, it's empty in the
-  first row, and it can't have a minimum. One is refused as a conflict of counts.
-- A circle of required references is refused, even if its tables are empty.
-- References with no `where` are picked independently, so a department's head may work in another
-  department.
-- Rows stay together by their first reference with a minimum, as an order's lines do.
-
-Conditions
-- Both sides hold keys of one table, as its key or as references to it. Anything else is a mistake.
-  So is a condition that depends on its own reference, even in another row or through other
-  conditions, and a required reference whose `is` has a right side that could be empty.
-- An empty reference has nothing to meet. An empty side equals nothing.
-- Other references go where the conditions can be met, and rows still spread over all that qualify.
-- A share of empty references is kept where enough rows qualify, and otherwise gives way. It does so
-  before the shares of the references that it reads. Other references may move so that more rows
-  qualify, but not just to give more rows a parent in their own table.
-- A reference that waits in a circle is filled in before the first table whose inserts need it, though
-  the summary still says "after the inserts". One whose `is` reads it in the same table waits too.
-- If no order of statements keeps the conditions, that's refused as a circle.
-- Too many rows for a unique list of two different rows, or of a row and what it belongs to, is a
-  conflict of counts that names the `where`. Elsewhere the search may give up, naming the conditions.
+  first row, and a minimum on it is a conflict of counts. With a condition, the first task of each
+  project has no parent in that project.
+- Rows that only use their targets again may repeat the references and ordered dates of the row
+  before. That's only after the search has failed with all of them different.
+- A reference that waits in a circle is filled in before the first table whose inserts need it,
+  though the summary says "after the inserts". One whose `is` reads it in the same table waits too.
 
 Copies
-- A copy through a reference that waits in a circle is inserted empty, and is set by the same
-  `UPDATE` as that reference.
+- A copy through a reference that waits in a circle is set by the same `UPDATE` as that reference.
+  The summary never names a copy.
 - A copy of a reference that waits is inserted after that's filled in, so its table may load later
-  than it would without the copy. Such a table needs no key. Where there are conditions too, that can
-  change which reference of a circle waits.
+  than it would without the copy. Such a table needs no key. Where there are conditions too, that
+  can change which reference of a circle waits.
 - But if the copy's table is in a circle with the one that it copies from, or is that table, the
   copy may stay empty until `UPDATE`s of its own, which come last. Only then can a copy differ from
   its cell between two statements, and only by being empty.
-- The summary never names a copy, even one that waits.
 
 Dates
 - `after` is strict, and a date counts as its midnight. A date after a timestamp is on a later day,
   and its gap counts calendar days. There are no time zones.
-- A later date narrows only the rows that it really follows, and the others spread over their whole
-  range. References go to rows that have room, and an optional date or reference is left empty where
-  there's none.
-- But every row may leave room, where that takes less than a tenth of each range in its group of
-  related tables. The tenth is of what's left after the demands that bind every row.
-- A date that's unique, alone or in a list, takes a free time after those that it follows. If there's
-  none, they move to make room, or else its reference does. If it's optional, it stays empty.
-- An `after` that no row could meet is refused, even if its column could be left empty or its table
-  could have no rows. The exception is a date that follows the same column of its own table.
-- If the earlier date is empty, so is an optional later one. The reference of a required one points
-  only to rows that have the earlier date. That date's share of empty rows is kept where the counts
-  allow, and otherwise gives way only as far as needed. An optional reference is left empty first.
-  For a unique date, it may give way by a few rows more.
-- A reference that only optional dates go through stays as it was dealt. So where a required date
-  follows one of those, which follows another optional date, the last one's share can give way more.
-- If the reference to the earlier date is empty, the later one is free. If it has no range, it still
-  stays where its gap leads from the earlier column's range, or as near as the dates that follow
-  allow.
-- If a date follows the same column of its own table, and there's no room after the parent's, the
-  row gets no parent. So does a row whose parent has no date, if a required date may follow its own.
-- Each such row in turn takes the earliest date left that fits, of dates drawn from the whole range.
-  So they mostly rise with the rows, and a chain that reaches the end starts again with no parent.
-- A row that something else makes late pushes all the rows below it. If that moves a fifth of a table
-  of 50 rows or more by a quarter of the range, the rows are invented again, up to 32 times. If
-  that doesn't help, the few rows that would pass it on to a tenth of the table lose their parents.
+- A later date narrows only the rows that it really follows. References go to rows that have room,
+  and an optional date or reference is left empty where there's none. But every row may leave room,
+  where that takes less than a tenth of each range in its group of related tables. The tenth is of
+  what's left after the demands that bind every row.
+- A date that's unique, alone or in a list, takes a free time after those that it follows. If
+  there's none, they move to make room, or else its reference does. If it's optional, it stays
+  empty.
+- If the earlier date is empty, so is an optional later one. If the reference to it is empty, the
+  later one is free. With no range, it still stays where its gap leads from the earlier column's
+  range, or as near as the dates that follow allow.
+- If a date follows the same column of its own table, each row in turn takes the earliest date left
+  that fits, of dates drawn from the whole range. A row gets no parent if there's no room after the
+  parent's date, so a chain that reaches the end starts again. Nor does it keep a parent that has no
+  date, if a required date may follow its own.
+- In a tree or a chain of 1,000 rows or more with no short gap, at most 35% of those dates are in
+  any fifth of five years, and at most 2% of the rows lose their parent. With a few later dates that
+  narrow them, that's 45% and 5%.
+- A row that something else makes late pushes all the rows below it. If that moves a fifth of a
+  table of 50 rows or more by a quarter of the range, the rows are invented again, up to 32 times.
+  If that doesn't help, the few rows that would pass it on to a tenth of the table lose their
+  parents.
+- Tens of thousands of unique dates or timestamps that follow others take seconds at most.
 
 Text and files
 - The inserts are one transaction of standard SQL with names in double quotes, which MySQL only
@@ -125,4 +124,4 @@ Text and files
 - In CSV, an empty cell has no quotes, and empty text is `""`. So in a table of one column, an empty
   cell is a blank line, which some readers skip.
 - A run replaces its own files in the folder, but never the description, and leaves other files
-  alone. One that's cut short leaves some files missing, and never a new one beside an old one.
+  alone. One that's cut short leaves some files missing.
