@@ -68,7 +68,7 @@ pub fn make(
   draft = take board.database
 }
 
-// These are the only steps in which a share of empty dates may give way. It does so for a
+// Of the steps in `make`, only these let a share of empty dates give way. It does so for a
 // reference that has a minimum or is `urgent`, and in the `giving` stage for a `unique` date.
 fn Board.place_required(
   edit self,
