@@ -392,7 +392,10 @@ fn Board.put(edit self, place: Place, row: Size, cell: Int?) -> Bool {
   columns = @database.schema.unique_list(place)
   old_key = key(@database, place.table, columns, row)
   @database.tables[place.table].columns[place.column][row] = cell
-  if not columns.is_empty() and edit @taken.get(@database.schema.list_place(place)) is some(taken) {
+
+  // This is the column's `list_place`. Asking for that would find the list again, in a hot loop.
+  if columns.first() is some(column)
+      and edit @taken.get(Place { table: place.table, column }) is some(taken) {
     if key(@database, place.table, columns, row) is some(new_key) {
       if taken.has(new_key) {
         @database.tables[place.table].columns[place.column][row] = was
