@@ -324,7 +324,6 @@ fn capacity(table: Table, positions: [Size]) -> (Count, List<Size>)? {
           min(counting.combinations(table, positions[..done + 1], counts), max_rows)
             <= limits.product(scale, counts, per)
         } by {
-          prove counting.supply_at(table, position, counts) == max(count, 0)
           limits.product_scales(scale, counts, per)
           capped_values(
             counting.combinations(table, positions[..done], counts),

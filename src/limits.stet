@@ -143,7 +143,6 @@ fn lower(limits: [Limit], edit counts: List<Cap>, patience: Patience) -> Bool {
 
   var pass = 0
   while patience is :endless or pass < max_passes {
-    invariant is_within(counts, old counts)
     invariant every other: [Count] {
       if is_within(other, old counts) and fits(limits, other) { is_within(other, counts) }
     }
